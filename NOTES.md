@@ -1,0 +1,15 @@
+# Notes
+
+## Open questions about the spec
+- **What does the fouling rate measure?** Here it's the percent of its transfer that a typical diffuser loses each week once a colony has reached it. The basin as a whole loses less. The model isn't fitted to any plant's measurements.
+- **What is a zone's transfer?** Here it's 100% less the mean loss of its diffusers, where 100% is a clean diffuser. The lowest single diffuser doesn't count by itself.
+- **How long does a cleaning take?** Here one crew cleans one zone in one week, and the zone counts as 100% in that week. The aeration that's lost while it's drained isn't counted.
+- **Which zones give way when the crews can't keep up?** Here those that need the most cleanings, so that more zones are saved. The spec gives zones no priority.
+
+## Rules that must always hold
+1. Every zone is cleaned in or before the week its transfer would first fall below its threshold, or the plan reports it as unsavable. The same goes for every later time that it would fall below.
+2. No week holds more cleanings than there are crews in that week.
+3. A zone is only called unsavable if it really falls below its threshold, and it's never left below in a week when a crew is idle.
+4. Transfer loss is a whole tenth of a percent from 0 to 1000, and it never shrinks without a cleaning.
+5. Each diffuser belongs to exactly one zone.
+6. The same basin file always gives the same plan and the same map, and the two agree.
