@@ -1,0 +1,64 @@
+const sample = """
+  \{"name": "Test", "weeks": 3, "fouling_rate": 2.25, "seed": 9, "crews_per_week": 2,
+   "crew_changes": [\{"week": 2, "crews": 0}],
+   "zones": [\{"symbol": "A", "name": "Inlet", "threshold": 80.5, "weeks_since_cleaning": 4},
+             \{"symbol": "é", "name": "Outlet", "threshold": 70}],
+   "grid": ["AAé", "A.é"]}
+  """
+
+test "reads every part of a basin file" {
+  expect parse(sample) == Basin {
+    name: "Test",
+    grid: Grid { rows: 2, columns: 3, cells: [0, 0, 1, 0, none, 1] },
+    zones: [
+      Zone { symbol: 'A', name: "Inlet", threshold: 805, weeks_since_cleaning: 4 },
+      Zone { symbol: 'é', name: "Outlet", threshold: 700, weeks_since_cleaning: 0 },
+    ],
+    crews: [0, 2, 0, 2],
+    fouling_rate: 2.25,
+    seed: 9,
+  }
+}
+
+test "a row doesn't run on into the next one" {
+  grid = parse(sample).grid
+  expect grid.zone_at(1, 2) == 1
+  expect grid.zone_at(0, 3) is none and grid.zone_at(1, -1) is none and grid.zone_at(2, 0) is none
+}
+
+// Returns what's wrong with the sample after one part of it is replaced.
+fn complaint(part: Str, replacement: Str) -> Text {
+  _ = parse(sample.replace(part, replacement)) catch e { return e.message }
+  "accepted"
+}
+
+test complaint {
+  `"A.é"`, `"A.x"`            => "grid row 2, column 3: no zone has the symbol 'x'"
+  `"A.é"`, `"A."`             => "grid row 2 is 2 wide, but row 1 is 3"
+  `"AAé", "A.é"`, `"AA"`      => "zone Outlet has no diffuser in the grid"
+  `"AAé", "A.é"`, ""          => "the grid has no rows"
+  `"é"`, `"A"`                => "two zones have the symbol A"
+  `"é"`, `"."`                => "the symbol of zone Outlet must be one visible character, and not a dot"
+  `"é"`, `"BB"`               => "the symbol of zone Outlet must be one visible character, and not a dot"
+  `Outlet`, `Inlet`           => "two zones are named Inlet"
+  `Outlet`, `a\nb`            => `"zones[1].name": must be one line of text, and not blank`
+  `80.5`, `100`               => "accepted"
+  `80.5`, `100.1`             => `"zones[0].threshold": must be 0 to 100`
+  `80.5`, `80.55`             => `"zones[0].threshold": must have at most 1 digits after the point`
+  `2.25`, `-1`                => `"fouling_rate": must be 0 to 100`
+  `"weeks": 3`, `"weeks": 0`  => `"weeks": must be at least 1`
+  `"crews": 0`, `"crews": -1` => `"crew_changes[0].crews": must be at least 0, and not too large`
+  `"seed"`, `"sead"`          => `line 1: sead isn't allowed here. Did you mean seed?`
+  `"week": 2`, `"week": 4`    => "crew_changes has week 4, but the last week is 3"
+  `"crews": 0}`, `"crews": 0}, {"week": 2, "crews": 1}` => "crew_changes has week 2 twice"
+}
+
+expect parse(`{"fouling_rate": 1, "crews_per_week": 1, "zones": [], "grid": []}`) fails Invalid {
+  message: "the basin has no zones",
+}
+
+test percent {
+  0    => "0.0%"
+  805  => "80.5%"
+  1000 => "100.0%"
+}
