@@ -1,0 +1,70 @@
+fn square(side: Size) -> Grid {
+  Grid { rows: side, columns: side, cells: List<Size?>.filled(side * side, 0) }
+}
+
+// The loss of a typical diffuser at 2% a week, if a colony reaches it after five weeks.
+fn typical_loss(weeks: Int) -> Tenths {
+  Diffuser { row: 0, column: 0, arrival: 1000, vigor: 100 }.loss(dose_after(2.0, weeks))
+}
+
+test typical_loss {
+  0               => 0
+  1               => 3
+  5               => 15
+  6               => 35
+  7               => 55
+  54              => 995
+  55              => 1000
+  Int.max_value() => 1000
+}
+
+expect dose_after(0.0, 1_000_000) == 0
+
+type Cell = floor | first | second
+
+test "each diffuser is in its own zone, once, and in no other" (
+  rows: List<(Cell, Cell, Cell)>,
+  seed: u64,
+) {
+  var cells: List<Size?> = [0, none, 1]
+  for (a, b, c) in rows {
+    for cell in [a, b, c] {
+      cells.push(if cell is :floor { none } else { Int(cell) - 1 })
+    }
+  }
+
+  zones = grow(Grid { rows: rows.size + 1, columns: 3, cells }, 2, seed)
+  for cell, occupant in cells {
+    for zone, diffusers in zones {
+      copies = diffusers.count(each => each.row == cell / 3 and each.column == cell % 3)
+      expect copies == Int(occupant == zone)
+    }
+  }
+}
+
+test "a colony only appears at a spot, or beside an older one" (seed: u64) {
+  grid = square(15)
+  spots = seed_spots(grid, seed)
+  diffusers = grow(grid, 1, seed)[0]
+  expect spots.size == 4 and spots[0].dose == 0
+  for cell, here in diffusers {
+    expect spots.has(Front { dose: here.arrival, cell }) or diffusers.any(other => {
+      (other.row - here.row).abs() <= 1
+        and (other.column - here.column).abs() <= 1
+        and other.arrival < here.arrival
+    })
+  }
+}
+
+test "the pattern is patchy: neighbors are alike, and the basin isn't" {
+  losses = grow(square(40), 1, each(0, 1, 2))[0].map(diffuser => diffuser.loss(3000))
+  near = List.filled_by(1599, at => (losses[at] - losses[at + 1]).abs()).sum()
+  far = List.filled_by(1599, at => (losses[at] - losses[(at + 820) % 1600]).abs()).sum()
+  expect near * 2 < far
+  expect losses.count(loss => loss < 60) > 160 and losses.count(loss => loss > 150) > 80
+}
+
+test "a seed repeats its pattern, and another seed changes it" {
+  expect grow(square(12), 1, 5) == grow(square(12), 1, 5)
+  expect grow(square(12), 1, 5) != grow(square(12), 1, 6)
+}
