@@ -108,8 +108,8 @@ fn spread(grid: Grid, spots: [Front], seed: u64) -> List<Size> {
   arrivals.map(arrival => arrival else panic("colonies reach every cell from any spot"))
 }
 
-pub proof fn loss_never_shrinks(diffuser: Diffuser, rate: FoulingRate, earlier: Size, later: Size) {
-  require earlier <= later
+pub proof fn loss_never_shrinks(diffuser: Diffuser, rate: FoulingRate, earlier: Int, later: Int) {
+  require 0 <= earlier <= later <= Int.max_value()
   claim diffuser.loss(dose_after(rate, earlier)) <= diffuser.loss(dose_after(rate, later))
 }
 

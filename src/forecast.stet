@@ -1,0 +1,101 @@
+// Predicts each zone's transfer, and from that how often it has to be cleaned.
+import ./basin { Basin, FoulingRate, Tenths }
+import ./fouling { Diffuser, Dose, dose_after }
+
+pub data Forecast {
+  diffusers: List<Diffuser>,
+  rate: FoulingRate,
+  threshold: Tenths,
+  weeks_since_cleaning: Size,
+} where diffusers.size > 0
+
+// All that scheduling has to know about a zone.
+pub data Need {
+  last_cleaned: Int,  // Today is week 0, so this is in the past.
+  lifetime: Int,      // The weeks from a cleaning until the zone is first below its threshold.
+} where last_cleaned <= 0 and lifetime >= 1
+
+// The week in which the zone is first below its threshold, if it's never cleaned.
+pub fn Need.first_due(self) -> Int { @last_cleaned + @lifetime }
+
+pub fn of_each_zone(site: Basin) -> List<Forecast> {
+  var forecasts = List<Forecast>()
+  for index, diffusers in fouling.grow(site.grid, site.zones.size, site.seed) {
+    zone = site.zones[index]
+    forecasts.push(Forecast {
+      diffusers,
+      rate: site.fouling_rate,
+      threshold: zone.threshold,
+      weeks_since_cleaning: zone.weeks_since_cleaning,
+    })
+  }
+
+  forecasts
+}
+
+spec fn total_loss(diffusers: [Diffuser], dose: Dose) -> Int {
+  diffusers.sum(diffuser => diffuser.loss(dose))
+}
+
+// The zone's transfer, `age` weeks after a cleaning. It's the mean over its diffusers, rounded down
+// so that rounding never hides a zone that's below its threshold.
+pub fn Forecast.transfer(self, age: Int) -> Tenths {
+  require age >= 0
+  claim result == 1000 - total_loss(@diffusers, dose_after(@rate, age)).ceil_div(@diffusers.size)
+
+  dose = dose_after(@rate, age)
+  1000 - @diffusers.sum(diffuser => diffuser.loss(dose)).ceil_div(@diffusers.size)
+}
+
+// A zone that stays above its threshold gets a lifetime that ends after `last_week`.
+pub fn Forecast.need(self, last_week: Size) -> Need {
+  claim result.last_cleaned == -@weeks_since_cleaning
+  claim every age in 0..=@weeks_since_cleaning + last_week {
+    (@transfer(age) < @threshold) == (age >= result.lifetime)
+  }
+
+  // This is a binary search, which works because transfer only falls with age.
+  var good_age = 0, lifetime = @weeks_since_cleaning + last_week + 1
+  proof clean_zone_is_whole(self)
+  while lifetime - good_age > 1 {
+    invariant 0 <= good_age < lifetime <= @weeks_since_cleaning + last_week + 1
+    invariant every young in 0..=good_age { @transfer(young) >= @threshold }
+    invariant every age in lifetime..=@weeks_since_cleaning + last_week {
+      @transfer(age) < @threshold
+    }
+
+    age = good_age + (lifetime - good_age) / 2
+    prove every other in 0..=age { @transfer(other) >= @transfer(age) } by {
+      transfer_never_rises(self, other, age)
+    }
+
+    prove every other in age..=@weeks_since_cleaning + last_week {
+      @transfer(other) <= @transfer(age)
+    } by {
+      transfer_never_rises(self, age, other)
+    }
+
+    if @transfer(age) < @threshold { lifetime = age } else { good_age = age }
+  }
+
+  Need { last_cleaned: -@weeks_since_cleaning, lifetime }
+}
+
+pub proof fn clean_zone_is_whole(zone: Forecast) {
+  claim zone.transfer(0) == 1000
+
+  sum_le(zone.diffusers, diffuser => diffuser.loss(0), _ => 0)
+}
+
+pub proof fn transfer_never_rises(zone: Forecast, earlier: Int, later: Int) {
+  require 0 <= earlier <= later <= Int.max_value()
+  claim zone.transfer(later) <= zone.transfer(earlier)
+
+  spec before = dose_after(zone.rate, earlier)
+  spec after = dose_after(zone.rate, later)
+  prove every diffuser in zone.diffusers { diffuser.loss(before) <= diffuser.loss(after) } by {
+    fouling.loss_never_shrinks(diffuser, zone.rate, earlier, later)
+  }
+
+  sum_le(zone.diffusers, diffuser => diffuser.loss(before), diffuser => diffuser.loss(after))
+}

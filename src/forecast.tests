@@ -1,0 +1,43 @@
+// At 2% a week, one diffuser loses 2% a week, and the other 0.3%.
+fn pair(threshold: Tenths, weeks_since_cleaning: Size) -> Forecast {
+  Forecast {
+    diffusers: [
+      Diffuser { row: 0, column: 0, arrival: 0, vigor: 100 },
+      Diffuser { row: 0, column: 1, arrival: 90_000, vigor: 100 },
+    ],
+    rate: 2.0,
+    threshold,
+    weeks_since_cleaning,
+  }
+}
+
+test "a zone's transfer is the mean of its diffusers', rounded down" {
+  expect List.filled_by(4, age => pair(0, 0).transfer(age)) == [1000, 988, 977, 965]
+  expect pair(0, 0).transfer(10_000) == 0
+}
+
+fn first_due(threshold: Tenths, weeks_since_cleaning: Size) -> Int {
+  pair(threshold, weeks_since_cleaning).need(10).first_due()
+}
+
+test first_due {
+  1000, 0    => 1
+  977, 0     => 3  // At its threshold in week 2, it isn't below it.
+  978, 0     => 2
+  977, 2     => 1
+  977, 5     => -2
+  500, 0     => 11
+  0, 1 << 50 => 11
+}
+
+test "each zone's forecast has its own diffusers and settings" {
+  site = basin.parse("""
+    \{"fouling_rate": 3, "crews_per_week": 1, "grid": ["AB", ".B"], "zones": [
+      \{"symbol": "B", "name": "b", "threshold": 60},
+      \{"symbol": "A", "name": "a", "threshold": 70, "weeks_since_cleaning": 2}]}
+    """)
+  forecasts = of_each_zone(site)
+  expect forecasts.map(each => (each.diffusers.size, each.threshold, each.weeks_since_cleaning))
+    == [(2, 600, 0), (1, 700, 2)]
+  expect forecasts.all(each => each.rate == 3.0)
+}
