@@ -1,0 +1,74 @@
+import ./fouling { Diffuser }
+
+// A zone that loses 1% a week, and is first below its threshold `lifetime` weeks after a cleaning.
+fn zone_lasting(lifetime: Int, weeks_since_cleaning: Size = 0) -> Forecast {
+  Forecast {
+    diffusers: [Diffuser { row: 0, column: 0, arrival: 0, vigor: 100 }],
+    rate: 1.0,
+    threshold: 1010 - 10 * lifetime,
+    weeks_since_cleaning,
+  }
+}
+
+// Shows each week from week 1 as its zones' letters, followed by the zones that are unsavable.
+fn sketch(zones: [Forecast], crews: [Size]) -> Text {
+  made = make(zones, crews)
+  weeks = made.roster.drained[1..].map(drained => letters(drained.keys().sorted()))
+  unsavable =
+    List.filled_by(zones.size, zone => zone).filter(zone => made.outcomes[zone].is_unsavable)
+  "{weeks.join(" ")} / {letters(unsavable)}"
+}
+
+fn letters(zones: [Int]) -> Text {
+  if zones.is_empty() { "-" } else { zones.map(zone => "{Char(u8(65 + zone))}").join("") }
+}
+
+test "a zone is cleaned as late as it can be, and again each time that it's due" {
+  expect sketch([zone_lasting(3, 1)], [0, 1, 1, 1, 1, 1, 1]) == "- A - - A - / -"
+  expect make([zone_lasting(3, 1)], [0, 1, 1, 1]).outcomes[0].transfers == [990, 980, 1000, 990]
+}
+
+test "a cleaning comes early if its week has no crew, or is taken" {
+  expect sketch([zone_lasting(4)], [0, 1, 1, 0, 0, 1]) == "- A - - - / -"
+  expect sketch([zone_lasting(3), zone_lasting(3)], [0, 1, 1, 1]) == "- B A / -"
+  expect sketch([zone_lasting(3), zone_lasting(3)], [0, 2, 2, 2]) == "- - AB / -"
+}
+
+test "an unsavable zone is still cleaned, as soon as there's a crew" {
+  expect sketch([zone_lasting(2)], [0, 0, 0, 0, 1, 1]) == "- - - A - / A"
+  expect sketch([zone_lasting(4, 9)], [0, 1, 1, 1]) == "A - - / A"
+  expect sketch([zone_lasting(2)], [0, 0, 0]) == "- - / A"
+}
+
+test "unsavable zones take turns" {
+  zones = [zone_lasting(1), zone_lasting(1), zone_lasting(1)]
+  expect sketch(zones, [0, 0, 1, 1, 1, 1, 1, 1]) == "- A B C A B C / ABC"
+}
+
+type Lifetime = Int where 1 <= it <= 7
+type Age = Int where 0 <= it <= 4
+type Crews = Int where 0 <= it <= 2
+type Zones = List<(Lifetime, Age)> where it.size <= 8
+type Weeks = List<Crews> where it.size <= 20
+
+test "living through the plan week by week gives what it predicts" (zones: Zones, weeks: Weeks) {
+  var crews: List<Size> = [0]
+  for count in weeks { crews.push(count) }
+  made = make(zones.map(((lifetime, age)) => zone_lasting(lifetime, age)), crews)
+  for week, drained in made.roster.drained { expect drained.size <= crews[week] }
+  for zone, (lifetime, first_age) in zones {
+    var age: Int = first_age, was_below = false
+    for week, drained in made.roster.drained {
+      if drained.has(zone) { age = 0 }
+      expect made.outcomes[zone].transfers[week] == 1000 - 10 * age
+      if age >= lifetime {
+        was_below = true
+        expect drained.size == crews[week]
+      }
+
+      age += 1
+    }
+
+    expect made.outcomes[zone].is_unsavable == was_below
+  }
+}

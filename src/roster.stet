@@ -1,0 +1,50 @@
+// Which zones are drained in which week. Zones are named by their index in the basin's list.
+
+pub type Roster { pub readonly crews: List<Size>, pub readonly drained: List<Set<Int>> }
+  claim @drained.size == @crews.size
+
+  // No week holds more cleanings than it has crews.
+  claim every week in 0..@crews.size { @drained[week].size <= @crews[week] }
+
+pub Roster is Equal
+
+pub fn Roster.new(crews: [Size]) -> Roster {
+  claim result.crews == crews
+
+  Roster { crews, drained: List.filled(crews.size, Set<Int>()) }
+}
+
+pub fn Roster.last_week(self) -> Int { @crews.size - 1 }
+
+pub fn Roster.has_idle_crew(self, week: Int) -> Bool { @drained[week].size < @crews[week] }
+
+// The zone's latest cleaning, in or before this week.
+pub fn Roster.last_cleaning(self, zone: Int, week: Int) -> Int? {
+  require 0 <= week < @crews.size
+  claim if result is some(found) { 0 <= found <= week and @drained[found].has(zone) }
+  claim every later in 0..=week {
+    if @drained[later].has(zone) { result is some(found) and later <= found }
+  }
+
+  @drained[..week + 1].find_last_where(zones => zones.has(zone))
+}
+
+// Books the zone in the latest week from `first` to `last` that has an idle crew, and returns that
+// week. If none has, nothing changes.
+pub fn Roster.book_latest(edit self, zone: Int, first: Int, last: Int) -> ignorable Int? {
+  require 0 <= first and last < @crews.size
+  claim @crews == old @crews
+  claim match result {
+    some(week) => first <= week <= last and @drained[week].has(zone)
+    none => every week in first..=last { not @has_idle_crew(week) }
+  }
+
+  for week in reverse first..last + 1 {
+    if @has_idle_crew(week) {
+      @drained[week].add(zone)
+      return week
+    }
+  }
+
+  none
+}

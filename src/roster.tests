@@ -1,0 +1,17 @@
+test "a booking takes the latest idle crew, and never one that isn't there" {
+  var roster = Roster.new([0, 1, 2, 0, 1])
+  expect roster.book_latest(0, 1, 3) == 2
+  expect roster.book_latest(1, 1, 3) == 2
+  expect roster.book_latest(2, 2, 3) is none
+  expect roster.book_latest(2, 1, 3) == 1
+  expect roster.book_latest(3, 0, 3) is none
+  expect roster.drained.map(zones => zones.keys()) == [[], [2], [0, 1], [], []]
+}
+
+test "the last cleaning is the zone's own, and isn't in the future" {
+  var roster = Roster.new([0, 1, 1, 1, 1])
+  roster.book_latest(7, 1, 1)
+  roster.book_latest(8, 2, 2)
+  roster.book_latest(7, 3, 3)
+  expect List.filled_by(5, week => roster.last_cleaning(7, week)) == [none, 1, 1, 3, 3]
+}
