@@ -2,6 +2,9 @@ import cli
 import io
 import system
 import ./basin { Basin }
+import ./forecast
+import ./plan
+import ./report
 
 // Forecasts how an aeration basin's diffusers foul, and plans their cleaning.
 type Command =
@@ -19,7 +22,8 @@ fn read_basin(file: cli.File) -> Basin {
 
 fn print_plan(file: cli.File) {
   site = read_basin(file)
-  io.write_stdout("{site.name}: {site.zones.size} zones, {site.last_week()} weeks\n") catch e {
+  planned = plan.make(forecast.of_each_zone(site), site.crews)
+  io.with_stdout(add => add(report.write(site, planned))) catch e {
     fail Failure.write_failed("the plan is incomplete: {e}")
   }
 }

@@ -12,9 +12,58 @@ fn with_basin(source: Str, scene: fn()) {
   scenarios.run(main, autostart: false, files: [("basin.json", source)], scene)
 }
 
-test "plan reads the basin" with scenarios {
+test "plan lists which zone is drained in which week" with scenarios {
+  expected = """
+    Pilot: 2 zones, 11 diffusers, 8 weeks
+    No zone falls below its threshold.
+
+    Week  Crews   Drain
+       4  1 of 1  Inlet
+       7  1 of 1  Outlet
+       8  1 of 1  Inlet
+
+    Zone    Threshold   Today  Lowest  First due  Cleanings
+    Inlet       80.0%  100.0%   81.1%     week 4          2
+    Outlet      70.0%  100.0%   74.0%     week 7          1
+    """
   with_basin(small_basin, () => {
-    expect run_command("plan basin.json") == CommandResult { stdout: "Pilot: 2 zones, 8 weeks\n" }
+    expect run_command("plan basin.json") == CommandResult { stdout: "{expected}\n" }
+  })
+}
+
+test "plan warns when the crews cannot keep up, and names the zones" with scenarios {
+  expected = """
+    Pilot: 2 zones, 11 diffusers, 8 weeks
+    WARNING: the crews cannot keep up. 2 zones are unsavable.
+
+    Unsavable: Inlet is below 80.0% in weeks 4-8.
+    Unsavable: Outlet is below 70.0% in weeks 7-8.
+
+    No zone is drained.
+
+    Zone    Threshold   Today  Lowest  First due  Cleanings
+    Inlet       80.0%  100.0%   32.5%     week 4          0
+    Outlet      70.0%  100.0%   53.0%     week 7          0
+    """
+  with_basin(small_basin.replace(`"crews_per_week": 1`, `"crews_per_week": 0`), () => {
+    expect run_command("plan basin.json") == CommandResult { stdout: "{expected}\n" }
+  })
+}
+
+test "a zone that's already below its threshold is unsavable, and is drained first" with scenarios {
+  with_basin(small_basin.replace("70", `70, "weeks_since_cleaning": 30`), () => {
+    lines = run_command("plan basin.json").stdout.lines().map(line => "{line}")
+    expect lines[1] == "WARNING: cleaning is already overdue. 1 zone is unsavable."
+    expect lines[3] == "Unsavable: Outlet is below 70.0% today."
+    expect lines[6] == "   1  1 of 1  Outlet"
+  })
+}
+
+test "with no fouling, nothing is drained" with scenarios {
+  with_basin(small_basin.replace(`"fouling_rate": 10`, `"fouling_rate": 0`), () => {
+    printed = run_command("plan basin.json").stdout
+    expect printed.contains("No zone falls below its threshold.\n\nNo zone is drained.\n")
+    expect printed.ends_with("Outlet      70.0%  100.0%  100.0%          -          0\n")
   })
 }
 

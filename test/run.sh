@@ -20,7 +20,7 @@ expect_text() {
 }
 
 expect_exit 0 "$PROGRAM" plan "$example"
-expect_text out 'North basin'
+expect_text out 'No zone falls below its threshold.'
 
 expect_exit 2 "$PROGRAM" plan missing
 expect_text err 'no such file or folder'

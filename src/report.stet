@@ -1,0 +1,100 @@
+// Writes a plan as text.
+import unicode
+import ./basin { Basin, Zone, percent }
+import ./plan { Outcome, Plan }
+
+pub fn write(site: Basin, planned: Plan) -> Text {
+  var sections: List<Text> = ["{site.name}: {extent(site)}\n{verdict(site, planned)}\n"]
+  for section in [unsavable_zones(site, planned), cleanings(site, planned), zones(site, planned)] {
+    if not section.is_empty() { sections.push(section) }
+  }
+
+  sections.join("\n")
+}
+
+fn extent(site: Basin) -> Text {
+  diffusers = site.grid.cells.count(cell => cell is not none)
+  [
+    site.zones.size.with_noun("zone", "zones"),
+    diffusers.with_noun("diffuser", "diffusers"),
+    site.last_week().with_noun("week", "weeks"),
+  ].join(", ")
+}
+
+// Says in one line whether the plan works.
+pub fn verdict(site: Basin, planned: Plan) -> Text {
+  unsavable = planned.outcomes.count(outcome => outcome.is_unsavable)
+  if unsavable == 0 { return "No zone falls below its threshold." }
+
+  // The crews aren't to blame for a zone that's below today, if they restore it in week 1.
+  keeps_up = every index, zone in site.zones {
+    weeks_below(zone, planned.outcomes[index]).all(week => week == 0)
+  }
+
+  cause = if keeps_up { "cleaning is already overdue" } else { "the crews cannot keep up" }
+  "WARNING: {cause}. {unsavable.with_noun("zone is", "zones are")} unsavable."
+}
+
+fn weeks_below(zone: Zone, outcome: Outcome) -> List<Int> {
+  List
+    .filled_by(outcome.transfers.size, week => week)
+    .filter(week => { outcome.transfers[week] < zone.threshold })
+}
+
+fn unsavable_zones(site: Basin, planned: Plan) -> Text {
+  var lines = ""
+  for index, zone in site.zones {
+    outcome = planned.outcomes[index]
+    if outcome.is_unsavable {
+      when = list_weeks(weeks_below(zone, outcome))
+      lines.add("Unsavable: {zone.name} is below {percent(zone.threshold)} {when}.\n")
+    }
+  }
+
+  lines
+}
+
+// Words a rising list of weeks, as in "today and in weeks 1-3, 7".
+fn list_weeks(weeks: [Int]) -> Text {
+  if weeks == [0] { return "today" }
+  if weeks[0] == 0 { return "today and {list_weeks(weeks[1..])}" }
+
+  var runs = List<Text>(), first = weeks[0]
+  for at, week in weeks {
+    if weeks.get(at + 1) == week + 1 { continue }
+    runs.push(if first == week { "{week}" } else { "{first}-{week}" })
+    first = weeks.get(at + 1) else break
+  }
+
+  "in {if weeks.size == 1 { "week" } else { "weeks" }} {runs.join(", ")}"
+}
+
+fn cleanings(site: Basin, planned: Plan) -> Text {
+  var rows: List<List<Text>> = [["Week", "Crews", "Drain"]]
+  for week, drained in planned.roster.drained {
+    if drained.is_empty() { continue }
+    names = drained.keys().sorted().map(zone => site.zones[zone].name)
+    rows.push(["{week}", "{drained.size} of {site.crews[week]}", names.join(", ")])
+  }
+
+  if rows.size == 1 { return "No zone is drained.\n" }
+  unicode.format_table(rows, [:right])
+}
+
+fn zones(site: Basin, planned: Plan) -> Text {
+  var rows: List<List<Text>> = [["Zone", "Threshold", "Today", "Lowest", "First due", "Cleanings"]]
+  for index, zone in site.zones {
+    outcome = planned.outcomes[index]
+    due = outcome.need.first_due()
+    rows.push([
+      zone.name,
+      percent(zone.threshold),
+      percent(outcome.transfers[0]),
+      percent(outcome.transfers.min() else panic("every plan has week 0")),
+      if due <= 0 { "overdue" } else if due > site.last_week() { "-" } else { "week {due}" },
+      "{planned.roster.drained.count(drained => drained.has(index))}",
+    ])
+  }
+
+  unicode.format_table(rows, [:left, :right, :right, :right, :right, :right])
+}
