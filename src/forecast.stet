@@ -18,6 +18,14 @@ pub data Need {
 // The week in which the zone is first below its threshold, if it's never cleaned.
 pub fn Need.first_due(self) -> Int { @last_cleaned + @lifetime }
 
+// The last week for the zone's first cleaning. An overdue zone is wanted in week 1.
+pub fn Need.first_deadline(self) -> Int { max(@first_due(), 1) }
+
+// The cleanings that the zone takes if a crew is always at hand.
+pub fn Need.fewest_cleanings(self, last_week: Int) -> Int {
+  if @first_deadline() > last_week { 0 } else { 1 + (last_week - @first_deadline()) / @lifetime }
+}
+
 pub fn of_each_zone(site: Basin) -> List<Forecast> {
   var forecasts = List<Forecast>()
   for index, diffusers in fouling.grow(site.grid, site.zones.size, site.seed) {

@@ -30,6 +30,12 @@ test first_due {
   0, 1 << 50 => 11
 }
 
+test "the fewest cleanings are those at each deadline up to the last week" {
+  need = Need { last_cleaned: -1, lifetime: 3 }
+  expect List.filled_by(7, last_week => need.fewest_cleanings(last_week)) == [0, 0, 1, 1, 1, 2, 2]
+  expect Need { last_cleaned: -9, lifetime: 3 }.fewest_cleanings(4) == 2
+}
+
 test "each zone's forecast has its own diffusers and settings" {
   site = basin.parse("""
     \{"fouling_rate": 3, "crews_per_week": 1, "grid": ["AB", ".B"], "zones": [

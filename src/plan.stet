@@ -2,6 +2,7 @@
 import ./basin { Tenths }
 import ./forecast { Forecast, Need }
 import ./roster { Roster }
+import ./triage
 
 pub data Plan {
   roster: Roster,
@@ -23,7 +24,7 @@ pub fn make(zones: [Forecast], crews: [Size]) -> Plan {
   require crews.size > 0
 
   needs = zones.map(zone => zone.need(crews.size - 1))
-  var roster = Roster.new(crews)
+  var roster = triage.propose(needs, crews)
   fill_gaps(edit roster, needs)
   outcomes = List.filled_by(zones.size, zone => predict(roster, zone, zones[zone], needs[zone]))
   Plan { roster, outcomes }

@@ -40,6 +40,15 @@ test "an unsavable zone is still cleaned, as soon as there's a crew" {
   expect sketch([zone_lasting(2)], [0, 0, 0]) == "- - / A"
 }
 
+test "one hungry zone doesn't cost several others their cleanings" {
+  zones = [zone_lasting(1), zone_lasting(4), zone_lasting(4), zone_lasting(4)]
+  expect sketch(zones, [0, 1, 1, 1, 1]) == "A D C B / A"
+}
+
+test "a zone that's already below doesn't take the crew of one that can be saved" {
+  expect sketch([zone_lasting(5, 9), zone_lasting(5, 4)], [0, 1, 1]) == "B A / A"
+}
+
 test "unsavable zones take turns" {
   zones = [zone_lasting(1), zone_lasting(1), zone_lasting(1)]
   expect sketch(zones, [0, 0, 1, 1, 1, 1, 1, 1]) == "- A B C A B C / ABC"
