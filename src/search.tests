@@ -1,0 +1,43 @@
+import ./worlds { can_save_all, keeps_above, tight_world }
+
+fn fresh(lifetimes: [Int]) -> List<Need> {
+  lifetimes.map(lifetime => Need { last_cleaned: 0, lifetime })
+}
+
+fn one_crew(weeks: Size) -> List<Size> { List.filled_by(weeks + 1, week => min(week, 1)) }
+
+test "it finds a roster exactly when trying everything does" {
+  var solved = 0
+  for seed in 0..1000 {
+    world = tight_world(seed)
+    answer = run(world.needs, world.crews, 1_000_000)
+    if not can_save_all(world.needs, world.crews) {
+      expect answer is :impossible
+      continue
+    }
+
+    :found(cleanings) = answer else panic("seed {seed} has a roster")
+    solved += 1
+    for week, crews in world.crews { expect cleanings.count(each => each.week == week) <= crews }
+    for zone, need in world.needs {
+      weeks = cleanings.filter(each => each.zone == zone).map(each => each.week)
+      expect keeps_above(need, weeks, world.crews.size - 1)
+    }
+  }
+
+  expect 250 < solved < 750
+}
+
+test "lifetimes of 2 and 3 leave no room for a third zone, though the crew has time to spare" {
+  expect run(fresh([2, 3, 12]), one_crew(52), 1_000_000) is :impossible
+  expect run(fresh([2, 4, 8, 8]), one_crew(52), 1_000_000) is :found(_)
+}
+
+test "a shortage late in the year is found without searching up to it" {
+  var crews = List.filled_by(53, week => if week == 0 or 40 <= week < 46 { Size(0) } else { 2 })
+  expect run(fresh([8, 8, 8, 8, 8, 9, 10, 11, 12]), crews, 10_000) is :impossible
+}
+
+test "running out of budget isn't taken to mean impossible" {
+  expect run(fresh([2, 4, 8, 8]), one_crew(52), each(0, 5000)) is :out_of_budget
+}

@@ -1,0 +1,56 @@
+// Small scheduling problems for tests, and a slow, plain way to tell whether one can be solved.
+import random
+import ./forecast { Need }
+
+pub data World { needs: List<Need>, crews: List<Size> }
+
+// Makes a world whose crews have about as much work as they can do. No zone is overdue.
+pub fn tight_world(seed: Int) -> World {
+  var rng = random.new(seed), needs = List<Need>(), crews: List<Size> = [0]
+  usual_crews = rng.between(1, 2)
+  for _ in 0..rng.between(2, 3 + usual_crews) {
+    lifetime = rng.between(1, 8 / usual_crews) + 2 - usual_crews
+    needs.push(Need { last_cleaned: -rng.below(lifetime), lifetime })
+  }
+
+  for _ in 0..rng.between(1, 14) {
+    crews.push(if rng.chance(0.2) { rng.between(0, 2) } else { usual_crews })
+  }
+
+  World { needs, crews }
+}
+
+// Tries every set of zones in every week.
+pub fn can_save_all(needs: [Need], crews: [Size]) -> Bool {
+  var reachable = Set.of([needs.map(need => -need.last_cleaned)])
+  for week in 1..crews.size {
+    var next = Set<List<Int>>()
+    for ages in reachable {
+      for drained in 0..(1 << needs.size) {
+        later = List.filled_by(needs.size, zone => if ((drained >> zone) & 1) == 1 {
+          0
+        } else {
+          ages[zone] + 1
+        })
+
+        is_above = every zone, age in later { age < needs[zone].lifetime }
+        if is_above and later.count(age => age == 0) <= crews[week] { next.add(later) }
+      }
+    }
+
+    reachable = next
+  }
+
+  not reachable.is_empty()
+}
+
+// Whether cleanings in these weeks keep the zone above its threshold.
+pub fn keeps_above(need: Need, weeks: [Int], last_week: Int) -> Bool {
+  var age = -need.last_cleaned
+  for week in 1..=last_week {
+    age = if weeks.has(week) { 0 } else { age + 1 }
+    if age >= need.lifetime { return false }
+  }
+
+  true
+}
