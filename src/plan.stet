@@ -7,6 +7,7 @@ import ./triage
 pub data Plan {
   roster: Roster,
   outcomes: List<Outcome>,  // One for each zone.
+  undecided: List<Int>,     // The unsavable zones that a longer search might have found room for.
 }
 
 pub data Outcome {
@@ -20,14 +21,16 @@ pub fn age_in(week: Int, roster: Roster, zone: Int, last_cleaned: Int) -> Int {
   week - (roster.last_cleaning(zone, week) else last_cleaned)
 }
 
-pub fn make(zones: [Forecast], crews: [Size]) -> Plan {
+pub fn make(zones: [Forecast], crews: [Size], search_budget: Int = triage.search_budget) -> Plan {
   require crews.size > 0
 
   needs = zones.map(zone => zone.need(crews.size - 1))
-  var roster = triage.propose(needs, crews)
+  proposal = triage.propose(needs, crews, search_budget)
+  var roster = proposal.roster
   fill_gaps(edit roster, needs)
   outcomes = List.filled_by(zones.size, zone => predict(roster, zone, zones[zone], needs[zone]))
-  Plan { roster, outcomes }
+  undecided = proposal.undecided.filter(zone => outcomes[zone].is_unsavable)
+  Plan { roster, outcomes, undecided }
 }
 
 fn predict(roster: Roster, zone: Int, fouled: Forecast, need: Need) -> Outcome {

@@ -1,4 +1,5 @@
 import ./fouling { Diffuser }
+import ./worlds { can_save_all, keeps_above, tight_world }
 
 // A zone that loses 1% a week, and is first below its threshold `lifetime` weeks after a cleaning.
 fn zone_lasting(lifetime: Int, weeks_since_cleaning: Size = 0) -> Forecast {
@@ -52,6 +53,45 @@ test "a zone that's already below doesn't take the crew of one that can be saved
 test "unsavable zones take turns" {
   zones = [zone_lasting(1), zone_lasting(1), zone_lasting(1)]
   expect sketch(zones, [0, 0, 1, 1, 1, 1, 1, 1]) == "- A B C A B C / ABC"
+}
+
+test "a zone that only a search finds room for is saved, or else marked as undecided" {
+  zones = [zone_lasting(4, 1), zone_lasting(3), zone_lasting(2), zone_lasting(4, 1)]
+  crews: List<Size> = [0, 2, 2, 0, 2, 1, 2, 2]
+  expect sketch(zones, crews) == "AB CD - BC A CD B / -"
+  expect make(zones, crews, search_budget: 0).undecided == [2]
+}
+
+test "a zone is only unsavable if no roster saves it along with the zones that are saved" {
+  for seed in 0..1000 {
+    world = tight_world(seed)
+    made =
+      make(world.needs.map(need => zone_lasting(need.lifetime, -need.last_cleaned)), world.crews)
+    expect made.undecided.is_empty()
+
+    var saved = List<Need>(), lost = List<Need>()
+    for zone, need in world.needs {
+      if made.outcomes[zone].is_unsavable { lost.push(need) } else { saved.push(need) }
+    }
+
+    for need in lost { expect not can_save_all([need] + saved, world.crews) }
+  }
+}
+
+test "no zone is drained when it could do without" {
+  for seed in 0..1000 {
+    world = tight_world(seed)
+    made =
+      make(world.needs.map(need => zone_lasting(need.lifetime, -need.last_cleaned)), world.crews)
+    for zone, need in world.needs {
+      weeks = List
+        .filled_by(world.crews.size, week => week)
+        .filter(week => made.roster.drained[week].has(zone))
+      for skipped in weeks {
+        expect not keeps_above(need, weeks.filter(week => week != skipped), world.crews.size - 1)
+      }
+    }
+  }
 }
 
 type Lifetime = Int where 1 <= it <= 7

@@ -47,7 +47,8 @@ fn unsavable_zones(site: Basin, planned: Plan) -> Text {
     outcome = planned.outcomes[index]
     if outcome.is_unsavable {
       when = list_weeks(weeks_below(zone, outcome))
-      lines.add("Unsavable: {zone.name} is below {percent(zone.threshold)} {when}.\n")
+      doubt = if planned.undecided.has(index) { " A better plan wasn't ruled out." } else { "" }
+      lines.add("Unsavable: {zone.name} is below {percent(zone.threshold)} {when}.{doubt}\n")
     }
   }
 

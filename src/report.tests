@@ -1,7 +1,20 @@
+import ./forecast
+
 test list_weeks {
   [0]                    => "today"
   [4]                    => "in week 4"
   [0, 1]                 => "today and in week 1"
   [2, 3]                 => "in weeks 2-3"
   [0, 1, 2, 3, 7, 9, 10] => "today and in weeks 1-3, 7, 9-10"
+}
+
+test "the plan says so when a search was cut short" {
+  site = basin.parse("""
+    \{"weeks": 4, "fouling_rate": 5, "crews_per_week": 1, "grid": ["AB"], "zones": [
+      \{"symbol": "A", "name": "a", "threshold": 100}, \{"symbol": "B", "name": "b", "threshold": 100}]}
+    """)
+  planned = plan.make(forecast.of_each_zone(site), site.crews)
+  expect unsavable_zones(site, planned) == "Unsavable: b is below 100.0% in weeks 1-4.\n"
+  expect unsavable_zones(site, Plan { ..planned, undecided: [1] })
+    == "Unsavable: b is below 100.0% in weeks 1-4. A better plan wasn't ruled out.\n"
 }

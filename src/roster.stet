@@ -48,3 +48,9 @@ pub fn Roster.book_latest(edit self, zone: Int, first: Int, last: Int) -> ignora
 
   none
 }
+
+pub fn Roster.cancel(edit self, zone: Int) {
+  claim @crews == old @crews
+
+  for edit zones in @drained { zones.swap_remove(zone) }
+}

@@ -2,18 +2,73 @@
 // only proposes a roster: the plan works out for itself which zones are unsavable under it.
 import ./forecast { Need }
 import ./roster { Roster }
+import ./search
 
-pub fn propose(needs: [Need], crews: [Size]) -> Roster {
+// The steps that all the searches for one plan may take together, which is a few seconds' work.
+pub const search_budget = 500_000_000
+
+pub data Proposal {
+  roster: Roster,
+  undecided: List<Int>,  // The zones that were left out because a search ran out of budget.
+}
+
+type Attempt = booked(Roster) | impossible | out_of_budget
+
+pub fn propose(needs: [Need], crews: [Size], budget: Int) -> Proposal {
   candidates = cheapest_first(needs, crews.size - 1)
-  if pack(candidates, needs, crews) is some(complete) { return complete }
-
-  var chosen = List<Int>(), best = Roster.new(crews)
-  for zone in candidates {
-    chosen.push(zone)
-    if pack(chosen, needs, crews) is some(packed) { best = packed } else { chosen.pop() }
+  share = budget / (candidates.size + 1)
+  if attempt(candidates, needs, crews, share) is :booked(complete) {
+    return Proposal { roster: complete, undecided: [] }
   }
 
-  best
+  var chosen = List<Int>(), best = Roster.new(crews), undecided = List<Int>()
+  for zone in candidates {
+    chosen.push(zone)
+    match attempt(chosen, needs, crews, share) {
+      :booked(larger) => best = larger
+      :impossible => chosen.pop()
+      :out_of_budget => {
+        chosen.pop()
+        undecided.push(zone)
+      }
+    }
+  }
+
+  Proposal { roster: best, undecided }
+}
+
+// Tries to keep all of these zones above their thresholds.
+fn attempt(zones: [Int], needs: [Need], crews: [Size], budget: Int) -> Attempt {
+  if pack(zones, needs, crews) is some(packed) { return :booked(packed) }
+
+  match search.run(zones.map(zone => needs[zone]), crews, budget) {
+    :found(cleanings) => {
+      var found = Roster.new(crews)
+      for cleaning in cleanings {
+        _ = found.book_latest(zones[cleaning.zone], cleaning.week, cleaning.week)
+          else panic("the search only uses crews that exist")
+      }
+
+      postpone(edit found, zones, needs)
+      :booked(found)
+    }
+    :impossible => :impossible
+    :out_of_budget => :out_of_budget
+  }
+}
+
+// Rebooks the zones until no cleaning can be put off or dropped. That ends, because rebooking never
+// makes a cleaning earlier.
+fn postpone(edit booked: Roster, zones: [Int], needs: [Need]) {
+  loop {
+    before = copy booked
+    for zone in zones {
+      booked.cancel(zone)
+      if not book_zone(edit booked, zone, needs[zone]) { panic("the zone's own weeks are free") }
+    }
+
+    if booked == before { return }
+  }
 }
 
 // Lists the zones that need cleaning. Those that are already below their thresholds come last,
