@@ -3,14 +3,23 @@ import io
 import system
 import ./basin { Basin }
 import ./forecast
+import ./map
 import ./plan
 import ./report
 
 // Forecasts how an aeration basin's diffusers foul, and plans their cleaning.
 type Command =
-  | plan(basin: cli.File)  // list which zone is drained in which week
+  | plan(basin: cli.File)             // list which zone is drained in which week
+  | map(basin: cli.File, MapOptions)  // draw the transfer loss in one week, as SVG
+
+data MapOptions {
+  week: Size,         // the week to draw, where 0 is today
+  no_cleaning: Bool,  // draw what happens if nothing is cleaned
+  out: cli.File?,     // where to save the picture, in place of printing it
+}
 
 Command is cli.Cli
+MapOptions is cli.Cli { week as "-w --week WEEK", out as "-o --out FILE" }
 
 // The ways that a run can fail. Each one holds the message for the user.
 type Failure = bad_input(Text) | write_failed(Text)
@@ -28,9 +37,39 @@ fn print_plan(file: cli.File) {
   }
 }
 
+fn draw_map(file: cli.File, options: MapOptions) {
+  site = read_basin(file)
+  if options.week > site.last_week() {
+    fail Failure.bad_input("--week is {options.week}, but the last week is {site.last_week()}")
+  }
+
+  out = options.out?.path()
+  if out is some(path) {
+    is_input = io.is_same_file(file.path(), path) catch e { fail Failure.write_failed("{e}") }
+    if is_input {
+      fail Failure.bad_input("--out would overwrite the basin file")
+    }
+  }
+
+  zones = forecast.of_each_zone(site)
+  crews = site.crews.map(count => if options.no_cleaning { Size(0) } else { count })
+  planned = plan.make(zones, crews)
+  caption = if options.no_cleaning {
+    "If nothing is cleaned."
+  } else {
+    "With the planned cleanings. {report.verdict(site, planned)}"
+  }
+
+  picture = map.draw(site, zones, planned, options.week, caption)
+  io.save_or_print(out, add => add(picture)) catch e {
+    fail Failure.write_failed("couldn't write the map: {e}")
+  }
+}
+
 fn run(command: Command) {
   match command {
     :plan(file) => print_plan(file)
+    :map(file, options) => draw_map(file, options)
   }
 }
 

@@ -1,5 +1,5 @@
 // These tests run the real main on a simulated machine.
-import server/scenarios { CommandResult, run_command }
+import server/scenarios { CommandResult, read_file, run_command }
 
 const small_basin = """
   \{"name": "Pilot", "weeks": 8, "fouling_rate": 10, "crews_per_week": 1,
@@ -75,5 +75,44 @@ test "a file that's missing or wrong exits with 2" with scenarios {
       exit_code: 2,
       stderr: "fouling-map: basin.json: grid row 2 is 5 wide, but row 1 is 6\n",
     }
+  })
+}
+
+test "map prints the picture, or saves the same one" with scenarios {
+  with_basin(small_basin, () => {
+    printed = run_command("map basin.json --week 4")
+    expect printed.exit_code == 0 and printed.stdout.starts_with("<svg ")
+    expect printed.stdout.contains("With the planned cleanings. No zone falls below")
+    expect printed.stdout.contains(`<text class="tag drained"`)
+    expect run_command("map basin.json -w 4 -o map.svg") == CommandResult {}
+    expect read_file("map.svg") == printed.stdout
+  })
+}
+
+test "with --no-cleaning, the map shows the zone below its threshold" with scenarios {
+  with_basin(small_basin, () => {
+    picture = run_command("map basin.json --week 4 --no-cleaning").stdout
+    expect picture.contains("If nothing is cleaned.")
+      and picture.contains(`<text class="tag below"`)
+    expect not picture.contains(`<text class="tag drained"`)
+  })
+}
+
+test "map refuses a week that isn't forecast, and won't overwrite the basin" with scenarios {
+  with_basin(small_basin, () => {
+    expect run_command("map basin.json -w 8").exit_code == 0
+    expect run_command("map basin.json -w -1").exit_code == 2
+    expect run_command("map basin.json -w 9") == CommandResult {
+      exit_code: 2,
+      stderr: "fouling-map: --week is 9, but the last week is 8\n",
+    }
+
+    expect run_command("map basin.json -w 1 -o ./basin.json") == CommandResult {
+      exit_code: 2,
+      stderr: "fouling-map: --out would overwrite the basin file\n",
+    }
+
+    expect read_file("basin.json") == small_basin
+    expect run_command("map basin.json -w 1 -o missing/map.svg").exit_code == 3
   })
 }

@@ -4,7 +4,7 @@ import ./forecast { Need }
 import ./roster { Roster }
 import ./search
 
-// The steps that all the searches for one plan may take together, which is a few seconds' work.
+// The steps that all the searches for one plan may take together, which is a second or two of work.
 pub const search_budget = 500_000_000
 
 pub data Proposal {

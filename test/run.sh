@@ -22,6 +22,9 @@ expect_text() {
 expect_exit 0 "$PROGRAM" plan "$example"
 expect_text out 'No zone falls below its threshold.'
 
+expect_exit 0 "$PROGRAM" map "$example" --week 16 --out map.svg
+python3 -c 'import xml.dom.minidom as dom; assert len(dom.parse("map.svg").getElementsByTagName("circle")) == 960'
+
 expect_exit 2 "$PROGRAM" plan missing
 expect_text err 'no such file or folder'
 

@@ -1,0 +1,149 @@
+// Draws the transfer loss in one week as an SVG picture.
+import markup
+import unicode
+import ./basin { Basin, Grid, percent }
+import ./forecast { Forecast }
+import ./fouling { Diffuser }
+import ./palette
+import ./plan { Plan }
+
+const style: Html = embed "map-style.html"
+
+// These are in pixels.
+const page_width = 1080
+const margin = 36
+const content_width = page_width - 2 * margin
+const grid_top = 92
+const tallest_grid = 720.0
+const largest_cell = 64.0
+const legend_height = 84
+
+// The cases are the style sheet's classes. Borders are drawn in this order, so alarms are on top.
+table Status | border_width: F64 {
+  working    | 2.0
+  drained    | 4.0
+  below      | 4.0
+}
+
+// One zone in the week that's drawn.
+data ZoneView { index: Int, status: Status, age: Int }
+
+pub fn draw(site: Basin, zones: [Forecast], planned: Plan, week: Int, caption: Str) -> Text {
+  require 0 <= week <= site.last_week()
+
+  grid = site.grid
+  views = List.filled_by(zones.size, index => view(site, planned, index, week))
+  cell =
+    min(min(F64(content_width) / F64(grid.columns), tallest_grid / F64(grid.rows)), largest_cell)
+  left = (F64(page_width) - cell * F64(grid.columns)) / 2.0
+  legend_top = grid_top + ((cell * F64(grid.rows)).ceil().to_int() else panic("it fits the page"))
+  height = legend_top + legend_height
+
+  discs = views.map(each => diffusers(zones[each.index], each.age))
+  borders = views
+    .sorted_by(each => Int(each.status))
+    .map(each => border(grid, zones[each.index], each, cell))
+  tags = views.map(each => tag(site, zones[each.index].diffusers[0], each, cell))
+  title = "{site.name}: oxygen transfer loss {if week == 0 { "today" } else { "in week {week}" }}"
+  page: Html = """
+    <svg xmlns="http://www.w3.org/2000/svg" width="{page_width}" height="{height}" viewBox="0 0 {page_width} {height}">
+    <title>{title}</title>
+    {style}<rect width="100%" height="100%" fill="#fff"/>
+    <text class="title" x="{margin}" y="44">{title}</text>
+    <text x="{margin}" y="68">{caption}</text>
+    <g transform="translate({left.to_fixed(1)} {grid_top})">
+    <g transform="scale({cell})">
+    <rect class="floor" width="{grid.columns}" height="{grid.rows}"/>
+    {discs}{borders}</g>
+    {tags}</g>
+    <g transform="translate({margin} {legend_top})">{legend()}</g>
+    </svg>
+
+    """
+  page.xml()
+}
+
+fn view(site: Basin, planned: Plan, index: Int, week: Int) -> ZoneView {
+  outcome = planned.outcomes[index]
+  status: Status = if planned.roster.drained[week].has(index) {
+    :drained
+  } else if outcome.transfers[week] < site.zones[index].threshold {
+    :below
+  } else {
+    :working
+  }
+
+  age = plan.age_in(week, planned.roster, index, outcome.need.last_cleaned)
+  ZoneView { index, status, age }
+}
+
+// Draws in units of one cell. Pointing at a diffuser shows its exact loss.
+fn diffusers(zone: Forecast, age: Int) -> Html {
+  dose = fouling.dose_after(zone.rate, age)
+  var discs: Html = ""
+  for diffuser in zone.diffusers {
+    loss = diffuser.loss(dose)
+    discs.add("""
+      <circle class="diffuser" cx="{diffuser.column}.5" cy="{diffuser.row}.5" r=".47" fill="{palette.of_loss(loss)}"><title>{percent(loss)}</title></circle>
+
+      """)
+  }
+
+  discs
+}
+
+// Draws each side of a cell that has this zone on just one side of it, in units of one cell.
+fn border(grid: Grid, zone: Forecast, shown: ZoneView, cell: F64) -> Html {
+  var path = ""
+  for Diffuser { row, column, .. } in zone.diffusers {
+    if grid.zone_at(row - 1, column) != shown.index { path.add("M{column} {row}h1") }
+    if grid.zone_at(row + 1, column) != shown.index { path.add("M{column} {row + 1}h1") }
+    if grid.zone_at(row, column - 1) != shown.index { path.add("M{column} {row}v1") }
+    if grid.zone_at(row, column + 1) != shown.index { path.add("M{column + 1} {row}v1") }
+  }
+
+  width = min(shown.status.border_width / cell, 0.5)
+  """
+    <path class="border {shown.status.name}" stroke-width="{width.to_fixed(3)}" d="{path}"/>
+
+    """
+}
+
+// Names a zone on its first row of diffusers, or gives its symbol if the name doesn't fit there.
+fn tag(site: Basin, first: Diffuser, shown: ZoneView, cell: F64) -> Html {
+  var run = 1
+  while site.grid.zone_at(first.row, first.column + run) == shown.index { run += 1 }
+
+  zone = site.zones[shown.index]
+  wordings: List<Text> = [zone.name, "{zone.symbol}"]
+  label = wordings.first_where(each => F64(tag_width(each)) <= F64(run) * cell) else return ""
+  x = (F64(first.column) * cell + 6.0).to_fixed(1)
+  y = (F64(first.row) * cell + 16.0).to_fixed(1)
+  """
+    <text class="tag {shown.status.name}" x="{x}" y="{y}">{label}</text>
+
+    """
+}
+
+// An estimate, since the font is the viewer's.
+fn tag_width(label: Str) -> Int { 8 * unicode.display_width(label) + 8 }
+
+fn legend() -> Html {
+  stops: List<Html> = palette.stops.map(((loss, color)) => {
+    "<stop offset=\"{percent(loss)}\" stop-color=\"{color}\"/>"
+  })
+
+  ticks: List<Html> = List.filled_by(6, at => {
+    "<text class=\"note\" x=\"{at * 80}\" y=\"66\" text-anchor=\"middle\">{at * 20}%</text>"
+  })
+
+  """
+    <linearGradient id="loss">{stops}</linearGradient>
+    <text class="note" y="30">Transfer lost by each diffuser</text>
+    <rect y="37" width="400" height="14" fill="url(#loss)"/>{ticks}
+    <path class="border drained" stroke-width="3" d="M480 37h22v14h-22z"/>
+    <text class="note" x="512" y="48">Drained and cleaned this week</text>
+    <path class="border below" stroke-width="3" d="M740 37h22v14h-22z"/>
+    <text class="note" x="772" y="48">Below its threshold</text>
+    """
+}

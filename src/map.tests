@@ -1,0 +1,45 @@
+const sample = """
+  \{"name": "R&D <1>", "weeks": 12, "fouling_rate": 10, "crews_per_week": 1, "grid": ["AAB", ".AB"],
+   "zones": [\{"symbol": "A", "name": "<In>", "threshold": 80, "weeks_since_cleaning": 1},
+             \{"symbol": "B", "name": "The far outlet", "threshold": 70}]}
+  """
+
+fn sample_map(week: Int) -> Text {
+  site = basin.parse(sample) catch e { panic("the sample is valid") }
+  zones = forecast.of_each_zone(site)
+  draw(site, zones, plan.make(zones, site.crews), week, "")
+}
+
+// Reads the loss that the picture gives for a diffuser, and checks that it has that loss's color.
+fn drawn_loss(picture: Str, row: Int, column: Int) -> Int? {
+  disc = try picture.lines().first_where(line => line.contains("cx=\"{column}.5\" cy=\"{row}.5\""))
+  shown = (try disc.cut_text("<title>").1).cut('%').0
+  loss = try shown.replace(".", "").to_int()
+  if disc.contains("fill=\"{palette.of_loss(loss)}\"") { loss } else { none }
+}
+
+test "in every week, the diffusers that are drawn add up to the plan's transfers" {
+  site = basin.parse(sample)
+  planned = plan.make(forecast.of_each_zone(site), site.crews)
+  expect planned.roster.drained.count(drained => not drained.is_empty()) > 2
+  for week in 0..=12 {
+    picture = sample_map(week)
+    expect picture.count("<circle") == 5 and drawn_loss(picture, 1, 0) is none
+    places: List<List<(Int, Int)>> = [[(0, 0), (0, 1), (1, 1)], [(0, 2), (1, 2)]]
+    for zone, cells in places {
+      losses = cells.filter_map(((row, column)) => drawn_loss(picture, row, column))
+      expect losses.size == cells.size
+      expect 1000 - losses.sum().ceil_div(cells.size) == planned.outcomes[zone].transfers[week]
+    }
+  }
+}
+
+test "a border goes around its zone, and not through it" {
+  expect sample_map(0).contains(`d="M2 0h1M2 0v1M3 0v1M2 2h1M2 1v1M3 1v1"`)
+}
+
+test "names are escaped, and one that doesn't fit gives way to its symbol" {
+  picture = sample_map(0)
+  expect picture.contains("<title>R&amp;D &lt;1&gt;: oxygen transfer loss today</title>")
+  expect picture.contains(`y="16.0">&lt;In&gt;</text>`) and picture.contains(`y="16.0">B</text>`)
+}
