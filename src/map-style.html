@@ -10,5 +10,13 @@
   .tag { font-size: 13px; font-weight: bold; pointer-events: none }
   .tag { stroke: #fff; stroke-width: 3.5; stroke-linejoin: round; paint-order: stroke }
   text.drained { fill: #1668c9 }
-  text.below { fill: #c81e3c }
+  text.below, tspan.below { fill: #c81e3c }
+  .tick { text-anchor: middle }
+  .panel { fill: #f0f4f6 }
+  .transfer { fill: none; stroke: #1c2b33; stroke-width: 1.5; stroke-linejoin: round }
+  .threshold { stroke: #c81e3c; stroke-dasharray: 4 4 }
+  .mark { stroke-linecap: round }
+  .mark.drained { stroke: #1668c9; stroke-width: 9 }
+  .mark.below { stroke: #c81e3c; stroke-width: 6 }
+  .now { stroke: #e8a317; stroke-opacity: 0.4; stroke-width: 6 }
 </style>

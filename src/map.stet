@@ -6,6 +6,7 @@ import ./forecast { Forecast }
 import ./fouling { Diffuser }
 import ./palette
 import ./plan { Plan }
+import ./timeline
 
 const style: Html = embed "map-style.html"
 
@@ -37,7 +38,8 @@ pub fn draw(site: Basin, zones: [Forecast], planned: Plan, week: Int, caption: S
     min(min(F64(content_width) / F64(grid.columns), tallest_grid / F64(grid.rows)), largest_cell)
   left = (F64(page_width) - cell * F64(grid.columns)) / 2.0
   legend_top = grid_top + ((cell * F64(grid.rows)).ceil().to_int() else panic("it fits the page"))
-  height = legend_top + legend_height
+  timeline_top = legend_top + legend_height
+  height = timeline_top + timeline.height(site) + margin
 
   discs = views.map(each => diffusers(zones[each.index], each.age))
   borders = views
@@ -57,6 +59,7 @@ pub fn draw(site: Basin, zones: [Forecast], planned: Plan, week: Int, caption: S
     {discs}{borders}</g>
     {tags}</g>
     <g transform="translate({margin} {legend_top})">{legend()}</g>
+    <g transform="translate({margin} {timeline_top})">{timeline.draw(site, planned, week)}</g>
     </svg>
 
     """
@@ -134,7 +137,7 @@ fn legend() -> Html {
   })
 
   ticks: List<Html> = List.filled_by(6, at => {
-    "<text class=\"note\" x=\"{at * 80}\" y=\"66\" text-anchor=\"middle\">{at * 20}%</text>"
+    "<text class=\"note tick\" x=\"{at * 80}\" y=\"66\">{at * 20}%</text>"
   })
 
   """
@@ -142,7 +145,7 @@ fn legend() -> Html {
     <text class="note" y="30">Transfer lost by each diffuser</text>
     <rect y="37" width="400" height="14" fill="url(#loss)"/>{ticks}
     <path class="border drained" stroke-width="3" d="M480 37h22v14h-22z"/>
-    <text class="note" x="512" y="48">Drained and cleaned this week</text>
+    <text class="note" x="512" y="48">Drained and cleaned</text>
     <path class="border below" stroke-width="3" d="M740 37h22v14h-22z"/>
     <text class="note" x="772" y="48">Below its threshold</text>
     """

@@ -16,6 +16,8 @@ pub data Outcome {
   is_unsavable: Bool,
 }
 
+pub fn Outcome.lowest(self) -> Tenths { @transfers.min() else panic("every plan has week 0") }
+
 // The weeks since the zone was last cleaned, by the roster or before it began.
 pub fn age_in(week: Int, roster: Roster, zone: Int, last_cleaned: Int) -> Int {
   week - (roster.last_cleaning(zone, week) else last_cleaned)

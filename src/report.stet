@@ -91,9 +91,9 @@ fn zones(site: Basin, planned: Plan) -> Text {
       zone.name,
       percent(zone.threshold),
       percent(outcome.transfers[0]),
-      percent(outcome.transfers.min() else panic("every plan has week 0")),
+      percent(outcome.lowest()),
       if due <= 0 { "overdue" } else if due > site.last_week() { "-" } else { "week {due}" },
-      "{planned.roster.drained.count(drained => drained.has(index))}",
+      "{planned.roster.cleanings_of(index).size}",
     ])
   }
 

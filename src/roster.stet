@@ -29,6 +29,10 @@ pub fn Roster.last_cleaning(self, zone: Int, week: Int) -> Int? {
   @drained[..week + 1].find_last_where(zones => zones.has(zone))
 }
 
+pub fn Roster.cleanings_of(self, zone: Int) -> List<Int> {
+  List.filled_by(@drained.size, week => week).filter(week => @drained[week].has(zone))
+}
+
 // Books the zone in the latest week from `first` to `last` that has an idle crew, and returns that
 // week. If none has, nothing changes.
 pub fn Roster.book_latest(edit self, zone: Int, first: Int, last: Int) -> ignorable Int? {

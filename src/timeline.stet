@@ -1,0 +1,87 @@
+// Draws a row for each zone, with its transfer through all the weeks, to go under the map.
+import markup
+import unicode
+import ./basin { Basin, Tenths, Zone, percent }
+import ./plan { Outcome, Plan }
+
+// These are in pixels.
+const header_height = 34
+const row_height = 50
+const chart_left = 290
+const chart_width = 712
+const chart_top = 9  // From the top of its row.
+const chart_height = 32
+
+const longest_name = 30  // In characters, so that it ends before the chart.
+const most_ticks = 13
+
+pub fn height(site: Basin) -> Int { header_height + row_height * site.zones.size }
+
+pub fn draw(site: Basin, planned: Plan, week: Int) -> Html {
+  last_week = site.last_week()
+  var drawing: Html = "<text class=\"note\" y=\"24\">Each zone's transfer, week by week</text>"
+  for tick in 0..=last_week by last_week.ceil_div(most_ticks) {
+    drawing.add("<text class=\"note tick\" x=\"{x_of(tick, last_week)}\" y=\"24\">{tick}</text>")
+  }
+
+  for index, zone in site.zones {
+    outcome = planned.outcomes[index]
+    cleanings = planned.roster.cleanings_of(index)
+    drawing.add("""
+
+      <g transform="translate(0 {header_height + row_height * index})">{labels(zone, outcome, week)}{chart(zone, outcome, cleanings)}</g>
+      """)
+  }
+
+  drawing.add(
+    "<path class=\"now\" d=\"M{x_of(week, last_week)} {header_height - 4}V{height(site)}\"/>"
+  )
+  drawing
+}
+
+fn labels(zone: Zone, outcome: Outcome, week: Int) -> Html {
+  transfer = outcome.transfers[week]
+  class = if transfer < zone.threshold { "note below" } else { "note" }
+  warning: Html = if outcome.is_unsavable {
+    "<tspan class=\"below\">, unsavable</tspan>"
+  } else {
+    ""
+  }
+
+  """
+    <text y="21"><tspan font-weight="bold">{zone.symbol}</tspan><tspan x="22">{unicode.truncate(zone.name, longest_name)}</tspan></text>
+    <text class="{class}" x="22" y="38">{percent(transfer)} this week, needs {percent(zone.threshold)}{warning}</text>
+    """
+}
+
+// Each chart runs from 100% down to the zone's threshold, or to its lowest transfer if that's less.
+fn chart(zone: Zone, outcome: Outcome, cleanings: [Int]) -> Html {
+  last_week = outcome.transfers.size - 1
+  bottom = min(outcome.lowest(), zone.threshold)
+  var points = List<Text>(), marks: Html = ""
+  for week, transfer in outcome.transfers {
+    x = x_of(week, last_week)
+    y = y_of(transfer, bottom)
+    points.push("{x},{y}")
+    if transfer < zone.threshold { marks.add("<path class=\"mark below\" d=\"M{x} {y}h0\"/>") }
+  }
+
+  for week in cleanings {
+    marks.add("<path class=\"mark drained\" d=\"M{x_of(week, last_week)} {chart_top}h0\"/>")
+  }
+
+  """
+    <rect class="panel" x="{chart_left - 6}" y="3" width="{chart_width + 12}" height="{row_height - 6}"/>
+    <path class="threshold" d="M{chart_left} {y_of(zone.threshold, bottom)}h{chart_width}"/>
+    <polyline class="transfer" points="{points.join(" ")}"/>{marks}
+    """
+}
+
+fn x_of(week: Int, last_week: Int) -> Text {
+  (F64(chart_left) + F64(chart_width * week) / F64(last_week)).to_fixed(1)
+}
+
+fn y_of(transfer: Tenths, bottom: Tenths) -> Text {
+  depth = if bottom == 1000 { 0.0 } else { F64(1000 - transfer) / F64(1000 - bottom) }
+  (F64(chart_top) + F64(chart_height) * depth).to_fixed(1)
+}

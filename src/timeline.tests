@@ -1,0 +1,29 @@
+import ./forecast { Need }
+
+const zone = Zone { symbol: 'A', name: "Inlet", threshold: 900, weeks_since_cleaning: 0 }
+
+const lapsed = Outcome {
+  need: Need { last_cleaned: 0, lifetime: 2 },
+  transfers: [1000, 900, 800, 1000, 900],
+  is_unsavable: true,
+}
+
+test "a chart shows the transfer, the threshold, each cleaning and each week below" {
+  drawn = chart(zone, lapsed, [3]).into_text()
+  expect drawn.contains(`points="290.0,9.0 468.0,25.0 646.0,41.0 824.0,9.0 1002.0,25.0"`)
+  expect drawn.contains(`class="threshold" d="M290 25.0h712"`)
+  expect drawn.contains(`class="mark drained" d="M824.0 9h0"`)
+  expect drawn.contains(`class="mark below" d="M646.0 41.0h0"`) and drawn.count("mark") == 2
+}
+
+test "a zone that has to stay at 100%, and does, is a flat line" {
+  perfect = Outcome { ..lapsed, transfers: [1000, 1000], is_unsavable: false }
+  expect chart(Zone { ..zone, threshold: 1000 }, perfect, [])
+    .text()
+    .contains("290.0,9.0 1002.0,9.0")
+}
+
+test "the labels give the chosen week's transfer, and say if the zone is unsavable" {
+  drawn = labels(zone, lapsed, 2).into_text()
+  expect drawn.contains("80.0% this week, needs 90.0%") and drawn.contains("unsavable")
+}
