@@ -20,11 +20,60 @@ pub fn Outcome.lowest(self) -> Tenths { @transfers.min() else panic("every plan 
 
 // The weeks since the zone was last cleaned, by the roster or before it began.
 pub fn age_in(week: Int, roster: Roster, zone: Int, last_cleaned: Int) -> Int {
+  require 0 <= week < roster.crews.size and last_cleaned <= 0
+  claim result >= 0
+  claim week - result == last_cleaned
+    or (result <= week and roster.drained[week - result].has(zone))
+  claim every later in 0..=week {
+    if later > week - result { not roster.drained[later].has(zone) }
+  }
+
   week - (roster.last_cleaning(zone, week) else last_cleaned)
+}
+
+// The outcome has the zone's transfer in each week of this roster, and the right verdict on them.
+spec fn is_true_of(outcome: Outcome, roster: Roster, zone: Int, fouled: Forecast) -> Bool {
+  outcome.transfers.size == roster.crews.size
+    and every week in 0..roster.crews.size {
+      outcome.transfers[week]
+        == fouled.transfer(age_in(week, roster, zone, -fouled.weeks_since_cleaning))
+    }
+    and outcome.is_unsavable == outcome.transfers.any(transfer => transfer < fouled.threshold)
 }
 
 pub fn make(zones: [Forecast], crews: [Size], search_budget: Int = triage.search_budget) -> Plan {
   require crews.size > 0
+  claim result.outcomes.size == zones.size and result.roster.crews == crews
+
+  // No week holds more cleanings than the crews available.
+  claim every week in 0..crews.size { result.roster.drained[week].size <= crews[week] }
+
+  // A zone is cleaned in or before the week that it would fall below its threshold, or is reported.
+  claim every zone in 0..zones.size {
+    every week in 0..crews.size {
+      if zones[zone].transfer(zones[zone].weeks_since_cleaning + week) < zones[zone].threshold {
+        result.outcomes[zone].is_unsavable
+          or any earlier in 0..=week { result.roster.drained[earlier].has(zone) }
+      }
+    }
+  }
+
+  // Counting the cleanings, a zone is reported exactly if it's below its threshold in some week.
+  claim every zone in 0..zones.size {
+    is_true_of(result.outcomes[zone], result.roster, zone, zones[zone])
+  }
+
+  // A zone is never below its threshold if an idle crew could have prevented that.
+  claim every zone in 0..zones.size {
+    every week in 1..crews.size {
+      if result.outcomes[zone].transfers[week] < zones[zone].threshold {
+        every earlier in 1..=week {
+          zones[zone].transfer(week - earlier) < zones[zone].threshold
+            or not result.roster.has_idle_crew(earlier)
+        }
+      }
+    }
+  }
 
   needs = zones.map(zone => zone.need(crews.size - 1))
   proposal = triage.propose(needs, crews, search_budget)
@@ -36,6 +85,10 @@ pub fn make(zones: [Forecast], crews: [Size], search_budget: Int = triage.search
 }
 
 fn predict(roster: Roster, zone: Int, fouled: Forecast, need: Need) -> Outcome {
+  claim if need.last_cleaned == -fouled.weeks_since_cleaning {
+    is_true_of(result, roster, zone, fouled)
+  }
+
   transfers = List.filled_by(
     roster.crews.size,
     week => fouled.transfer(age_in(week, roster, zone, need.last_cleaned)),
@@ -44,20 +97,66 @@ fn predict(roster: Roster, zone: Int, fouled: Forecast, need: Need) -> Outcome {
   Outcome { need, transfers, is_unsavable: transfers.any(transfer => transfer < fouled.threshold) }
 }
 
+// In this week the zone is within its lifetime, or no crew was idle in time to see to that.
+spec fn is_looked_after(roster: Roster, zone: Int, need: Need, week: Int) -> Bool {
+  week < need.last_cleaned + need.lifetime
+    or (any recent in 0..roster.drained.size {
+      week - need.lifetime < recent <= week and roster.drained[recent].has(zone)
+    })
+    or every recent in 1..roster.drained.size {
+      if week - need.lifetime < recent <= week { not roster.has_idle_crew(recent) }
+    }
+}
+
 // Gives idle crews to the zones that would be below their thresholds. The zone that has been below
 // for longest goes first, so that they take turns.
 fn fill_gaps(edit roster: Roster, needs: [Need]) {
+  claim roster.crews == old roster.crews
+  claim every zone in 0..needs.size {
+    every week in 1..roster.crews.size { is_looked_after(roster, zone, needs[zone], week) }
+  }
+
   for week in 1..roster.crews.size {
-    for zone in most_overdue_first(roster, needs, week) {
-      need = needs[zone]
-      if age_in(week, roster, zone, need.last_cleaned) >= need.lifetime {
-        roster.book_latest(zone, max(week - need.lifetime + 1, 1), week)
+    invariant roster.crews == old roster.crews
+    invariant every zone in 0..needs.size {
+      every past in 1..week { is_looked_after(roster, zone, needs[zone], past) }
+    }
+
+    queue = most_overdue_first(roster, needs, week)
+    for at, zone in queue {
+      invariant roster.crews == old roster.crews
+      invariant every other in 0..needs.size {
+        every past in 1..week { is_looked_after(roster, other, needs[other], past) }
       }
+
+      invariant every other in queue[..at] { is_looked_after(roster, other, needs[other], week) }
+
+      look_after(edit roster, zone, needs[zone], week)
     }
   }
 }
 
+// Books a cleaning if the zone would be below its threshold in this week, and a crew can prevent
+// it.
+fn look_after(edit roster: Roster, zone: Int, need: Need, week: Int) {
+  require 1 <= week < roster.crews.size
+  claim roster.crews == old roster.crews
+  claim is_looked_after(roster, zone, need, week)
+  claim every other: Int, other_need: Need, other_week: Int {
+    if is_looked_after(old roster, other, other_need, other_week) {
+      is_looked_after(roster, other, other_need, other_week)
+    }
+  }
+
+  if age_in(week, roster, zone, need.last_cleaned) >= need.lifetime {
+    roster.book_latest(zone, max(week - need.lifetime + 1, 1), week)
+  }
+}
+
 fn most_overdue_first(roster: Roster, needs: [Need], week: Int) -> List<Int> {
+  claim every zone in 0..needs.size { result.has(zone) }
+  claim every zone in result { 0 <= zone < needs.size }
+
   weeks_left = List.filled_by(
     needs.size,
     zone => needs[zone].lifetime - age_in(week, roster, zone, needs[zone].last_cleaned),

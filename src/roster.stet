@@ -43,6 +43,13 @@ pub fn Roster.book_latest(edit self, zone: Int, first: Int, last: Int) -> ignora
     none => every week in first..=last { not @has_idle_crew(week) }
   }
 
+  // Nothing that was booked is lost, and no crew is freed.
+  claim every week in 0..@crews.size {
+    every other in (old @drained)[week] { @drained[week].has(other) }
+  }
+
+  claim every week in 0..@crews.size { @drained[week].size >= (old @drained)[week].size }
+
   for week in reverse first..last + 1 {
     if @has_idle_crew(week) {
       @drained[week].add(zone)

@@ -15,6 +15,8 @@ pub data Proposal {
 type Attempt = booked(Roster) | impossible | out_of_budget
 
 pub fn propose(needs: [Need], crews: [Size], budget: Int) -> Proposal {
+  claim result.roster.crews == crews
+
   candidates = cheapest_first(needs, crews.size - 1)
   share = budget / (candidates.size + 1)
   if attempt(candidates, needs, crews, share) is :booked(complete) {
@@ -23,6 +25,8 @@ pub fn propose(needs: [Need], crews: [Size], budget: Int) -> Proposal {
 
   var chosen = List<Int>(), best = Roster.new(crews), undecided = List<Int>()
   for zone in candidates {
+    invariant best.crews == crews
+
     chosen.push(zone)
     match attempt(chosen, needs, crews, share) {
       :booked(larger) => best = larger
@@ -39,6 +43,8 @@ pub fn propose(needs: [Need], crews: [Size], budget: Int) -> Proposal {
 
 // Tries to keep all of these zones above their thresholds.
 fn attempt(zones: [Int], needs: [Need], crews: [Size], budget: Int) -> Attempt {
+  claim if result is :booked(booked) { booked.crews == crews }
+
   if pack(zones, needs, crews) is some(packed) { return :booked(packed) }
 
   match search.run(zones.map(zone => needs[zone]), crews, budget) {
@@ -60,6 +66,8 @@ fn attempt(zones: [Int], needs: [Need], crews: [Size], budget: Int) -> Attempt {
 // Rebooks the zones until no cleaning can be put off or dropped. That ends, because rebooking never
 // makes a cleaning earlier.
 fn postpone(edit booked: Roster, zones: [Int], needs: [Need]) {
+  claim booked.crews == old booked.crews
+
   loop {
     before = copy booked
     for zone in zones {
@@ -82,6 +90,8 @@ fn cheapest_first(needs: [Need], last_week: Int) -> List<Int> {
 
 // Books the zones one after another. The shortest-lived go first, as they have the least choice.
 fn pack(zones: [Int], needs: [Need], crews: [Size]) -> Roster? {
+  claim if result is some(packed) { packed.crews == crews }
+
   var packed = Roster.new(crews)
   for zone in zones.sorted_by(zone => (needs[zone].lifetime, needs[zone].first_due())) {
     if not book_zone(edit packed, zone, needs[zone]) { return none }
@@ -93,6 +103,8 @@ fn pack(zones: [Int], needs: [Need], crews: [Size]) -> Roster? {
 // Books each of the zone's cleanings as late as it can be. Returns false, and leaves the job half
 // done, if the idle crews can't keep the zone above its threshold.
 fn book_zone(edit booked: Roster, zone: Int, need: Need) -> Bool {
+  claim booked.crews == old booked.crews
+
   var earliest = 1, deadline = need.first_deadline()
   while deadline <= booked.last_week() {
     week = booked.book_latest(zone, earliest, deadline) else return false
