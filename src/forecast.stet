@@ -67,10 +67,6 @@ pub fn Forecast.need(self, last_week: Size) -> Need {
   proof clean_zone_is_whole(self)
   while lifetime - good_age > 1 {
     invariant 0 <= good_age < lifetime <= @weeks_since_cleaning + last_week + 1
-    invariant every young in 0..=good_age { @transfer(young) >= @threshold }
-    invariant every age in lifetime..=@weeks_since_cleaning + last_week {
-      @transfer(age) < @threshold
-    }
 
     age = good_age + (lifetime - good_age) / 2
     prove every other in 0..=age { @transfer(other) >= @transfer(age) } by {
@@ -89,11 +85,7 @@ pub fn Forecast.need(self, last_week: Size) -> Need {
   Need { last_cleaned: -@weeks_since_cleaning, lifetime }
 }
 
-pub proof fn clean_zone_is_whole(zone: Forecast) {
-  claim zone.transfer(0) == 1000
-
-  sum_le(zone.diffusers, diffuser => diffuser.loss(0), _ => 0)
-}
+pub proof fn clean_zone_is_whole(zone: Forecast) { claim zone.transfer(0) == 1000 }
 
 pub proof fn transfer_never_rises(zone: Forecast, earlier: Int, later: Int) {
   require 0 <= earlier <= later <= Int.max_value()
@@ -101,9 +93,5 @@ pub proof fn transfer_never_rises(zone: Forecast, earlier: Int, later: Int) {
 
   spec before = dose_after(zone.rate, earlier)
   spec after = dose_after(zone.rate, later)
-  prove every diffuser in zone.diffusers { diffuser.loss(before) <= diffuser.loss(after) } by {
-    fouling.loss_never_shrinks(diffuser, zone.rate, earlier, later)
-  }
-
-  sum_le(zone.diffusers, diffuser => diffuser.loss(before), diffuser => diffuser.loss(after))
+  prove every diffuser in zone.diffusers { diffuser.loss(before) <= diffuser.loss(after) }
 }

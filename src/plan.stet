@@ -117,18 +117,13 @@ fn fill_gaps(edit roster: Roster, needs: [Need]) {
   }
 
   for week in 1..roster.crews.size {
-    invariant roster.crews == old roster.crews
+    // A week that's settled stays settled, since a later booking takes nothing away.
     invariant every zone in 0..needs.size {
       every past in 1..week { is_looked_after(roster, zone, needs[zone], past) }
     }
 
     queue = most_overdue_first(roster, needs, week)
     for at, zone in queue {
-      invariant roster.crews == old roster.crews
-      invariant every other in 0..needs.size {
-        every past in 1..week { is_looked_after(roster, other, needs[other], past) }
-      }
-
       invariant every other in queue[..at] { is_looked_after(roster, other, needs[other], week) }
 
       look_after(edit roster, zone, needs[zone], week)

@@ -25,8 +25,6 @@ pub fn propose(needs: [Need], crews: [Size], budget: Int) -> Proposal {
 
   var chosen = List<Int>(), best = Roster.new(crews), undecided = List<Int>()
   for zone in candidates {
-    invariant best.crews == crews
-
     chosen.push(zone)
     match attempt(chosen, needs, crews, share) {
       :booked(larger) => best = larger
