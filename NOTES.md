@@ -13,3 +13,15 @@
 4. Transfer loss is a whole tenth of a percent from 0 to 1000, and it never shrinks without a cleaning.
 5. Each diffuser belongs to exactly one zone.
 6. The same basin file always gives the same plan and the same map, and the two agree.
+
+## Other rules
+- A zone that's exactly at its threshold isn't below it. Its transfer is rounded down to a tenth, so rounding never hides a shortfall.
+- Zones are drained as late and as seldom as the other cleanings allow. Nothing after the last week is planned for.
+- Of two zones that need as many cleanings, the one that's listed first is saved first. The plan doesn't promise the largest possible number of saved zones.
+- A zone that's already below its threshold today is unsavable, and waits behind the zones that can still be saved.
+- Unsavable zones get the crews that are left over, longest overdue first. So one may be drained two weeks running, or never.
+- A cleaned zone fouls again in the same pattern. Cleaning one zone doesn't slow the colonies in its neighbors.
+- Ahead of a colony, a diffuser fouls at 15% of the rate. Each diffuser is up to 30% faster or slower than the typical one. There's one spot for each 70 diffusers, rounded up.
+- A basin file is refused if it has an unknown field, a zone with no diffusers, two zones with one name or symbol, or a crew change that's repeated or after the last week.
+- `map` refuses a week after the last one, and won't save over the basin file.
+- Nothing limits the size of a basin or the number of weeks, apart from memory.

@@ -1,3 +1,55 @@
 # Diffuser Fouling Map
 
-A command that forecasts how the diffusers of a wastewater aeration basin foul, and plans their cleaning. `examples/north-basin.json` shows how a basin is described.
+A command that forecasts how the diffusers of a wastewater aeration basin foul, draws their loss of oxygen transfer as SVG, and plans which zone to drain in which week so that none falls below its threshold.
+
+    stet release -o out/fouling-map
+    out/fouling-map plan examples/north-basin.json
+    out/fouling-map map examples/north-basin.json --week 16 --out out/week-16.svg
+    out/fouling-map map examples/north-basin.json --week 16 --no-cleaning > out/neglected.svg
+
+`plan` lists the cleanings. If the crews can't keep up, it warns you, and names each unsavable zone with the weeks in which it's below its threshold. `map` colors each diffuser by its loss, and charts each zone's transfer below that. Week 0 is today, and crews start in week 1.
+
+The exit code is 0 when a plan or a map was made, even with a warning, 2 for a mistake in the options or the basin file, and 3 if the output couldn't be written.
+
+## The basin file
+```json
+{
+  "fouling_rate": 10,
+  "crews_per_week": 1,
+  "zones": [
+    { "symbol": "A", "name": "Inlet", "threshold": 80, "weeks_since_cleaning": 2 },
+    { "symbol": "B", "name": "Outlet", "threshold": 72.5 }
+  ],
+  "grid": ["AAABBB", "AAABB."]
+}
+```
+
+| Field | Meaning |
+|-|-|
+| `grid` | Rows of equal width. Each character is a diffuser, written as its zone's `symbol`, or a `.` for bare floor. |
+| `threshold` | The lowest transfer that the zone may have, as a percent of clean, to one decimal place. A zone's transfer is the mean of its diffusers'. |
+| `weeks_since_cleaning` | How long the zone has been fouling already. The default is 0. |
+| `fouling_rate` | The percent of its transfer that a typical diffuser loses each week once a colony has reached it, to two decimal places. Colonies also spread faster at a higher rate. |
+| `crews_per_week` | How many zones can be cleaned in one week. |
+| `crew_changes` | Optional weeks with another number of crews, as in `[{ "week": 13, "crews": 0 }]`. |
+| `weeks` | How far ahead to look. The default is 26. |
+| `seed` | Chooses where the colonies start and how they spread. The default is 0. |
+| `name` | An optional title. |
+
+The pattern is generated, and not measured. Try several seeds to see how much a plan depends on it.
+
+## What's proved, and what's only tested
+Proved, for any zones and crews for which a plan is made:
+- Every zone is cleaned in or before the week it would first fall below its threshold, or is marked unsavable.
+- A zone is marked unsavable exactly if its predicted transfer, counting its cleanings, is below its threshold in some week.
+- No week holds more cleanings than it has crews.
+- From week 1 on, a zone is never below its threshold if a crew that the plan leaves idle could have prevented it.
+- Loss never shrinks without a cleaning, and is 0 after one.
+
+Checked at run time, by its type: a loss is a whole tenth of a percent from 0 to 1000.
+
+Only tested:
+- Reading the basin file, and that each diffuser ends up in exactly one zone.
+- How much a diffuser loses at a given rate, and that colonies spread from their spots, in patches.
+- That the printed plan and the map show what was planned.
+- That no rearrangement would save an unsavable zone along with those that are saved, and that no saved zone is drained needlessly. Both are checked on small basins, the first against trying every roster. The search has a budget, which a tight schedule can use up, and then the plan says "A better plan wasn't ruled out" beside the zone.

@@ -78,7 +78,7 @@ test "a zone is only unsavable if no roster saves it along with the zones that a
   }
 }
 
-test "no zone is drained when it could do without" {
+test "no saved zone is drained when it could do without" {
   for seed in 0..1000 {
     world = tight_world(seed)
     made =
