@@ -69,7 +69,7 @@ pub fn make(zones: [Forecast], crews: [Size], search_budget: Int = triage.search
       if result.outcomes[zone].transfers[week] < zones[zone].threshold {
         every earlier in 1..=week {
           zones[zone].transfer(week - earlier) < zones[zone].threshold
-            or not result.roster.has_idle_crew(earlier)
+            or result.roster.drained[earlier].size == crews[earlier]
         }
       }
     }
