@@ -20,6 +20,15 @@ test "reads every part of a basin file" {
   }
 }
 
+test "what a file leaves out has the default that README.md gives" {
+  site = parse("""
+    \{"fouling_rate": 1, "crews_per_week": 3, "grid": ["A"],
+     "zones": [\{"symbol": "A", "name": "a", "threshold": 50}]}
+    """)
+  expect site.last_week() == 26 and site.crews[1..].all(crews => crews == 3)
+  expect site.seed == 0 and site.name == "Basin" and site.zones[0].weeks_since_cleaning == 0
+}
+
 test "a row doesn't run on into the next one" {
   grid = parse(sample).grid
   expect grid.zone_at(1, 2) == 1

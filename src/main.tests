@@ -1,5 +1,5 @@
 // These tests run the real main on a simulated machine.
-import server/scenarios { CommandResult, read_file, run_command }
+import server/scenarios { CommandResult, read_file, run_command, write_file }
 
 const small_basin = """
   \{"name": "Pilot", "weeks": 8, "fouling_rate": 10, "crews_per_week": 1,
@@ -64,6 +64,19 @@ test "with no fouling, nothing is drained" with scenarios {
     printed = run_command("plan basin.json").stdout
     expect printed.contains("No zone falls below its threshold.\n\nNo zone is drained.\n")
     expect printed.ends_with("Outlet      70.0%  100.0%  100.0%          -          0\n")
+  })
+}
+
+test "the file's seed chooses the pattern, for the plan and for the map" with scenarios {
+  command = each("plan basin.json", "map basin.json --week 3")
+  with_basin(small_basin, () => {
+    var outputs = List<Text>()
+    for seed in [0, 1, 2, 1] {
+      write_file("basin.json", small_basin.replace(`"weeks"`, "\"seed\": {seed}, \"weeks\""))
+      outputs.push(run_command(command).stdout)
+    }
+
+    expect Set.of(outputs).size == 3 and outputs[1] == outputs[3]
   })
 }
 

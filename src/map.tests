@@ -43,3 +43,23 @@ test "names are escaped, and one that doesn't fit gives way to its symbol" {
   expect picture.contains("<title>R&amp;D &lt;1&gt;: oxygen transfer loss today</title>")
   expect picture.contains(`y="16.0">&lt;In&gt;</text>`) and picture.contains(`y="16.0">B</text>`)
 }
+
+// The outline of a zone that has lost everything, in a week with this many crews.
+fn outline(threshold: Str, crews: Int) -> Text {
+  site = basin.parse("""
+    \{"weeks": 1, "fouling_rate": 10, "crews_per_week": {crews}, "grid": ["A"], "zones": [
+      \{"symbol": "A", "name": "a", "threshold": {threshold}, "weeks_since_cleaning": 999}]}
+    """) catch e {
+    panic("the basin is valid")
+  }
+
+  zones = forecast.of_each_zone(site)
+  picture = draw(site, zones, plan.make(zones, site.crews), 1, "")
+  (picture.cut_text(`<path class="border `).1 else "").cut('"').0
+}
+
+test outline {
+  "0", 0   => "working"  // At its threshold, it isn't below it.
+  "0.1", 0 => "below"
+  "0.1", 1 => "drained"
+}

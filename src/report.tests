@@ -18,3 +18,19 @@ test "the plan says so when a search was cut short" {
   expect unsavable_zones(site, Plan { ..planned, undecided: [1] })
     == "Unsavable: b is below 100.0% in weeks 1-4. A better plan wasn't ruled out.\n"
 }
+
+test "each week shows its own crews, and its zones in the file's order" {
+  site = basin.parse("""
+    \{"weeks": 4, "fouling_rate": 5, "crews_per_week": 2, "grid": ["AB"],
+     "crew_changes": [\{"week": 2, "crews": 0}, \{"week": 3, "crews": 5}, \{"week": 4, "crews": 1}],
+     "zones": [\{"symbol": "B", "name": "b", "threshold": 100},
+               \{"symbol": "A", "name": "a", "threshold": 100}]}
+    """)
+  expect cleanings(site, plan.make(forecast.of_each_zone(site), site.crews)) == """
+    Week  Crews   Drain
+       1  2 of 2  b, a
+       3  2 of 5  b, a
+       4  1 of 1  b
+
+    """
+}
