@@ -13,13 +13,35 @@ pub data Zone { symbol: Char, name: Text, threshold: Tenths, weeks_since_cleanin
 // if it has no diffuser, so a diffuser can't be in two zones, or in none.
 pub data Grid { rows: Size, columns: Size, cells: List<Size?> }
 
-pub data Basin {
-  name: Text,
-  grid: Grid,
-  zones: List<Zone>,
-  crews: List<Size>,  // The crews in each week. Week 0 is today, and has none.
-  fouling_rate: FoulingRate,
-  seed: u64,
+pub type Basin {
+  pub readonly name: Text,
+  pub readonly grid: Grid,
+  pub readonly zones: List<Zone>,
+  pub readonly crews: List<Size>,  // The crews in each week.
+  pub readonly fouling_rate: FoulingRate,
+  pub readonly seed: u64,
+}
+  // Week 0 is today, and has no crew.
+  claim @crews.size >= 2 and @crews[0] == 0
+
+  // Each diffuser is in a zone that the basin has, and each zone has a diffuser.
+  claim @grid.cells.size == @grid.rows * @grid.columns
+  claim every cell in @grid.cells {
+    if cell is some(zone) { zone < @zones.size }
+  }
+  claim every zone in 0..@zones.size {
+    any cell in @grid.cells { cell == zone }
+  }
+
+  // A symbol in the grid, or a name in the plan, can only mean one zone.
+  claim are_distinct(@zones)
+
+spec fn are_distinct(zones: [Zone]) -> Bool {
+  every later in 0..zones.size {
+    every earlier in 0..later {
+      zones[earlier].symbol != zones[later].symbol and zones[earlier].name != zones[later].name
+    }
+  }
 }
 
 pub data Invalid { message: Text }
@@ -64,7 +86,63 @@ data BasinFile is Json {
   grid: List<Text>,
 }
 
+// The zone is the one that this entry describes.
+spec fn is_zone_of(zone: Zone, entry: ZoneEntry) -> Bool {
+  entry.symbol.char_list() == [zone.symbol]
+    and zone.symbol != '.'
+    and zone.name == entry.name
+    and zone.threshold == entry.threshold.units
+    and zone.weeks_since_cleaning == entry.weeks_since_cleaning
+}
+
+// A dot is bare floor, and any other character is a diffuser in the zone that has that symbol.
+spec fn is_cell_of(cell: Size?, symbol: Char, zones: [Zone]) -> Bool {
+  match cell {
+    some(zone) => zone < zones.size and zones[zone].symbol == symbol and symbol != '.'
+    none => symbol == '.'
+  }
+}
+
+spec fn are_cells_of(cells: [Size?], symbols: [Char], zones: [Zone]) -> Bool {
+  cells.size == symbols.size
+    and every at in 0..cells.size { is_cell_of(cells[at], symbols[at], zones) }
+}
+
+spec fn symbols_in(lines: [Text]) -> [Char] { lines.flat_map(line => line.chars.remaining()) }
+
+spec fn is_grid_of(grid: Grid, lines: [Text], zones: [Zone]) -> Bool {
+  grid.rows == lines.size
+    and lines.all(line => line.char_list().size == grid.columns)
+    and are_cells_of(grid.cells, symbols_in(lines), zones)
+}
+
+// Each week after today has the usual crews, unless a change names that week.
+spec fn are_crews_of(crews: [Size], file: BasinFile) -> Bool {
+  crews.size == file.weeks + 1
+    and (every change in file.crew_changes {
+      change.week < crews.size and crews[change.week] == change.crews
+    })
+    and every week in 1..crews.size {
+      crews[week] == file.crews_per_week or any change in file.crew_changes { change.week == week }
+    }
+}
+
+// The basin has everything that the file gives, and nothing else.
+spec fn is_basin_of(site: Basin, file: BasinFile) -> Bool {
+  site.name == file.name
+    and site.fouling_rate == file.fouling_rate
+    and site.seed == file.seed
+    and site.zones.size == file.zones.size
+    and (every at, zone in site.zones { is_zone_of(zone, file.zones[at]) })
+    and is_grid_of(site.grid, file.grid, site.zones)
+    and are_crews_of(site.crews, file)
+}
+
 pub fn parse(source: [u8]) -> Basin {
+  claim if succeeds {
+    json.decode_strict<BasinFile>(source) returns file and is_basin_of(result, file)
+  }
+
   file = json.decode_strict<BasinFile>(source) catch e { fail Invalid { message: "{e}" } }
   zones = read_zones(file.zones)
   Basin {
@@ -78,6 +156,12 @@ pub fn parse(source: [u8]) -> Basin {
 }
 
 fn read_zones(entries: [ZoneEntry]) -> List<Zone> {
+  claim if succeeds {
+    result.size == entries.size
+      and (every at, zone in result { is_zone_of(zone, entries[at]) })
+      and are_distinct(result)
+  }
+
   if entries.is_empty() { fail Invalid { message: "the basin has no zones" } }
 
   var zones = List<Zone>(), symbols = Set<Char>(), names = Set<Text>()
@@ -109,19 +193,50 @@ fn read_symbol(text: Str) -> Char? {
 }
 
 fn read_grid(lines: [Text], zones: [Zone]) -> Grid {
+  claim if succeeds { is_grid_of(result, lines, zones) }
+  claim if succeeds { result.cells.size == result.rows * result.columns }
+  claim if succeeds {
+    every zone in 0..zones.size {
+      any cell in result.cells { cell == zone }
+    }
+  }
+
   first_line = lines.first() else fail Invalid { message: "the grid has no rows" }
   columns = first_line.char_count()
   var zone_of = Map<Char, Size>()
-  for index, zone in zones { zone_of[zone.symbol] = index }
+  for index, zone in zones {
+    invariant every symbol, at in zone_of { at < zones.size and zones[at].symbol == symbol }
+
+    zone_of[zone.symbol] = index
+  }
 
   var cells = List<Size?>(), has_diffuser = List.filled(zones.size, false)
   for row, line in lines {
+    invariant lines[..row].all(done => done.char_list().size == columns)
+    invariant cells.size == row * columns
+    invariant are_cells_of(cells, symbols_in(lines[..row]), zones)
+    invariant every zone in 0..zones.size {
+      if has_diffuser[zone] {
+        any cell in cells { cell == zone }
+      }
+    }
+
     symbols = line.char_list()
     if symbols.size != columns {
       fail Invalid { message: "grid row {row + 1} is {symbols.size} wide, but row 1 is {columns}" }
     }
 
+    spec above = symbols_in(lines[..row])
+    prove symbols_in(lines[..row + 1]) == above + symbols
     for column, symbol in symbols {
+      invariant cells.size == row * columns + column
+      invariant are_cells_of(cells, above + symbols[..column], zones)
+      invariant every zone in 0..zones.size {
+        if has_diffuser[zone] {
+          any cell in cells { cell == zone }
+        }
+      }
+
       if symbol == bare_floor {
         cells.push(none)
         continue
@@ -144,6 +259,8 @@ fn read_grid(lines: [Text], zones: [Zone]) -> Grid {
 }
 
 fn read_crews(file: BasinFile) -> List<Size> {
+  claim if succeeds { are_crews_of(result, file) and result[0] == 0 }
+
   var crews = List.filled(file.weeks, file.crews_per_week), changed = Set<Int>()
   crews.insert(0, 0)
   for change in file.crew_changes {
