@@ -11,7 +11,7 @@ pub data Zone { symbol: Char, name: Text, threshold: Tenths, weeks_since_cleanin
 
 // The floor of the basin, as cells in rows. A cell holds the index of its diffuser's zone, or none
 // if it has no diffuser, so a diffuser can't be in two zones, or in none.
-pub data Grid { rows: Size, columns: Size, cells: List<Size?> }
+pub data Grid { rows: Size, columns: Size, cells: List<Size?> } where cells.size == rows * columns
 
 pub type Basin {
   pub readonly name: Text,
@@ -25,7 +25,6 @@ pub type Basin {
   claim @crews.size >= 2 and @crews[0] == 0
 
   // Each diffuser is in a zone that the basin has, and each zone has a diffuser.
-  claim @grid.cells.size == @grid.rows * @grid.columns
   claim every cell in @grid.cells {
     if cell is some(zone) { zone < @zones.size }
   }
@@ -194,7 +193,6 @@ fn read_symbol(text: Str) -> Char? {
 
 fn read_grid(lines: [Text], zones: [Zone]) -> Grid {
   claim if succeeds { is_grid_of(result, lines, zones) }
-  claim if succeeds { result.cells.size == result.rows * result.columns }
   claim if succeeds {
     every zone in 0..zones.size {
       any cell in result.cells { cell == zone }

@@ -26,9 +26,39 @@ pub fn Need.fewest_cleanings(self, last_week: Int) -> Int {
   if @first_deadline() > last_week { 0 } else { 1 + (last_week - @first_deadline()) / @lifetime }
 }
 
+// There's a forecast for each of the basin's zones, with that zone's own settings and diffusers.
+pub spec fn are_forecasts_of(forecasts: [Forecast], site: Basin) -> Bool {
+  forecasts.size == site.zones.size and every index, zone in site.zones {
+    forecasts[index].threshold == zone.threshold
+      and forecasts[index].weeks_since_cleaning == zone.weeks_since_cleaning
+      and forecasts[index].rate == site.fouling_rate
+      and fouling.are_diffusers_of(forecasts[index].diffusers, site.grid, index)
+  }
+}
+
 pub fn of_each_zone(site: Basin) -> List<Forecast> {
+  claim are_forecasts_of(result, site)
+
+  // The pattern is the one that the basin's seed grows.
+  claim result.map(zone => zone.diffusers) == fouling.grow(site.grid, site.zones.size, site.seed)
+
+  // Each diffuser belongs to exactly one zone.
+  claim every row in 0..site.grid.rows {
+    every column in 0..site.grid.columns {
+      result.sum(zone => fouling.count_at(zone.diffusers, row, column))
+        == if site.grid.zone_at(row, column) is none { 0 } else { 1 }
+    }
+  }
+
   var forecasts = List<Forecast>()
   for index, diffusers in fouling.grow(site.grid, site.zones.size, site.seed) {
+    invariant every row in 0..site.grid.rows {
+      every column in 0..site.grid.columns {
+        forecasts.sum(zone => fouling.count_at(zone.diffusers, row, column))
+          == if site.grid.zone_at(row, column) is some(owner) and owner < index { 1 } else { 0 }
+      }
+    }
+
     zone = site.zones[index]
     forecasts.push(Forecast {
       diffusers,

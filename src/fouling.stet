@@ -42,12 +42,34 @@ pub fn Diffuser.loss(self, dose: Dose) -> Tenths {
   min(growth * @vigor / (100 * 100 * 10), 1000)
 }
 
+pub spec fn count_at(diffusers: [Diffuser], row: Int, column: Int) -> Int {
+  diffusers.count(diffuser => diffuser.row == row and diffuser.column == column)
+}
+
+// These are the diffusers of the zone: one at each of its cells, and none anywhere else.
+pub spec fn are_diffusers_of(diffusers: [Diffuser], grid: Grid, zone: Int) -> Bool {
+  every row: Int, column: Int {
+    count_at(diffusers, row, column) == if grid.zone_at(row, column) == zone { 1 } else { 0 }
+  }
+}
+
 // Returns the diffusers of each zone.
 pub fn grow(grid: Grid, zone_count: Size, seed: u64) -> List<List<Diffuser>> {
+  claim result.size == zone_count
+  claim every zone in 0..zone_count { are_diffusers_of(result[zone], grid, zone) }
+
   arrivals = spread(grid, seed_spots(grid, seed), seed)
   texture = perlin.Noise { grid_spacing: 3.0, seed: ~seed, octaves: 2 }
   var zones = List.filled(zone_count, List<Diffuser>())
   for cell, occupant in grid.cells {
+    invariant zones.size == zone_count
+    invariant every other in 0..zone_count {
+      every y: Int, x: Int {
+        count_at(zones[other], y, x)
+          == if grid.zone_at(y, x) == other and y * grid.columns + x < cell { 1 } else { 0 }
+      }
+    }
+
     zone = occupant else continue
     row = cell / grid.columns
     column = cell % grid.columns
