@@ -33,7 +33,8 @@ pub fn age_in(week: Int, roster: Roster, zone: Int, last_cleaned: Int) -> Int {
 
 // The outcome has the zone's transfer in each week of this roster, and the right verdict on them.
 spec fn is_true_of(outcome: Outcome, roster: Roster, zone: Int, fouled: Forecast) -> Bool {
-  outcome.transfers.size == roster.crews.size
+  outcome.need.last_cleaned == -fouled.weeks_since_cleaning
+    and outcome.transfers.size == roster.crews.size
     and every week in 0..roster.crews.size {
       outcome.transfers[week]
         == fouled.transfer(age_in(week, roster, zone, -fouled.weeks_since_cleaning))
@@ -41,9 +42,21 @@ spec fn is_true_of(outcome: Outcome, roster: Roster, zone: Int, fouled: Forecast
     and outcome.is_unsavable == outcome.transfers.any(transfer => transfer < fouled.threshold)
 }
 
+// The zone's transfer is whole in a week when it's cleaned, and never rises in any other.
+spec fn only_cleaning_restores(outcome: Outcome, roster: Roster, zone: Int) -> Bool {
+  outcome.transfers.size == roster.crews.size and every week in 1..roster.crews.size {
+    if roster.drained[week].has(zone) {
+      outcome.transfers[week] == 1000
+    } else {
+      outcome.transfers[week] <= outcome.transfers[week - 1]
+    }
+  }
+}
+
 pub fn make(zones: [Forecast], crews: [Size], search_budget: Int = triage.search_budget) -> Plan {
   require crews.size > 0
   claim result.outcomes.size == zones.size and result.roster.crews == crews
+  claim result.roster.is_within(zones.size)
 
   // No week holds more cleanings than the crews available.
   claim every week in 0..crews.size { result.roster.drained[week].size <= crews[week] }
@@ -61,6 +74,18 @@ pub fn make(zones: [Forecast], crews: [Size], search_budget: Int = triage.search
   // Counting the cleanings, a zone is reported exactly if it's below its threshold in some week.
   claim every zone in 0..zones.size {
     is_true_of(result.outcomes[zone], result.roster, zone, zones[zone])
+  }
+
+  claim every zone in 0..zones.size {
+    only_cleaning_restores(result.outcomes[zone], result.roster, zone)
+  }
+
+  // A zone is first due in the week that it would fall below its threshold with no cleaning.
+  claim every zone in 0..zones.size {
+    every week in 0..crews.size {
+      (week >= result.outcomes[zone].need.first_due())
+        == (zones[zone].transfer(zones[zone].weeks_since_cleaning + week) < zones[zone].threshold)
+    }
   }
 
   // A zone is never below its threshold if an idle crew could have prevented that.
@@ -85,6 +110,7 @@ pub fn make(zones: [Forecast], crews: [Size], search_budget: Int = triage.search
 }
 
 fn predict(roster: Roster, zone: Int, fouled: Forecast, need: Need) -> Outcome {
+  claim result.need == need and only_cleaning_restores(result, roster, zone)
   claim if need.last_cleaned == -fouled.weeks_since_cleaning {
     is_true_of(result, roster, zone, fouled)
   }
@@ -93,6 +119,17 @@ fn predict(roster: Roster, zone: Int, fouled: Forecast, need: Need) -> Outcome {
     roster.crews.size,
     week => fouled.transfer(age_in(week, roster, zone, need.last_cleaned)),
   )
+
+  proof forecast.clean_zone_is_whole(fouled)
+  prove every week in 1..roster.crews.size {
+    if not roster.drained[week].has(zone) { transfers[week] <= transfers[week - 1] }
+  } by {
+    forecast.transfer_never_rises(
+      fouled,
+      age_in(week - 1, roster, zone, need.last_cleaned),
+      age_in(week, roster, zone, need.last_cleaned),
+    )
+  }
 
   Outcome { need, transfers, is_unsavable: transfers.any(transfer => transfer < fouled.threshold) }
 }
@@ -112,6 +149,7 @@ spec fn is_looked_after(roster: Roster, zone: Int, need: Need, week: Int) -> Boo
 // for longest goes first, so that they take turns.
 fn fill_gaps(edit roster: Roster, needs: [Need]) {
   claim roster.crews == old roster.crews
+  claim if (old roster).is_within(needs.size) { roster.is_within(needs.size) }
   claim every zone in 0..needs.size {
     every week in 1..roster.crews.size { is_looked_after(roster, zone, needs[zone], week) }
   }
@@ -136,6 +174,12 @@ fn fill_gaps(edit roster: Roster, needs: [Need]) {
 fn look_after(edit roster: Roster, zone: Int, need: Need, week: Int) {
   require 1 <= week < roster.crews.size
   claim roster.crews == old roster.crews
+  claim every zone_count: Int {
+    if 0 <= zone < zone_count and (old roster).is_within(zone_count) {
+      roster.is_within(zone_count)
+    }
+  }
+
   claim is_looked_after(roster, zone, need, week)
   claim every other: Int, other_need: Need, other_week: Int {
     if is_looked_after(old roster, other, other_need, other_week) {

@@ -8,8 +8,16 @@ pub type Roster { pub readonly crews: List<Size>, pub readonly drained: List<Set
 
 pub Roster is Equal
 
+// No crew is spent on a zone that the basin doesn't have.
+pub spec fn Roster.is_within(self, zone_count: Int) -> Bool {
+  every week in 0..@drained.size {
+    every zone in @drained[week] { 0 <= zone < zone_count }
+  }
+}
+
 pub fn Roster.new(crews: [Size]) -> Roster {
   claim result.crews == crews
+  claim every zones in result.drained { zones.is_empty() }
 
   Roster { crews, drained: List.filled(crews.size, Set<Int>()) }
 }
@@ -50,6 +58,11 @@ pub fn Roster.book_latest(edit self, zone: Int, first: Int, last: Int) -> ignora
 
   claim every week in 0..@crews.size { @drained[week].size >= (old @drained)[week].size }
 
+  // No other zone is booked.
+  claim every week in 0..@crews.size {
+    every other in @drained[week] { other == zone or (old @drained)[week].has(other) }
+  }
+
   for week in reverse first..last + 1 {
     if @has_idle_crew(week) {
       @drained[week].add(zone)
@@ -62,6 +75,11 @@ pub fn Roster.book_latest(edit self, zone: Int, first: Int, last: Int) -> ignora
 
 pub fn Roster.cancel(edit self, zone: Int) {
   claim @crews == old @crews
+  claim every week in 0..@crews.size {
+    every other: Int {
+      @drained[week].has(other) == (other != zone and (old @drained)[week].has(other))
+    }
+  }
 
   for edit zones in @drained { zones.swap_remove(zone) }
 }

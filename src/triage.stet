@@ -15,7 +15,7 @@ pub data Proposal {
 type Attempt = booked(Roster) | impossible | out_of_budget
 
 pub fn propose(needs: [Need], crews: [Size], budget: Int) -> Proposal {
-  claim result.roster.crews == crews
+  claim result.roster.crews == crews and result.roster.is_within(needs.size)
 
   candidates = cheapest_first(needs, crews.size - 1)
   share = budget / (candidates.size + 1)
@@ -41,7 +41,7 @@ pub fn propose(needs: [Need], crews: [Size], budget: Int) -> Proposal {
 
 // Tries to keep all of these zones above their thresholds.
 fn attempt(zones: [Int], needs: [Need], crews: [Size], budget: Int) -> Attempt {
-  claim if result is :booked(booked) { booked.crews == crews }
+  claim if result is :booked(booked) { booked.crews == crews and booked.is_within(needs.size) }
 
   if pack(zones, needs, crews) is some(packed) { return :booked(packed) }
 
@@ -65,6 +65,7 @@ fn attempt(zones: [Int], needs: [Need], crews: [Size], budget: Int) -> Attempt {
 // makes a cleaning earlier.
 fn postpone(edit booked: Roster, zones: [Int], needs: [Need]) {
   claim booked.crews == old booked.crews
+  claim if (old booked).is_within(needs.size) { booked.is_within(needs.size) }
 
   loop {
     before = copy booked
@@ -88,7 +89,7 @@ fn cheapest_first(needs: [Need], last_week: Int) -> List<Int> {
 
 // Books the zones one after another. The shortest-lived go first, as they have the least choice.
 fn pack(zones: [Int], needs: [Need], crews: [Size]) -> Roster? {
-  claim if result is some(packed) { packed.crews == crews }
+  claim if result is some(packed) { packed.crews == crews and packed.is_within(needs.size) }
 
   var packed = Roster.new(crews)
   for zone in zones.sorted_by(zone => (needs[zone].lifetime, needs[zone].first_due())) {
@@ -102,6 +103,9 @@ fn pack(zones: [Int], needs: [Need], crews: [Size]) -> Roster? {
 // done, if the idle crews can't keep the zone above its threshold.
 fn book_zone(edit booked: Roster, zone: Int, need: Need) -> Bool {
   claim booked.crews == old booked.crews
+  claim every week in 0..booked.crews.size {
+    every other in booked.drained[week] { other == zone or (old booked).drained[week].has(other) }
+  }
 
   var earliest = 1, deadline = need.first_deadline()
   while deadline <= booked.last_week() {
