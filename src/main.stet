@@ -24,12 +24,36 @@ MapOptions is cli.Cli { week as "-w --week WEEK", out as "-o --out FILE" }
 // The ways that a run can fail. Each one holds the message for the user.
 type Failure = bad_input(Text) | write_failed(Text)
 
+// Whichever command asks, a plan is for the basin that was read, with its own crews or with none.
+claim before plan.make(zones, crews, _) {
+  last basin.parse(_) returned site
+    and zones == forecast.of_each_zone(site)
+    and (crews == site.crews or crews.all(count => count == 0))
+}
+
 fn read_basin(file: cli.File) -> Basin {
+  claim if succeeds {
+    any io.read(path, _) returned source {
+      path == file.path() and basin.parse(source) returns site and site == result
+    }
+  }
+
   source = io.read(file.path()) catch e { fail Failure.bad_input("{e}") }
   basin.parse(source) catch e { fail Failure.bad_input("{file.text()}: {e.message}") }
 }
 
 fn print_plan(file: cli.File) {
+  // What's printed is the plan for the file's own zones and crews.
+  claim before report.write(shown, shown_plan) {
+    last read_basin(file) returned basin_read
+      and shown == basin_read
+      and identical(shown_plan, plan.make(forecast.of_each_zone(shown), shown.crews))
+  }
+
+  claim if succeeds {
+    any report.write(_, _) returned text { io.printed() == text.bytes }
+  }
+
   site = read_basin(file)
   planned = plan.make(forecast.of_each_zone(site), site.crews)
   io.with_stdout(add => add(report.write(site, planned))) catch e {
@@ -38,6 +62,21 @@ fn print_plan(file: cli.File) {
 }
 
 fn draw_map(file: cli.File, options: MapOptions) {
+  // What's drawn is the week that was asked for, under the plan that `plan` prints.
+  claim before map.draw(shown, shown_zones, shown_plan, week, _) {
+    last read_basin(file) returned basin_read
+      and shown == basin_read
+      and shown_zones == forecast.of_each_zone(shown)
+      and week == options.week
+      and if options.no_cleaning {
+        identical(shown_plan, plan.make(shown_zones, shown_plan.roster.crews))
+          and shown_plan.roster.drained.size == shown.crews.size
+          and shown_plan.roster.drained.all(drained => drained.is_empty())
+      } else {
+        identical(shown_plan, plan.make(shown_zones, shown.crews))
+      }
+  }
+
   site = read_basin(file)
   if options.week > site.last_week() {
     fail Failure.bad_input("--week is {options.week}, but the last week is {site.last_week()}")

@@ -1,5 +1,5 @@
 // Orders the cleanings, and predicts how each zone fares under them.
-import ./basin { Tenths }
+import ./basin { Basin, Tenths }
 import ./forecast { Forecast, Need }
 import ./roster { Roster }
 import ./triage
@@ -107,6 +107,40 @@ pub fn make(zones: [Forecast], crews: [Size], search_budget: Int = triage.search
   outcomes = List.filled_by(zones.size, zone => predict(roster, zone, zones[zone], needs[zone]))
   undecided = proposal.undecided.filter(zone => outcomes[zone].is_unsavable)
   Plan { roster, outcomes, undecided }
+}
+
+// The spec's rules for a plan, in terms of the basin's own zones, thresholds and crews.
+pub proof fn keeps_the_rules(site: Basin, zones: [Forecast], planned: Plan) {
+  require zones == forecast.of_each_zone(site)
+  require identical(planned, make(zones, site.crews))
+  claim planned.outcomes.size == site.zones.size and planned.roster.drained.size == site.crews.size
+
+  // Nothing is drained today, and no week holds more cleanings than the crews available.
+  claim planned.roster.drained[0].is_empty()
+  claim every week, drained in planned.roster.drained { drained.size <= site.crews[week] }
+
+  // A zone is cleaned in or before the week that it would fall below its threshold, or is reported.
+  claim every index, zone in site.zones {
+    every week in 0..=site.last_week() {
+      if zones[index].transfer(zone.weeks_since_cleaning + week) < zone.threshold {
+        planned.outcomes[index].is_unsavable
+          or any earlier in 1..=week { planned.roster.drained[earlier].has(index) }
+      }
+    }
+  }
+
+  // No zone is ever below its threshold unreported, and none is reported for nothing.
+  claim every index, zone in site.zones {
+    planned.outcomes[index].is_unsavable
+      == planned.outcomes[index].transfers.any(transfer => transfer < zone.threshold)
+  }
+
+  // No zone is left below its threshold while a crew is idle.
+  claim every index, zone in site.zones {
+    every week, transfer in planned.outcomes[index].transfers {
+      if transfer < zone.threshold { planned.roster.drained[week].size == site.crews[week] }
+    }
+  }
 }
 
 fn predict(roster: Roster, zone: Int, fouled: Forecast, need: Need) -> Outcome {
