@@ -31,9 +31,10 @@ data ZoneView { index: Int, status: Status, age: Int }
 
 pub fn draw(site: Basin, zones: [Forecast], planned: Plan, week: Int, caption: Str) -> Text {
   require 0 <= week <= site.last_week()
+  proved require forecast.are_forecasts_of(zones, site) and plan.is_plan_of(planned, zones)
 
   grid = site.grid
-  views = List.filled_by(zones.size, index => view(site, planned, index, week))
+  views = view_each_zone(site, zones, planned, week)
   cell =
     min(min(F64(content_width) / F64(grid.columns), tallest_grid / F64(grid.rows)), largest_cell)
   left = (F64(page_width) - cell * F64(grid.columns)) / 2.0
@@ -64,6 +65,26 @@ pub fn draw(site: Basin, zones: [Forecast], planned: Plan, week: Int, caption: S
 
     """
   page.xml()
+}
+
+fn view_each_zone(site: Basin, zones: [Forecast], planned: Plan, week: Int) -> List<ZoneView> {
+  proved require forecast.are_forecasts_of(zones, site) and plan.is_plan_of(planned, zones)
+  claim result.size == site.zones.size
+
+  // The map and the plan agree: each zone is drawn at the age that gives it the planned transfer.
+  claim every index, shown in result {
+    shown.index == index
+      and zones[index].transfer(shown.age) == planned.outcomes[index].transfers[week]
+  }
+
+  // A zone is outlined as drained, or as below its threshold, exactly when it is.
+  claim every index, shown in result {
+    (shown.status is :drained) == planned.roster.drained[week].has(index)
+      and (shown.status is :below)
+        == (zones[index].transfer(shown.age) < site.zones[index].threshold)
+  }
+
+  List.filled_by(zones.size, index => view(site, planned, index, week))
 }
 
 fn view(site: Basin, planned: Plan, index: Int, week: Int) -> ZoneView {

@@ -42,6 +42,13 @@ spec fn is_true_of(outcome: Outcome, roster: Roster, zone: Int, fouled: Forecast
     and outcome.is_unsavable == outcome.transfers.any(transfer => transfer < fouled.threshold)
 }
 
+// The plan has a true outcome for each of these zones.
+pub spec fn is_plan_of(planned: Plan, zones: [Forecast]) -> Bool {
+  planned.outcomes.size == zones.size and every zone in 0..zones.size {
+    is_true_of(planned.outcomes[zone], planned.roster, zone, zones[zone])
+  }
+}
+
 // The zone's transfer is whole in a week when it's cleaned, and never rises in any other.
 spec fn only_cleaning_restores(outcome: Outcome, roster: Roster, zone: Int) -> Bool {
   outcome.transfers.size == roster.crews.size and every week in 1..roster.crews.size {

@@ -4,6 +4,9 @@ import ./basin { Basin, Zone, percent }
 import ./plan { Outcome, Plan }
 
 pub fn write(site: Basin, planned: Plan) -> Text {
+  claim names_unsavable(result.bytes, site, planned, site.zones.size)
+  claim result.contains(verdict(site, planned))
+
   var sections: List<Text> = ["{site.name}: {extent(site)}\n{verdict(site, planned)}\n"]
   for section in [unsavable_zones(site, planned), cleanings(site, planned), zones(site, planned)] {
     if not section.is_empty() { sections.push(section) }
@@ -21,8 +24,24 @@ fn extent(site: Basin) -> Text {
   ].join(", ")
 }
 
+spec fn is_any_below_after_today(site: Basin, planned: Plan) -> Bool {
+  any index, outcome in planned.outcomes {
+    index < site.zones.size and any week in 1..outcome.transfers.size {
+      outcome.transfers[week] < site.zones[index].threshold
+    }
+  }
+}
+
 // Says in one line whether the plan works.
 pub fn verdict(site: Basin, planned: Plan) -> Text {
+  claim if planned.outcomes.all(outcome => not outcome.is_unsavable) {
+    result == "No zone falls below its threshold."
+  } else if is_any_below_after_today(site, planned) {
+    result.starts_with("WARNING: the crews cannot keep up.")
+  } else {
+    result.starts_with("WARNING: cleaning is already overdue.")
+  }
+
   unsavable = planned.outcomes.count(outcome => outcome.is_unsavable)
   if unsavable == 0 { return "No zone falls below its threshold." }
 
@@ -36,19 +55,44 @@ pub fn verdict(site: Basin, planned: Plan) -> Text {
 }
 
 fn weeks_below(zone: Zone, outcome: Outcome) -> List<Int> {
+  claim every week: Int {
+    result.has(week)
+      == (0 <= week < outcome.transfers.size and outcome.transfers[week] < zone.threshold)
+  }
+
   List
     .filled_by(outcome.transfers.size, week => week)
     .filter(week => { outcome.transfers[week] < zone.threshold })
 }
 
+// The text names each of the first `count` zones that's unsavable.
+spec fn names_unsavable(text: [u8], site: Basin, planned: Plan, count: Int) -> Bool {
+  every index, outcome in planned.outcomes {
+    if index < min(count, site.zones.size) and outcome.is_unsavable {
+      text.contains("Unsavable: ".bytes + site.zones[index].name.bytes + " is below ".bytes)
+    }
+  }
+}
+
 fn unsavable_zones(site: Basin, planned: Plan) -> Text {
+  claim names_unsavable(result.bytes, site, planned, site.zones.size)
+
   var lines = ""
   for index, zone in site.zones {
+    invariant names_unsavable(lines.bytes, site, planned, index)
+
     outcome = planned.outcomes[index]
     if outcome.is_unsavable {
+      spec earlier = lines.bytes
       when = list_weeks(weeks_below(zone, outcome))
       doubt = if planned.undecided.has(index) { " A better plan wasn't ruled out." } else { "" }
       lines.add("Unsavable: {zone.name} is below {percent(zone.threshold)} {when}.{doubt}\n")
+      prove appears_at(
+        lines.bytes,
+        "Unsavable: ".bytes + zone.name.bytes + " is below ".bytes,
+        earlier.size,
+      )
+      prove lines.bytes.starts_with(earlier)
     }
   }
 
