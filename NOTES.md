@@ -18,8 +18,8 @@
 - A zone that's exactly at its threshold isn't below it. Its transfer is rounded down to a tenth, so rounding never hides a shortfall.
 - Zones are drained as late and as seldom as the other cleanings allow. Nothing after the last week is planned for.
 - Of two zones that need as many cleanings, the one that's listed first is saved first. The plan doesn't promise the largest possible number of saved zones.
-- A zone that's already below its threshold today is unsavable, and waits behind the zones that can still be saved.
-- Unsavable zones get the crews that are left over, longest overdue first. So one may be drained two weeks running, or never.
+- A zone that's already below its threshold today is unsavable, and waits behind the zones that can still be saved. Such zones are then taken longest overdue first, and each is booked in full if it can be drained in week 1 and kept above its threshold from then on.
+- The other unsavable zones get the crews that are left over, longest overdue first. So one may be drained two weeks running, or never.
 - A cleaned zone fouls again in the same pattern. Cleaning one zone doesn't slow the colonies in its neighbors.
 - Ahead of a colony, a diffuser fouls at 15% of the rate. Each diffuser is up to 30% faster or slower than the typical one. There's one spot for each 70 diffusers, rounded up.
 - A basin file is refused if it has an unknown field, a zone with no diffusers, two zones with one name or symbol, or a crew change that's repeated or after the last week.

@@ -50,6 +50,15 @@ test "a zone that's already below doesn't take the crew of one that can be saved
   expect sketch([zone_lasting(5, 9), zone_lasting(5, 4)], [0, 1, 1]) == "B A / A"
 }
 
+test "of the zones that are already below, the longest overdue is drained first" {
+  expect sketch([zone_lasting(5, 6), zone_lasting(5, 40)], [0, 1, 1]) == "B A / AB"
+  expect sketch([zone_lasting(9, 9), zone_lasting(3, 40)], [0, 1, 1, 1, 1]) == "B A - B / AB"
+}
+
+test "one that's already below and can't be kept above waits behind one that can" {
+  expect sketch([zone_lasting(1, 40), zone_lasting(5, 6)], [0, 1, 0, 1]) == "B - A / AB"
+}
+
 test "unsavable zones take turns" {
   zones = [zone_lasting(1), zone_lasting(1), zone_lasting(1)]
   expect sketch(zones, [0, 0, 1, 1, 1, 1, 1, 1]) == "- A B C A B C / ABC"

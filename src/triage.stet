@@ -79,11 +79,13 @@ fn postpone(edit booked: Roster, zones: [Int], needs: [Need]) {
 }
 
 // Lists the zones that need cleaning. Those that are already below their thresholds come last,
-// since nothing can save them now, and they mustn't cost another zone its crew.
+// since nothing can save them now, and they mustn't cost another zone its crew. Of those, the
+// longest overdue comes first.
 fn cheapest_first(needs: [Need], last_week: Int) -> List<Int> {
   zones = List.filled_by(needs.size, zone => zone)
   zones.filter(zone => needs[zone].fewest_cleanings(last_week) > 0).sorted_by(zone => {
-    (needs[zone].first_due() <= 0, needs[zone].fewest_cleanings(last_week))
+    due = needs[zone].first_due()
+    (due <= 0, min(due, 0), needs[zone].fewest_cleanings(last_week))
   })
 }
 
