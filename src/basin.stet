@@ -187,7 +187,7 @@ fn read_zones(entries: [ZoneEntry]) -> List<Zone> {
 
 fn read_symbol(text: Str) -> Char? {
   [symbol] = text.char_list() else return none
-  if symbol == bare_floor or symbol.is_space() or symbol.is_unsafe_to_print() { return none }
+  if symbol == bare_floor or text.is_blank() or symbol.is_unsafe_to_print() { return none }
   symbol
 }
 

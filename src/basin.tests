@@ -49,6 +49,9 @@ test complaint {
   `"é"`, `"A"`                => "two zones have the symbol A"
   `"é"`, `"."`                => "the symbol of zone Outlet must be one visible character, and not a dot"
   `"é"`, `"BB"`               => "the symbol of zone Outlet must be one visible character, and not a dot"
+  `"é"`, `" "`                => "the symbol of zone Outlet must be one visible character, and not a dot"
+  `"é"`, `"\u200b"`           => "the symbol of zone Outlet must be one visible character, and not a dot"
+  `"é"`, `"\u0007"`           => "the symbol of zone Outlet must be one visible character, and not a dot"
   `Outlet`, `Inlet`           => "two zones are named Inlet"
   `Outlet`, `a\nb`            => `"zones[1].name": must be one line of text, and not blank`
   `80.5`, `100`               => "accepted"
