@@ -1,5 +1,5 @@
 import ./fouling { Diffuser }
-import ./worlds { can_save_all, keeps_above, tight_world }
+import ./worlds { World, can_save_all, keeps_above, overdue_world, tight_world }
 
 // A zone that loses 1% a week, and is first below its threshold `lifetime` weeks after a cleaning.
 fn zone_lasting(lifetime: Int, weeks_since_cleaning: Size = 0) -> Forecast {
@@ -71,11 +71,14 @@ test "a zone that only a search finds room for is saved, or else marked as undec
   expect make(zones, crews, search_budget: 0).undecided == [2]
 }
 
+fn plan_for(world: World) -> Plan {
+  make(world.needs.map(need => zone_lasting(need.lifetime, -need.last_cleaned)), world.crews)
+}
+
 test "a zone is only unsavable if no roster saves it along with the zones that are saved" {
   for seed in 0..1000 {
     world = tight_world(seed)
-    made =
-      make(world.needs.map(need => zone_lasting(need.lifetime, -need.last_cleaned)), world.crews)
+    made = plan_for(world)
     expect made.undecided.is_empty()
 
     var saved = List<Need>(), lost = List<Need>()
@@ -90,14 +93,70 @@ test "a zone is only unsavable if no roster saves it along with the zones that a
 test "no saved zone is drained when it could do without" {
   for seed in 0..1000 {
     world = tight_world(seed)
-    made =
-      make(world.needs.map(need => zone_lasting(need.lifetime, -need.last_cleaned)), world.crews)
+    made = plan_for(world)
     for zone, need in world.needs {
       weeks = List
         .filled_by(world.crews.size, week => week)
         .filter(week => made.roster.drained[week].has(zone))
       for skipped in weeks {
         expect not keeps_above(need, weeks.filter(week => week != skipped), world.crews.size - 1)
+      }
+    }
+  }
+}
+
+// Counts the cleanings that a zone needs, if it's cleaned whenever it would be below its threshold.
+fn cleanings_alone(need: Need, last_week: Int) -> Int {
+  var age = -need.last_cleaned, count = 0
+  for _ in 1..=last_week {
+    age = if age + 1 < need.lifetime { age + 1 } else { 0 }
+    if age == 0 { count += 1 }
+  }
+
+  count
+}
+
+test "zones are saved fewest cleanings first, then as listed, whatever is already below" {
+  for seed in 0..1000 {
+    world = overdue_world(seed)
+    made = plan_for(world)
+    order = List
+      .filled_by(world.needs.size, zone => zone)
+      .sorted_by(zone => (cleanings_alone(world.needs[zone], world.crews.size - 1), zone))
+    var saved = List<Need>()
+    for zone in order {
+      need = world.needs[zone]
+      is_savable = -need.last_cleaned < need.lifetime and can_save_all(saved + [need], world.crews)
+      expect made.outcomes[zone].is_unsavable == not is_savable
+      if is_savable { saved.push(need) }
+    }
+  }
+}
+
+test "a zone is only below after today if no roster keeps them all above" {
+  for seed in 0..1000 {
+    world = overdue_world(seed)
+    keeps_up = every zone, outcome in plan_for(world).outcomes {
+      outcome.transfers[1..].all(transfer => transfer > 1000 - 10 * world.needs[zone].lifetime)
+    }
+
+    expect keeps_up == can_save_all(world.needs, world.crews)
+  }
+}
+
+test "no cleaning of a saved zone could be put off to a crew that's idle" {
+  for seed in 0..1000 {
+    world = overdue_world(seed)
+    made = plan_for(world)
+    for zone, need in world.needs {
+      if made.outcomes[zone].is_unsavable { continue }
+      weeks = made.roster.cleanings_of(zone)
+      for moved in weeks {
+        for later in moved + 1..world.crews.size {
+          if made.roster.drained[later].size == world.crews[later] { continue }
+          put_off = weeks.map(week => if week == moved { later } else { week })
+          expect not keeps_above(need, put_off, world.crews.size - 1)
+        }
       }
     }
   }

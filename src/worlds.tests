@@ -20,6 +20,18 @@ pub fn tight_world(seed: Int) -> World {
   World { needs, crews }
 }
 
+// The same, but about one zone in six is already below its threshold.
+pub fn overdue_world(seed: Int) -> World {
+  var world = tight_world(seed), rng = random.new(~seed)
+  for edit need in world.needs {
+    if rng.below(6) == 0 {
+      need = Need { ..need, last_cleaned: -need.lifetime - rng.below(4) }
+    }
+  }
+
+  world
+}
+
 // Tries every set of zones in every week.
 pub fn can_save_all(needs: [Need], crews: [Size]) -> Bool {
   var reachable = Set.of([needs.map(need => -need.last_cleaned)])
