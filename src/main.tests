@@ -1,5 +1,6 @@
 // These tests run the real main on a simulated machine.
 import server/scenarios { CommandResult, read_file, run_command, write_file }
+import ./outsider { Given, ZoneDrawn, decimal }
 
 const small_basin = """
   \{"name": "Pilot", "weeks": 8, "fouling_rate": 10, "crews_per_week": 1,
@@ -127,5 +128,95 @@ test "map refuses a week that isn't forecast, and won't overwrite the basin" wit
 
     expect read_file("basin.json") == small_basin
     expect run_command("map basin.json -w 1 -o missing/map.svg").exit_code == 3
+  })
+}
+
+// Returns what the map of each week shows of each zone.
+fn draw_every_week(given: Given, options: Str = "") -> List<List<ZoneDrawn>> {
+  var weeks = List<List<ZoneDrawn>>()
+  for week in 0..given.crews.size {
+    weeks.push(outsider.read_map(run_command("map basin.json -w {week}{options}").stdout, given))
+  }
+
+  weeks
+}
+
+test "the maps of any basin keep the rules" (seed: u64) with scenarios {
+  given = outsider.small_basin(seed)
+  with_basin(given.source, () => {
+    planned = draw_every_week(given)
+    neglected = draw_every_week(given, " --no-cleaning")
+    busy = planned.map(zones => zones.count(zone => zone.outline == "drained"))
+    for week, crews in given.crews { expect busy[week] <= crews }
+    for index, zone in given.zones {
+      is_unsavable = planned.any(zones => zones[index].transfer() < zone.threshold)
+      var age = zone.age
+      for week, zones in planned {
+        drawn = zones[index]
+        if drawn.outline == "drained" {
+          age = 0
+          expect drawn.losses.all(loss => loss == 0)
+        } else if week > 0 {
+          expect every at, loss in drawn.losses { loss >= planned[week - 1][index].losses[at] }
+        }
+
+        // A cleaned zone fouls again in the same pattern, whatever happens to its neighbors.
+        if neglected.get(age - zone.age) is some(same_age) {
+          expect drawn.losses == same_age[index].losses
+        }
+
+        expect (drawn.outline == "below") == (drawn.transfer() < zone.threshold)
+        if drawn.outline == "below" { expect busy[week] == given.crews[week] }
+        needs = "needs {decimal(zone.threshold)}%{if is_unsavable { ", unsavable" } else { "" }}"
+        expect drawn.label == "{decimal(drawn.transfer())}% this week, {needs}"
+        age += 1
+      }
+    }
+  })
+}
+
+test "the plan of any basin says what its maps show" (seed: u64) with scenarios {
+  given = outsider.small_basin(seed)
+  with_basin(given.source, () => {
+    planned = draw_every_week(given)
+    neglected = draw_every_week(given, " --no-cleaning")
+    printed =
+      run_command("plan basin.json").stdout.lines().map(line => line.words().list().join(" "))
+
+    var drains = List<Text>()
+    for week, zones in planned {
+      var names = List<Text>()
+      for index, zone in zones {
+        if zone.outline == "drained" { names.push(given.zones[index].name) }
+      }
+
+      if names.size > 0 {
+        drains.push("{week} {names.size} of {given.crews[week]} {names.join(", ")}")
+      }
+    }
+
+    expect printed.filter(line => line.contains(" of ")) == drains
+
+    var rows = List<Text>(), unsavable = List<Text>()
+    for index, zone in given.zones {
+      transfers = planned.map(zones => zones[index].transfer())
+      lowest = transfers.sorted()[0]
+      due = match neglected.find_where(zones => zones[index].transfer() < zone.threshold) {
+        some(0) => "overdue"
+        some(week) => "week {week}"
+        none => "-"
+      }
+
+      percents = [zone.threshold, transfers[0], lowest].map(tenths => "{decimal(tenths)}%")
+      cleanings = planned.count(zones => zones[index].outline == "drained")
+      rows.push("{zone.name} {percents.join(" ")} {due} {cleanings}")
+      if lowest < zone.threshold { unsavable.push("{zone.name} is below {percents[0]}") }
+    }
+
+    expect printed.last_items(rows.size) == rows
+    expect printed[1].starts_with("WARNING") == (unsavable.size > 0)
+    reported = printed.filter(line => line.starts_with("Unsavable: "))
+    expect reported.size == unsavable.size
+    for at, line in reported { expect line.starts_with("Unsavable: {unsavable[at]} ") }
   })
 }
