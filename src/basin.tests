@@ -31,7 +31,7 @@ test "what a file leaves out has the default that README.md gives" {
 
 test "a row doesn't run on into the next one" {
   grid = parse(sample).grid
-  expect grid.zone_at(1, 2) == 1
+  expect grid.zone_at(1, 2) == 1 and grid.zone_at(0, 0) == 0
   expect grid.zone_at(0, 3) is none and grid.zone_at(1, -1) is none and grid.zone_at(2, 0) is none
 }
 
@@ -42,32 +42,38 @@ fn complaint(part: Str, replacement: Str) -> Text {
 }
 
 test complaint {
-  `"A.é"`, `"A.x"`            => "grid row 2, column 3: no zone has the symbol 'x'"
-  `"A.é"`, `"A."`             => "grid row 2 is 2 wide, but row 1 is 3"
-  `"AAé", "A.é"`, `"AA"`      => "zone Outlet has no diffuser in the grid"
-  `"AAé", "A.é"`, ""          => "the grid has no rows"
-  `"é"`, `"A"`                => "two zones have the symbol A"
-  `"é"`, `"."`                => "the symbol of zone Outlet must be one visible character, and not a dot"
-  `"é"`, `"BB"`               => "the symbol of zone Outlet must be one visible character, and not a dot"
-  `"é"`, `" "`                => "the symbol of zone Outlet must be one visible character, and not a dot"
-  `"é"`, `"\u200b"`           => "the symbol of zone Outlet must be one visible character, and not a dot"
-  `"é"`, `"\u0007"`           => "the symbol of zone Outlet must be one visible character, and not a dot"
-  `Outlet`, `Inlet`           => "two zones are named Inlet"
-  `Outlet`, `a\nb`            => `"zones[1].name": must be one line of text, and not blank`
-  `80.5`, `100`               => "accepted"
-  `80.5`, `100.1`             => `"zones[0].threshold": must be 0 to 100`
-  `80.5`, `80.55`             => `"zones[0].threshold": must have at most 1 digits after the point`
-  `2.25`, `-1`                => `"fouling_rate": must be 0 to 100`
-  `"weeks": 3`, `"weeks": 0`  => `"weeks": must be at least 1`
-  `"crews": 0`, `"crews": -1` => `"crew_changes[0].crews": must be at least 0, and not too large`
-  `"seed"`, `"sead"`          => `line 1: sead isn't allowed here. Did you mean seed?`
-  `"week": 2`, `"week": 4`    => "crew_changes has week 4, but the last week is 3"
+  `"A.é"`, `"A.x"`                  => "grid row 2, column 3: no zone has the symbol 'x'"
+  `"A.é"`, `"A."`                   => "grid row 2 is 2 wide, but row 1 is 3"
+  `"AAé", "A.é"`, `"AA"`            => "zone Outlet has no diffuser in the grid"
+  `"AAé", "A.é"`, ""                => "the grid has no rows"
+  `"é"`, `"A"`                      => "two zones have the symbol A"
+  `"é"`, `"."`                      => "the symbol of zone Outlet must be one visible character, and not a dot"
+  `"é"`, `"BB"`                     => "the symbol of zone Outlet must be one visible character, and not a dot"
+  `"é"`, `" "`                      => "the symbol of zone Outlet must be one visible character, and not a dot"
+  `"é"`, `"\u200b"`                 => "the symbol of zone Outlet must be one visible character, and not a dot"
+  `"é"`, `"\u0007"`                 => "the symbol of zone Outlet must be one visible character, and not a dot"
+  `Outlet`, `Inlet`                 => "two zones are named Inlet"
+  `Outlet`, `a\nb`                  => `"zones[1].name": must be one line of text, and not blank`
+  `Test`, ` `                       => `"name": must be one line of text, and not blank`
+  `"weeks_since_cleaning"`, `"age"` => `"zones[0]": line 3: the name at column 64 isn't allowed here`
+  `"week": 2`, `"week": 0`          => `"crew_changes[0].week": must be at least 1`
+  `"week": 2`, `"week": 3`          => "accepted"
+  `80.5`, `100`                     => "accepted"
+  `80.5`, `100.1`                   => `"zones[0].threshold": must be 0 to 100`
+  `80.5`, `80.55`                   => `"zones[0].threshold": must have at most 1 digits after the point`
+  `2.25`, `-1`                      => `"fouling_rate": must be 0 to 100`
+  `"weeks": 3`, `"weeks": 0`        => `"weeks": must be at least 1`
+  `"crews": 0`, `"crews": -1`       => `"crew_changes[0].crews": must be at least 0, and not too large`
+  `"seed"`, `"sead"`                => `line 1: sead isn't allowed here. Did you mean seed?`
+  `"week": 2`, `"week": 4`          => "crew_changes has week 4, but the last week is 3"
   `"crews": 0}`, `"crews": 0}, {"week": 2, "crews": 1}` => "crew_changes has week 2 twice"
 }
 
 expect parse(`{"fouling_rate": 1, "crews_per_week": 1, "zones": [], "grid": []}`) fails Invalid {
   message: "the basin has no zones",
 }
+
+expect Tenths.of(-1) is none and Tenths.of(1001) is none
 
 test percent {
   0    => "0.0%"

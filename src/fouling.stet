@@ -35,6 +35,8 @@ pub fn dose_after(rate: FoulingRate, weeks: Int) -> Dose {
 }
 
 pub fn Diffuser.loss(self, dose: Dose) -> Tenths {
+  claim 0 <= result <= 1000
+
   as_film = min(dose, @arrival)
   growth = as_film * film_percent + (dose - as_film) * 100
 

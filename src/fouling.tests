@@ -64,6 +64,34 @@ test "the pattern is patchy: neighbors are alike, and the basin isn't" {
   expect losses.count(loss => loss < 60) > 160 and losses.count(loss => loss > 150) > 80
 }
 
+fn spot_count(diffusers: Size) -> Int {
+  var cells = List<Size?>.filled(diffusers, 0)
+  cells.grow_by(100, none)
+  spots = seed_spots(Grid { rows: 1, columns: cells.size, cells }, 1)
+  expect spots.all(spot => spot.cell < diffusers)  // None is on bare floor.
+  spots.size
+}
+
+test spot_count {
+  1   => 1
+  70  => 1
+  71  => 2
+  141 => 3
+}
+
+test "the seed chooses the spots, the spread and the vigors, each by itself" {
+  grid = square(12)
+  spots = seed_spots(grid, 5)
+  expect spots.map(spot => spot.cell) != seed_spots(grid, 6).map(spot => spot.cell)
+  expect spread(grid, spots, 5) != spread(grid, spots, 6)
+  expect grow(grid, 1, 5)[0].map(each => each.vigor) != grow(grid, 1, 6)[0].map(each => each.vigor)
+}
+
+test "a diffuser is up to 30% faster or slower than the typical one" {
+  losses = [70, 130].map(vigor => Diffuser { row: 0, column: 0, arrival: 0, vigor }.loss(1000))
+  expect losses == [70, 130] and Vigor.of(69) is none and Vigor.of(131) is none
+}
+
 test "a seed repeats its pattern, and another seed changes it" {
   expect grow(square(12), 1, 5) == grow(square(12), 1, 5)
   expect grow(square(12), 1, 5) != grow(square(12), 1, 6)
