@@ -103,6 +103,16 @@ test "map prints the picture, or saves the same one" with scenarios {
   })
 }
 
+const pilot_basin: Str = embed "../test/golden/pilot.json"
+const pilot_map: Str = embed "../test/golden/pilot-week-5.svg"
+
+// After a deliberate change, save the map again with this command, and look at it.
+test "the pilot basin's map is the one that was looked over" with scenarios {
+  with_basin(pilot_basin, () => {
+    expect run_command("map basin.json --week 5") == CommandResult { stdout: pilot_map }
+  })
+}
+
 test "with --no-cleaning, the map shows the zone below its threshold" with scenarios {
   with_basin(small_basin, () => {
     picture = run_command("map basin.json --week 4 --no-cleaning").stdout

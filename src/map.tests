@@ -63,3 +63,26 @@ test outline {
   "0.1", 0 => "below"
   "0.1", 1 => "drained"
 }
+
+fn number_after(picture: Str, marker: Str) -> F64 {
+  rest = picture.cut_text(marker).1 else panic("there's no {marker}")
+  rest[..rest.skip(0, ascii_set("-.0123456789"))].to_float()
+    else panic("no number follows {marker}")
+}
+
+test "a grid of any shape fits on the page, above the legend" {
+  (rows, columns) = each((1, 1), (2, 300), (300, 2), (40, 50))
+  lines = List.filled(rows, "\"{"A".repeat(columns)}\"")
+  site = basin.parse("""
+    \{"fouling_rate": 1, "crews_per_week": 1, "grid": [{lines.join(", ")}],
+     "zones": [\{"symbol": "A", "name": "a", "threshold": 0}]}
+    """)
+  zones = forecast.of_each_zone(site)
+  picture = draw(site, zones, plan.make(zones, site.crews), 0, "")
+  cell = number_after(picture, "scale(")
+  left = number_after(picture, "translate(")
+  legend_top =
+    number_after(picture.cut_text("<linearGradient").0.cut_last('\n').1 else "", "translate(36 ")
+  expect left >= 0.0 and left + cell * F64(columns) <= number_after(picture, `width="`)
+  expect 92.0 + cell * F64(rows) <= legend_top < number_after(picture, `height="`) <= 1080.0
+}
