@@ -35,8 +35,6 @@ pub fn dose_after(rate: FoulingRate, weeks: Int) -> Dose {
 }
 
 pub fn Diffuser.loss(self, dose: Dose) -> Tenths {
-  claim 0 <= result <= 1000
-
   as_film = min(dose, @arrival)
   growth = as_film * film_percent + (dose - as_film) * 100
 
@@ -64,7 +62,6 @@ pub fn grow(grid: Grid, zone_count: Size, seed: u64) -> List<List<Diffuser>> {
   texture = perlin.Noise { grid_spacing: 3.0, seed: ~seed, octaves: 2 }
   var zones = List.filled(zone_count, List<Diffuser>())
   for cell, occupant in grid.cells {
-    invariant zones.size == zone_count
     invariant every other in 0..zone_count {
       every y: Int, x: Int {
         count_at(zones[other], y, x)

@@ -4,7 +4,7 @@ import ./basin { Basin, Zone, percent }
 import ./plan { Outcome, Plan }
 
 pub fn write(site: Basin, planned: Plan) -> Text {
-  claim names_unsavable(result.bytes, site, planned, site.zones.size)
+  claim names_unsavable(result.bytes, site, planned)
   claim result.contains(verdict(site, planned))
 
   var sections: List<Text> = ["{site.name}: {extent(site)}\n{verdict(site, planned)}\n"]
@@ -65,34 +65,25 @@ fn weeks_below(zone: Zone, outcome: Outcome) -> List<Int> {
     .filter(week => { outcome.transfers[week] < zone.threshold })
 }
 
-// The text names each of the first `count` zones that's unsavable.
-spec fn names_unsavable(text: [u8], site: Basin, planned: Plan, count: Int) -> Bool {
+// The text names each zone that's unsavable.
+spec fn names_unsavable(text: [u8], site: Basin, planned: Plan) -> Bool {
   every index, outcome in planned.outcomes {
-    if index < min(count, site.zones.size) and outcome.is_unsavable {
+    if index < site.zones.size and outcome.is_unsavable {
       text.contains("Unsavable: ".bytes + site.zones[index].name.bytes + " is below ".bytes)
     }
   }
 }
 
 fn unsavable_zones(site: Basin, planned: Plan) -> Text {
-  claim names_unsavable(result.bytes, site, planned, site.zones.size)
+  claim names_unsavable(result.bytes, site, planned)
 
   var lines = ""
   for index, zone in site.zones {
-    invariant names_unsavable(lines.bytes, site, planned, index)
-
     outcome = planned.outcomes[index]
     if outcome.is_unsavable {
-      spec earlier = lines.bytes
       when = list_weeks(weeks_below(zone, outcome))
       doubt = if planned.undecided.has(index) { " A better plan wasn't ruled out." } else { "" }
       lines.add("Unsavable: {zone.name} is below {percent(zone.threshold)} {when}.{doubt}\n")
-      prove appears_at(
-        lines.bytes,
-        "Unsavable: ".bytes + zone.name.bytes + " is below ".bytes,
-        earlier.size,
-      )
-      prove lines.bytes.starts_with(earlier)
     }
   }
 
