@@ -39,17 +39,23 @@ The exit code is 0 when a plan or a map was made, even with a warning, 2 for a m
 The pattern is generated, and not measured. Try several seeds to see how much a plan depends on it.
 
 ## What's proved, and what's only tested
-Proved, for any zones and crews for which a plan is made:
+Proved, for any basin file that's accepted and any run that finishes:
+- The basin has the zones, thresholds, crews, rate and seed that were decoded from the file, and week 0 has no crew.
+- Each diffuser in the grid belongs to exactly one zone, the one with its symbol. No zone has any other diffusers.
+- Both commands make the same plan, from that basin's own zones, thresholds, crews and seed. `--no-cleaning` drains nothing.
 - Every zone is cleaned in or before the week it would first fall below its threshold, or is marked unsavable.
 - A zone is marked unsavable exactly if its predicted transfer, counting its cleanings, is below its threshold in some week.
-- No week holds more cleanings than it has crews.
-- From week 1 on, a zone is never below its threshold if a crew that the plan leaves idle could have prevented it.
+- No week holds more cleanings than it has crews, and only the basin's own zones are drained.
+- No zone is below its threshold in a week when a crew is idle, or when a crew that was idle earlier could have prevented it.
 - Loss never shrinks without a cleaning, and is 0 after one.
+- The printed plan names every unsavable zone. It says that the crews cannot keep up if any zone is below its threshold after today.
+- The map takes each zone as the plan has it in the chosen week, and picks the outline for drained, or for below its threshold, exactly when the zone is.
 
-Checked at run time, by its type: a loss is a whole tenth of a percent from 0 to 1000.
+Checked at run time, by its type, wherever the compiler can't prove it: a loss is a whole tenth of a percent from 0 to 1000.
 
-Only tested:
-- Reading the basin file, and that each diffuser ends up in exactly one zone.
-- How much a diffuser loses at a given rate, and that colonies spread from their spots, in patches.
-- That the printed plan and the map show what was planned.
-- That no rearrangement would save an unsavable zone along with those that are saved, and that no saved zone is drained needlessly. Both are checked on small basins, the first against trying every roster. The search has a budget, which a tight schedule can use up, and then the plan says "A better plan wasn't ruled out" beside the zone.
+Only tested, which is where the proofs stop:
+- Decoding the JSON, its defaults, that a valid file is accepted, and the messages for one that isn't.
+- How much a diffuser loses at a given rate, and that colonies spread from seeded spots, in patches. The proofs take that model as given.
+- The rest of the printed plan, and writing the SVG. On small generated basins, the plan's tables are compared with the maps of every week, and the maps with the file. One map is compared with a saved copy.
+- How good the plan is: that no rearrangement would save an unsavable zone along with those that are saved, which zones give way, and that saved zones are drained as late and as seldom as they can be. These are checked on small basins, the first two against trying every roster. The search has a budget, which a tight schedule can use up, and then the plan says "A better plan wasn't ruled out" beside the zone.
+- That a run finishes without a crash, its exit code, and that the basin file isn't overwritten.
