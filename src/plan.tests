@@ -71,6 +71,14 @@ test "a zone that only a search finds room for is saved, or else marked as undec
   expect make(zones, crews, search_budget: 0).undecided == [2]
 }
 
+test "one crew keeps twelve zones above for a year, when there's just room" {
+  lifetimes = [13, 13, 18, 18, 13, 15, 17, 18, 10, 10, 10, 13]
+  ages: List<Size> = [1, 4, 3, 3, 3, 1, 0, 3, 4, 0, 5, 1]
+  zones = List.filled_by(12, zone => zone_lasting(lifetimes[zone], ages[zone]))
+  crews = List.filled_by(53, week => if week is 0 | 16 | 25 { Size(0) } else { 1 })
+  expect make(zones, crews).outcomes.count(outcome => outcome.is_unsavable) == 0
+}
+
 fn plan_for(world: World) -> Plan {
   make(world.needs.map(need => zone_lasting(need.lifetime, -need.last_cleaned)), world.crews)
 }
