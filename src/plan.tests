@@ -1,5 +1,5 @@
 import ./fouling { Diffuser }
-import ./worlds { World, can_save_all, keeps_above, overdue_world, tight_world }
+import ./worlds { World, can_save_all, keeps_above, overdue_world, planted_world, tight_world }
 
 // A zone that loses 1% a week, and is first below its threshold `lifetime` weeks after a cleaning.
 fn zone_lasting(lifetime: Int, weeks_since_cleaning: Size = 0) -> Forecast {
@@ -96,6 +96,12 @@ test "a zone is only unsavable if no roster saves it along with the zones that a
 
     for need in lost { expect not can_save_all([need] + saved, world.crews) }
   }
+}
+
+test "no zone is given up in a full-sized basin that's known to have a roster" {
+  seeds = List.filled_by(1000, seed => u64(seed))
+  expect seeds.filter(seed => plan_for(planted_world(seed)).outcomes.any(zone => zone.is_unsavable))
+    == []
 }
 
 test "no saved zone is drained when it could do without" {

@@ -1,4 +1,4 @@
-// Small scheduling problems for tests, and a slow, plain way to tell whether one can be solved.
+// Scheduling problems for tests, and a slow, plain way to tell whether a small one can be solved.
 import random
 import ./forecast { Need }
 
@@ -30,6 +30,34 @@ pub fn overdue_world(seed: Int) -> World {
   }
 
   world
+}
+
+// Makes a world of a real plant's size, in which every zone can be saved, but only just. It lives
+// through a roster first, and then lets each zone last only as long as that roster needs it to.
+pub fn planted_world(seed: u64) -> World {
+  var rng = random.new(seed), crews: List<Size> = [0]
+  usual_crews = rng.between(1, 3)
+  for _ in 0..rng.between(26, 52) {
+    crews.push(if rng.chance(0.05) { 0 } else { usual_crews })
+  }
+
+  count = rng.between(8, 24)
+  paces = List.filled_by(count, _ => rng.between(10, 20))
+  first_ages = List.filled_by(count, _ => rng.below(count / usual_crews / 2))
+  var ages = copy first_ages, oldest = copy first_ages
+  for week in 1..crews.size {
+    for edit age in ages { age += 1 }
+    queue = List.filled_by(count, zone => zone).sorted_by(zone => -ages[zone] * paces[zone])
+    for zone in queue.first_items(crews[week]) { ages[zone] = 0 }
+    for zone, age in ages { oldest[zone] = max(oldest[zone], age) }
+  }
+
+  needs = List.filled_by(count, zone => Need {
+    last_cleaned: -first_ages[zone],
+    lifetime: oldest[zone] + 1,
+  })
+
+  World { needs, crews }
 }
 
 // Tries every set of zones in every week.
