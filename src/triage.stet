@@ -1,10 +1,12 @@
 // Chooses the zones to save when the crews can't save them all, and books their cleanings. This
 // only proposes a roster: the plan works out for itself which zones are unsavable under it.
+import ./auction
 import ./forecast { Need }
 import ./roster { Roster }
 import ./search
 
 // The steps that all the searches for one plan may take together, which is a second or two of work.
+// The auctions may take as many again.
 pub const search_budget = 500_000_000
 
 pub data Proposal {
@@ -45,20 +47,21 @@ fn attempt(zones: [Int], needs: [Need], crews: [Size], budget: Int) -> Attempt {
 
   if pack(zones, needs, crews) is some(packed) { return :booked(packed) }
 
-  match search.run(zones.map(zone => needs[zone]), crews, budget) {
-    :found(cleanings) => {
-      var found = Roster.new(crews)
-      for cleaning in cleanings {
-        _ = found.book_latest(zones[cleaning.zone], cleaning.week, cleaning.week)
-          else panic("the search only uses crews that exist")
-      }
-
-      postpone(edit found, zones, needs)
-      :booked(found)
-    }
-    :impossible => :impossible
-    :out_of_budget => :out_of_budget
+  wanted = zones.map(zone => needs[zone])
+  cleanings = match search.run(wanted, crews, budget) {
+    :found(searched) => searched
+    :impossible => return :impossible
+    :out_of_budget => auction.run(wanted, crews, budget) else return :out_of_budget
   }
+
+  var found = Roster.new(crews)
+  for cleaning in cleanings {
+    _ = found.book_latest(zones[cleaning.zone], cleaning.week, cleaning.week)
+      else panic("the search and the auction only use crews that exist")
+  }
+
+  postpone(edit found, zones, needs)
+  :booked(found)
 }
 
 // Rebooks the zones until no cleaning can be put off or dropped. That ends, because rebooking never

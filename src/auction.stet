@@ -1,0 +1,78 @@
+// Looks for an order of cleanings that keeps every zone above its threshold, by pricing the weeks.
+//
+// Each zone in turn picks the cheapest weeks that would save it, even ones that are full. After a
+// round, an overbooked week costs more and an idle one less, until the zones have spread out. That
+// often settles a tight schedule, where a depth-first search is stuck behind an early mistake. But
+// it can't tell that there's no roster.
+import random
+import ./forecast { Need }
+import ./search { Cleaning }
+
+// These prices were chosen by trial. They only affect how soon a roster is found.
+const starting_price = 4
+const full_week_surcharge = 4
+const no_crew_price = 1_000_000_000
+
+// The budget is in steps, each of which looks at one week. Many of the cleanings may be needless.
+pub fn run(needs: [Need], crews: [Size], budget: Int) -> List<Cleaning>? {
+  steps_per_round = needs.sum(need => crews.size * min(need.lifetime, crews.size))
+  var prices = crews.map(count => if count == 0 { no_crew_price } else { starting_price })
+  var picks = List.filled(needs.size, List<Int>()), booked = List.filled(crews.size, 0)
+
+  // A new order in each round keeps the zones from going in circles. The seed is fixed, so that a
+  // basin always gets the same plan.
+  var rng = random.new(0), order = List.filled_by(needs.size, zone => zone)
+  for _ in 0..budget / max(steps_per_round, 1) {
+    rng.shuffle(edit order)
+    for zone in order {
+      for week in picks[zone] { booked[week] -= 1 }
+      asked = List.filled_by(crews.size, week => {
+        prices[week] + if booked[week] >= crews[week] { full_week_surcharge } else { 0 }
+      })
+
+      picks[zone] = cheapest_weeks(needs[zone], asked)
+      for week in picks[zone] { booked[week] += 1 }
+    }
+
+    is_settled = every week, count in booked { count <= crews[week] }
+    if is_settled {
+      return order.flat_map(zone => picks[zone].map(week => Cleaning { zone, week }))
+    }
+
+    for week, count in booked {
+      prices[week] = max(prices[week] + (count - crews[week]).sign(), 1)
+    }
+  }
+
+  none
+}
+
+// Of all the sets of weeks that keep the zone above its threshold, returns one that costs least.
+fn cheapest_weeks(need: Need, prices: [Int]) -> List<Int> {
+  // What it costs to clean in each week, and to keep the zone above from then on.
+  var costs = copy prices
+  for week in reverse 1..costs.size {
+    if next_cleaning(costs, week, week + need.lifetime) is some(next) { costs[week] += costs[next] }
+  }
+
+  var weeks = List<Int>(), previous = 0, deadline = need.first_deadline()
+  while next_cleaning(costs, previous, deadline) is some(week) {
+    weeks.push(week)
+    previous = week
+    deadline = week + need.lifetime
+  }
+
+  weeks
+}
+
+// The latest of the cheapest weeks up to the deadline, or none if that's after the last week.
+fn next_cleaning(costs: [Int], previous: Int, deadline: Int) -> Int? {
+  if deadline >= costs.size { return none }
+
+  var best = deadline
+  for week in reverse previous + 1..deadline {
+    if costs[week] < costs[best] { best = week }
+  }
+
+  best
+}
