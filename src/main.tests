@@ -122,6 +122,13 @@ test "with --no-cleaning, the map shows the zone below its threshold" with scena
   })
 }
 
+test "with --no-cleaning, a zone that the plan saves isn't called unsavable" with scenarios {
+  with_basin(small_basin, () => {
+    expect run_command("plan basin.json").stdout.contains("No zone falls below its threshold.")
+    expect run_command("map basin.json --week 4 --no-cleaning").stdout.count("unsavable") == 0
+  })
+}
+
 test "map refuses a week that isn't forecast, and won't overwrite the basin" with scenarios {
   with_basin(small_basin, () => {
     expect run_command("map basin.json -w 8").exit_code == 0
