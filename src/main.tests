@@ -186,6 +186,13 @@ test "the maps of any basin keep the rules" (seed: u64) with scenarios {
         if drawn.outline == "below" { expect busy[week] == given.crews[week] }
         needs = "needs {decimal(zone.threshold)}%{if is_unsavable { ", unsavable" } else { "" }}"
         expect drawn.label == "{decimal(drawn.transfer())}% this week, {needs}"
+
+        // Only the plan can give a zone up, so no other map may say that it's unsavable.
+        left_alone = neglected[week][index]
+        expect left_alone.label
+          == "{decimal(left_alone.transfer())}% this week, needs {decimal(zone.threshold)}%"
+        expect left_alone.outline
+          == if left_alone.transfer() < zone.threshold { "below" } else { "working" }
         age += 1
       }
     }
