@@ -63,11 +63,12 @@ fn print_plan(file: cli.File) {
 
 fn draw_map(file: cli.File, options: MapOptions) {
   // What's drawn is the week that was asked for, under the plan that `plan` prints.
-  claim before map.draw(shown, shown_zones, shown_plan, week, _) {
+  claim before map.draw(shown, shown_zones, shown_plan, week, no_cleaning) {
     last read_basin(file) returned basin_read
       and shown == basin_read
       and shown_zones == forecast.of_each_zone(shown)
       and week == options.week
+      and no_cleaning == options.no_cleaning
       and if options.no_cleaning {
         identical(shown_plan, plan.make(shown_zones, shown_plan.roster.crews))
           and shown_plan.roster.drained.size == shown.crews.size
@@ -92,14 +93,7 @@ fn draw_map(file: cli.File, options: MapOptions) {
 
   zones = forecast.of_each_zone(site)
   crews = site.crews.map(count => if options.no_cleaning { Size(0) } else { count })
-  planned = plan.make(zones, crews)
-  caption = if options.no_cleaning {
-    "If nothing is cleaned."
-  } else {
-    "With the planned cleanings. {report.verdict(site, planned)}"
-  }
-
-  picture = map.draw(site, zones, planned, options.week, caption)
+  picture = map.draw(site, zones, plan.make(zones, crews), options.week, options.no_cleaning)
   io.save_or_print(out, add => add(picture)) catch e {
     fail Failure.write_failed("couldn't write the map: {e}")
   }

@@ -6,6 +6,7 @@ import ./forecast { Forecast }
 import ./fouling { Diffuser }
 import ./palette
 import ./plan { Plan }
+import ./report
 import ./timeline
 
 const style: Html = embed "map-style.html"
@@ -29,7 +30,8 @@ table Status | border_width: F64 {
 // One zone in the week that's drawn.
 data ZoneView { index: Int, status: Status, age: Int }
 
-pub fn draw(site: Basin, zones: [Forecast], planned: Plan, week: Int, caption: Str) -> Text {
+// With `no_cleaning`, the plan is one with no crews, so it says nothing of what they could save.
+pub fn draw(site: Basin, zones: [Forecast], planned: Plan, week: Int, no_cleaning: Bool) -> Text {
   require 0 <= week <= site.last_week()
   proved require forecast.are_forecasts_of(zones, site) and plan.is_plan_of(planned, zones)
 
@@ -48,6 +50,12 @@ pub fn draw(site: Basin, zones: [Forecast], planned: Plan, week: Int, caption: S
     .map(each => border(grid, zones[each.index], each, cell))
   tags = views.map(each => tag(site, zones[each.index].diffusers[0], each, cell))
   title = "{site.name}: oxygen transfer loss {if week == 0 { "today" } else { "in week {week}" }}"
+  caption = if no_cleaning {
+    "If nothing is cleaned."
+  } else {
+    "With the planned cleanings. {report.verdict(site, planned)}"
+  }
+
   page: Html = """
     <svg xmlns="http://www.w3.org/2000/svg" width="{page_width}" height="{height}" viewBox="0 0 {page_width} {height}">
     <title>{title}</title>
@@ -60,7 +68,7 @@ pub fn draw(site: Basin, zones: [Forecast], planned: Plan, week: Int, caption: S
     {discs}{borders}</g>
     {tags}</g>
     <g transform="translate({margin} {legend_top})">{legend()}</g>
-    <g transform="translate({margin} {timeline_top})">{timeline.draw(site, planned, week)}</g>
+    <g transform="translate({margin} {timeline_top})">{timeline.draw(site, planned, week, no_cleaning)}</g>
     </svg>
 
     """

@@ -7,7 +7,7 @@ const sample = """
 fn sample_map(week: Int) -> Text {
   site = basin.parse(sample) catch e { panic("the sample is valid") }
   zones = forecast.of_each_zone(site)
-  draw(site, zones, plan.make(zones, site.crews), week, "")
+  draw(site, zones, plan.make(zones, site.crews), week, no_cleaning: false)
 }
 
 // Reads the loss that the picture gives for a diffuser, and checks that it has that loss's color.
@@ -54,7 +54,7 @@ fn outline(threshold: Str, crews: Int) -> Text {
   }
 
   zones = forecast.of_each_zone(site)
-  picture = draw(site, zones, plan.make(zones, site.crews), 1, "")
+  picture = draw(site, zones, plan.make(zones, site.crews), 1, no_cleaning: false)
   (picture.cut_text(`<path class="border `).1 else "").cut('"').0
 }
 
@@ -78,7 +78,7 @@ test "a grid of any shape fits on the page, above the legend" {
      "zones": [\{"symbol": "A", "name": "a", "threshold": 0}]}
     """)
   zones = forecast.of_each_zone(site)
-  picture = draw(site, zones, plan.make(zones, site.crews), 0, "")
+  picture = draw(site, zones, plan.make(zones, site.crews), 0, no_cleaning: false)
   cell = number_after(picture, "scale(")
   left = number_after(picture, "translate(")
   legend_top =

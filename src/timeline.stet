@@ -17,7 +17,7 @@ const most_ticks = 13
 
 pub fn height(site: Basin) -> Int { header_height + row_height * site.zones.size }
 
-pub fn draw(site: Basin, planned: Plan, week: Int) -> Html {
+pub fn draw(site: Basin, planned: Plan, week: Int, no_cleaning: Bool) -> Html {
   last_week = site.last_week()
   var drawing: Html = "<text class=\"note\" y=\"24\">Each zone's transfer, week by week</text>"
   for tick in 0..=last_week by last_week.ceil_div(most_ticks) {
@@ -29,7 +29,7 @@ pub fn draw(site: Basin, planned: Plan, week: Int) -> Html {
     cleanings = planned.roster.cleanings_of(index)
     drawing.add("""
 
-      <g transform="translate(0 {header_height + row_height * index})">{labels(zone, outcome, week)}{chart(zone, outcome, cleanings)}</g>
+      <g transform="translate(0 {header_height + row_height * index})">{labels(zone, outcome, week, no_cleaning)}{chart(zone, outcome, cleanings)}</g>
       """)
   }
 
@@ -39,10 +39,10 @@ pub fn draw(site: Basin, planned: Plan, week: Int) -> Html {
   drawing
 }
 
-fn labels(zone: Zone, outcome: Outcome, week: Int) -> Html {
+fn labels(zone: Zone, outcome: Outcome, week: Int, no_cleaning: Bool) -> Html {
   transfer = outcome.transfers[week]
   class = if transfer < zone.threshold { "note below" } else { "note" }
-  warning: Html = if outcome.is_unsavable {
+  warning: Html = if outcome.is_unsavable and not no_cleaning {
     "<tspan class=\"below\">, unsavable</tspan>"
   } else {
     ""
