@@ -44,6 +44,15 @@ test "names are escaped, and one that doesn't fit gives way to its symbol" {
   expect picture.contains(`y="16.0">&lt;In&gt;</text>`) and picture.contains(`y="16.0">B</text>`)
 }
 
+test "the map passes on the plan's doubt, when a search was cut short" {
+  site = basin.parse(sample.replace(`80, "weeks_since_cleaning": 1`, "100"))
+  zones = forecast.of_each_zone(site)
+  planned = plan.make(zones, site.crews)
+  expect not draw(site, zones, planned, 1, no_cleaning: false).contains("ruled out")
+  doubted = Plan { ..planned, undecided: [0] }
+  expect draw(site, zones, doubted, 1, no_cleaning: false).contains("t ruled out.")
+}
+
 // The outline of a zone that has lost everything, in a week with this many crews.
 fn outline(threshold: Str, crews: Int) -> Text {
   site = basin.parse("""
