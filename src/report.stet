@@ -42,6 +42,11 @@ pub fn verdict(site: Basin, planned: Plan) -> Text {
     result.starts_with("WARNING: cleaning is already overdue.")
   }
 
+  // A warning never passes for certain if a search was cut short.
+  claim if result.starts_with("WARNING") and not planned.undecided.is_empty() {
+    result.ends_with("A better plan wasn't ruled out.")
+  }
+
   unsavable = planned.outcomes.count(outcome => outcome.is_unsavable)
   if unsavable == 0 { return "No zone falls below its threshold." }
 
