@@ -3,6 +3,8 @@ import unicode
 import ./basin { Basin, Zone, percent }
 import ./plan { Outcome, Plan }
 
+const doubt_note = " A better plan wasn't ruled out."
+
 pub fn write(site: Basin, planned: Plan) -> Text {
   claim names_unsavable(result.bytes, site, planned)
   claim result.contains(verdict(site, planned))
@@ -56,7 +58,8 @@ pub fn verdict(site: Basin, planned: Plan) -> Text {
   }
 
   cause = if keeps_up { "cleaning is already overdue" } else { "the crews cannot keep up" }
-  "WARNING: {cause}. {unsavable.with_noun("zone is", "zones are")} unsavable."
+  doubt = if planned.undecided.is_empty() { "" } else { doubt_note }
+  "WARNING: {cause}. {unsavable.with_noun("zone is", "zones are")} unsavable.{doubt}"
 }
 
 fn weeks_below(zone: Zone, outcome: Outcome) -> List<Int> {
@@ -87,7 +90,7 @@ fn unsavable_zones(site: Basin, planned: Plan) -> Text {
     outcome = planned.outcomes[index]
     if outcome.is_unsavable {
       when = list_weeks(weeks_below(zone, outcome))
-      doubt = if planned.undecided.has(index) { " A better plan wasn't ruled out." } else { "" }
+      doubt = if planned.undecided.has(index) { doubt_note } else { "" }
       lines.add("Unsavable: {zone.name} is below {percent(zone.threshold)} {when}.{doubt}\n")
     }
   }
