@@ -1,3 +1,5 @@
+import ./outsider
+
 const sample = """
   \{"name": "R&D <1>", "weeks": 12, "fouling_rate": 10, "crews_per_week": 1, "grid": ["AAB", ".AB"],
    "zones": [\{"symbol": "A", "name": "<In>", "threshold": 80, "weeks_since_cleaning": 1},
@@ -36,6 +38,18 @@ test "in every week, the diffusers that are drawn add up to the plan's transfers
 
 test "a border goes around its zone, and not through it" {
   expect sample_map(0).contains(`d="M2 0h1M2 0v1M3 0v1M2 2h1M2 1v1M3 1v1"`)
+}
+
+test "a drained zone is outlined as drained, even inside one that's below its threshold" {
+  site = basin.parse("""
+    \{"weeks": 1, "fouling_rate": 10, "crews_per_week": 1, "grid": ["AAA", "ABA", "AAA"], "zones": [
+      \{"symbol": "A", "name": "a", "threshold": 90, "weeks_since_cleaning": 99},
+      \{"symbol": "B", "name": "b", "threshold": 100}]}
+    """)
+  zones = forecast.of_each_zone(site)
+  picture = draw(site, zones, plan.make(zones, site.crews), 1, no_cleaning: false)
+  expect outsider.outline_at(picture, 1.5, 0.99) == "below"
+  expect outsider.outline_at(picture, 1.5, 1.01) == "drained"
 }
 
 test "names are escaped, and one that doesn't fit gives way to its symbol" {
