@@ -111,11 +111,21 @@ pub fn read_map(picture: Str, given: Given) -> List<ZoneDrawn> {
       losses.push(loss)
     }
 
-    // A border starts along the top of its zone's first diffuser.
-    border = lines.first_where(line => line.contains("d=\"M{places[0].1} {places[0].0}h1"))
+    // Just inside its edge, the zone has one kind of outline all the way around.
+    var outlines = Set<Text>()
+    for (row, column) in places {
+      for (down, across) in [(-1, 0), (1, 0), (0, -1), (0, 1)] {
+        if places.has((row + down, column + across)) { continue }
+        x = F64(column) + 0.5 + 0.49 * F64(across)
+        y = F64(row) + 0.5 + 0.49 * F64(down)
+        outlines.add(outline_at(picture, x, y))
+      }
+    }
+
+    expect outlines.size == 1
     zones.push(ZoneDrawn {
       losses,
-      outline: between(border else "", `class="border `, `"`),
+      outline: outlines.keys()[0],
       label: between(label, `y="38">`, "</text>")
         .replace(`<tspan class="below">`, "")
         .replace("</tspan>", ""),
