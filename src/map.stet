@@ -20,15 +20,18 @@ const tallest_grid = 720.0
 const largest_cell = 64.0
 const legend_height = 84
 
-// The cases are the style sheet's classes. Borders are drawn in this order, so alarms are on top.
+// The cases are the style sheet's classes.
 table Status | border_width: F64 {
-  working    | 2.0
-  drained    | 4.0
-  below      | 4.0
+  working    | 1.5
+  drained    | 3.0
+  below      | 3.0
 }
 
 // One zone in the week that's drawn.
 data ZoneView { index: Int, status: Status, age: Int }
+
+// Diffusers of one zone that are side by side in a row.
+data Run { row: Int, column: Int, length: Int }
 
 // With `no_cleaning`, the plan is one with no crews, so it says nothing of what they could save.
 pub fn draw(site: Basin, zones: [Forecast], planned: Plan, week: Int, no_cleaning: Bool) -> Text {
@@ -45,9 +48,7 @@ pub fn draw(site: Basin, zones: [Forecast], planned: Plan, week: Int, no_cleanin
   height = timeline_top + timeline.height(site) + margin
 
   discs = views.map(each => diffusers(zones[each.index], each.age))
-  borders = views
-    .sorted_by(each => Int(each.status))
-    .map(each => border(grid, zones[each.index], each, cell))
+  borders = views.map(each => border(grid, zones[each.index], each, cell))
   tags = views.map(each => tag(site, zones[each.index].diffusers[0], each, cell))
   title = "{site.name}: oxygen transfer loss {if week == 0 { "today" } else { "in week {week}" }}"
   caption = if no_cleaning {
@@ -124,7 +125,20 @@ fn diffusers(zone: Forecast, age: Int) -> Html {
   discs
 }
 
-// Draws each side of a cell that has this zone on just one side of it, in units of one cell.
+fn runs_of(grid: Grid, zone: Forecast, index: Int) -> List<Run> {
+  var runs = List<Run>()
+  for Diffuser { row, column, .. } in zone.diffusers {
+    if grid.zone_at(row, column - 1) == index { continue }
+    var length = 1
+    while grid.zone_at(row, column + length) == index { length += 1 }
+    runs.push(Run { row, column, length })
+  }
+
+  runs
+}
+
+// Draws each side of a cell that has this zone on just one side of it, in units of one cell. The
+// line's outer half is clipped off, so that it never covers a neighbor's.
 fn border(grid: Grid, zone: Forecast, shown: ZoneView, cell: F64) -> Html {
   var path = ""
   for Diffuser { row, column, .. } in zone.diffusers {
@@ -134,9 +148,12 @@ fn border(grid: Grid, zone: Forecast, shown: ZoneView, cell: F64) -> Html {
     if grid.zone_at(row, column + 1) != shown.index { path.add("M{column + 1} {row}v1") }
   }
 
-  width = min(shown.status.border_width / cell, 0.5)
+  inside = runs_of(grid, zone, shown.index)
+    .map(run => "M{run.column} {run.row}h{run.length}v1H{run.column}")
+    .join("")
+  width = 2.0 * min(shown.status.border_width / cell, 0.4)
   """
-    <path class="border {shown.status.name}" stroke-width="{width.to_fixed(3)}" d="{path}"/>
+    <clipPath id="zone-{shown.index}"><path d="{inside}"/></clipPath><path class="border {shown.status.name}" clip-path="url(#zone-{shown.index})" stroke-width="{width.to_fixed(3)}" d="{path}"/>
 
     """
 }

@@ -74,9 +74,9 @@ fn number(text: Str) -> F64 { text.to_float() else panic("{text} isn't a number"
 // Whether a path's pieces, such as M2 0h1, cover a point once each is grown by `reach`.
 fn covers(path: Str, reach: F64, x: F64, y: F64) -> Bool {
   path.split('M').any(piece => {
-    [left, top, ..] = piece.split_in(ascii_set(" hv")).list() else return false
+    [left, top, ..] = piece.split_in(ascii_set(" hvH")).list() else return false
     width = if piece.has('h') { number(between(piece, "h", "v")) } else { 0.0 }
-    height = if piece.has('v') { number(between(piece, "v", "h")) } else { 0.0 }
+    height = if piece.has('v') { number(between(piece, "v", "H")) } else { 0.0 }
     -reach <= x - number(left) <= width + reach and -reach <= y - number(top) <= height + reach
   })
 }
@@ -86,6 +86,11 @@ pub fn outline_at(picture: Str, x: F64, y: F64) -> Text {
   var seen = "none"
   for line in between(picture, `class="floor"`, "</g>").lines() {
     (_, some(border)) = line.cut_text(`<path class="border `) else continue
+    if border.contains("clip-path") {
+      clip = between(picture, "<clipPath id=\"{between(border, "url(#", ")")}\"", "</clipPath>")
+      if not covers(between(clip, ` d="`, `"`), 0.0, x, y) { continue }
+    }
+
     reach = number(between(border, `stroke-width="`, `"`)) / 2.0
     if covers(between(border, ` d="`, `"`), reach, x, y) { seen = border.cut('"').0 }
   }

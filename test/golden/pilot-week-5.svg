@@ -47,9 +47,9 @@
 <circle class="diffuser" cx="4.5" cy="2.5" r=".47" fill="#c19f3e"><title>29.6%</title></circle>
 <circle class="diffuser" cx="5.5" cy="2.5" r=".47" fill="#b3dabd"><title>11.4%</title></circle>
 <circle class="diffuser" cx="6.5" cy="2.5" r=".47" fill="#c7e7df"><title>6.0%</title></circle>
-<path class="border working" stroke-width="0.031" d="M6 1h1M6 1v1M7 1v1M4 2h1M4 3h1M4 2v1M5 2h1M5 3h1M6 3h1M7 2v1"/>
-<path class="border drained" stroke-width="0.063" d="M0 0h1M0 0v1M1 0h1M2 0h1M2 1h1M3 0v1M0 1v1M2 1v1M0 3h1M0 2v1M1 3h1M2 2v1"/>
-<path class="border below" stroke-width="0.063" d="M3 0h1M3 0v1M4 0h1M5 0h1M6 0v1M3 1v1M4 2h1M5 2h1M6 1v1M2 2h1M2 3h1M2 2v1M3 3h1M4 2v1"/>
+<clipPath id="zone-0"><path d="M0 0h3v1H0M0 1h2v1H0M0 2h2v1H0"/></clipPath><path class="border drained" clip-path="url(#zone-0)" stroke-width="0.094" d="M0 0h1M0 0v1M1 0h1M2 0h1M2 1h1M3 0v1M0 1v1M2 1v1M0 3h1M0 2v1M1 3h1M2 2v1"/>
+<clipPath id="zone-1"><path d="M3 0h3v1H3M3 1h3v1H3M2 2h2v1H2"/></clipPath><path class="border below" clip-path="url(#zone-1)" stroke-width="0.094" d="M3 0h1M3 0v1M4 0h1M5 0h1M6 0v1M3 1v1M4 2h1M5 2h1M6 1v1M2 2h1M2 3h1M2 2v1M3 3h1M4 2v1"/>
+<clipPath id="zone-2"><path d="M6 1h1v1H6M4 2h3v1H4"/></clipPath><path class="border working" clip-path="url(#zone-2)" stroke-width="0.047" d="M6 1h1M6 1v1M7 1v1M4 2h1M4 3h1M4 2v1M5 2h1M5 3h1M6 3h1M7 2v1"/>
 </g>
 <text class="tag drained" x="6.0" y="16.0">Inlet</text>
 <text class="tag below" x="198.0" y="16.0">The middle pass</text>
