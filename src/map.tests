@@ -58,6 +58,27 @@ test "names are escaped, and one that doesn't fit gives way to its symbol" {
   expect picture.contains(`y="16.0">&lt;In&gt;</text>`) and picture.contains(`y="16.0">B</text>`)
 }
 
+// Today's map of a basin with this grid, whose zones are named Zone A, Zone B and so on.
+fn map_of(rows: [Text], name: Str = "Basin") -> Text {
+  zones: List<Text> = Set.of(rows.join("").replace(".", "").char_list()).map(symbol => {
+    "\{\"symbol\": \"{symbol}\", \"name\": \"Zone {symbol}\", \"threshold\": 0}"
+  })
+
+  site = basin.parse("""
+    \{"name": "{name}", "fouling_rate": 1, "crews_per_week": 1, "zones": [{zones.join(", ")}],
+     "grid": ["{rows.join(`", "`)}"]}
+    """) catch e {
+    panic("the basin is valid: {e.message}")
+  }
+
+  forecasts = forecast.of_each_zone(site)
+  draw(site, forecasts, plan.make(forecasts, site.crews), 0, no_cleaning: false)
+}
+
+test "a zone that comes to a point at its top is still named" {
+  expect map_of(["{".".repeat(40)}A{".".repeat(39)}", "A".repeat(80)]).count(`class="tag `) == 1
+}
+
 test "the map passes on the plan's doubt, when a search was cut short" {
   site = basin.parse(sample.replace(`80, "weeks_since_cleaning": 1`, "100"))
   zones = forecast.of_each_zone(site)
