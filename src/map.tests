@@ -1,3 +1,4 @@
+import random
 import ./outsider
 
 const sample = """
@@ -77,6 +78,32 @@ fn map_of(rows: [Text], name: Str = "Basin") -> Text {
 
 test "a zone that comes to a point at its top is still named" {
   expect map_of(["{".".repeat(40)}A{".".repeat(39)}", "A".repeat(80)]).count(`class="tag `) == 1
+}
+
+test "a zone of any shape is named once, on its own diffusers, if it has room" (seed: u64) {
+  var rng = random.new(seed), rows = List<Text>()
+  for _ in 0..4 {
+    var row = ""
+    while row.size < 80 {
+      row.add(["A", "B", "C", "."][rng.below(4)].repeat(rng.between(1, 8)))
+    }
+
+    rows.push(row[..80])
+  }
+
+  picture = map_of(rows)
+  cell = number_after(picture, "scale(")
+  for symbol in ["A", "B", "C"] {
+    if not rows.any(row => row.contains(symbol.repeat(2))) { continue }
+    tags = picture.lines()
+      .filter(line => line.contains(`class="tag `) and line.contains("{symbol}</text>"))
+    expect tags.size == 1
+
+    // This is the middle of the tag's first letter.
+    column = ((number_after(tags[0], ` x="`) + 4.0) / cell).floor().to_int() else -1
+    row = ((number_after(tags[0], ` y="`) - 5.0) / cell).floor().to_int() else -1
+    expect rows[row][column..column + 1] == symbol
+  }
 }
 
 test "the map passes on the plan's doubt, when a search was cut short" {
