@@ -49,7 +49,7 @@ pub fn draw(site: Basin, zones: [Forecast], planned: Plan, week: Int, no_cleanin
 
   discs = views.map(each => diffusers(zones[each.index], each.age))
   borders = views.map(each => border(grid, zones[each.index], each, cell))
-  tags = views.map(each => tag(site, zones[each.index].diffusers[0], each, cell))
+  tags = views.map(each => tag(site, zones[each.index], each, cell))
   title = "{site.name}: oxygen transfer loss {if week == 0 { "today" } else { "in week {week}" }}"
   caption = if no_cleaning {
     "If nothing is cleaned."
@@ -158,16 +158,16 @@ fn border(grid: Grid, zone: Forecast, shown: ZoneView, cell: F64) -> Html {
     """
 }
 
-// Names a zone on its first row of diffusers, or gives its symbol if the name doesn't fit there.
-fn tag(site: Basin, first: Diffuser, shown: ZoneView, cell: F64) -> Html {
-  var run = 1
-  while site.grid.zone_at(first.row, first.column + run) == shown.index { run += 1 }
-
+// Names a zone on its first run that has room for its symbol, or gives just the symbol if the name
+// doesn't fit there.
+fn tag(site: Basin, fouled: Forecast, shown: ZoneView, cell: F64) -> Html {
   zone = site.zones[shown.index]
-  wordings: List<Text> = [zone.name, "{zone.symbol}"]
-  label = wordings.first_where(each => F64(tag_width(each)) <= F64(run) * cell) else return ""
-  x = (F64(first.column) * cell + 6.0).to_fixed(1)
-  y = (F64(first.row) * cell + 16.0).to_fixed(1)
+  symbol = "{zone.symbol}"
+  runs = runs_of(site.grid, fouled, shown.index)
+  run = runs.first_where(each => each.has_room_for(symbol, cell)) else return ""
+  label = if run.has_room_for(zone.name, cell) { zone.name } else { symbol }
+  x = (F64(run.column) * cell + 6.0).to_fixed(1)
+  y = (F64(run.row) * cell + 16.0).to_fixed(1)
   """
     <text class="tag {shown.status.name}" x="{x}" y="{y}">{label}</text>
 
@@ -175,7 +175,9 @@ fn tag(site: Basin, first: Diffuser, shown: ZoneView, cell: F64) -> Html {
 }
 
 // An estimate, since the font is the viewer's.
-fn tag_width(label: Str) -> Int { 8 * unicode.display_width(label) + 8 }
+fn Run.has_room_for(self, label: Str, cell: F64) -> Bool {
+  F64(8 * unicode.display_width(label) + 8) <= F64(@length) * cell
+}
 
 fn legend() -> Html {
   stops: List<Html> = palette.stops.map(((loss, color)) => {
