@@ -106,6 +106,21 @@ test "a zone of any shape is named once, on its own diffusers, if it has room" (
   }
 }
 
+// Where the map's heading ends, in a font as wide as DejaVu Sans Bold. It has to be all there.
+fn heading_end(name: Str) -> F64 {
+  words = "{name}: oxygen transfer loss today"
+  picture = map_of(["A"], name)
+  heading = picture.lines().first_where(line => line.contains(`class="title"`)) else ""
+  expect heading.contains(">{words}<")
+  scale = if heading.contains("scale(") { number_after(heading, "scale(") } else { 1.0 }
+  36.0 + 0.62 * 24.0 * scale * F64(unicode.display_width(words))
+}
+
+test "a plant's full name doesn't push the week off the page" {
+  expect heading_end("Riverside Water Reclamation Facility, aeration basin 4 (north train)")
+    <= 1080.0
+}
+
 test "the map passes on the plan's doubt, when a search was cut short" {
   site = basin.parse(sample.replace(`80, "weeks_since_cleaning": 1`, "100"))
   zones = forecast.of_each_zone(site)
