@@ -121,6 +121,13 @@ test "a plant's full name doesn't push the week off the page" {
     <= 1080.0
 }
 
+test "the whole heading is on the page, and no smaller than it needs to be, whatever the name" {
+  name = each("n", "池").repeat(each(1..120))
+  end = heading_end(name)
+  expect end <= 1080.0
+  expect end > 800.0 or end >= 36.0 + 14.0 * F64(unicode.display_width(name) + 28)
+}
+
 test "the map passes on the plan's doubt, when a search was cut short" {
   site = basin.parse(sample.replace(`80, "weeks_since_cleaning": 1`, "100"))
   zones = forecast.of_each_zone(site)
