@@ -61,7 +61,7 @@ pub fn draw(site: Basin, zones: [Forecast], planned: Plan, week: Int, no_cleanin
     <svg xmlns="http://www.w3.org/2000/svg" width="{page_width}" height="{height}" viewBox="0 0 {page_width} {height}">
     <title>{title}</title>
     {style}<rect width="100%" height="100%" fill="#fff"/>
-    <text class="title" x="{margin}" y="44">{title}</text>
+    <text class="title" transform="translate({margin} 44) scale({title_scale(title).to_fixed(3)})">{title}</text>
     <text x="{margin}" y="68">{caption}</text>
     <g transform="translate({left.to_fixed(1)} {grid_top})">
     <g transform="scale({cell})">
@@ -74,6 +74,12 @@ pub fn draw(site: Basin, zones: [Forecast], planned: Plan, week: Int, no_cleanin
 
     """
   page.xml()
+}
+
+// Shrinks a title that would run off the page. Its width is an estimate, as the font is the
+// viewer's.
+fn title_scale(title: Str) -> F64 {
+  min(F64(content_width) / F64(16 * unicode.display_width(title)), 1.0)
 }
 
 fn view_each_zone(site: Basin, zones: [Forecast], planned: Plan, week: Int) -> List<ZoneView> {

@@ -92,7 +92,7 @@ test "a zone of any shape is named once, on its own diffusers, if it has room" (
   }
 
   picture = map_of(rows)
-  cell = number_after(picture, "scale(")
+  cell = cell_size(picture)
   for symbol in ["A", "B", "C"] {
     if not rows.any(row => row.contains(symbol.repeat(2))) { continue }
     tags = picture.lines()
@@ -112,7 +112,7 @@ fn heading_end(name: Str) -> F64 {
   picture = map_of(["A"], name)
   heading = picture.lines().first_where(line => line.contains(`class="title"`)) else ""
   expect heading.contains(">{words}<")
-  scale = if heading.contains("scale(") { number_after(heading, "scale(") } else { 1.0 }
+  scale = number_after(heading, "scale(")
   36.0 + 0.62 * 24.0 * scale * F64(unicode.display_width(words))
 }
 
@@ -163,6 +163,8 @@ fn number_after(picture: Str, marker: Str) -> F64 {
     else panic("no number follows {marker}")
 }
 
+fn cell_size(picture: Str) -> F64 { number_after(picture, `<g transform="scale(`) }
+
 test "a grid of any shape fits on the page, above the legend" {
   (rows, columns) = each((1, 1), (2, 300), (300, 2), (40, 50))
   lines = List.filled(rows, "\"{"A".repeat(columns)}\"")
@@ -172,8 +174,8 @@ test "a grid of any shape fits on the page, above the legend" {
     """)
   zones = forecast.of_each_zone(site)
   picture = draw(site, zones, plan.make(zones, site.crews), 0, no_cleaning: false)
-  cell = number_after(picture, "scale(")
-  left = number_after(picture, "translate(")
+  cell = cell_size(picture)
+  left = number_after(picture, `<g transform="translate(`)
   legend_top =
     number_after(picture.cut_text("<linearGradient").0.cut_last('\n').1 else "", "translate(36 ")
   expect left >= 0.0 and left + cell * F64(columns) <= number_after(picture, `width="`)

@@ -23,7 +23,7 @@
   .now { stroke: #e8a317; stroke-opacity: 0.4; stroke-width: 6 }
 </style>
 <rect width="100%" height="100%" fill="#fff"/>
-<text class="title" x="36" y="44">Pilot: oxygen transfer loss in week 5</text>
+<text class="title" transform="translate(36 44) scale(1.000)">Pilot: oxygen transfer loss in week 5</text>
 <text x="36" y="68">With the planned cleanings. WARNING: the crews cannot keep up. 1 zone is unsavable.</text>
 <g transform="translate(316.0 92)">
 <g transform="scale(64)">
