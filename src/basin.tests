@@ -52,6 +52,13 @@ test complaint {
   `"é"`, `" "`                      => "the symbol of zone Outlet must be one visible character, and not a dot"
   `"é"`, `"\u200b"`                 => "the symbol of zone Outlet must be one visible character, and not a dot"
   `"é"`, `"\u0007"`                 => "the symbol of zone Outlet must be one visible character, and not a dot"
+  `"é"`, `"\u00ad"`                 => "the symbol of zone Outlet must be one visible character, and not a dot"
+  `"é"`, `"\u3164"`                 => "the symbol of zone Outlet must be one visible character, and not a dot"
+  `"é"`, `"\u0301"`                 => "the symbol of zone Outlet must be one visible character, and not a dot"
+  `Outlet`, `\u00ad`                => `"zones[1].name": must be one line of text, and not blank`
+  `Outlet`, `Inlet `                => "two zones are named Inlet"
+  `Outlet`, `In\u200blet`           => "two zones are named Inlet"
+  `Outlet`, `inlet`                 => "accepted"
   `Outlet`, `Inlet`                 => "two zones are named Inlet"
   `Outlet`, `a\nb`                  => `"zones[1].name": must be one line of text, and not blank`
   `Test`, ` `                       => `"name": must be one line of text, and not blank`
