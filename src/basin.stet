@@ -1,5 +1,6 @@
 // The basin that the engineer describes, and the reading of its file.
 import json { Json }
+import unicode
 
 // A share of a clean diffuser's oxygen transfer, in tenths of a percent.
 pub type Tenths = Int where 0 <= it <= 1000
@@ -38,7 +39,8 @@ pub type Basin {
 spec fn are_distinct(zones: [Zone]) -> Bool {
   every later in 0..zones.size {
     every earlier in 0..later {
-      zones[earlier].symbol != zones[later].symbol and zones[earlier].name != zones[later].name
+      zones[earlier].symbol != zones[later].symbol
+        and as_seen(zones[earlier].name) != as_seen(zones[later].name)
     }
   }
 }
@@ -60,6 +62,16 @@ const bare_floor: Char = '.'
 type Percent = Decimal(1) where 0 <= it <= 100
 type Week = Size where it >= 1
 type Name = Text where is_name(it), "must be one line of text, and not blank"
+
+// What a reader sees of a text, who can't tell its spaces apart, or how an accent was typed.
+fn as_seen(text: Str) -> Text {
+  var visible = ""
+  for c in text.chars {
+    if not unicode.is_default_ignorable(c) { visible.push_char(c) }
+  }
+
+  unicode.nfc(unicode.words(visible).join(" "))
+}
 
 fn is_name(text: Str) -> Bool {
   not text.is_blank() and not text.char_list().any(c => c.is_unsafe_to_print())
