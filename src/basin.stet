@@ -73,8 +73,10 @@ fn as_seen(text: Str) -> Text {
   unicode.nfc(unicode.words(visible).join(" "))
 }
 
+fn is_visible(text: Str) -> Bool { unicode.display_width(as_seen(text)) > 0 }
+
 fn is_name(text: Str) -> Bool {
-  not text.is_blank() and not text.char_list().any(c => c.is_unsafe_to_print())
+  is_visible(text) and not text.char_list().any(c => c.is_unsafe_to_print())
 }
 
 data ZoneEntry is Json {
@@ -177,6 +179,9 @@ fn read_zones(entries: [ZoneEntry]) -> List<Zone> {
 
   var zones = List<Zone>(), symbols = Set<Char>(), names = Set<Text>()
   for entry in entries {
+    invariant every zone in zones { symbols.has(zone.symbol) and names.has(as_seen(zone.name)) }
+    invariant are_distinct(zones)
+
     symbol = read_symbol(entry.symbol) else fail Invalid {
       message: "the symbol of zone {entry.name} must be one visible character, and not a dot",
     }
@@ -185,7 +190,8 @@ fn read_zones(entries: [ZoneEntry]) -> List<Zone> {
       fail Invalid { message: "two zones have the symbol {symbol}" }
     }
 
-    if not names.add(entry.name) { fail Invalid { message: "two zones are named {entry.name}" } }
+    name = as_seen(entry.name)
+    if not names.add(name) { fail Invalid { message: "two zones are named {name}" } }
     zones.push(Zone {
       symbol,
       name: entry.name,
@@ -199,7 +205,7 @@ fn read_zones(entries: [ZoneEntry]) -> List<Zone> {
 
 fn read_symbol(text: Str) -> Char? {
   [symbol] = text.char_list() else return none
-  if symbol == bare_floor or text.is_blank() or symbol.is_unsafe_to_print() { return none }
+  if symbol == bare_floor or not is_visible(text) or symbol.is_unsafe_to_print() { return none }
   symbol
 }
 

@@ -76,6 +76,12 @@ test complaint {
   `"crews": 0}`, `"crews": 0}, {"week": 2, "crews": 1}` => "crew_changes has week 2 twice"
 }
 
+test as_seen {
+  " Pass\u{a0} 1 "   => "Pass 1"
+  "Be\u{301}al"      => "B\u{e9}al"
+  "\u{fe0f}\u{3164}" => ""
+}
+
 expect parse(`{"fouling_rate": 1, "crews_per_week": 1, "zones": [], "grid": []}`) fails Invalid {
   message: "the basin has no zones",
 }
