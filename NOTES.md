@@ -4,7 +4,10 @@
 - **What does the fouling rate measure?** Here it's the percent of its transfer that a typical diffuser loses each week once a colony has reached it. The basin as a whole loses less. The model isn't fitted to any plant's measurements.
 - **What is a zone's transfer?** Here it's 100% less the mean loss of its diffusers, where 100% is a clean diffuser. The lowest single diffuser doesn't count by itself.
 - **How long does a cleaning take?** Here one crew cleans one zone in one week, and the zone counts as 100% in that week. The aeration that's lost while it's drained isn't counted.
-- **Which zones give way when the crews can't keep up?** Here those that need the most cleanings, so that more zones are saved. The spec gives zones no priority.
+- **Which zones give way when the crews can't keep up?** Here those that need the most cleanings, so that more zones are saved. The spec gives zones no priority. A zone that gives way may never be drained, and can fall to 0% while the others stay above. The alternative is to share the shortfall, so that more zones are below, but by less.
+- **Should an unsavable zone be kept above for as long as it can be?** Here it only gets leftover crews, from week 1, even if what dooms it is a shutdown months away. So it can be below, and reported so, in an earlier week that another order would have covered. Take the grid `AAABBBCCC`, with thresholds of 90, a rate of 10 and one crew: a 4-week plan saves every zone, but a 14-week plan with no crews after week 4 has one below in week 4. The alternative is to put off each zone's first shortfall, at some cost in the number that are saved.
+- **Should the plan look past its last week?** Here it doesn't, so several zones may all fall due just after it, with no warning. The alternative is to plan further ahead than is printed.
+- **Is there a most that `weeks` can be?** Here there's none, since the spec only says "the coming months". A mistyped value in the millions takes minutes or runs out of memory, where a limit such as ten years would refuse it at once.
 
 ## Rules that must always hold
 1. Every zone is cleaned in or before the week its transfer would first fall below its threshold, or the plan reports it as unsavable. The same goes for every later time that it would fall below.

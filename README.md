@@ -9,7 +9,7 @@ A command that forecasts how the diffusers of a wastewater aeration basin foul, 
 
 `plan` lists the cleanings. If the crews can't keep up, it warns you, and names each unsavable zone with the weeks in which it's below its threshold. `map` colors each diffuser by its loss, and charts each zone's transfer below that. Week 0 is today, and crews start in week 1.
 
-The exit code is 0 when a plan or a map was made, even with a warning, 2 for a mistake in the options or the basin file, and 3 if the output couldn't be written.
+The exit code is 0 when a plan or a map was made, even with a warning, 2 for a mistake in the options or the basin file, 3 if the output couldn't be written, and 102 if memory ran out.
 
 ## The basin file
 ```json
@@ -41,6 +41,7 @@ The pattern is generated, and not measured. Try several seeds to see how much a 
 ## What's proved, and what's only tested
 Proved, for any basin file that's accepted and any run that finishes:
 - The basin has the zones, thresholds, crews, rate and seed that were decoded from the file, and week 0 has no crew.
+- No two zones have the same symbol, or names that read the same. Working out how a name reads is only tested.
 - Each diffuser in the grid belongs to exactly one zone, the one with its symbol. No zone has any other diffusers.
 - Both commands make the same plan, from that basin's own zones, thresholds, crews and seed. `--no-cleaning` drains nothing.
 - Every zone is cleaned in or before the week it would first fall below its threshold, or is marked unsavable.
@@ -48,7 +49,7 @@ Proved, for any basin file that's accepted and any run that finishes:
 - No week holds more cleanings than it has crews, and only the basin's own zones are drained.
 - No zone is below its threshold in a week when a crew is idle, or when a crew that was idle earlier could have prevented it.
 - Loss never shrinks without a cleaning, and is 0 after one.
-- The printed plan names every unsavable zone. It says that the crews cannot keep up if any zone is below its threshold after today.
+- The printed plan names every unsavable zone. It says that the crews cannot keep up if any zone is below its threshold after today. The warning ends with "A better plan wasn't ruled out" if the planner reported a search as cut short.
 - The map takes each zone as the plan has it in the chosen week, and picks the outline for drained, or for below its threshold, exactly when the zone is.
 
 Checked at run time, by its type, wherever the compiler can't prove it: a loss is a whole tenth of a percent from 0 to 1000.
@@ -56,6 +57,6 @@ Checked at run time, by its type, wherever the compiler can't prove it: a loss i
 Only tested, which is where the proofs stop:
 - Decoding the JSON, its defaults, that a valid file is accepted, and the messages for one that isn't.
 - How much a diffuser loses at a given rate, and that colonies spread from seeded spots, in patches. The proofs take that model as given.
-- The rest of the printed plan, and writing the SVG. On small generated basins, the plan's tables are compared with the maps of every week, and the maps with the file. One map is compared with a saved copy.
-- How good the plan is: that no rearrangement would save an unsavable zone along with those that are saved, which zones give way, and that saved zones are drained as late and as seldom as they can be. These are checked on small basins, the first two against trying every roster. The search has a budget, which a tight schedule can use up, and then the plan says "A better plan wasn't ruled out" beside the zone.
+- The rest of the printed plan, and writing the SVG, with its caption, labels and outlines. On small generated basins, the plan's tables are compared with the maps of every week, and the maps with the file. One map is compared with a saved copy.
+- How good the plan is. The proofs would let it give up on a zone that could be saved, as long as the crews were busy. So it's only tested that no rearrangement would save an unsavable zone along with those that are saved, which zones give way, and that saved zones are drained as late and as seldom as they can be. These are checked on small basins, the first two against trying every roster. Basins of up to 24 zones and 52 weeks are checked where a roster is known to exist. The search has a budget, which a tight schedule can use up, and then the plan says "A better plan wasn't ruled out", beside the zone and in the warning, which the map repeats.
 - That a run finishes without a crash, its exit code, and that the basin file isn't overwritten.
