@@ -60,6 +60,94 @@ test "a zone that's already below its threshold is unsavable, and is drained fir
   })
 }
 
+const north_basin: Str = embed "../examples/north-basin.json"
+
+// The entries of `crew_changes` for a shutdown.
+fn no_crews(first: Int, last: Int) -> Text {
+  List.filled_by(last - first + 1, at => "\{\"week\": {first + at}, \"crews\": 0}").join(", ")
+}
+
+test "a winter shutdown doesn't spoil the spring" with scenarios {
+  source = north_basin
+    .replace(`"weeks": 26`, `"weeks": 52`)
+    .replace(`"fouling_rate": 4.5`, `"fouling_rate": 7`)
+    .replace(`"seed": 7`, `"seed": 9`)
+    .replace(`"crew_changes": [`, "\"crew_changes\": [{no_crews(39, 52)},")
+  with_basin(source, () => {
+    printed = run_command("plan basin.json").stdout
+    first_weeks = printed.lines().filter_map(line => {
+      (try line.cut_text("% in weeks ").1).split_in(ascii_set("-,.")).first()?.to_int()
+    })
+
+    expect first_weeks.size == 6 and first_weeks.filter(week => week < 39) == []
+    expect not printed.contains("ruled out")
+  })
+}
+
+// A row of three zones with one crew. Each zone is given by its fields from the threshold's value
+// on.
+fn three_zones(weeks: Int, crew_changes: Str, inlet: Str, middle: Str, outlet: Str) -> Text {
+  """
+    \{"weeks": {weeks}, "fouling_rate": 10, "crews_per_week": 1, "crew_changes": [{crew_changes}],
+     "zones": [\{"symbol": "A", "name": "Inlet", "threshold": {inlet}},
+               \{"symbol": "B", "name": "Middle", "threshold": {middle}},
+               \{"symbol": "C", "name": "Outlet", "threshold": {outlet}}],
+     "grid": ["AAABBBCCC"]}
+    """
+}
+
+test "zones that a shutdown dooms are kept above until it starts" with scenarios {
+  expected = """
+    Basin: 3 zones, 9 diffusers, 14 weeks
+    WARNING: the crews cannot keep up. 3 zones are unsavable.
+
+    Unsavable: Inlet is below 90.0% in weeks 8-14.
+    Unsavable: Middle is below 90.0% in weeks 5-14.
+    Unsavable: Outlet is below 90.0% in weeks 5-14.
+
+    Week  Crews   Drain
+       1  1 of 1  Middle
+       2  1 of 1  Outlet
+       3  1 of 1  Middle
+       4  1 of 1  Inlet
+
+    Zone    Threshold   Today  Lowest  First due  Cleanings
+    Inlet       90.0%  100.0%   33.5%     week 4          1
+    Middle      90.0%  100.0%    0.8%     week 2          2
+    Outlet      90.0%  100.0%    0.0%     week 3          1
+    """
+  with_basin(three_zones(14, no_crews(5, 14), "90", "90", "90"), () => {
+    expect run_command("plan basin.json") == CommandResult { stdout: "{expected}\n" }
+  })
+}
+
+test "an overdue zone is kept above from week 1, but not at a saved zone's cost" with scenarios {
+  expected = """
+    Basin: 3 zones, 9 diffusers, 10 weeks
+    WARNING: the crews cannot keep up. 2 zones are unsavable.
+
+    Unsavable: Inlet is below 80.0% in weeks 9-10.
+    Unsavable: Middle is below 80.0% today and in weeks 8-10.
+
+    Week  Crews   Drain
+       1  1 of 1  Middle
+       2  1 of 1  Middle
+       3  1 of 1  Outlet
+       4  1 of 1  Inlet
+       5  1 of 1  Middle
+
+    Zone    Threshold   Today  Lowest  First due  Cleanings
+    Inlet       80.0%  100.0%   68.2%     week 5          1
+    Middle      80.0%   72.5%   51.4%    overdue          3
+    Outlet      40.0%   97.0%   41.8%     week 7          1
+    """
+  middle = `80, "weeks_since_cleaning": 3`
+  outlet = `40, "weeks_since_cleaning": 1`
+  with_basin(three_zones(10, no_crews(6, 10), "80", middle, outlet), () => {
+    expect run_command("plan basin.json") == CommandResult { stdout: "{expected}\n" }
+  })
+}
+
 test "with no fouling, nothing is drained" with scenarios {
   with_basin(small_basin.replace(`"fouling_rate": 10`, `"fouling_rate": 0`), () => {
     printed = run_command("plan basin.json").stdout
