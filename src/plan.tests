@@ -1,5 +1,8 @@
 import ./fouling { Diffuser }
-import ./worlds { World, can_save_all, keeps_above, overdue_world, planted_world, tight_world }
+import ./worlds {
+  World, can_keep, can_save_all, keeps_above, overdue_world, planted_world, shutdown_world,
+  tight_world,
+}
 
 // A zone that loses 1% a week, and is first below its threshold `lifetime` weeks after a cleaning.
 fn zone_lasting(lifetime: Int, weeks_since_cleaning: Size = 0) -> Forecast {
@@ -155,6 +158,66 @@ test "a zone is only below after today if no roster keeps them all above" {
     }
 
     expect keeps_up == can_save_all(world.needs, world.crews)
+  }
+}
+
+// For each zone, the last week through which the plan keeps it above, counting from week 1.
+fn weeks_kept(world: World, made: Plan) -> List<Int> {
+  List.filled_by(world.needs.size, zone => {
+    threshold = zone_lasting(world.needs[zone].lifetime).threshold
+    made.outcomes[zone].transfers[1..].find_where(transfer => transfer < threshold)
+      else world.crews.size - 1
+  })
+}
+
+// The zones that have to be kept above to the end, whatever that costs the others. They're taken
+// fewest cleanings first, and those that are below today come last, longest overdue first.
+fn zones_to_keep(world: World) -> List<Int> {
+  order = List.filled_by(world.needs.size, zone => zone).sorted_by(zone => {
+    need = world.needs[zone]
+    overdue_for = -need.last_cleaned - need.lifetime
+    (overdue_for >= 0, -max(overdue_for, 0), cleanings_alone(need, world.crews.size - 1), zone)
+  })
+
+  var kept = List<Int>()
+  for zone in order {
+    if can_save_all((kept + [zone]).map(each => world.needs[each]), world.crews) { kept.push(zone) }
+  }
+
+  kept
+}
+
+// When a week has room for only one of two zones, whether it goes to the first.
+fn goes_before(world: World, first: Int, second: Int) -> Bool {
+  below_for = world.needs.map(need => max(1 - need.last_cleaned - need.lifetime, 0))
+  below_for[first] > below_for[second] or (below_for[first] == below_for[second] and first < second)
+}
+
+test "no zone first falls below its threshold sooner than it must" {
+  has_shutdown = each(false, true)
+  for seed in 0..400 {
+    world = if has_shutdown { shutdown_world(seed) } else { overdue_world(seed) }
+    made = plan_for(world)
+    expect made.undecided.is_empty()
+
+    to_keep = zones_to_keep(world)
+    kept = weeks_kept(world, made)
+    for zone in 0..world.needs.size {
+      week = kept[zone] + 1
+      expect (week == world.crews.size) == to_keep.has(zone)
+      if to_keep.has(zone) { continue }
+
+      // No roster gives it that week too, even at the cost of every later week of the others.
+      wanted = List.filled_by(kept.size, other => if other == zone {
+        week
+      } else if to_keep.has(other) {
+        kept[other]
+      } else {
+        min(kept[other], if goes_before(world, other, zone) { week } else { week - 1 })
+      })
+
+      expect not can_keep(world.needs, wanted, world.crews)
+    }
   }
 }
 

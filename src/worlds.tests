@@ -32,6 +32,14 @@ pub fn overdue_world(seed: Int) -> World {
   world
 }
 
+// The same again, but with a shutdown, which dooms zones that were in no trouble before it.
+pub fn shutdown_world(seed: Int) -> World {
+  var world = overdue_world(seed), rng = random.new(seed + 1_000_000)
+  first = rng.between(1, world.crews.size)
+  for _ in 0..rng.between(1, 6) { world.crews.insert(first, 0) }
+  world
+}
+
 // Makes a world of a real plant's size, in which every zone can be saved, but only just. It lives
 // through a roster first, and then lets each zone last only as long as that roster needs it to.
 pub fn planted_world(seed: u64) -> World {
@@ -60,8 +68,13 @@ pub fn planted_world(seed: u64) -> World {
   World { needs, crews }
 }
 
-// Tries every set of zones in every week.
 pub fn can_save_all(needs: [Need], crews: [Size]) -> Bool {
+  can_keep(needs, needs.map(_ => crews.size - 1), crews)
+}
+
+// Whether each zone can be kept above from week 1 through its own last week. This tries every set
+// of zones in every week.
+pub fn can_keep(needs: [Need], last_weeks: [Int], crews: [Size]) -> Bool {
   var reachable = Set.of([needs.map(need => -need.last_cleaned)])
   for week in 1..crews.size {
     var next = Set<List<Int>>()
@@ -73,7 +86,7 @@ pub fn can_save_all(needs: [Need], crews: [Size]) -> Bool {
           ages[zone] + 1
         })
 
-        is_above = every zone, age in later { age < needs[zone].lifetime }
+        is_above = every zone, age in later { age < needs[zone].lifetime or week > last_weeks[zone] }
         if is_above and later.count(age => age == 0) <= crews[week] { next.add(later) }
       }
     }
