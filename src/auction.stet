@@ -1,11 +1,11 @@
-// Looks for an order of cleanings that keeps every zone above its threshold, by pricing the weeks.
+// Looks for an order of cleanings that meets every zone's goal, by pricing the weeks.
 //
 // Each zone in turn picks the cheapest weeks that would save it, even ones that are full. After a
 // round, an overbooked week costs more and an idle one less, until the zones have spread out. That
 // often settles a tight schedule, where a depth-first search is stuck behind an early mistake. But
 // it can't tell that there's no roster.
 import random
-import ./forecast { Need }
+import ./forecast { Goal, Need }
 import ./search { Cleaning }
 
 // These prices were chosen by trial. They only affect how soon a roster is found.
@@ -14,23 +14,23 @@ const full_week_surcharge = 4
 const no_crew_price = 1_000_000_000
 
 // The budget is in steps, each of which looks at one week. Many of the cleanings may be needless.
-pub fn run(needs: [Need], crews: [Size], budget: Int) -> List<Cleaning>? {
-  steps_per_round = needs.sum(need => crews.size * min(need.lifetime, crews.size))
+pub fn run(goals: [Goal], crews: [Size], budget: Int) -> List<Cleaning>? {
+  steps_per_round = goals.sum(goal => crews.size * min(goal.need.lifetime, crews.size))
   var prices = crews.map(count => if count == 0 { no_crew_price } else { starting_price })
-  var picks = List.filled(needs.size, List<Int>()), booked = List.filled(crews.size, 0)
+  var picks = List.filled(goals.size, List<Int>()), booked = List.filled(crews.size, 0)
 
   // A new order in each round keeps the zones from going in circles. The seed is fixed, so that a
   // basin always gets the same plan.
-  var rng = random.new(0), order = List.filled_by(needs.size, zone => zone)
+  var rng = random.new(0), order = List.filled_by(goals.size, zone => zone)
   for _ in 0..budget / max(steps_per_round, 1) {
     rng.shuffle(edit order)
     for zone in order {
       for week in picks[zone] { booked[week] -= 1 }
-      asked = List.filled_by(crews.size, week => {
+      asked = List.filled_by(goals[zone].last_week + 1, week => {
         prices[week] + if booked[week] >= crews[week] { full_week_surcharge } else { 0 }
       })
 
-      picks[zone] = cheapest_weeks(needs[zone], asked)
+      picks[zone] = cheapest_weeks(goals[zone].need, asked)
       for week in picks[zone] { booked[week] += 1 }
     }
 

@@ -1,16 +1,19 @@
-import ./worlds { can_save_all, keeps_above, overdue_world }
+import ./worlds { can_keep, keeps_above, overdue_world }
 
 test "it finds a roster for a small world exactly when trying everything does" {
+  is_staggered = each(false, true)
   for seed in 0..1000 {
     world = overdue_world(seed)
-    answer = run(world.needs, world.crews, 100_000)
-    expect (answer is not none) == can_save_all(world.needs, world.crews)
+    goals = world.goals(seed, is_staggered)
+    answer = run(goals, world.crews, 100_000)
+    expect (answer is not none)
+      == can_keep(world.needs, goals.map(goal => goal.last_week), world.crews)
 
     cleanings = answer else continue
     for week, crews in world.crews { expect cleanings.count(each => each.week == week) <= crews }
     for zone, need in world.needs {
       weeks = cleanings.filter(each => each.zone == zone).map(each => each.week)
-      expect keeps_above(need, weeks, world.crews.size - 1)
+      expect keeps_above(need, weeks, goals[zone].last_week)
     }
   }
 }

@@ -26,6 +26,9 @@ pub fn Need.fewest_cleanings(self, last_week: Int) -> Int {
   if @first_deadline() > last_week { 0 } else { 1 + (last_week - @first_deadline()) / @lifetime }
 }
 
+// A zone is to be kept above its threshold from week 1 through `last_week`, and no longer.
+pub data Goal { need: Need, last_week: Int }
+
 // There's a forecast for each of the basin's zones, with that zone's own settings and diffusers.
 pub spec fn are_forecasts_of(forecasts: [Forecast], site: Basin) -> Bool {
   forecasts.size == site.zones.size and every index, zone in site.zones {

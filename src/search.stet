@@ -1,8 +1,8 @@
-// Searches for an order of cleanings that keeps every one of a set of zones above its threshold.
+// Searches for an order of cleanings that meets the goal of every one of a set of zones.
 //
 // This is pinwheel scheduling, for which no quick exact method is known. So the search is depth
 // first, with a budget. It never leaves a crew idle, since an extra cleaning can't hurt a zone.
-import ./forecast { Need }
+import ./forecast { Goal }
 
 pub data Cleaning { zone: Int, week: Int }
 
@@ -13,6 +13,7 @@ pub data Answer =
 
 data Problem {
   lifetimes: List<Int>,
+  last_weeks: List<Int>,
   crews: List<Size>,
   latest_staffed: List<Int>,  // For each week, the last one up to it that has a crew, or 0.
 }
@@ -25,9 +26,9 @@ data State { week: Int, idle_crews: Int, deadlines: List<Int> }
 data Choice { state: State, untried: List<Int> }
 
 // The budget is in steps, each of which looks at one week or one cleaning.
-pub fn run(needs: [Need], crews: [Size], budget: Int) -> Answer {
-  problem = Problem.new(needs, crews)
-  start = problem.state_in(1, needs.map(need => need.first_deadline()))
+pub fn run(goals: [Goal], crews: [Size], budget: Int) -> Answer {
+  problem = Problem.new(goals, crews)
+  start = problem.state_in(1, goals.map(goal => goal.need.first_deadline()))
   var steps = 0
   if not problem.has_enough_crews(start, edit steps) { return :impossible }
 
@@ -42,23 +43,32 @@ pub fn run(needs: [Need], crews: [Size], budget: Int) -> Answer {
   problem.explore(start, budget - steps)
 }
 
-fn Problem.new(needs: [Need], crews: [Size]) -> Problem {
+fn Problem.new(goals: [Goal], crews: [Size]) -> Problem {
   var latest_staffed: List<Int> = [0]
   for week in 1..crews.size {
     latest_staffed.push(if crews[week] > 0 { week } else { latest_staffed[week - 1] })
   }
 
-  Problem { lifetimes: needs.map(need => need.lifetime), crews, latest_staffed }
+  Problem {
+    lifetimes: goals.map(goal => goal.need.lifetime),
+    last_weeks: goals.map(goal => goal.last_week),
+    crews,
+    latest_staffed,
+  }
 }
 
 fn Problem.end(self) -> Int { @crews.size }
 
-// All deadlines after the last week are alike, so they're made equal, and more states repeat.
+// All deadlines after a zone's last week are alike, so they're made equal, and more states repeat.
+fn Problem.deadline(self, zone: Int, due: Int) -> Int {
+  if due > @last_weeks[zone] { @end() } else { due }
+}
+
 fn Problem.state_in(self, week: Int, deadlines: [Int]) -> State {
   State {
     week,
     idle_crews: if week < @end() { @crews[week] } else { 0 },
-    deadlines: deadlines.map(deadline => min(deadline, @end())),
+    deadlines: List.filled_by(deadlines.size, zone => @deadline(zone, deadlines[zone])),
   }
 }
 
@@ -103,7 +113,7 @@ fn Problem.next_choice(self, take from: State) -> Choice {
   loop {
     if state.idle_crews > 0 {
       helped = List.filled_by(@lifetimes.size, zone => zone).filter(zone => {
-        state.deadlines[zone] < min(state.week + @lifetimes[zone], @end())
+        state.deadlines[zone] < @deadline(zone, state.week + @lifetimes[zone])
       })
 
       if not helped.is_empty() {
@@ -123,7 +133,7 @@ fn Problem.freshness(self, state: State, zone: Int) -> F64 {
 }
 
 fn Problem.after_cleaning(self, take state: State, zone: Int) -> State {
-  state.deadlines[zone] = min(state.week + @lifetimes[zone], @end())
+  state.deadlines[zone] = @deadline(zone, state.week + @lifetimes[zone])
   state.idle_crews -= 1
   state
 }
@@ -135,7 +145,7 @@ fn Problem.has_enough_crews(self, state: State, edit steps: Int) -> Bool {
   steps += @end()
   for zone, first_deadline in state.deadlines {
     var earliest = state.week, deadline = first_deadline
-    while deadline < @end() {
+    while deadline <= @last_weeks[zone] {
       week = @latest_staffed[deadline]
       if week < earliest { return false }
       due[week] += 1

@@ -1,17 +1,20 @@
-import ./worlds { can_save_all, keeps_above, tight_world }
+import ./forecast { Need }
+import ./worlds { can_keep, keeps_above, tight_world }
 
-fn fresh(lifetimes: [Int]) -> List<Need> {
-  lifetimes.map(lifetime => Need { last_cleaned: 0, lifetime })
+fn fresh(lifetimes: [Int]) -> List<Goal> {
+  lifetimes.map(lifetime => Goal { need: Need { last_cleaned: 0, lifetime }, last_week: 52 })
 }
 
 fn one_crew(weeks: Size) -> List<Size> { List.filled_by(weeks + 1, week => min(week, 1)) }
 
 test "it finds a roster exactly when trying everything does" {
+  is_staggered = each(false, true)
   var solved = 0
   for seed in 0..1000 {
     world = tight_world(seed)
-    answer = run(world.needs, world.crews, 1_000_000)
-    if not can_save_all(world.needs, world.crews) {
+    goals = world.goals(seed, is_staggered)
+    answer = run(goals, world.crews, 1_000_000)
+    if not can_keep(world.needs, goals.map(goal => goal.last_week), world.crews) {
       expect answer is :impossible
       continue
     }
@@ -21,11 +24,11 @@ test "it finds a roster exactly when trying everything does" {
     for week, crews in world.crews { expect cleanings.count(each => each.week == week) <= crews }
     for zone, need in world.needs {
       weeks = cleanings.filter(each => each.zone == zone).map(each => each.week)
-      expect keeps_above(need, weeks, world.crews.size - 1)
+      expect keeps_above(need, weeks, goals[zone].last_week)
     }
   }
 
-  expect 250 < solved < 750
+  expect if is_staggered { 500 < solved < 900 } else { 250 < solved < 750 }
 }
 
 test "lifetimes of 2 and 3 leave no room for a third zone, though the crew has time to spare" {

@@ -1,7 +1,7 @@
 // Chooses the zones to save when the crews can't save them all, and books their cleanings. This
 // only proposes a roster: the plan works out for itself which zones are unsavable under it.
 import ./auction
-import ./forecast { Need }
+import ./forecast { Goal, Need }
 import ./roster { Roster }
 import ./search
 
@@ -20,15 +20,16 @@ pub fn propose(needs: [Need], crews: [Size], budget: Int) -> Proposal {
   claim result.roster.crews == crews and result.roster.is_within(needs.size)
 
   candidates = cheapest_first(needs, crews.size - 1)
+  goals = needs.map(need => Goal { need, last_week: crews.size - 1 })
   share = budget / (candidates.size + 1)
-  if attempt(candidates, needs, crews, share) is :booked(complete) {
+  if attempt(candidates, goals, crews, share) is :booked(complete) {
     return Proposal { roster: complete, undecided: [] }
   }
 
   var chosen = List<Int>(), best = Roster.new(crews), undecided = List<Int>()
   for zone in candidates {
     chosen.push(zone)
-    match attempt(chosen, needs, crews, share) {
+    match attempt(chosen, goals, crews, share) {
       :booked(larger) => best = larger
       :impossible => chosen.pop()
       :out_of_budget => {
@@ -41,13 +42,13 @@ pub fn propose(needs: [Need], crews: [Size], budget: Int) -> Proposal {
   Proposal { roster: best, undecided }
 }
 
-// Tries to keep all of these zones above their thresholds.
-fn attempt(zones: [Int], needs: [Need], crews: [Size], budget: Int) -> Attempt {
-  claim if result is :booked(booked) { booked.crews == crews and booked.is_within(needs.size) }
+// Tries to meet the goals of all of these zones.
+fn attempt(zones: [Int], goals: [Goal], crews: [Size], budget: Int) -> Attempt {
+  claim if result is :booked(booked) { booked.crews == crews and booked.is_within(goals.size) }
 
-  if pack(zones, needs, crews) is some(packed) { return :booked(packed) }
+  if pack(zones, goals, crews) is some(packed) { return :booked(packed) }
 
-  wanted = zones.map(zone => needs[zone])
+  wanted = zones.map(zone => goals[zone])
   cleanings = match search.run(wanted, crews, budget) {
     :found(searched) => searched
     :impossible => return :impossible
@@ -60,21 +61,21 @@ fn attempt(zones: [Int], needs: [Need], crews: [Size], budget: Int) -> Attempt {
       else panic("the search and the auction only use crews that exist")
   }
 
-  postpone(edit found, zones, needs)
+  postpone(edit found, zones, goals)
   :booked(found)
 }
 
 // Rebooks the zones until no cleaning can be put off or dropped. That ends, because rebooking never
 // makes a cleaning earlier.
-fn postpone(edit booked: Roster, zones: [Int], needs: [Need]) {
+fn postpone(edit booked: Roster, zones: [Int], goals: [Goal]) {
   claim booked.crews == old booked.crews
-  claim if (old booked).is_within(needs.size) { booked.is_within(needs.size) }
+  claim if (old booked).is_within(goals.size) { booked.is_within(goals.size) }
 
   loop {
     before = copy booked
     for zone in zones {
       booked.cancel(zone)
-      if not book_zone(edit booked, zone, needs[zone]) { panic("the zone's own weeks are free") }
+      if not book_zone(edit booked, zone, goals[zone]) { panic("the zone's own weeks are free") }
     }
 
     if booked == before { return }
@@ -93,30 +94,30 @@ fn cheapest_first(needs: [Need], last_week: Int) -> List<Int> {
 }
 
 // Books the zones one after another. The shortest-lived go first, as they have the least choice.
-fn pack(zones: [Int], needs: [Need], crews: [Size]) -> Roster? {
-  claim if result is some(packed) { packed.crews == crews and packed.is_within(needs.size) }
+fn pack(zones: [Int], goals: [Goal], crews: [Size]) -> Roster? {
+  claim if result is some(packed) { packed.crews == crews and packed.is_within(goals.size) }
 
   var packed = Roster.new(crews)
-  for zone in zones.sorted_by(zone => (needs[zone].lifetime, needs[zone].first_due())) {
-    if not book_zone(edit packed, zone, needs[zone]) { return none }
+  for zone in zones.sorted_by(zone => (goals[zone].need.lifetime, goals[zone].need.first_due())) {
+    if not book_zone(edit packed, zone, goals[zone]) { return none }
   }
 
   packed
 }
 
 // Books each of the zone's cleanings as late as it can be. Returns false, and leaves the job half
-// done, if the idle crews can't keep the zone above its threshold.
-fn book_zone(edit booked: Roster, zone: Int, need: Need) -> Bool {
+// done, if the idle crews can't meet the zone's goal.
+fn book_zone(edit booked: Roster, zone: Int, goal: Goal) -> Bool {
   claim booked.crews == old booked.crews
   claim every week in 0..booked.crews.size {
     every other in booked.drained[week] { other == zone or (old booked).drained[week].has(other) }
   }
 
-  var earliest = 1, deadline = need.first_deadline()
-  while deadline <= booked.last_week() {
+  var earliest = 1, deadline = goal.need.first_deadline()
+  while deadline <= goal.last_week {
     week = booked.book_latest(zone, earliest, deadline) else return false
     earliest = week + 1
-    deadline = week + need.lifetime
+    deadline = week + goal.need.lifetime
   }
 
   true

@@ -1,8 +1,20 @@
 // Scheduling problems for tests, and a slow, plain way to tell whether a small one can be solved.
 import random
-import ./forecast { Need }
+import ./forecast { Goal, Need }
 
 pub data World { needs: List<Need>, crews: List<Size> }
+
+// A goal for each zone. If `is_staggered`, each ends in a week of its own, and otherwise in the
+// last.
+pub fn World.goals(self, seed: Int, is_staggered: Bool) -> List<Goal> {
+  var rng = random.new(seed + 2_000_000), goals = List<Goal>()
+  for need in @needs {
+    last_week = if is_staggered { rng.below(@crews.size) } else { @crews.size - 1 }
+    goals.push(Goal { need, last_week })
+  }
+
+  goals
+}
 
 // Makes a world whose crews have about as much work as they can do. No zone is overdue.
 pub fn tight_world(seed: Int) -> World {
@@ -86,7 +98,10 @@ pub fn can_keep(needs: [Need], last_weeks: [Int], crews: [Size]) -> Bool {
           ages[zone] + 1
         })
 
-        is_above = every zone, age in later { age < needs[zone].lifetime or week > last_weeks[zone] }
+        is_above = every zone, age in later {
+          age < needs[zone].lifetime or week > last_weeks[zone]
+        }
+
         if is_above and later.count(age => age == 0) <= crews[week] { next.add(later) }
       }
     }
