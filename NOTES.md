@@ -5,7 +5,6 @@
 - **What is a zone's transfer?** Here it's 100% less the mean loss of its diffusers, where 100% is a clean diffuser. The lowest single diffuser doesn't count by itself.
 - **How long does a cleaning take?** Here one crew cleans one zone in one week, and the zone counts as 100% in that week. The aeration that's lost while it's drained isn't counted.
 - **Which zones give way when the crews can't keep up?** Here those that need the most cleanings, so that more zones are saved. The spec gives zones no priority. A zone that gives way may never be drained, and can fall to 0% while the others stay above. The alternative is to share the shortfall, so that more zones are below, but by less.
-- **Should an unsavable zone be kept above for as long as it can be?** Here it only gets leftover crews, from week 1, even if what dooms it is a shutdown months away. So it can be below, and reported so, in an earlier week that another order would have covered. Take the grid `AAABBBCCC`, with thresholds of 90, a rate of 10 and one crew: a 4-week plan saves every zone, but a 14-week plan with no crews after week 4 has one below in week 4. The alternative is to put off each zone's first shortfall, at some cost in the number that are saved.
 - **Should the plan look past its last week?** Here it doesn't, so several zones may all fall due just after it, with no warning. The alternative is to plan further ahead than is printed.
 - **Is there a most that `weeks` can be?** Here there's none, since the spec only says "the coming months". A mistyped value in the millions takes minutes or runs out of memory, where a limit such as ten years would refuse it at once.
 
@@ -16,13 +15,14 @@
 4. Transfer loss is a whole tenth of a percent from 0 to 1000, and it never shrinks without a cleaning.
 5. Each diffuser belongs to exactly one zone.
 6. The same basin file always gives the same plan and the same map, and the two agree.
+7. No zone first falls below its threshold sooner than it must, counting from week 1, unless the plan says that a better one wasn't ruled out. The zones that are chosen to be kept above to the end stay so. Any other first falls in a week only if keeping it above through that week would cost one of those, or make another zone fall sooner than it does, in or before that week. Where only some can be kept through a week, those that are overdue today come first, longest first, and then the one listed first.
 
 ## Other rules
 - A zone that's exactly at its threshold isn't below it. Its transfer is rounded down to a tenth, so rounding never hides a shortfall.
 - Zones are drained as late and as seldom as the other cleanings allow. Nothing after the last week is planned for.
 - Of two zones that need as many cleanings, the one that's listed first is saved first. The plan doesn't promise the largest possible number of saved zones.
 - A zone that's already below its threshold today is unsavable, and waits behind the zones that can still be saved. Such zones are then taken longest overdue first, and each is booked in full if it can be drained in week 1 and kept above its threshold from then on.
-- The other unsavable zones get the crews that are left over, longest overdue first. So one may be drained two weeks running, or never.
+- The other unsavable zones are kept above for as long as rule 7 allows, even if that adds to their weeks below later on. Once one has fallen, it gets only the crews that are left over, longest overdue first. So it may be drained two weeks running, or never.
 - A cleaned zone fouls again in the same pattern. Cleaning one zone doesn't slow the colonies in its neighbors.
 - Ahead of a colony, a diffuser fouls at 15% of the rate. Each diffuser is up to 30% faster or slower than the typical one. There's one spot for each 70 diffusers, rounded up.
 - A basin file is refused if it has an unknown field, a zone with no diffusers, two zones with one name or symbol, or a crew change that's repeated or after the last week. A name has to be one line that isn't blank, and a symbol one visible character that isn't a dot. Two names count as one if they differ only in the amount of spacing, in invisible characters or in how an accent was typed.

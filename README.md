@@ -7,7 +7,7 @@ A command that forecasts how the diffusers of a wastewater aeration basin foul, 
     out/fouling-map map examples/north-basin.json --week 16 --out out/week-16.svg
     out/fouling-map map examples/north-basin.json --week 16 --no-cleaning > out/neglected.svg
 
-`plan` lists the cleanings. If the crews can't keep up, it warns you, and names each unsavable zone with the weeks in which it's below its threshold. `map` colors each diffuser by its loss, and charts each zone's transfer below that. Week 0 is today, and crews start in week 1.
+`plan` lists the cleanings. If the crews can't keep up, it warns you, and names each unsavable zone with the weeks in which it's below its threshold. Such a zone is still kept above for as long as it can be, earlier weeks first. `map` colors each diffuser by its loss, and charts each zone's transfer below that. Week 0 is today, and crews start in week 1.
 
 The exit code is 0 when a plan or a map was made, even with a warning, 2 for a mistake in the options or the basin file, 3 if the output couldn't be written, and 102 if memory ran out.
 
@@ -58,5 +58,5 @@ Only tested, which is where the proofs stop:
 - Decoding the JSON, its defaults, that a valid file is accepted, and the messages for one that isn't.
 - How much a diffuser loses at a given rate, and that colonies spread from seeded spots, in patches. The proofs take that model as given.
 - The rest of the printed plan, and writing the SVG, with its caption, labels and outlines. On small generated basins, the plan's tables are compared with the maps of every week, and the maps with the file. One map is compared with a saved copy.
-- How good the plan is. The proofs would let it give up on a zone that could be saved, as long as the crews were busy. So it's only tested that no rearrangement would save an unsavable zone along with those that are saved, which zones give way, and that saved zones are drained as late and as seldom as they can be. These are checked on small basins, the first two against trying every roster. Basins of up to 24 zones and 52 weeks are checked where a roster is known to exist. The search has a budget, which a tight schedule can use up, and then the plan says "A better plan wasn't ruled out", beside the zone and in the warning, which the map repeats.
+- How good the plan is. The proofs would let it give up on a zone that could be saved, or let one fall early, as long as the crews were busy. So it's only tested that no rearrangement would save an unsavable zone along with those that are saved, which zones give way, that none first falls below sooner than it must, and that saved zones are drained as late and as seldom as they can be. These are checked on small basins, the first three against trying every roster. Basins of up to 24 zones and 52 weeks are checked where a roster is known to exist. The search has a budget, which a tight schedule can use up, and then the plan says "A better plan wasn't ruled out", beside the zone and in the warning, which the map repeats.
 - That a run finishes without a crash, its exit code, and that the basin file isn't overwritten.

@@ -7,7 +7,7 @@ import ./triage
 pub data Plan {
   roster: Roster,
   outcomes: List<Outcome>,  // One for each zone.
-  undecided: List<Int>,     // The unsavable zones that a longer search might have found room for.
+  undecided: List<Int>,     // The unsavable zones that a longer search might have done more for.
 }
 
 pub data Outcome {
@@ -110,9 +110,15 @@ pub fn make(zones: [Forecast], crews: [Size], search_budget: Int = triage.search
   needs = zones.map(zone => zone.need(crews.size - 1))
   proposal = triage.propose(needs, crews, search_budget)
   var roster = proposal.roster
+
+  // Where a search was cut short, the leftover crews may yet save a zone, which then stays saved.
+  fill_gaps(edit roster, needs)
+  prolonged = triage.prolong(roster, needs, search_budget)
+  roster = prolonged.roster
   fill_gaps(edit roster, needs)
   outcomes = List.filled_by(zones.size, zone => predict(roster, zone, zones[zone], needs[zone]))
-  undecided = proposal.undecided.filter(zone => outcomes[zone].is_unsavable)
+  cut_short = Set.of(proposal.undecided + prolonged.undecided)
+  undecided = cut_short.keys().filter(zone => outcomes[zone].is_unsavable)
   Plan { roster, outcomes, undecided }
 }
 

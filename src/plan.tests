@@ -62,6 +62,15 @@ test "one that's already below and can't be kept above waits behind one that can
   expect sketch([zone_lasting(1, 40), zone_lasting(5, 6)], [0, 1, 0, 1]) == "B - A / AB"
 }
 
+test "a week that only one zone can have goes to the longest overdue, and then to the first listed" {
+  crews: List<Size> = [0, 1, 0, 0, 0]
+  expect sketch([zone_lasting(2, 1), zone_lasting(3, 3), zone_lasting(2, 3)], crews)
+    == "C - - - / ABC"
+  expect sketch([zone_lasting(2, 1), zone_lasting(3, 3), zone_lasting(2, 2)], crews)
+    == "B - - - / ABC"
+  expect sketch([zone_lasting(2, 1), zone_lasting(3, 2)], crews) == "A - - - / AB"
+}
+
 test "unsavable zones take turns" {
   zones = [zone_lasting(1), zone_lasting(1), zone_lasting(1)]
   expect sketch(zones, [0, 0, 1, 1, 1, 1, 1, 1]) == "- A B C A B C / ABC"
@@ -82,8 +91,12 @@ test "one crew keeps twelve zones above for a year, when there's just room" {
   expect make(zones, crews).outcomes.count(outcome => outcome.is_unsavable) == 0
 }
 
-fn plan_for(world: World) -> Plan {
-  make(world.needs.map(need => zone_lasting(need.lifetime, -need.last_cleaned)), world.crews)
+fn plan_for(world: World, budget: Int = triage.search_budget) -> Plan {
+  make(
+    world.needs.map(need => zone_lasting(need.lifetime, -need.last_cleaned)),
+    world.crews,
+    budget,
+  )
 }
 
 test "a zone is only unsavable if no roster saves it along with the zones that are saved" {
@@ -161,12 +174,13 @@ test "a zone is only below after today if no roster keeps them all above" {
   }
 }
 
-// For each zone, the last week through which the plan keeps it above, counting from week 1.
-fn weeks_kept(world: World, made: Plan) -> List<Int> {
+// For each zone, the last week through which the roster keeps it above, counting from week 1.
+fn weeks_kept(world: World, roster: Roster) -> List<Int> {
   List.filled_by(world.needs.size, zone => {
-    threshold = zone_lasting(world.needs[zone].lifetime).threshold
-    made.outcomes[zone].transfers[1..].find_where(transfer => transfer < threshold)
-      else world.crews.size - 1
+    weeks = roster.cleanings_of(zone)
+    List
+      .filled_by(world.crews.size, week => week)
+      .count(week => week > 0 and keeps_above(world.needs[zone], weeks, week))
   })
 }
 
@@ -193,6 +207,21 @@ fn goes_before(world: World, first: Int, second: Int) -> Bool {
   below_for[first] > below_for[second] or (below_for[first] == below_for[second] and first < second)
 }
 
+// Whether some roster keeps the zone above for one more week, at no cost to the zones that are kept
+// to the end, or to a week that comes before that one.
+fn could_last_longer(world: World, kept: [Int], zone: Int) -> Bool {
+  week = kept[zone] + 1
+  wanted = List.filled_by(kept.size, other => if other == zone {
+    week
+  } else if kept[other] == world.crews.size - 1 {
+    kept[other]
+  } else {
+    min(kept[other], if goes_before(world, other, zone) { week } else { week - 1 })
+  })
+
+  week < world.crews.size and can_keep(world.needs, wanted, world.crews)
+}
+
 test "no zone first falls below its threshold sooner than it must" {
   has_shutdown = each(false, true)
   for seed in 0..400 {
@@ -201,22 +230,52 @@ test "no zone first falls below its threshold sooner than it must" {
     expect made.undecided.is_empty()
 
     to_keep = zones_to_keep(world)
-    kept = weeks_kept(world, made)
+    kept = weeks_kept(world, made.roster)
     for zone in 0..world.needs.size {
-      week = kept[zone] + 1
-      expect (week == world.crews.size) == to_keep.has(zone)
-      if to_keep.has(zone) { continue }
+      expect (kept[zone] == world.crews.size - 1) == to_keep.has(zone)
+      expect not could_last_longer(world, kept, zone)
+    }
+  }
+}
 
-      // No roster gives it that week too, even at the cost of every later week of the others.
-      wanted = List.filled_by(kept.size, other => if other == zone {
-        week
-      } else if to_keep.has(other) {
-        kept[other]
-      } else {
-        min(kept[other], if goes_before(world, other, zone) { week } else { week - 1 })
-      })
+test "a zone that a short search lets fall too soon is marked as undecided" {
+  budget = each(0, 1000)
+  var too_soon = 0
+  for seed in 2200..2600 {
+    world = shutdown_world(seed)
+    made = plan_for(world, budget)
+    kept = weeks_kept(world, made.roster)
+    for zone in 0..world.needs.size {
+      if could_last_longer(world, kept, zone) {
+        too_soon += 1
+        expect made.undecided.has(zone)
+      }
+    }
+  }
 
-      expect not can_keep(world.needs, wanted, world.crews)
+  expect too_soon > 0
+}
+
+// The weeks in which zones first fall, in the order in which they count. A greater list is better.
+fn falls_in_order(world: World, kept: [Int]) -> List<(Int, Int)> {
+  zones = List.filled_by(kept.size, zone => zone)
+  zones.map(zone => (kept[zone], zones.count(other => goes_before(world, other, zone)))).sorted()
+}
+
+test "whatever the budget, cleanings only move for a gain, and no zone that was kept is lost" {
+  budget = each(0, 1000, 1_000_000)
+
+  // With no budget, seeds 2350 and 2519 are two of the few where prolonging finds a worse roster.
+  for seed in 2000..3000 {
+    world = shutdown_world(seed)
+    var first = triage.propose(world.needs, world.crews, budget).roster
+    fill_gaps(edit first, world.needs)
+    last = plan_for(world, budget).roster
+    before = weeks_kept(world, first)
+    after = weeks_kept(world, last)
+    expect last == first or falls_in_order(world, after) > falls_in_order(world, before)
+    for zone, week in before {
+      if week == world.crews.size - 1 { expect after[zone] == week }
     }
   }
 }

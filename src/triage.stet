@@ -1,17 +1,19 @@
-// Chooses the zones to save when the crews can't save them all, and books their cleanings. This
-// only proposes a roster: the plan works out for itself which zones are unsavable under it.
+// Chooses the zones to save when the crews can't save them all, and how long to keep up each of the
+// others, and books their cleanings. This only proposes a roster: the plan works out for itself
+// which zones are unsavable under it.
 import ./auction
 import ./forecast { Goal, Need }
 import ./roster { Roster }
 import ./search
 
-// The steps that all the searches for one plan may take together, which is a second or two of work.
+// The steps that the searches of `propose` may take together, and likewise those of `prolong`. It's
+// a second or two of work.
 // The auctions may take as many again.
 pub const search_budget = 500_000_000
 
 pub data Proposal {
   roster: Roster,
-  undecided: List<Int>,  // The zones that were left out because a search ran out of budget.
+  undecided: List<Int>,  // The zones that were given up because a search ran out of budget.
 }
 
 type Attempt = booked(Roster) | impossible | out_of_budget
@@ -40,6 +42,106 @@ pub fn propose(needs: [Need], crews: [Size], budget: Int) -> Proposal {
   }
 
   Proposal { roster: best, undecided }
+}
+
+// Rearranges a roster so that the zones that it lets fall stay above for as long as they can, at no
+// cost to those that it keeps above to the end. Their goals grow a week at a time, so that no zone
+// gains a later week at the cost of another's earlier one.
+pub fn prolong(first: Roster, needs: [Need], budget: Int) -> Proposal {
+  proved require first.is_within(needs.size)
+  claim result.roster.crews == first.crews and result.roster.is_within(needs.size)
+
+  last_week = first.last_week()
+  zones = List.filled_by(needs.size, zone => zone)
+  kept_at_first = zones.map(zone => kept_through(first, zone, needs[zone]))
+
+  // Within a week, the longest overdue today goes first, and then the one that's listed first.
+  doomed = zones
+    .filter(zone => kept_at_first[zone] < last_week)
+    .sorted_by(zone => min(needs[zone].first_due(), 1))
+  var goals = needs.map(need => Goal { need, last_week }), best = copy first
+  for zone in doomed {
+    invariant best.is_within(needs.size)
+
+    goals[zone].last_week = 0
+    best.cancel(zone)
+  }
+
+  var standing = copy doomed, steps_left = budget, undecided = List<Int>()
+  for week in 1..=last_week {
+    invariant best.is_within(needs.size)
+
+    for zone in standing {
+      invariant best.is_within(needs.size)
+
+      goals[zone].last_week = week
+      if cover(edit best, zone, needs[zone], week) { continue }
+
+      answer = attempt_thriftily(zones, goals, first.crews, standing.size + 1, edit steps_left)
+      if answer is :booked(longer) { best = longer } else { goals[zone].last_week = week - 1 }
+      if answer is :out_of_budget { undecided.push(zone) }
+    }
+
+    standing.retain(zone => goals[zone].last_week == week)
+  }
+
+  // Cleanings only move for a gain. A search that was cut short can even miss the first roster.
+  before = merit(doomed, kept_at_first)
+  after = merit(doomed, goals.map(goal => goal.last_week))
+  if after < before { return Proposal { roster: first, undecided: doomed } }
+  if after == before { return Proposal { roster: first, undecided } }
+
+  postpone(edit best, zones, goals)
+  Proposal { roster: best, undecided }
+}
+
+// Lists the zones' last weeks above, each with the zone's place in the queue, in the order in which
+// they count. The roster with the greater list is the better one.
+fn merit(queue: [Int], last_weeks: [Int]) -> List<(Int, Int)> {
+  List.filled_by(queue.size, place => (last_weeks[queue[place]], place)).sorted()
+}
+
+// The last week through which the roster keeps the zone above its threshold, counting from week 1.
+fn kept_through(booked: Roster, zone: Int, need: Need) -> Int {
+  var deadline = need.first_deadline()
+  for week in booked.cleanings_of(zone) {
+    if week <= deadline { deadline = week + need.lifetime }
+  }
+
+  min(deadline - 1, booked.last_week())
+}
+
+// Sees that the zone is above its threshold in this week, by booking an idle crew if it takes one.
+// Returns false if there's none.
+fn cover(edit booked: Roster, zone: Int, need: Need, week: Int) -> Bool {
+  claim booked.crews == old booked.crews
+  claim every at in 0..booked.crews.size {
+    every other in booked.drained[at] { other == zone or (old booked).drained[at].has(other) }
+  }
+
+  due = (booked.last_cleaning(zone, week) else need.last_cleaned) + need.lifetime
+  week < due or booked.book_latest(zone, max(week - need.lifetime + 1, 1), week) is not none
+}
+
+// Makes an attempt with one of `shares` equal parts of the steps that are left. There are many
+// attempts, and most are easy, so it starts with a sliver of that, and only pays for what it tried.
+fn attempt_thriftily(
+  zones: [Int],
+  goals: [Goal],
+  crews: [Size],
+  shares: Int,
+  edit steps_left: Int,
+) -> Attempt {
+  claim if result is :booked(booked) { booked.crews == crews and booked.is_within(goals.size) }
+
+  share = steps_left / shares
+  for budget in [share / 4096, share / 512, share / 64, share / 8, share] {
+    steps_left -= budget
+    answer = attempt(zones, goals, crews, budget)
+    if answer is not :out_of_budget { return answer }
+  }
+
+  :out_of_budget
 }
 
 // Tries to meet the goals of all of these zones.
