@@ -3,7 +3,7 @@
 // Each zone in turn picks the cheapest weeks that would save it, even ones that are full. After a
 // round, an overbooked week costs more and an idle one less, until the zones have spread out. That
 // often settles a tight schedule, where a depth-first search is stuck behind an early mistake. But
-// it can't tell that there's no roster.
+// it can't tell that there's no roster. For that, `rules_out` uses prices in another way.
 import random
 import ./forecast { Goal, Need }
 import ./search { Cleaning }
@@ -15,14 +15,13 @@ const no_crew_price = 1_000_000_000
 
 // The budget is in steps, each of which looks at one week. Many of the cleanings may be needless.
 pub fn run(goals: [Goal], crews: [Size], budget: Int) -> List<Cleaning>? {
-  steps_per_round = goals.sum(goal => crews.size * min(goal.need.lifetime, crews.size))
   var prices = crews.map(count => if count == 0 { no_crew_price } else { starting_price })
   var picks = List.filled(goals.size, List<Int>()), booked = List.filled(crews.size, 0)
 
   // A new order in each round keeps the zones from going in circles. The seed is fixed, so that a
   // basin always gets the same plan.
   var rng = random.new(0), order = List.filled_by(goals.size, zone => zone)
-  for _ in 0..budget / max(steps_per_round, 1) {
+  for _ in 0..rounds(goals, crews, budget) {
     rng.shuffle(edit order)
     for zone in order {
       for week in picks[zone] { booked[week] -= 1 }
@@ -45,6 +44,32 @@ pub fn run(goals: [Goal], crews: [Size], budget: Int) -> List<Cleaning>? {
   }
 
   none
+}
+
+// Looks for prices at which the zones' cheapest weeks cost more than all the crews together. Any
+// roster would cost at least the one and at most the other, so true means that there's none. This
+// finds a shortage in mid-plan, which a depth-first search only sees after every way to get there.
+pub fn rules_out(goals: [Goal], crews: [Size], budget: Int) -> Bool {
+  var prices = crews.map(count => if count == 0 { no_crew_price } else { 0 })
+  for _ in 0..rounds(goals, crews, budget) {
+    var booked = List.filled(crews.size, 0), overspent = 0
+    for goal in goals {
+      for week in cheapest_weeks(goal.need, prices[..goal.last_week + 1]) { booked[week] += 1 }
+    }
+
+    for week, count in booked {
+      overspent += prices[week] * (count - crews[week])
+      prices[week] = max(prices[week] + count - crews[week], 0)
+    }
+
+    if overspent > 0 { return true }
+  }
+
+  false
+}
+
+fn rounds(goals: [Goal], crews: [Size], budget: Int) -> Int {
+  budget / max(goals.sum(goal => crews.size * min(goal.need.lifetime, crews.size)), 1)
 }
 
 // Of all the sets of weeks that keep the zone above its threshold, returns one that costs least.

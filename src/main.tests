@@ -67,13 +67,24 @@ fn no_crews(first: Int, last: Int) -> Text {
   List.filled_by(last - first + 1, at => "\{\"week\": {first + at}, \"crews\": 0}").join(", ")
 }
 
-test "a winter shutdown doesn't spoil the spring" with scenarios {
-  source = north_basin
+// The example basin over a whole year, with a shutdown.
+fn north_year(rate: Int, seed: Int, shutdown: Str) -> Text {
+  north_basin
     .replace(`"weeks": 26`, `"weeks": 52`)
-    .replace(`"fouling_rate": 4.5`, `"fouling_rate": 7`)
-    .replace(`"seed": 7`, `"seed": 9`)
-    .replace(`"crew_changes": [`, "\"crew_changes\": [{no_crews(39, 52)},")
-  with_basin(source, () => {
+    .replace(`"fouling_rate": 4.5`, "\"fouling_rate\": {rate}")
+    .replace(`"seed": 7`, "\"seed\": {seed}")
+    .replace(`"crew_changes": [`, "\"crew_changes\": [{shutdown},")
+}
+
+test "a shutdown in mid-year leaves no doubt about the plan" with scenarios {
+  with_basin(north_year(5, 66, no_crews(31, 39)), () => {
+    expect run_command("plan basin.json").stdout.lines()[1]
+      == "WARNING: the crews cannot keep up. 3 zones are unsavable."
+  })
+}
+
+test "a winter shutdown doesn't spoil the spring" with scenarios {
+  with_basin(north_year(7, 9, no_crews(39, 52)), () => {
     printed = run_command("plan basin.json").stdout
     first_weeks = printed.lines().filter_map(line => {
       (try line.cut_text("% in weeks ").1).split_in(ascii_set("-,.")).first()?.to_int()

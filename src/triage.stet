@@ -8,7 +8,7 @@ import ./search
 
 // The steps that the searches of `propose` may take together, and likewise those of `prolong`. It's
 // a second or two of work.
-// The auctions may take as many again.
+// Each kind of auction may take as many again.
 pub const search_budget = 500_000_000
 
 pub data Proposal {
@@ -139,6 +139,7 @@ fn attempt_thriftily(
     steps_left -= budget
     answer = attempt(zones, goals, crews, budget)
     if answer is not :out_of_budget { return answer }
+    if auction.rules_out(goals, crews, budget) { return :impossible }
   }
 
   :out_of_budget
