@@ -77,7 +77,7 @@ pub fn prolong(first: Roster, needs: [Need], budget: Int) -> Proposal {
       goals[zone].last_week = week
       if cover(edit best, zone, needs[zone], week) { continue }
 
-      answer = attempt_thriftily(zones, goals, first.crews, standing.size + 1, edit steps_left)
+      answer = attempt_thriftily(goals, first.crews, standing.size + 1, edit steps_left)
       if answer is :booked(longer) { best = longer } else { goals[zone].last_week = week - 1 }
       if answer is :out_of_budget { undecided.push(zone) }
     }
@@ -125,15 +125,12 @@ fn cover(edit booked: Roster, zone: Int, need: Need, week: Int) -> Bool {
 
 // Makes an attempt with one of `shares` equal parts of the steps that are left. There are many
 // attempts, and most are easy, so it starts with a sliver of that, and only pays for what it tried.
-fn attempt_thriftily(
-  zones: [Int],
-  goals: [Goal],
-  crews: [Size],
-  shares: Int,
-  edit steps_left: Int,
-) -> Attempt {
+fn attempt_thriftily(goals: [Goal], crews: [Size], shares: Int, edit steps_left: Int) -> Attempt {
   claim if result is :booked(booked) { booked.crews == crews and booked.is_within(goals.size) }
 
+  zones = List
+    .filled_by(goals.size, zone => zone)
+    .filter(zone => goals[zone].need.first_deadline() <= goals[zone].last_week)
   share = steps_left / shares
   for budget in [share / 4096, share / 512, share / 64, share / 8, share] {
     steps_left -= budget
