@@ -159,6 +159,74 @@ test "an overdue zone is kept above from week 1, but not at a saved zone's cost"
   })
 }
 
+test "a plan that ends at a cliff says so, and its map doesn't" with scenarios {
+  with_basin(north_basin.replace(`"seed": 7`, `"seed": 4`), () => {
+    expect run_command("plan basin.json").stdout.lines()[1..4].join("\n") == """
+      No zone falls below its threshold.
+      Note: 4 zones fall due by week 27, but the crews can clean only 1. Plan more weeks.
+
+      """
+    expect not run_command("map basin.json -w 26").stdout.contains("Plan more weeks")
+  })
+}
+
+test "the note counts the zones and the crews of all the weeks up to the cliff" with scenarios {
+  expected = """
+    Basin: 3 zones, 9 diffusers, 4 weeks
+    No zone falls below its threshold.
+    Note: 3 zones fall due by week 6, but the crews can clean only 2. Plan more weeks.
+
+    Week  Crews   Drain
+       1  1 of 1  Inlet
+       2  1 of 1  Middle
+       3  1 of 1  Outlet
+       4  1 of 1  Middle
+
+    Zone    Threshold   Today  Lowest  First due  Cleanings
+    Inlet       90.0%  100.0%   92.2%     week 4          1
+    Middle      90.0%  100.0%   93.5%     week 2          2
+    Outlet      90.0%  100.0%   91.3%     week 3          1
+    """
+  with_basin(three_zones(4, "", "90", "90", "90"), () => {
+    expect run_command("plan basin.json") == CommandResult { stdout: "{expected}\n" }
+  })
+}
+
+test "there's no note for zones that fall due one at a time after the last week" with scenarios {
+  expected = """
+    Basin: 3 zones, 9 diffusers, 1 week
+    No zone falls below its threshold.
+
+    No zone is drained.
+
+    Zone    Threshold  Today  Lowest  First due  Cleanings
+    Inlet       50.0%  59.5%   50.8%          -          0
+    Middle      50.0%  72.5%   61.9%          -          0
+    Outlet      50.0%  83.7%   74.0%          -          0
+    """
+  older = `50, "weeks_since_cleaning": 7`
+  newer = `50, "weeks_since_cleaning": 3`
+  with_basin(three_zones(1, no_crews(1, 1), older, newer, newer), () => {
+    expect run_command("plan basin.json") == CommandResult { stdout: "{expected}\n" }
+  })
+}
+
+test "the note looks 26 weeks past the last, and no further" with scenarios {
+  (weeks, line) = each(
+    (10, ""),
+    (11, "Note: 1 zone falls due by week 37, but the crews can clean only 0. Plan more weeks."),
+  )
+
+  // Left alone, this zone is first below its threshold in week 37.
+  source = """
+    \{"weeks": {weeks}, "fouling_rate": 1, "crews_per_week": 0, "grid": ["A"],
+     "zones": [\{"symbol": "A", "name": "a", "threshold": 70.5}]}
+    """
+  with_basin(source, () => {
+    expect run_command("plan basin.json").stdout.lines()[2] == line
+  })
+}
+
 test "with no fouling, nothing is drained" with scenarios {
   with_basin(small_basin.replace(`"fouling_rate": 10`, `"fouling_rate": 0`), () => {
     printed = run_command("plan basin.json").stdout
