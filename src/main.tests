@@ -411,3 +411,63 @@ test "the plan of any basin says what its maps show" (seed: u64) with scenarios 
     for at, line in reported { expect line.starts_with("Unsavable: {unsavable[at]} ") }
   })
 }
+
+// The weeks from a cleaning until each zone is first below its threshold, or 99 if it's no sooner.
+// They're read from the plan of a copy of the basin that's clean today, and looks that far ahead.
+fn lifetimes(given: Given) -> List<Int> {
+  var source = given.source
+    .replace("\"weeks\": {given.crews.size - 1}", `"weeks": 99`)
+    .replace("\"crews_per_week\": {given.usual_crews}", `"crews_per_week": 0`)
+  for zone in given.zones {
+    source = source.replace("\"weeks_since_cleaning\": {zone.age}", `"weeks_since_cleaning": 0`)
+  }
+
+  write_file("long.json", source)
+  run_command("plan long.json").stdout.lines().last_items(given.zones.size).map(row => {
+    if row.cut_text(" week ").1 is some(due) { due.cut(' ').0.to_int() else -1 } else { 99 }
+  })
+}
+
+// The note that's called for by these weeks, in which the zones are next below their thresholds.
+fn expected_note(dues: [Int], last_week: Int, crews: Int) -> Text? {
+  if dues.any(due => due <= last_week) { return none }
+  for week in last_week + 1..=last_week + 26 {
+    count = dues.count(due => due <= week)
+    cleanings = crews * (week - last_week)
+    if count > cleanings {
+      subject = if count == 1 { "1 zone falls" } else { "{count} zones fall" }
+      return "Note: {subject} due by week {week}, but the crews can clean only {cleanings}. Plan more weeks."
+    }
+  }
+
+  none
+}
+
+test "the plan of any basin has a note exactly when it ends at a cliff" with scenarios {
+  has_crews = each(true, false)
+  with_basin("", () => {
+    var notes = 0
+    for seed in 0..200 {
+      given = outsider.small_basin(u64(seed))
+      crews = if has_crews { given.usual_crews } else { 0 }
+      write_file(
+        "basin.json",
+        given.source.replace("per_week\": {given.usual_crews}", "per_week\": {crews}"),
+      )
+
+      printed = run_command("plan basin.json").stdout
+      lines = printed.lines()
+      var dues = lifetimes(given)
+      for index, zone in given.zones {
+        drain = lines.last_where(line => line.contains(" of ") and line.contains(zone.name))
+        dues[index] += drain?.trim().cut(' ').0.to_int() else -zone.age
+      }
+
+      note = expected_note(dues, given.crews.size - 1, crews)
+      expect lines[2] == (note else "") and printed.count("Note:") == Int(note is not none)
+      notes += Int(note is not none)
+    }
+
+    expect 10 < notes < 190
+  })
+}

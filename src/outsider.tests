@@ -8,6 +8,7 @@ pub data Given {
   zones: List<ZoneGiven>,
   owners: Map<(Int, Int), Int>,  // The zone of the diffuser at each row and column.
   crews: List<Int>,
+  usual_crews: Int,
 }
 
 // What a map shows of one zone.
@@ -62,7 +63,7 @@ pub fn small_basin(seed: u64) -> Given {
      "crews_per_week": {usual_crews}, "crew_changes": [{changes.join(", ")}],
      "zones": [{entries.join(", ")}], "grid": ["{rows.join(`", "`)}"]}
     """
-  Given { source, zones, owners, crews }
+  Given { source, zones, owners, crews, usual_crews }
 }
 
 fn between(text: Str, before: Str, after: Str) -> Text {
