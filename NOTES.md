@@ -5,7 +5,6 @@
 - **What is a zone's transfer?** Here it's 100% less the mean loss of its diffusers, where 100% is a clean diffuser. The lowest single diffuser doesn't count by itself.
 - **How long does a cleaning take?** Here one crew cleans one zone in one week, and the zone counts as 100% in that week. The aeration that's lost while it's drained isn't counted.
 - **Which zones give way when the crews can't keep up?** Here those that need the most cleanings, so that more zones are saved. The spec gives zones no priority. A zone that gives way may never be drained, and can fall to 0% while the others stay above. The alternative is to share the shortfall, so that more zones are below, but by less.
-- **Should the plan look past its last week?** Here it doesn't, so several zones may all fall due just after it, with no warning. The alternative is to plan further ahead than is printed.
 - **Is there a most that `weeks` can be?** Here there's none, since the spec only says "the coming months". A mistyped value in the millions takes minutes or runs out of memory, where a limit such as ten years would refuse it at once.
 
 ## Rules that must always hold
@@ -16,6 +15,7 @@
 5. Each diffuser belongs to exactly one zone.
 6. The same basin file always gives the same plan and the same map, and the two agree.
 7. No zone first falls below its threshold sooner than it must, counting from week 1, unless the plan says that a better one wasn't ruled out. The zones that are chosen to be kept above to the end stay so. Any other first falls in a week only if keeping it above through that week would cost one of those, or make another zone fall sooner than it does, in or before that week. Where only some can be kept through a week, those that are overdue today come first, longest first, and then the one listed first.
+8. `plan` prints its note exactly when no zone is below in the last week, and by one of the next 26 weeks more zones have fallen due than `crews_per_week` crews a week could clean. It names the first such week, and changes no cleaning, no verdict and no map.
 
 ## Other rules
 - A zone that's exactly at its threshold isn't below it. Its transfer is rounded down to a tenth, so rounding never hides a shortfall.

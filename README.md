@@ -9,6 +9,12 @@ A command that forecasts how the diffusers of a wastewater aeration basin foul, 
 
 `plan` lists the cleanings. If the crews can't keep up, it warns you, and names each unsavable zone with the weeks in which it's below its threshold. Such a zone is still kept above for as long as it can be, earlier weeks first. `map` colors each diffuser by its loss, and charts each zone's transfer below that. Week 0 is today, and crews start in week 1.
 
+`plan` also looks at the 26 weeks after the last, each with `crews_per_week` crews. If more zones fall due by one of them than those crews could clean, and no zone is below its threshold in the last week, it says so under its verdict:
+
+    Note: 4 zones fall due by week 27, but the crews can clean only 1. Plan more weeks.
+
+The note counts only each zone's next cleaning, so a plan without one may still leave the crews short later on.
+
 The exit code is 0 when a plan or a map was made, even with a warning, 2 for a mistake in the options or the basin file, 3 if the output couldn't be written, and 102 if memory ran out.
 
 ## The basin file
@@ -50,6 +56,7 @@ Proved, for any basin file that's accepted and any run that finishes:
 - No zone is below its threshold in a week when a crew is idle, or when a crew that was idle earlier could have prevented it.
 - Loss never shrinks without a cleaning, and is 0 after one.
 - The printed plan names every unsavable zone. It says that the crews cannot keep up if any zone is below its threshold after today. The warning ends with "A better plan wasn't ruled out" if the planner reported a search as cut short.
+- The note is for the first of the 26 weeks by which more zones have fallen due than the crews could clean. It's only missing if there's no such week, or a zone is below in the last week. Counting the zones, and the note's wording and place, are only tested.
 - The map takes each zone as the plan has it in the chosen week, and picks the outline for drained, or for below its threshold, exactly when the zone is.
 
 Checked at run time, by its type, wherever the compiler can't prove it: a loss is a whole tenth of a percent from 0 to 1000.

@@ -18,7 +18,8 @@ pub type Basin {
   pub readonly name: Text,
   pub readonly grid: Grid,
   pub readonly zones: List<Zone>,
-  pub readonly crews: List<Size>,  // The crews in each week.
+  pub readonly crews: List<Size>,     // The crews in each week.
+  pub readonly crews_per_week: Size,  // The usual number, which also holds after the last week.
   pub readonly fouling_rate: FoulingRate,
   pub readonly seed: u64,
 }
@@ -145,6 +146,7 @@ spec fn is_basin_of(site: Basin, file: BasinFile) -> Bool {
   site.name == file.name
     and site.fouling_rate == file.fouling_rate
     and site.seed == file.seed
+    and site.crews_per_week == file.crews_per_week
     and site.zones.size == file.zones.size
     and (every at, zone in site.zones { is_zone_of(zone, file.zones[at]) })
     and is_grid_of(site.grid, file.grid, site.zones)
@@ -163,6 +165,7 @@ pub fn parse(source: [u8]) -> Basin {
     grid: read_grid(file.grid, zones),
     zones,
     crews: read_crews(file),
+    crews_per_week: file.crews_per_week,
     fouling_rate: file.fouling_rate,
     seed: file.seed,
   }

@@ -15,6 +15,7 @@ test "reads every part of a basin file" {
       Zone { symbol: 'é', name: "Outlet", threshold: 700, weeks_since_cleaning: 0 },
     ],
     crews: [0, 2, 0, 2],
+    crews_per_week: 2,
     fouling_rate: 2.25,
     seed: 9,
   }

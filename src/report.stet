@@ -1,15 +1,18 @@
 // Writes a plan as text.
 import unicode
 import ./basin { Basin, Zone, percent }
+import ./outlook { Cliff }
 import ./plan { Outcome, Plan }
 
 const doubt_note = " A better plan wasn't ruled out."
 
-pub fn write(site: Basin, planned: Plan) -> Text {
+pub fn write(site: Basin, planned: Plan, cliff: Cliff?) -> Text {
   claim names_unsavable(result.bytes, site, planned)
-  claim result.contains(verdict(site, planned))
+  claim result.contains(verdict(site, planned)) and result.contains(note(cliff))
 
-  var sections: List<Text> = ["{site.name}: {extent(site)}\n{verdict(site, planned)}\n"]
+  var sections: List<Text> = [
+    "{site.name}: {extent(site)}\n{verdict(site, planned)}\n{note(cliff)}",
+  ]
   for section in [unsavable_zones(site, planned), cleanings(site, planned), zones(site, planned)] {
     if not section.is_empty() { sections.push(section) }
   }
@@ -60,6 +63,12 @@ pub fn verdict(site: Basin, planned: Plan) -> Text {
   cause = if keeps_up { "cleaning is already overdue" } else { "the crews cannot keep up" }
   doubt = if planned.undecided.is_empty() { "" } else { doubt_note }
   "WARNING: {cause}. {unsavable.with_noun("zone is", "zones are")} unsavable.{doubt}"
+}
+
+fn note(cliff: Cliff?) -> Text {
+  Cliff { week, zones_due, cleanings: most } = cliff else return ""
+  due = "{zones_due.with_noun("zone falls", "zones fall")} due by week {week}"
+  "Note: {due}, but the crews can clean only {most}. Plan more weeks.\n"
 }
 
 fn weeks_below(zone: Zone, outcome: Outcome) -> List<Int> {
