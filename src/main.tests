@@ -259,6 +259,24 @@ test "a file that's missing or wrong exits with 2" with scenarios {
   })
 }
 
+// What's printed on standard error for a file that has to be refused, with nothing else.
+fn refusal(source: Str) -> Text {
+  command = each("plan basin.json", "map basin.json --week 0")
+  var message = ""
+  with_basin(source, () => {
+    ran = run_command(command)
+    expect ran.exit_code == 2 and ran.stdout == ""
+    message = ran.stderr
+  })
+
+  message
+}
+
+test "a threshold of 0.8 isn't taken as 0.8%" with scenarios {
+  expect refusal(three_zones(4, "", "80", "0.8", "80"))
+    == "fouling-map: basin.json: the threshold of zone Middle is 0.8, but a threshold is a percent: for 80%, write 80\n"
+}
+
 test "map prints the picture, or saves the same one" with scenarios {
   with_basin(small_basin, () => {
     printed = run_command("map basin.json --week 4")
