@@ -34,6 +34,9 @@ pub type Basin {
     any cell in @grid.cells { cell == zone }
   }
 
+  // No threshold is a fraction that was meant as a percent, such as 0.8 for 80%.
+  claim every zone in @zones { zone.threshold == 0 or zone.threshold >= 10 }
+
   // A symbol in the grid, or a name in the plan, can only mean one zone.
   claim are_distinct(@zones)
 

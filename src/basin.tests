@@ -77,6 +77,19 @@ test complaint {
   `"crews": 0}`, `"crews": 0}, {"week": 2, "crews": 1}` => "crew_changes has week 2 twice"
 }
 
+test "a fraction of any length is refused by its zone's name, and no percent is" {
+  var fractions: List<Text> = ["8e-1", "1e-400", "0.99999999999999999999", "0.8500000000000001"]
+  for thousandths in 1..1000 { fractions.push("0.{thousandths.zero_pad(3)}") }
+  for fraction in fractions {
+    expect complaint(": 70", ": {fraction}")
+      .starts_with("the threshold of zone Outlet is {fraction}, but a threshold is a percent")
+  }
+
+  for tenths in [0] + List.filled_by(991, at => 10 + at) {
+    expect complaint(": 70", ": {tenths / 10}.{tenths % 10}") == "accepted"
+  }
+}
+
 test as_seen {
   " Pass\u{a0} 1 "   => "Pass 1"
   "Be\u{301}al"      => "B\u{e9}al"
