@@ -33,7 +33,7 @@ The exit code is 0 when a plan or a map was made, even with a warning, 2 for a m
 | Field | Meaning |
 |-|-|
 | `grid` | Rows of equal width. Each character is a diffuser, written as its zone's `symbol`, or a `.` for bare floor. |
-| `threshold` | The lowest transfer that the zone may have, as a percent of clean, to one decimal place. A zone's transfer is the mean of its diffusers'. |
+| `threshold` | The lowest transfer that the zone may have, as a percent of clean, to one decimal place. One above 0 and below 1 is refused, since 0.8 is likely meant as 80. A zone's transfer is the mean of its diffusers'. |
 | `weeks_since_cleaning` | How long the zone has been fouling already. The default is 0. |
 | `fouling_rate` | The percent of its transfer that a typical diffuser loses each week once a colony has reached it, to two decimal places. Colonies also spread faster at a higher rate. |
 | `crews_per_week` | How many zones can be cleaned in one week. |
@@ -46,7 +46,7 @@ The pattern is generated, and not measured. Try several seeds to see how much a 
 
 ## What's proved, and what's only tested
 Proved, for any basin file that's accepted and any run that finishes:
-- The basin has the zones, thresholds, crews, rate and seed that were decoded from the file, and week 0 has no crew.
+- The basin has the zones, thresholds, crews, rate and seed that were decoded from the file, and week 0 has no crew. No threshold is above 0 and below 1.
 - No two zones have the same symbol, or names that read the same. Working out how a name reads is only tested.
 - Each diffuser in the grid belongs to exactly one zone, the one with its symbol. No zone has any other diffusers.
 - Both commands make the same plan, from that basin's own zones, thresholds, crews and seed. `--no-cleaning` drains nothing.

@@ -64,6 +64,7 @@ pub fn percent(tenths: Tenths) -> Text { "{tenths / 10}.{tenths % 10}%" }
 const bare_floor: Char = '.'
 
 type Percent = Decimal(1) where 0 <= it <= 100
+type Threshold = Percent where it == 0 or it >= 1, "is a percent: for 80%, write 80"
 type Week = Size where it >= 1
 type Name = Text where is_name(it), "must be one line of text, and not blank"
 
@@ -86,7 +87,7 @@ fn is_name(text: Str) -> Bool {
 data ZoneEntry is Json {
   symbol: Text,
   name: Name,
-  threshold: Percent,
+  threshold: Threshold,
   weeks_since_cleaning: Size = 0,
 }
 
@@ -101,6 +102,22 @@ data BasinFile is Json {
   crew_changes: List<CrewChange> = [],
   zones: List<ZoneEntry>,
   grid: List<Text>,
+}
+
+// Just enough of a file to tell which zone has a fraction for its threshold, however it's written.
+data RawZone is Json { name: Name, threshold: json.Number }
+data RawZones is Json { zones: List<RawZone> }
+
+// The decoder would give only the zone's position, and would blame 0.85 for its second decimal.
+fn explain_fraction(source: [u8]) -> Text? {
+  file = json.decode<RawZones>(source) catch _ { return none }
+  zone = try file.zones.first_where(each => {
+    each.threshold.compare(json.Number.from_int(0)) == 1
+      and each.threshold.compare(json.Number.from_int(1)) == -1
+  })
+
+  given = "the threshold of zone {zone.name} is {zone.threshold.source}"
+  "{given}, but a threshold is a percent: for 80%, write 80"
 }
 
 // The zone is the one that this entry describes.
@@ -161,7 +178,10 @@ pub fn parse(source: [u8]) -> Basin {
     json.decode_strict<BasinFile>(source) returns file and is_basin_of(result, file)
   }
 
-  file = json.decode_strict<BasinFile>(source) catch e { fail Invalid { message: "{e}" } }
+  file = json.decode_strict<BasinFile>(source) catch e {
+    fail Invalid { message: explain_fraction(source) else "{e}" }
+  }
+
   zones = read_zones(file.zones)
   Basin {
     name: file.name,

@@ -152,9 +152,9 @@ fn outline(threshold: Str, crews: Int) -> Text {
 }
 
 test outline {
-  "0", 0   => "working"  // At its threshold, it isn't below it.
-  "0.1", 0 => "below"
-  "0.1", 1 => "drained"
+  "0", 0 => "working"  // At its threshold, it isn't below it.
+  "1", 0 => "below"
+  "1", 1 => "drained"
 }
 
 fn number_after(picture: Str, marker: Str) -> F64 {
