@@ -277,6 +277,35 @@ test "a threshold of 0.8 isn't taken as 0.8%" with scenarios {
     == "fouling-map: basin.json: the threshold of zone Middle is 0.8, but a threshold is a percent: for 80%, write 80\n"
 }
 
+// A basin that never fouls, with the two lowest thresholds that there are.
+fn still_basin(weeks: Int) -> Text {
+  """
+    \{"weeks": {weeks}, "fouling_rate": 0, "crews_per_week": 0, "grid": ["AB"],
+     "zones": [\{"symbol": "A", "name": "Inlet", "threshold": 0},
+               \{"symbol": "B", "name": "Middle", "threshold": 1}]}
+    """
+}
+
+test "520 weeks are planned" with scenarios {
+  expected = """
+    Basin: 2 zones, 2 diffusers, 520 weeks
+    No zone falls below its threshold.
+
+    No zone is drained.
+
+    Zone    Threshold   Today  Lowest  First due  Cleanings
+    Inlet        0.0%  100.0%  100.0%          -          0
+    Middle       1.0%  100.0%  100.0%          -          0
+    """
+  with_basin(still_basin(520), () => {
+    expect run_command("plan basin.json") == CommandResult { stdout: "{expected}\n" }
+  })
+}
+
+test "521 weeks are refused, with the limit" with scenarios {
+  expect refusal(still_basin(521)).contains("520")
+}
+
 test "map prints the picture, or saves the same one" with scenarios {
   with_basin(small_basin, () => {
     printed = run_command("map basin.json --week 4")
