@@ -26,6 +26,9 @@ pub type Basin {
   // Week 0 is today, and has no crew.
   claim @crews.size >= 2 and @crews[0] == 0
 
+  // Time and memory grow with the weeks, so a slip of the keyboard mustn't ask for millions.
+  claim @crews.size <= 1 + 520
+
   // Each diffuser is in a zone that the basin has, and each zone has a diffuser.
   claim every cell in @grid.cells {
     if cell is some(zone) { zone < @zones.size }

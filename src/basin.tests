@@ -90,6 +90,19 @@ test "a fraction of any length is refused by its zone's name, and no percent is"
   }
 }
 
+test "any number of weeks above 520 is refused with the limit, before memory is set aside for them" {
+  for weeks in [
+    "521",
+    "20270107",
+    "10000000000000",
+    "9223372036854775807",
+    "9".repeat(30),
+    "1e30",
+  ] {
+    expect complaint(`"weeks": 3`, "\"weeks\": {weeks}").contains("520")
+  }
+}
+
 test as_seen {
   " Pass\u{a0} 1 "   => "Pass 1"
   "Be\u{301}al"      => "B\u{e9}al"
