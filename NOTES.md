@@ -5,7 +5,6 @@
 - **What is a zone's transfer?** Here it's 100% less the mean loss of its diffusers, where 100% is a clean diffuser. The lowest single diffuser doesn't count by itself.
 - **How long does a cleaning take?** Here one crew cleans one zone in one week, and the zone counts as 100% in that week. The aeration that's lost while it's drained isn't counted.
 - **Which zones give way when the crews can't keep up?** Here those that need the most cleanings, so that more zones are saved. The spec gives zones no priority. A zone that gives way may never be drained, and can fall to 0% while the others stay above. The alternative is to share the shortfall, so that more zones are below, but by less.
-- **Is there a most that `weeks` can be?** Here there's none, since the spec only says "the coming months". A mistyped value in the millions takes minutes or runs out of memory, where a limit such as ten years would refuse it at once.
 
 ## Rules that must always hold
 1. Every zone is cleaned in or before the week its transfer would first fall below its threshold, or the plan reports it as unsavable. The same goes for every later time that it would fall below.
@@ -29,4 +28,4 @@
 - A zone is named on the map by its symbol where its name doesn't fit, and not at all if it's nowhere wide enough for that.
 - A map with `--no-cleaning` shows when each zone is below its threshold, but calls none unsavable.
 - `map` refuses a week after the last one, and won't save over the basin file.
-- Nothing limits the size of a basin or the number of weeks, apart from memory.
+- Nothing limits the size of a basin, apart from memory.

@@ -38,7 +38,7 @@ The exit code is 0 when a plan or a map was made, even with a warning, 2 for a m
 | `fouling_rate` | The percent of its transfer that a typical diffuser loses each week once a colony has reached it, to two decimal places. Colonies also spread faster at a higher rate. |
 | `crews_per_week` | How many zones can be cleaned in one week. |
 | `crew_changes` | Optional weeks with another number of crews, as in `[{ "week": 13, "crews": 0 }]`. |
-| `weeks` | How far ahead to look. The default is 26. |
+| `weeks` | How far ahead to look, from 1 to 520. The default is 26. |
 | `seed` | Chooses where the colonies start and how they spread. The default is 0. |
 | `name` | An optional title. |
 
@@ -46,7 +46,7 @@ The pattern is generated, and not measured. Try several seeds to see how much a 
 
 ## What's proved, and what's only tested
 Proved, for any basin file that's accepted and any run that finishes:
-- The basin has the zones, thresholds, crews, rate and seed that were decoded from the file, and week 0 has no crew. No threshold is above 0 and below 1.
+- The basin has the zones, thresholds, crews, rate and seed that were decoded from the file, and week 0 has no crew. It has at most 520 weeks, and no threshold above 0 and below 1.
 - No two zones have the same symbol, or names that read the same. Working out how a name reads is only tested.
 - Each diffuser in the grid belongs to exactly one zone, the one with its symbol. No zone has any other diffusers.
 - Both commands make the same plan, from that basin's own zones, thresholds, crews and seed. `--no-cleaning` drains nothing.

@@ -65,10 +65,12 @@ pub fn Grid.zone_at(self, row: Int, column: Int) -> Size? {
 pub fn percent(tenths: Tenths) -> Text { "{tenths / 10}.{tenths % 10}%" }
 
 const bare_floor: Char = '.'
+const most_weeks = 520
 
 type Percent = Decimal(1) where 0 <= it <= 100
 type Threshold = Percent where it == 0 or it >= 1, "is a percent: for 80%, write 80"
 type Week = Size where it >= 1
+type Weeks = Week where it <= most_weeks
 type Name = Text where is_name(it), "must be one line of text, and not blank"
 
 // What a reader sees of a text, who can't tell its spaces apart, or how an accent was typed.
@@ -98,7 +100,7 @@ data CrewChange is Json { week: Week, crews: Size }
 
 data BasinFile is Json {
   name: Name = "Basin",
-  weeks: Week = 26,
+  weeks: Weeks = 26,
   fouling_rate: FoulingRate,
   seed: u64 = 0,
   crews_per_week: Size,
@@ -107,20 +109,30 @@ data BasinFile is Json {
   grid: List<Text>,
 }
 
-// Just enough of a file to tell which zone has a fraction for its threshold, however it's written.
+// Just enough of a file to tell its two likeliest slips, with its numbers as they were written.
 data RawZone is Json { name: Name, threshold: json.Number }
-data RawZones is Json { zones: List<RawZone> }
+data RawFile is Json { weeks: json.Number?, zones: List<RawZone> }
 
-// The decoder would give only the zone's position, and would blame 0.85 for its second decimal.
-fn explain_fraction(source: [u8]) -> Text? {
-  file = json.decode<RawZones>(source) catch _ { return none }
-  zone = try file.zones.first_where(each => {
-    each.threshold.compare(json.Number.from_int(0)) == 1
-      and each.threshold.compare(json.Number.from_int(1)) == -1
-  })
+// Words a refusal where the decoder wouldn't help. It gives no limit for a number that's too large
+// for an Int, names no zone, and blames a threshold of 0.85 for its second decimal.
+fn explain_slip(source: [u8]) -> Text? {
+  file = json.decode<RawFile>(source) catch _ { return none }
+  if file.weeks is some(weeks) and is_above(weeks, most_weeks) {
+    return "weeks is {weeks.source}, but a plan can have at most {most_weeks}"
+  }
 
+  zone =
+    try file.zones.first_where(each => is_above(each.threshold, 0) and is_below(each.threshold, 1))
   given = "the threshold of zone {zone.name} is {zone.threshold.source}"
   "{given}, but a threshold is a percent: for 80%, write 80"
+}
+
+fn is_above(number: json.Number, limit: Int) -> Bool {
+  number.compare(json.Number.from_int(limit)) == 1
+}
+
+fn is_below(number: json.Number, limit: Int) -> Bool {
+  number.compare(json.Number.from_int(limit)) == -1
 }
 
 // The zone is the one that this entry describes.
@@ -182,7 +194,7 @@ pub fn parse(source: [u8]) -> Basin {
   }
 
   file = json.decode_strict<BasinFile>(source) catch e {
-    fail Invalid { message: explain_fraction(source) else "{e}" }
+    fail Invalid { message: explain_slip(source) else "{e}" }
   }
 
   zones = read_zones(file.zones)

@@ -8,7 +8,7 @@ import re
 import subprocess
 import xml.etree.ElementTree as xml
 
-ZONES_ACROSS, ZONE_SIDE, WEEKS, CREWS, HOLIDAY = 20, 25, 260, 20, 100
+ZONES_ACROSS, ZONE_SIDE, WEEKS, CREWS, HOLIDAY = 20, 25, 520, 20, 100
 symbols = [chr(0x4E00 + index) for index in range(ZONES_ACROSS**2)]
 side = ZONES_ACROSS * ZONE_SIDE
 
