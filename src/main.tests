@@ -306,6 +306,11 @@ test "521 weeks are refused, with the limit" with scenarios {
   expect refusal(still_basin(521)).contains("520")
 }
 
+test "a blank Braille cell is neither a symbol nor a name" with scenarios {
+  (part, reason) = each(("A", "one visible character"), ("Inlet", "not blank"))
+  expect refusal(small_basin.replace(part, `\u2800`)).contains(reason)
+}
+
 test "map prints the picture, or saves the same one" with scenarios {
   with_basin(small_basin, () => {
     printed = run_command("map basin.json --week 4")
