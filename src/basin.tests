@@ -36,10 +36,14 @@ test "a row doesn't run on into the next one" {
   expect grid.zone_at(0, 3) is none and grid.zone_at(1, -1) is none and grid.zone_at(2, 0) is none
 }
 
+fn complaint_about(source: Str) -> Text {
+  _ = parse(source) catch e { return e.message }
+  "accepted"
+}
+
 // Returns what's wrong with the sample after one part of it is replaced.
 fn complaint(part: Str, replacement: Str) -> Text {
-  _ = parse(sample.replace(part, replacement)) catch e { return e.message }
-  "accepted"
+  complaint_about(sample.replace(part, replacement))
 }
 
 test complaint {
@@ -100,6 +104,16 @@ test "any number of weeks above 520 is refused with the limit, before memory is 
     "1e30",
   ] {
     expect complaint(`"weeks": 3`, "\"weeks\": {weeks}").contains("520")
+  }
+}
+
+test "a character that prints as a gap counts as a space, wherever it is in a symbol or a name" {
+  gap = each("\u{a0}", "\u{2003}", "\u{202f}", "\u{3000}", "\u{2800}")
+  source = sample.replace("Inlet", "In let")
+  part = each("é", "Outlet", "Test")
+  for spaced in [" ", "  ", " \u{200b}", "In let", "In  let", " In let ", "Out let", "Inlet"] {
+    expect complaint_about(source.replace(part, spaced.replace(" ", gap)))
+      == complaint_about(source.replace(part, spaced))
   }
 }
 
