@@ -24,7 +24,7 @@
 - The other unsavable zones are kept above for as long as rule 7 allows, even if that adds to their weeks below later on. Once one has fallen, it gets only the crews that are left over, longest overdue first. So it may be drained two weeks running, or never.
 - A cleaned zone fouls again in the same pattern. Cleaning one zone doesn't slow the colonies in its neighbors.
 - Ahead of a colony, a diffuser fouls at 15% of the rate. Each diffuser is up to 30% faster or slower than the typical one. There's one spot for each 70 diffusers, rounded up.
-- A basin file is refused if it has an unknown field, a zone with no diffusers, two zones with one name or symbol, or a crew change that's repeated or after the last week. A name has to be one line that isn't blank, and a symbol one visible character that isn't a dot. Two names count as one if they differ only in the amount of spacing, in invisible characters or in how an accent was typed.
+- A basin file is refused if it has an unknown field, a zone with no diffusers, two zones with one name or symbol, or a crew change that's repeated or after the last week. A name has to be one line that isn't blank, and a symbol one visible character that isn't a dot. Two names count as one if they differ only in the amount of spacing, in invisible characters or in how an accent was typed. A blank Braille cell (U+2800) counts as a space.
 - A zone is named on the map by its symbol where its name doesn't fit, and not at all if it's nowhere wide enough for that.
 - A map with `--no-cleaning` shows when each zone is below its threshold, but calls none unsavable.
 - `map` refuses a week after the last one, and won't save over the basin file.

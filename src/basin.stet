@@ -65,6 +65,7 @@ pub fn Grid.zone_at(self, row: Int, column: Int) -> Size? {
 pub fn percent(tenths: Tenths) -> Text { "{tenths / 10}.{tenths % 10}%" }
 
 const bare_floor: Char = '.'
+const blank_braille = "\u{2800}"  // It prints as a space, though Unicode doesn't count it as one.
 const most_weeks = 520
 
 type Percent = Decimal(1) where 0 <= it <= 100
@@ -76,7 +77,7 @@ type Name = Text where is_name(it), "must be one line of text, and not blank"
 // What a reader sees of a text, who can't tell its spaces apart, or how an accent was typed.
 fn as_seen(text: Str) -> Text {
   var visible = ""
-  for c in text.chars {
+  for c in text.replace(blank_braille, " ").chars {
     if not unicode.is_default_ignorable(c) { visible.push_char(c) }
   }
 
