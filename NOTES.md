@@ -1,10 +1,7 @@
 # Notes
 
 ## Open questions about the spec
-- **What does the fouling rate measure?** Here it's the percent of its transfer that a typical diffuser loses each week once a colony has reached it. The basin as a whole loses less. The model isn't fitted to any plant's measurements.
-- **What is a zone's transfer?** Here it's 100% less the mean loss of its diffusers, where 100% is a clean diffuser. The lowest single diffuser doesn't count by itself.
-- **How long does a cleaning take?** Here one crew cleans one zone in one week, and the zone counts as 100% in that week. The aeration that's lost while it's drained isn't counted.
-- **Which zones give way when the crews can't keep up?** Here those that need the most cleanings, so that more zones are saved. The spec gives zones no priority. A zone that gives way may never be drained, and can fall to 0% while the others stay above. The alternative is to share the shortfall, so that more zones are below, but by less.
+- **What should the note advise on a plan of 520 weeks?** Here it says "Plan more weeks", as on any other, though a longer plan is refused.
 
 ## Rules that must always hold
 1. Every zone is cleaned in or before the week its transfer would first fall below its threshold, or the plan reports it as unsavable. The same goes for every later time that it would fall below.
@@ -17,6 +14,10 @@
 8. `plan` prints its note exactly when no zone is below in the last week, and by one of the next 26 weeks more zones have fallen due than `crews_per_week` crews a week could clean. It names the first such week, and changes no cleaning, no verdict and no map.
 
 ## Other rules
+- The fouling rate is the percent of its transfer that a typical diffuser loses each week once a colony has reached it. The basin as a whole loses less. The model isn't fitted to any plant's measurements.
+- A zone's transfer is 100% less the mean loss of its diffusers, where 100% is a clean diffuser. The lowest single diffuser doesn't count by itself.
+- One crew cleans one zone in one week, and the zone counts as 100% in that week. The aeration that's lost while it's drained isn't counted.
+- When the crews can't keep up, the zones that need the most cleanings give way, so that more zones are saved. A zone that gives way may never be drained, and can fall to 0% while the others stay above.
 - A zone that's exactly at its threshold isn't below it. Its transfer is rounded down to a tenth, so rounding never hides a shortfall.
 - Zones are drained as late and as seldom as the other cleanings allow. Nothing after the last week is planned for.
 - Of two zones that need as many cleanings, the one that's listed first is saved first. The plan doesn't promise the largest possible number of saved zones.
