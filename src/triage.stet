@@ -7,8 +7,7 @@ import ./roster { Roster }
 import ./search
 
 // The steps that the searches of `propose` may take together, and likewise those of `prolong`. It's
-// a second or two of work.
-// Each kind of auction may take as many again.
+// a second or two of work. Each kind of auction may take as many again.
 pub const search_budget = 500_000_000
 
 pub data Proposal {
