@@ -13,7 +13,7 @@ A command that forecasts how the diffusers of a wastewater aeration basin foul, 
 
     Note: 4 zones fall due by week 27, but the crews can clean only 1. Plan more weeks.
 
-The note counts only each zone's next cleaning, so a plan without one may still leave the crews short later on.
+A plan of 520 weeks can't be made longer, so its note leaves off the advice. The note counts only each zone's next cleaning, so a plan without one may still leave the crews short later on.
 
 The exit code is 0 when a plan or a map was made, even with a warning, 2 for a mistake in the options or the basin file, 3 if the output couldn't be written, and 102 if memory ran out.
 

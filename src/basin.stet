@@ -66,7 +66,7 @@ pub fn percent(tenths: Tenths) -> Text { "{tenths / 10}.{tenths % 10}%" }
 
 const bare_floor: Char = '.'
 const blank_braille = "\u{2800}"  // It prints as a space, though Unicode doesn't count it as one.
-const most_weeks = 520
+pub const most_weeks = 520
 
 type Percent = Decimal(1) where 0 <= it <= 100
 type Threshold = Percent where it == 0 or it >= 1, "is a percent: for 80%, write 80"

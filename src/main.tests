@@ -227,6 +227,29 @@ test "the note looks 26 weeks past the last, and no further" with scenarios {
   })
 }
 
+test "the note only advises more weeks if a longer plan would be accepted" with scenarios {
+  expected = """
+    Basin: 3 zones, 9 diffusers, 520 weeks
+    No zone falls below its threshold.
+    Note: 1 zone falls due by week 545, but the crews can clean only 0.
+
+    No zone is drained.
+
+    Zone    Threshold   Today  Lowest  First due  Cleanings
+    Inlet        0.0%  100.0%   96.1%          -          0
+    Middle       0.0%  100.0%   82.2%          -          0
+    Outlet      90.0%  100.0%   90.7%          -          0
+    """
+  source = three_zones(520, "", "0", "0", "90")
+    .replace(`"fouling_rate": 10, "crews_per_week": 1`, `"fouling_rate": 0.04, "crews_per_week": 0`)
+  with_basin(source, () => {
+    expect run_command("plan basin.json") == CommandResult { stdout: "{expected}\n" }
+    write_file("basin.json", source.replace("520", "519"))
+    expect run_command("plan basin.json").stdout.lines()[2]
+      == "Note: 1 zone falls due by week 545, but the crews can clean only 0. Plan more weeks."
+  })
+}
+
 test "with no fouling, nothing is drained" with scenarios {
   with_basin(small_basin.replace(`"fouling_rate": 10`, `"fouling_rate": 0`), () => {
     printed = run_command("plan basin.json").stdout

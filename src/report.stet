@@ -8,10 +8,10 @@ const doubt_note = " A better plan wasn't ruled out."
 
 pub fn write(site: Basin, planned: Plan, cliff: Cliff?) -> Text {
   claim names_unsavable(result.bytes, site, planned)
-  claim result.contains(verdict(site, planned)) and result.contains(note(cliff))
+  claim result.contains(verdict(site, planned)) and result.contains(note(site, cliff))
 
   var sections: List<Text> = [
-    "{site.name}: {extent(site)}\n{verdict(site, planned)}\n{note(cliff)}",
+    "{site.name}: {extent(site)}\n{verdict(site, planned)}\n{note(site, cliff)}",
   ]
   for section in [unsavable_zones(site, planned), cleanings(site, planned), zones(site, planned)] {
     if not section.is_empty() { sections.push(section) }
@@ -65,10 +65,11 @@ pub fn verdict(site: Basin, planned: Plan) -> Text {
   "WARNING: {cause}. {unsavable.with_noun("zone is", "zones are")} unsavable.{doubt}"
 }
 
-fn note(cliff: Cliff?) -> Text {
+fn note(site: Basin, cliff: Cliff?) -> Text {
   Cliff { week, zones_due, cleanings: most } = cliff else return ""
   due = "{zones_due.with_noun("zone falls", "zones fall")} due by week {week}"
-  "Note: {due}, but the crews can clean only {most}. Plan more weeks.\n"
+  advice = if site.last_week() < basin.most_weeks { " Plan more weeks." } else { "" }
+  "Note: {due}, but the crews can clean only {most}.{advice}\n"
 }
 
 fn weeks_below(zone: Zone, outcome: Outcome) -> List<Int> {
