@@ -8,7 +8,16 @@ pub type Tenths = Int where 0 <= it <= 1000
 // The percent of its transfer that a typical diffuser inside a colony loses each week.
 pub type FoulingRate = Decimal(2) where 0 <= it <= 100
 
-pub data Zone { symbol: Char, name: Text, threshold: Tenths, weeks_since_cleaning: Size }
+// Where a zone's fouling rate comes from.
+pub type RateSource = of_basin(FoulingRate) | own(FoulingRate)
+
+pub data Zone {
+  symbol: Char,
+  name: Text,
+  threshold: Tenths,
+  weeks_since_cleaning: Size,
+  rate: RateSource,
+}
 
 // The floor of the basin, as cells in rows. A cell holds the index of its diffuser's zone, or none
 // if it has no diffuser, so a diffuser can't be in two zones, or in none.
@@ -20,7 +29,6 @@ pub type Basin {
   pub readonly zones: List<Zone>,
   pub readonly crews: List<Size>,     // The crews in each week.
   pub readonly crews_per_week: Size,  // The usual number, which also holds after the last week.
-  pub readonly fouling_rate: FoulingRate,
   pub readonly seed: u64,
 }
   // Week 0 is today, and has no crew.
@@ -90,25 +98,31 @@ fn is_name(text: Str) -> Bool {
   is_visible(text) and not text.char_list().any(c => c.is_unsafe_to_print())
 }
 
-data ZoneEntry is Json {
+data ZoneEntry {
   symbol: Text,
   name: Name,
   threshold: Threshold,
   weeks_since_cleaning: Size = 0,
+  fouling_rate: FoulingRate?,
 }
+
+// A null is likely a measurement that went missing, so the basin's rate mustn't quietly replace it.
+ZoneEntry is Json { null_is_none = false }
 
 data CrewChange is Json { week: Week, crews: Size }
 
-data BasinFile is Json {
+data BasinFile {
   name: Name = "Basin",
   weeks: Weeks = 26,
-  fouling_rate: FoulingRate,
+  fouling_rate: FoulingRate?,
   seed: u64 = 0,
   crews_per_week: Size,
   crew_changes: List<CrewChange> = [],
   zones: List<ZoneEntry>,
   grid: List<Text>,
 }
+
+BasinFile is Json { null_is_none = false }
 
 // Just enough of a file to tell its two likeliest slips, with its numbers as they were written.
 data RawZone is Json { name: Name, threshold: json.Number }
@@ -128,6 +142,16 @@ fn explain_slip(source: [u8]) -> Text? {
   "{given}, but a threshold is a percent: for 80%, write 80"
 }
 
+// Adds the zone's name to the decoder's complaint about a rate, which only gives the zone's index.
+fn name_the_zone(source: [u8], complaint: json.Error) -> Text? {
+  (index, some(field)) = (try complaint.path.strip_prefix("zones[")).cut_text("].") else return none
+  if field != "fouling_rate" { return none }
+
+  file = json.parse_with(source, json.Options { allow_duplicates: true }) catch _ { return none }
+  name = file.at("zones").item(try index.to_int()).at("name").decode<Name>() catch _ { return none }
+  "zone {name}: {complaint}"
+}
+
 fn is_above(number: json.Number, limit: Int) -> Bool {
   number.compare(json.Number.from_int(limit)) == 1
 }
@@ -136,13 +160,22 @@ fn is_below(number: json.Number, limit: Int) -> Bool {
   number.compare(json.Number.from_int(limit)) == -1
 }
 
+// A zone has the rate that it gives, and the basin's only if it gives none.
+spec fn is_rate_of(source: RateSource, entry: ZoneEntry, basin_rate: FoulingRate?) -> Bool {
+  match source {
+    :of_basin(rate) => basin_rate == rate and entry.fouling_rate is none
+    :own(rate) => entry.fouling_rate == rate
+  }
+}
+
 // The zone is the one that this entry describes.
-spec fn is_zone_of(zone: Zone, entry: ZoneEntry) -> Bool {
+spec fn is_zone_of(zone: Zone, entry: ZoneEntry, basin_rate: FoulingRate?) -> Bool {
   entry.symbol.char_list() == [zone.symbol]
     and zone.symbol != '.'
     and zone.name == entry.name
     and zone.threshold == entry.threshold.units
     and zone.weeks_since_cleaning == entry.weeks_since_cleaning
+    and is_rate_of(zone.rate, entry, basin_rate)
 }
 
 // A dot is bare floor, and any other character is a diffuser in the zone that has that symbol.
@@ -180,11 +213,10 @@ spec fn are_crews_of(crews: [Size], file: BasinFile) -> Bool {
 // The basin has everything that the file gives, and nothing else.
 spec fn is_basin_of(site: Basin, file: BasinFile) -> Bool {
   site.name == file.name
-    and site.fouling_rate == file.fouling_rate
     and site.seed == file.seed
     and site.crews_per_week == file.crews_per_week
     and site.zones.size == file.zones.size
-    and (every at, zone in site.zones { is_zone_of(zone, file.zones[at]) })
+    and (every at, zone in site.zones { is_zone_of(zone, file.zones[at], file.fouling_rate) })
     and is_grid_of(site.grid, file.grid, site.zones)
     and are_crews_of(site.crews, file)
 }
@@ -195,25 +227,24 @@ pub fn parse(source: [u8]) -> Basin {
   }
 
   file = json.decode_strict<BasinFile>(source) catch e {
-    fail Invalid { message: explain_slip(source) else "{e}" }
+    fail Invalid { message: name_the_zone(source, e) else explain_slip(source) else "{e}" }
   }
 
-  zones = read_zones(file.zones)
+  zones = read_zones(file.zones, file.fouling_rate)
   Basin {
     name: file.name,
     grid: read_grid(file.grid, zones),
     zones,
     crews: read_crews(file),
     crews_per_week: file.crews_per_week,
-    fouling_rate: file.fouling_rate,
     seed: file.seed,
   }
 }
 
-fn read_zones(entries: [ZoneEntry]) -> List<Zone> {
+fn read_zones(entries: [ZoneEntry], basin_rate: FoulingRate?) -> List<Zone> {
   claim if succeeds {
     result.size == entries.size
-      and (every at, zone in result { is_zone_of(zone, entries[at]) })
+      and (every at, zone in result { is_zone_of(zone, entries[at], basin_rate) })
       and are_distinct(result)
   }
 
@@ -239,10 +270,19 @@ fn read_zones(entries: [ZoneEntry]) -> List<Zone> {
       name: entry.name,
       threshold: entry.threshold.units,
       weeks_since_cleaning: entry.weeks_since_cleaning,
+      rate: read_rate(entry, basin_rate),
     })
   }
 
   zones
+}
+
+fn read_rate(entry: ZoneEntry, basin_rate: FoulingRate?) -> RateSource {
+  if entry.fouling_rate is some(rate) { return :own(rate) }
+
+  :of_basin(basin_rate else fail Invalid {
+    message: "zone {entry.name} needs a fouling_rate, since the basin has none",
+  })
 }
 
 fn read_symbol(text: Str) -> Char? {

@@ -2,7 +2,7 @@ const sample = """
   \{"name": "Test", "weeks": 3, "fouling_rate": 2.25, "seed": 9, "crews_per_week": 2,
    "crew_changes": [\{"week": 2, "crews": 0}],
    "zones": [\{"symbol": "A", "name": "Inlet", "threshold": 80.5, "weeks_since_cleaning": 4},
-             \{"symbol": "é", "name": "Outlet", "threshold": 70}],
+             \{"symbol": "é", "name": "Outlet", "threshold": 70, "fouling_rate": 6.5}],
    "grid": ["AAé", "A.é"]}
   """
 
@@ -11,12 +11,23 @@ test "reads every part of a basin file" {
     name: "Test",
     grid: Grid { rows: 2, columns: 3, cells: [0, 0, 1, 0, none, 1] },
     zones: [
-      Zone { symbol: 'A', name: "Inlet", threshold: 805, weeks_since_cleaning: 4 },
-      Zone { symbol: 'é', name: "Outlet", threshold: 700, weeks_since_cleaning: 0 },
+      Zone {
+        symbol: 'A',
+        name: "Inlet",
+        threshold: 805,
+        weeks_since_cleaning: 4,
+        rate: :of_basin(2.25),
+      },
+      Zone {
+        symbol: 'é',
+        name: "Outlet",
+        threshold: 700,
+        weeks_since_cleaning: 0,
+        rate: :own(6.5),
+      },
     ],
     crews: [0, 2, 0, 2],
     crews_per_week: 2,
-    fouling_rate: 2.25,
     seed: 9,
   }
 }
@@ -79,6 +90,21 @@ test complaint {
   `"seed"`, `"sead"`                => `line 1: sead isn't allowed here. Did you mean seed?`
   `"week": 2`, `"week": 4`          => "crew_changes has week 4, but the last week is 3"
   `"crews": 0}`, `"crews": 0}, {"week": 2, "crews": 1}` => "crew_changes has week 2 twice"
+}
+
+test "a zone's own rate is from 0 to 100, and a wrong one is refused by the zone's name" {
+  for rate in ["0", "0.01", "100"] { expect complaint("6.5", rate) == "accepted" }
+  expect complaint("6.5", "100.01") == `zone Outlet: "zones[1].fouling_rate": must be 0 to 100`
+  for rate in ["-1", "6.555", "1e400", `"fast"`, "null", "[]", `1, "fouling_rate": 2`] {
+    expect complaint("6.5", rate).starts_with("zone Outlet: ")
+  }
+}
+
+test "the basin's rate may only be left out if no zone needs it" {
+  source = sample.replace(`"fouling_rate": 2.25,`, "")
+  expect complaint_about(source) == "zone Inlet needs a fouling_rate, since the basin has none"
+  expect complaint_about(source.replace("80.5", `80.5, "fouling_rate": 1`)) == "accepted"
+  expect complaint("2.25", "null") == `"fouling_rate": is null`
 }
 
 test "a fraction of any length is refused by its zone's name, and no percent is" {

@@ -1,5 +1,5 @@
 // Predicts each zone's transfer, and from that how often it has to be cleaned.
-import ./basin { Basin, FoulingRate, Tenths }
+import ./basin { Basin, FoulingRate, RateSource, Tenths }
 import ./fouling { Diffuser, Dose, dose_after }
 
 pub data Forecast {
@@ -29,12 +29,18 @@ pub fn Need.fewest_cleanings(self, last_week: Int) -> Int {
 // A zone is to be kept above its threshold from week 1 through `last_week`, and no longer.
 pub data Goal { need: Need, last_week: Int }
 
+spec fn has_rate_from(zone: Forecast, source: RateSource) -> Bool {
+  match source {
+    :of_basin(rate) | :own(rate) => zone.rate == rate
+  }
+}
+
 // There's a forecast for each of the basin's zones, with that zone's own settings and diffusers.
 pub spec fn are_forecasts_of(forecasts: [Forecast], site: Basin) -> Bool {
   forecasts.size == site.zones.size and every index, zone in site.zones {
     forecasts[index].threshold == zone.threshold
       and forecasts[index].weeks_since_cleaning == zone.weeks_since_cleaning
-      and forecasts[index].rate == site.fouling_rate
+      and has_rate_from(forecasts[index], zone.rate)
       and fouling.are_diffusers_of(forecasts[index].diffusers, site.grid, index)
   }
 }
@@ -65,7 +71,9 @@ pub fn of_each_zone(site: Basin) -> List<Forecast> {
     zone = site.zones[index]
     forecasts.push(Forecast {
       diffusers,
-      rate: site.fouling_rate,
+      rate: match zone.rate {
+        :of_basin(rate) | :own(rate) => rate
+      },
       threshold: zone.threshold,
       weeks_since_cleaning: zone.weeks_since_cleaning,
     })

@@ -45,22 +45,23 @@ fn read_basin(file: cli.File) -> Basin {
 
 fn print_plan(file: cli.File) {
   // What's printed is the plan for the file's own zones and crews, and the cliff that it ends at.
-  claim before report.write(shown, shown_plan, shown_cliff) {
+  claim before report.write(shown, shown_zones, shown_plan, shown_cliff) {
     last read_basin(file) returned basin_read
       and shown == basin_read
-      and identical(shown_plan, plan.make(forecast.of_each_zone(shown), shown.crews))
-      and shown_cliff == outlook.find_cliff(shown, forecast.of_each_zone(shown), shown_plan.roster)
+      and shown_zones == forecast.of_each_zone(shown)
+      and identical(shown_plan, plan.make(shown_zones, shown.crews))
+      and shown_cliff == outlook.find_cliff(shown, shown_zones, shown_plan.roster)
   }
 
   claim if succeeds {
-    any report.write(_, _, _) returned text { io.printed() == text.bytes }
+    any report.write(_, _, _, _) returned text { io.printed() == text.bytes }
   }
 
   site = read_basin(file)
   zones = forecast.of_each_zone(site)
   planned = plan.make(zones, site.crews)
   cliff = outlook.find_cliff(site, zones, planned.roster)
-  io.with_stdout(add => add(report.write(site, planned, cliff))) catch e {
+  io.with_stdout(add => add(report.write(site, zones, planned, cliff))) catch e {
     fail Failure.write_failed("the plan is incomplete: {e}")
   }
 }

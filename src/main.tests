@@ -546,3 +546,44 @@ test "the plan of any basin has a note exactly when it ends at a cliff" with sce
     expect 10 < notes < 190
   })
 }
+
+// Three zones with a threshold of 80%, given by the basin's other fields and by each zone's.
+fn basin_of(fields: Str, inlet: Str, middle: Str, outlet: Str) -> Text {
+  three_zones(1, "", "80{inlet}", "80{middle}", "80{outlet}")
+    .replace(`"weeks": 1, "fouling_rate": 10, "crews_per_week": 1`, fields)
+}
+
+test "a zone with its own rate is planned by it, and the table shows every rate" with scenarios {
+  expected = """
+    Basin: 3 zones, 9 diffusers, 8 weeks
+    No zone falls below its threshold.
+
+    Week  Crews   Drain
+       3  1 of 2  Inlet
+       5  1 of 2  Middle
+       6  1 of 2  Inlet
+       7  1 of 2  Outlet
+
+    Zone    Threshold    Rate   Today  Lowest  First due  Cleanings
+    Inlet       80.0%  20.00%  100.0%   85.5%     week 3          2
+    Middle      80.0%   5.00%  100.0%   83.0%     week 5          1
+    Outlet      80.0%   5.00%  100.0%   83.7%     week 7          1
+    """
+  fields = `"weeks": 8, "fouling_rate": 5, "crews_per_week": 2`
+  with_basin(basin_of(fields, `, "fouling_rate": 20`, "", ""), () => {
+    expect run_command("plan basin.json") == CommandResult { stdout: "{expected}\n" }
+  })
+}
+
+test "a zone fouls on the map just as if the whole basin had its rate" (seed: u64) with scenarios {
+  given = outsider.small_basin(seed)
+  with_basin(given.source, () => {
+    usual = draw_every_week(given, " --no-cleaning")
+    write_file("basin.json", given.source.replace("rate\": {given.rate}", `rate": 7.25`))
+    other = draw_every_week(given, " --no-cleaning")
+    write_file("basin.json", given.source.replace(`"Z9"`, `"Z9", "fouling_rate": 7.25`))
+    for week, zones in draw_every_week(given, " --no-cleaning") {
+      expect zones[0] == other[week][0] and zones[1..] == usual[week][1..]
+    }
+  })
+}

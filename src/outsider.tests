@@ -9,6 +9,7 @@ pub data Given {
   owners: Map<(Int, Int), Int>,  // The zone of the diffuser at each row and column.
   crews: List<Int>,
   usual_crews: Int,
+  rate: Int,
 }
 
 // What a map shows of one zone.
@@ -58,12 +59,13 @@ pub fn small_basin(seed: u64) -> Given {
     \{"symbol": "{zone.symbol}", "name": "{zone.name}", "threshold": {decimal(zone.threshold)},
      "weeks_since_cleaning": {zone.age}}
     """)
+  rate = rng.between(0, 25)
   source = """
-    \{"weeks": {crews.size - 1}, "fouling_rate": {rng.between(0, 25)}, "seed": {seed},
+    \{"weeks": {crews.size - 1}, "fouling_rate": {rate}, "seed": {seed},
      "crews_per_week": {usual_crews}, "crew_changes": [{changes.join(", ")}],
      "zones": [{entries.join(", ")}], "grid": ["{rows.join(`", "`)}"]}
     """
-  Given { source, zones, owners, crews, usual_crews }
+  Given { source, zones, owners, crews, usual_crews, rate }
 }
 
 fn between(text: Str, before: Str, after: Str) -> Text {

@@ -1,19 +1,21 @@
 // Writes a plan as text.
 import unicode
 import ./basin { Basin, Zone, percent }
+import ./forecast { Forecast }
 import ./outlook { Cliff }
 import ./plan { Outcome, Plan }
 
 const doubt_note = " A better plan wasn't ruled out."
 
-pub fn write(site: Basin, planned: Plan, cliff: Cliff?) -> Text {
+pub fn write(site: Basin, zones: [Forecast], planned: Plan, cliff: Cliff?) -> Text {
   claim names_unsavable(result.bytes, site, planned)
   claim result.contains(verdict(site, planned)) and result.contains(note(site, cliff))
 
   var sections: List<Text> = [
     "{site.name}: {extent(site)}\n{verdict(site, planned)}\n{note(site, cliff)}",
   ]
-  for section in [unsavable_zones(site, planned), cleanings(site, planned), zones(site, planned)] {
+  table = zone_table(site, zones, planned)
+  for section in [unsavable_zones(site, planned), cleanings(site, planned), table] {
     if not section.is_empty() { sections.push(section) }
   }
 
@@ -135,7 +137,7 @@ fn cleanings(site: Basin, planned: Plan) -> Text {
   unicode.format_table(rows, [:right])
 }
 
-fn zones(site: Basin, planned: Plan) -> Text {
+fn zone_table(site: Basin, zones: [Forecast], planned: Plan) -> Text {
   var rows: List<List<Text>> = [["Zone", "Threshold", "Today", "Lowest", "First due", "Cleanings"]]
   for index, zone in site.zones {
     outcome = planned.outcomes[index]
@@ -150,5 +152,10 @@ fn zones(site: Basin, planned: Plan) -> Text {
     ])
   }
 
-  unicode.format_table(rows, [:left, :right, :right, :right, :right, :right])
+  if site.zones.any(zone => zone.rate is not :of_basin(_)) {
+    rows[0].insert(2, "Rate")
+    for index, zone in zones { rows[index + 1].insert(2, "{zone.rate}%") }
+  }
+
+  unicode.format_table(rows, [:left, :right, :right, :right, :right, :right, :right])
 }

@@ -1,6 +1,12 @@
 import ./forecast { Need }
 
-const zone = Zone { symbol: 'A', name: "Inlet", threshold: 900, weeks_since_cleaning: 0 }
+const zone = Zone {
+  symbol: 'A',
+  name: "Inlet",
+  threshold: 900,
+  weeks_since_cleaning: 0,
+  rate: :own(10.0),
+}
 
 const lapsed = Outcome {
   need: Need { last_cleaned: 0, lifetime: 2 },
