@@ -8,8 +8,11 @@ pub type Tenths = Int where 0 <= it <= 1000
 // The percent of its transfer that a typical diffuser inside a colony loses each week.
 pub type FoulingRate = Decimal(2) where 0 <= it <= 100
 
+// A zone's transfer, as it was measured `age` weeks after a cleaning.
+pub data Reading { transfer: Tenths, age: Size } where transfer < 1000 and age >= 1
+
 // Where a zone's fouling rate comes from.
-pub type RateSource = of_basin(FoulingRate) | own(FoulingRate)
+pub type RateSource = of_basin(FoulingRate) | own(FoulingRate) | measured(Reading)
 
 pub data Zone {
   symbol: Char,
@@ -78,6 +81,7 @@ pub const most_weeks = 520
 
 type Percent = Decimal(1) where 0 <= it <= 100
 type Threshold = Percent where it == 0 or it >= 1, "is a percent: for 80%, write 80"
+type MeasuredPercent = Decimal(1) where 1 <= it <= 99.9
 type Week = Size where it >= 1
 type Weeks = Week where it <= most_weeks
 type Name = Text where is_name(it), "must be one line of text, and not blank"
@@ -98,15 +102,19 @@ fn is_name(text: Str) -> Bool {
   is_visible(text) and not text.char_list().any(c => c.is_unsafe_to_print())
 }
 
+data ReadingEntry { transfer: MeasuredPercent, weeks_after_cleaning: Week? }
+
 data ZoneEntry {
   symbol: Text,
   name: Name,
   threshold: Threshold,
   weeks_since_cleaning: Size = 0,
   fouling_rate: FoulingRate?,
+  reading: ReadingEntry?,
 }
 
-// A null is likely a measurement that went missing, so the basin's rate mustn't quietly replace it.
+// A null is likely a measurement that went missing, so a default mustn't quietly replace it.
+ReadingEntry is Json { null_is_none = false }
 ZoneEntry is Json { null_is_none = false }
 
 data CrewChange is Json { week: Week, crews: Size }
@@ -142,10 +150,10 @@ fn explain_slip(source: [u8]) -> Text? {
   "{given}, but a threshold is a percent: for 80%, write 80"
 }
 
-// Adds the zone's name to the decoder's complaint about a rate, which only gives the zone's index.
+// Adds the zone's name to a complaint about its rate or reading. The decoder only gives its index.
 fn name_the_zone(source: [u8], complaint: json.Error) -> Text? {
   (index, some(field)) = (try complaint.path.strip_prefix("zones[")).cut_text("].") else return none
-  if field != "fouling_rate" { return none }
+  if field.cut('.').0 is not "fouling_rate" | "reading" { return none }
 
   file = json.parse_with(source, json.Options { allow_duplicates: true }) catch _ { return none }
   name = file.at("zones").item(try index.to_int()).at("name").decode<Name>() catch _ { return none }
@@ -160,11 +168,15 @@ fn is_below(number: json.Number, limit: Int) -> Bool {
   number.compare(json.Number.from_int(limit)) == -1
 }
 
-// A zone has the rate that it gives, and the basin's only if it gives none.
+// A zone has the one rate or reading that it gives, and the basin's rate only if it gives neither.
 spec fn is_rate_of(source: RateSource, entry: ZoneEntry, basin_rate: FoulingRate?) -> Bool {
   match source {
-    :of_basin(rate) => basin_rate == rate and entry.fouling_rate is none
-    :own(rate) => entry.fouling_rate == rate
+    :of_basin(rate) => basin_rate == rate and entry.fouling_rate is none and entry.reading is none
+    :own(rate) => entry.fouling_rate == rate and entry.reading is none
+    :measured(reading) => entry.fouling_rate is none
+      and entry.reading is some(given)
+      and reading.transfer == given.transfer.units
+      and reading.age == (given.weeks_after_cleaning else entry.weeks_since_cleaning)
   }
 }
 
@@ -278,11 +290,27 @@ fn read_zones(entries: [ZoneEntry], basin_rate: FoulingRate?) -> List<Zone> {
 }
 
 fn read_rate(entry: ZoneEntry, basin_rate: FoulingRate?) -> RateSource {
-  if entry.fouling_rate is some(rate) { return :own(rate) }
+  match (entry.fouling_rate, entry.reading) {
+    (some(_), some(_)) => fail Invalid {
+      message: "zone {entry.name} may have a fouling_rate or a reading, but not both",
+    }
+    (some(rate), none) => :own(rate)
+    (none, some(given)) => :measured(read_reading(given, entry))
+    (none, none) => :of_basin(basin_rate else fail Invalid {
+      message: "zone {entry.name} needs a fouling_rate or a reading, since the basin has no rate",
+    })
+  }
+}
 
-  :of_basin(basin_rate else fail Invalid {
-    message: "zone {entry.name} needs a fouling_rate, since the basin has none",
-  })
+fn read_reading(given: ReadingEntry, entry: ZoneEntry) -> Reading {
+  age = given.weeks_after_cleaning else entry.weeks_since_cleaning
+  if age == 0 {
+    fail Invalid {
+      message: "the reading of zone {entry.name} needs a weeks_after_cleaning of at least 1",
+    }
+  }
+
+  Reading { transfer: given.transfer.units, age }
 }
 
 fn read_symbol(text: Str) -> Char? {

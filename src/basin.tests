@@ -102,9 +102,47 @@ test "a zone's own rate is from 0 to 100, and a wrong one is refused by the zone
 
 test "the basin's rate may only be left out if no zone needs it" {
   source = sample.replace(`"fouling_rate": 2.25,`, "")
-  expect complaint_about(source) == "zone Inlet needs a fouling_rate, since the basin has none"
+  expect complaint_about(source)
+    == "zone Inlet needs a fouling_rate or a reading, since the basin has no rate"
   expect complaint_about(source.replace("80.5", `80.5, "fouling_rate": 1`)) == "accepted"
   expect complaint("2.25", "null") == `"fouling_rate": is null`
+}
+
+// The sample, with a reading for Inlet, which was cleaned 4 weeks ago.
+fn with_reading(reading: Str) -> Text { sample.replace("80.5", "80.5, \"reading\": {reading}") }
+
+test "a reading's age defaults to the weeks since the zone's cleaning, and is at least 1" {
+  undated = with_reading(`{"transfer": 99.9}`)
+  dated = with_reading(`{"transfer": 1, "weeks_after_cleaning": 9}`)
+  expect parse(undated).zones[0].rate == :measured(Reading { transfer: 999, age: 4 })
+  expect parse(dated).zones[0].rate == :measured(Reading { transfer: 10, age: 9 })
+  expect complaint_about(dated.replace(": 4", ": 0")) == "accepted"
+  expect complaint_about(undated.replace(": 4", ": 0"))
+    == "the reading of zone Inlet needs a weeks_after_cleaning of at least 1"
+}
+
+test "a wrong reading is refused by the zone's name" {
+  var readings: List<Text> = ["88.5", "null", "[]", `{}`, `{"weeks_after_cleaning": 3}`]
+  for transfer in [
+    "0.9",
+    "100",
+    "88.55",
+    "-1",
+    "1e400",
+    "null",
+    `90, "age": 3`,
+    `9, "transfer": 9`,
+  ] {
+    readings.push("\{\"transfer\": {transfer}}")
+  }
+
+  for age in ["0", "-1", "1.5", "null", "9".repeat(30)] {
+    readings.push("\{\"transfer\": 90, \"weeks_after_cleaning\": {age}}")
+  }
+
+  for reading in readings {
+    expect complaint_about(with_reading(reading)).starts_with("zone Inlet: ")
+  }
 }
 
 test "a fraction of any length is refused by its zone's name, and no percent is" {

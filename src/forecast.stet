@@ -1,5 +1,5 @@
 // Predicts each zone's transfer, and from that how often it has to be cleaned.
-import ./basin { Basin, FoulingRate, RateSource, Tenths }
+import ./basin { Basin, FoulingRate, Invalid, RateSource, Reading, Tenths, Zone, percent }
 import ./fouling { Diffuser, Dose, dose_after }
 
 pub data Forecast {
@@ -32,6 +32,7 @@ pub data Goal { need: Need, last_week: Int }
 spec fn has_rate_from(zone: Forecast, source: RateSource) -> Bool {
   match source {
     :of_basin(rate) | :own(rate) => zone.rate == rate
+    :measured(reading) => is_lowest_fit(zone.rate, zone.diffusers, reading)
   }
 }
 
@@ -45,17 +46,29 @@ pub spec fn are_forecasts_of(forecasts: [Forecast], site: Basin) -> Bool {
   }
 }
 
+// Fails if a zone has a reading that no rate fits, which only its diffusers can tell.
 pub fn of_each_zone(site: Basin) -> List<Forecast> {
-  claim are_forecasts_of(result, site)
+  claim if succeeds { are_forecasts_of(result, site) }
+
+  // At a reading's age, the predicted transfer is never above the reading.
+  claim if succeeds {
+    every index, zone in site.zones {
+      if zone.rate is :measured(reading) { result[index].transfer(reading.age) <= reading.transfer }
+    }
+  }
 
   // The pattern is the one that the basin's seed grows.
-  claim result.map(zone => zone.diffusers) == fouling.grow(site.grid, site.zones.size, site.seed)
+  claim if succeeds {
+    result.map(zone => zone.diffusers) == fouling.grow(site.grid, site.zones.size, site.seed)
+  }
 
   // Each diffuser belongs to exactly one zone.
-  claim every row in 0..site.grid.rows {
-    every column in 0..site.grid.columns {
-      result.sum(zone => fouling.count_at(zone.diffusers, row, column))
-        == if site.grid.zone_at(row, column) is none { 0 } else { 1 }
+  claim if succeeds {
+    every row in 0..site.grid.rows {
+      every column in 0..site.grid.columns {
+        result.sum(zone => fouling.count_at(zone.diffusers, row, column))
+          == if site.grid.zone_at(row, column) is none { 0 } else { 1 }
+      }
     }
   }
 
@@ -69,11 +82,10 @@ pub fn of_each_zone(site: Basin) -> List<Forecast> {
     }
 
     zone = site.zones[index]
+    rate = rate_of(zone, diffusers)
     forecasts.push(Forecast {
       diffusers,
-      rate: match zone.rate {
-        :of_basin(rate) | :own(rate) => rate
-      },
+      rate,
       threshold: zone.threshold,
       weeks_since_cleaning: zone.weeks_since_cleaning,
     })
@@ -82,18 +94,70 @@ pub fn of_each_zone(site: Basin) -> List<Forecast> {
   forecasts
 }
 
+fn rate_of(zone: Zone, diffusers: [Diffuser]) -> FoulingRate {
+  require diffusers.size > 0
+
+  match zone.rate {
+    :of_basin(rate) | :own(rate) => rate
+    :measured(reading) => fit(diffusers, reading) else {
+      measured = "{percent(reading.transfer)} after {reading.age.with_noun("week", "weeks")}"
+      fail Invalid { message: "no rate up to 100 fits the reading of zone {zone.name}, {measured}" }
+    }
+  }
+}
+
+// At this rate, the predicted transfer at the reading's age is at or below the reading.
+spec fn fits(rate: FoulingRate, diffusers: [Diffuser], reading: Reading) -> Bool {
+  diffusers.size > 0
+    and 1000 - total_loss(diffusers, dose_after(rate, reading.age)).ceil_div(diffusers.size)
+      <= reading.transfer
+}
+
+spec fn is_lowest_fit(rate: FoulingRate, diffusers: [Diffuser], reading: Reading) -> Bool {
+  fits(rate, diffusers, reading) and every lower: FoulingRate {
+    if lower < rate { not fits(lower, diffusers, reading) }
+  }
+}
+
+fn fit(diffusers: [Diffuser], reading: Reading) -> FoulingRate? {
+  require diffusers.size > 0
+  claim match result {
+    some(rate) => is_lowest_fit(rate, diffusers, reading)
+    none => every rate: FoulingRate { not fits(rate, diffusers, reading) }
+  }
+
+  // This is a binary search, which works because transfer only falls with the rate.
+  var too_slow: FoulingRate = 0, enough: FoulingRate = 100
+  if mean_transfer(diffusers, dose_after(enough, reading.age)) > reading.transfer { return none }
+  while enough.units - too_slow.units > 1 {
+    rate = FoulingRate.units((too_slow.units + enough.units) / 2)
+    if mean_transfer(diffusers, dose_after(rate, reading.age)) <= reading.transfer {
+      enough = rate
+    } else {
+      too_slow = rate
+    }
+  }
+
+  enough
+}
+
 spec fn total_loss(diffusers: [Diffuser], dose: Dose) -> Int {
   diffusers.sum(diffuser => diffuser.loss(dose))
 }
 
-// The zone's transfer, `age` weeks after a cleaning. It's the mean over its diffusers, rounded down
-// so that rounding never hides a zone that's below its threshold.
+// It's rounded down, so that rounding never hides a zone that's below its threshold.
+fn mean_transfer(diffusers: [Diffuser], dose: Dose) -> Tenths {
+  require diffusers.size > 0
+
+  1000 - diffusers.sum(diffuser => diffuser.loss(dose)).ceil_div(diffusers.size)
+}
+
+// The zone's transfer, `age` weeks after a cleaning.
 pub fn Forecast.transfer(self, age: Int) -> Tenths {
   require age >= 0
   claim result == 1000 - total_loss(@diffusers, dose_after(@rate, age)).ceil_div(@diffusers.size)
 
-  dose = dose_after(@rate, age)
-  1000 - @diffusers.sum(diffuser => diffuser.loss(dose)).ceil_div(@diffusers.size)
+  mean_transfer(@diffusers, dose_after(@rate, age))
 }
 
 // A zone that stays above its threshold gets a lifetime that ends after `last_week`.

@@ -47,3 +47,26 @@ test "each zone's forecast has its own diffusers and settings" {
     == [(2, 600, 0), (1, 700, 2)]
   expect forecasts.all(each => each.rate == 3.0)
 }
+
+fn fitted(transfer: Tenths, age: Size) -> FoulingRate? {
+  fit(pair(0, 0).diffusers, Reading { transfer, age })
+}
+
+test fitted {
+  999, 1      => 0.1
+  977, 2      => 2.0
+  425, 1      => 100.0
+  424, 1      => none
+  10, 1 << 50 => 0.01
+}
+
+test "a reading gets the rate that trying each one in turn finds" {
+  age = each(1, 3, 40)
+  transfers = List.filled_by(10_001, units => {
+    Forecast { ..pair(0, 0), rate: FoulingRate.units(units) }.transfer(age)
+  })
+
+  for reading in 10..1000 {
+    expect fitted(reading, age)?.units == transfers.find_where(transfer => transfer <= reading)
+  }
+}

@@ -2,7 +2,7 @@ import cli
 import io
 import system
 import ./basin { Basin }
-import ./forecast
+import ./forecast { Forecast }
 import ./map
 import ./outlook
 import ./plan
@@ -28,7 +28,8 @@ type Failure = bad_input(Text) | write_failed(Text)
 // Whichever command asks, a plan is for the basin that was read, with its own crews or with none.
 claim before plan.make(zones, crews, _) {
   last basin.parse(_) returned site
-    and zones == forecast.of_each_zone(site)
+    and forecast.of_each_zone(site) returns forecasts
+    and zones == forecasts
     and (crews == site.crews or crews.all(count => count == 0))
 }
 
@@ -43,12 +44,17 @@ fn read_basin(file: cli.File) -> Basin {
   basin.parse(source) catch e { fail Failure.bad_input("{file.text()}: {e.message}") }
 }
 
+fn forecast_zones(file: cli.File, site: Basin) -> List<Forecast> {
+  forecast.of_each_zone(site) catch e { fail Failure.bad_input("{file.text()}: {e.message}") }
+}
+
 fn print_plan(file: cli.File) {
   // What's printed is the plan for the file's own zones and crews, and the cliff that it ends at.
   claim before report.write(shown, shown_zones, shown_plan, shown_cliff) {
     last read_basin(file) returned basin_read
       and shown == basin_read
-      and shown_zones == forecast.of_each_zone(shown)
+      and forecast.of_each_zone(shown) returns forecasts
+      and shown_zones == forecasts
       and identical(shown_plan, plan.make(shown_zones, shown.crews))
       and shown_cliff == outlook.find_cliff(shown, shown_zones, shown_plan.roster)
   }
@@ -58,7 +64,7 @@ fn print_plan(file: cli.File) {
   }
 
   site = read_basin(file)
-  zones = forecast.of_each_zone(site)
+  zones = forecast_zones(file, site)
   planned = plan.make(zones, site.crews)
   cliff = outlook.find_cliff(site, zones, planned.roster)
   io.with_stdout(add => add(report.write(site, zones, planned, cliff))) catch e {
@@ -71,7 +77,8 @@ fn draw_map(file: cli.File, options: MapOptions) {
   claim before map.draw(shown, shown_zones, shown_plan, week, no_cleaning) {
     last read_basin(file) returned basin_read
       and shown == basin_read
-      and shown_zones == forecast.of_each_zone(shown)
+      and forecast.of_each_zone(shown) returns forecasts
+      and shown_zones == forecasts
       and week == options.week
       and no_cleaning == options.no_cleaning
       and if options.no_cleaning {
@@ -88,6 +95,7 @@ fn draw_map(file: cli.File, options: MapOptions) {
     fail Failure.bad_input("--week is {options.week}, but the last week is {site.last_week()}")
   }
 
+  zones = forecast_zones(file, site)
   out = options.out?.path()
   if out is some(path) {
     is_input = io.is_same_file(file.path(), path) catch e { fail Failure.write_failed("{e}") }
@@ -96,7 +104,6 @@ fn draw_map(file: cli.File, options: MapOptions) {
     }
   }
 
-  zones = forecast.of_each_zone(site)
   crews = site.crews.map(count => if options.no_cleaning { Size(0) } else { count })
   picture = map.draw(site, zones, plan.make(zones, crews), options.week, options.no_cleaning)
   io.save_or_print(out, add => add(picture)) catch e {

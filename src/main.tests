@@ -587,3 +587,47 @@ test "a zone fouls on the map just as if the whole basin had its rate" (seed: u6
     }
   })
 }
+
+// A basin that has no rate of its own, with any further fields.
+fn measured_basin(fields: Str = "") -> Text {
+  basin_of(
+    "\"weeks\": 8, \"crews_per_week\": 2{fields}",
+    `, "reading": {"transfer": 85, "weeks_after_cleaning": 6}`,
+    `, "weeks_since_cleaning": 4, "reading": {"transfer": 88.5}`,
+    `, "fouling_rate": 4.25`,
+  )
+}
+
+test "a reading sets its zone's rate, in the plan and on the map" with scenarios {
+  expected = """
+    Basin: 3 zones, 9 diffusers, 8 weeks
+    No zone falls below its threshold.
+
+    Week  Crews   Drain
+       3  1 of 2  Middle
+       7  1 of 2  Inlet
+
+    Zone    Threshold   Rate   Today  Lowest  First due  Cleanings
+    Inlet       80.0%  6.77%  100.0%   85.0%     week 7          1
+    Middle      80.0%  3.69%   88.5%   80.8%     week 3          1
+    Outlet      80.0%  4.25%  100.0%   80.5%          -          0
+    """
+  with_basin(measured_basin(), () => {
+    expect run_command("plan basin.json") == CommandResult { stdout: "{expected}\n" }
+    expect run_command("map basin.json -w 0").stdout.contains("88.5% this week")
+  })
+}
+
+const usual_fields = `"fouling_rate": 5, "crews_per_week": 1`
+
+test "a zone can't give both a rate and a reading" with scenarios {
+  both = `, "fouling_rate": 5, "reading": {"transfer": 90, "weeks_after_cleaning": 4}`
+  expect refusal(basin_of(usual_fields, "", both, ""))
+    == "fouling-map: basin.json: zone Middle may have a fouling_rate or a reading, but not both\n"
+}
+
+test "a reading that no rate fits is refused" with scenarios {
+  reading = `, "reading": {"transfer": 5, "weeks_after_cleaning": 1}`
+  expect refusal(basin_of(usual_fields, reading, "", ""))
+    == "fouling-map: basin.json: no rate up to 100 fits the reading of zone Inlet, 5.0% after 1 week\n"
+}

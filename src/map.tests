@@ -9,7 +9,7 @@ const sample = """
 
 fn sample_map(week: Int) -> Text {
   site = basin.parse(sample) catch e { panic("the sample is valid") }
-  zones = forecast.of_each_zone(site)
+  zones = forecast.of_each_zone(site) catch e { panic("the sample has no reading") }
   draw(site, zones, plan.make(zones, site.crews), week, no_cleaning: false)
 }
 

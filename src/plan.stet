@@ -124,7 +124,7 @@ pub fn make(zones: [Forecast], crews: [Size], search_budget: Int = triage.search
 
 // The spec's rules for a plan, in terms of the basin's own zones, thresholds and crews.
 pub proof fn keeps_the_rules(site: Basin, zones: [Forecast], planned: Plan) {
-  require zones == forecast.of_each_zone(site)
+  require forecast.of_each_zone(site) returns forecasts and zones == forecasts
   require identical(planned, make(zones, site.crews))
   claim planned.outcomes.size == site.zones.size and planned.roster.drained.size == site.crews.size
 
