@@ -8,6 +8,9 @@ pub type Tenths = Int where 0 <= it <= 1000
 // The percent of its transfer that a typical diffuser inside a colony loses each week.
 pub type FoulingRate = Decimal(2) where 0 <= it <= 100
 
+// How much faster than predicted the zones might foul, in percent.
+pub type Margin = Int where 0 <= it <= 100
+
 // A zone's transfer, as it was measured `age` weeks after a cleaning.
 pub data Reading { transfer: Tenths, age: Size } where transfer < 1000 and age >= 1
 
@@ -32,6 +35,7 @@ pub type Basin {
   pub readonly zones: List<Zone>,
   pub readonly crews: List<Size>,     // The crews in each week.
   pub readonly crews_per_week: Size,  // The usual number, which also holds after the last week.
+  pub readonly margin: Margin,
   pub readonly seed: u64,
 }
   // Week 0 is today, and has no crew.
@@ -123,6 +127,7 @@ data BasinFile {
   name: Name = "Basin",
   weeks: Weeks = 26,
   fouling_rate: FoulingRate?,
+  margin: Margin = 0,
   seed: u64 = 0,
   crews_per_week: Size,
   crew_changes: List<CrewChange> = [],
@@ -225,6 +230,7 @@ spec fn are_crews_of(crews: [Size], file: BasinFile) -> Bool {
 // The basin has everything that the file gives, and nothing else.
 spec fn is_basin_of(site: Basin, file: BasinFile) -> Bool {
   site.name == file.name
+    and site.margin == file.margin
     and site.seed == file.seed
     and site.crews_per_week == file.crews_per_week
     and site.zones.size == file.zones.size
@@ -249,6 +255,7 @@ pub fn parse(source: [u8]) -> Basin {
     zones,
     crews: read_crews(file),
     crews_per_week: file.crews_per_week,
+    margin: file.margin,
     seed: file.seed,
   }
 }

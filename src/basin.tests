@@ -1,5 +1,6 @@
 const sample = """
   \{"name": "Test", "weeks": 3, "fouling_rate": 2.25, "seed": 9, "crews_per_week": 2,
+   "margin": 15,
    "crew_changes": [\{"week": 2, "crews": 0}],
    "zones": [\{"symbol": "A", "name": "Inlet", "threshold": 80.5, "weeks_since_cleaning": 4},
              \{"symbol": "é", "name": "Outlet", "threshold": 70, "fouling_rate": 6.5}],
@@ -28,6 +29,7 @@ test "reads every part of a basin file" {
     ],
     crews: [0, 2, 0, 2],
     crews_per_week: 2,
+    margin: 15,
     seed: 9,
   }
 }
@@ -38,6 +40,7 @@ test "what a file leaves out has the default that README.md gives" {
      "zones": [\{"symbol": "A", "name": "a", "threshold": 50}]}
     """)
   expect site.last_week() == 26 and site.crews[1..].all(crews => crews == 3)
+  expect site.margin == 0
   expect site.seed == 0 and site.name == "Basin" and site.zones[0].weeks_since_cleaning == 0
 }
 
@@ -78,13 +81,18 @@ test complaint {
   `Outlet`, `Inlet`                 => "two zones are named Inlet"
   `Outlet`, `a\nb`                  => `"zones[1].name": must be one line of text, and not blank`
   `Test`, ` `                       => `"name": must be one line of text, and not blank`
-  `"weeks_since_cleaning"`, `"age"` => `"zones[0]": line 3: the name at column 64 isn't allowed here`
+  `"weeks_since_cleaning"`, `"age"` => `"zones[0]": line 4: the name at column 64 isn't allowed here`
   `"week": 2`, `"week": 0`          => `"crew_changes[0].week": must be at least 1`
   `"week": 2`, `"week": 3`          => "accepted"
   `80.5`, `100`                     => "accepted"
   `80.5`, `100.1`                   => `"zones[0].threshold": must be 0 to 100`
   `80.5`, `80.55`                   => `"zones[0].threshold": must have at most 1 digits after the point`
   `2.25`, `-1`                      => `"fouling_rate": must be 0 to 100`
+  `15`, `0`                         => "accepted"
+  `15`, `100`                       => "accepted"
+  `15`, `101`                       => `"margin": must be 0 to 100`
+  `15`, `-1`                        => `"margin": must be 0 to 100`
+  `15`, `2.5`                       => `"margin": must be a whole number`
   `"weeks": 3`, `"weeks": 0`        => `"weeks": must be at least 1`
   `"crews": 0`, `"crews": -1`       => `"crew_changes[0].crews": must be at least 0, and not too large`
   `"seed"`, `"sead"`                => `line 1: sead isn't allowed here. Did you mean seed?`

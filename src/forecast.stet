@@ -1,5 +1,5 @@
 // Predicts each zone's transfer, and from that how often it has to be cleaned.
-import ./basin { Basin, FoulingRate, Invalid, RateSource, Reading, Tenths, Zone, percent }
+import ./basin { Basin, FoulingRate, Invalid, Margin, RateSource, Reading, Tenths, Zone, percent }
 import ./fouling { Diffuser, Dose, dose_after }
 
 pub data Forecast {
@@ -152,12 +152,13 @@ fn mean_transfer(diffusers: [Diffuser], dose: Dose) -> Tenths {
   1000 - diffusers.sum(diffuser => diffuser.loss(dose)).ceil_div(diffusers.size)
 }
 
-// The zone's transfer, `age` weeks after a cleaning.
-pub fn Forecast.transfer(self, age: Int) -> Tenths {
+// The zone's transfer, `age` weeks after a cleaning, if it fouls `margin` percent faster.
+pub fn Forecast.transfer(self, age: Int, margin: Margin = 0) -> Tenths {
   require age >= 0
-  claim result == 1000 - total_loss(@diffusers, dose_after(@rate, age)).ceil_div(@diffusers.size)
+  claim result
+    == 1000 - total_loss(@diffusers, dose_after(@rate, age, margin)).ceil_div(@diffusers.size)
 
-  mean_transfer(@diffusers, dose_after(@rate, age))
+  mean_transfer(@diffusers, dose_after(@rate, age, margin))
 }
 
 // A zone that stays above its threshold gets a lifetime that ends after `last_week`.
@@ -169,19 +170,19 @@ pub fn Forecast.need(self, last_week: Size) -> Need {
 
   // This is a binary search, which works because transfer only falls with age.
   var good_age = 0, lifetime = @weeks_since_cleaning + last_week + 1
-  proof clean_zone_is_whole(self)
+  proof clean_zone_is_whole(self, 0)
   while lifetime - good_age > 1 {
     invariant 0 <= good_age < lifetime <= @weeks_since_cleaning + last_week + 1
 
     age = good_age + (lifetime - good_age) / 2
     prove every other in 0..=age { @transfer(other) >= @transfer(age) } by {
-      transfer_never_rises(self, other, age)
+      transfer_never_rises(self, 0, other, age)
     }
 
     prove every other in age..=@weeks_since_cleaning + last_week {
       @transfer(other) <= @transfer(age)
     } by {
-      transfer_never_rises(self, age, other)
+      transfer_never_rises(self, 0, age, other)
     }
 
     if @transfer(age) < @threshold { lifetime = age } else { good_age = age }
@@ -190,13 +191,15 @@ pub fn Forecast.need(self, last_week: Size) -> Need {
   Need { last_cleaned: -@weeks_since_cleaning, lifetime }
 }
 
-pub proof fn clean_zone_is_whole(zone: Forecast) { claim zone.transfer(0) == 1000 }
+pub proof fn clean_zone_is_whole(zone: Forecast, margin: Margin) {
+  claim zone.transfer(0, margin) == 1000
+}
 
-pub proof fn transfer_never_rises(zone: Forecast, earlier: Int, later: Int) {
+pub proof fn transfer_never_rises(zone: Forecast, margin: Margin, earlier: Int, later: Int) {
   require 0 <= earlier <= later <= Int.max_value()
-  claim zone.transfer(later) <= zone.transfer(earlier)
+  claim zone.transfer(later, margin) <= zone.transfer(earlier, margin)
 
-  spec before = dose_after(zone.rate, earlier)
-  spec after = dose_after(zone.rate, later)
+  spec before = dose_after(zone.rate, earlier, margin)
+  spec after = dose_after(zone.rate, later, margin)
   prove every diffuser in zone.diffusers { diffuser.loss(before) <= diffuser.loss(after) }
 }

@@ -5,7 +5,7 @@
 // one pattern serves for every rate, and a cleaned zone fouls again in the same places.
 import random
 import extra/perlin
-import ./basin { FoulingRate, Grid, Tenths }
+import ./basin { FoulingRate, Grid, Margin, Tenths }
 
 // Even the thinnest film has closed its diffuser by this dose, so a larger one changes nothing.
 const full_dose = 100_000
@@ -28,10 +28,17 @@ const diffusers_per_spot = 70
 const latest_start = 1800    // The largest dose at which a spot starts its colony.
 const dose_per_cell = 900.0  // What it typically takes a colony to advance by one cell.
 
-pub fn dose_after(rate: FoulingRate, weeks: Int) -> Dose {
+// The rate that's `margin` percent higher, in hundredths, rounded up. It may pass 100%.
+fn weekly_dose(rate: FoulingRate, margin: Margin) -> Dose {
+  claim 0 <= result * 100 - rate.units * (100 + margin) < 100
+
+  (rate.units * (100 + margin)).ceil_div(100)
+}
+
+pub fn dose_after(rate: FoulingRate, weeks: Int, margin: Margin = 0) -> Dose {
   require weeks >= 0
 
-  min(rate.units * min(weeks, full_dose), full_dose)
+  min(weekly_dose(rate, margin) * min(weeks, full_dose), full_dose)
 }
 
 pub fn Diffuser.loss(self, dose: Dose) -> Tenths {

@@ -20,6 +20,15 @@ test typical_loss {
 
 expect dose_after(0.0, 1_000_000) == 0
 
+test weekly_dose {
+  4.5, 0   => 450
+  4.5, 20  => 540
+  4.25, 1  => 430
+  0.01, 1  => 2
+  0, 100   => 0
+  100, 100 => 20_000
+}
+
 type Cell = floor | first | second
 
 test "each diffuser is in its own zone, once, and in no other" (

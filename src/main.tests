@@ -1,6 +1,7 @@
 // These tests run the real main on a simulated machine.
 import server/scenarios { CommandResult, read_file, run_command, write_file }
 import ./outsider { Given, ZoneDrawn, decimal }
+import ./worlds
 
 const small_basin = """
   \{"name": "Pilot", "weeks": 8, "fouling_rate": 10, "crews_per_week": 1,
@@ -630,4 +631,87 @@ test "a reading that no rate fits is refused" with scenarios {
   reading = `, "reading": {"transfer": 5, "weeks_after_cleaning": 1}`
   expect refusal(basin_of(usual_fields, reading, "", ""))
     == "fouling-map: basin.json: no rate up to 100 fits the reading of zone Inlet, 5.0% after 1 week\n"
+}
+
+test "with a zone below after today, a margin is shown but moves no cleaning" with scenarios {
+  expected = """
+    Basin: 3 zones, 9 diffusers, 4 weeks
+    WARNING: the crews cannot keep up. 1 zone is unsavable.
+    Margin: 30% was asked, but 1 zone has less.
+
+    Unsavable: Middle is below 90.0% in weeks 2-4.
+
+    Week  Crews   Drain
+       3  1 of 1  Inlet
+
+    Zone    Threshold   Today  Lowest  First due  Cleanings  Margin
+    Inlet       90.0%  100.0%   96.4%     week 4          1     30%
+    Middle      90.0%  100.0%   61.9%     week 2          0       -
+    Outlet      50.0%  100.0%   74.0%          -          0     30%
+    """
+  source = three_zones(4, `{"week": 3, "crews": 1}`, "90", "90", "50")
+    .replace(`"crews_per_week": 1`, `"crews_per_week": 0, "margin": 30`)
+  with_basin(source, () => {
+    expect run_command("plan basin.json") == CommandResult { stdout: "{expected}\n" }
+  })
+}
+
+test "the margin's line follows the note, and counts the zones that have less" with scenarios {
+  with_basin(three_zones(4, "", "90", "90", "90").replace("10,", `10, "margin": 100,`), () => {
+    lines = run_command("plan basin.json").stdout.lines().map(line => "{line}")
+    expect lines[2].starts_with("Note: ")
+    expect lines[3] == "Margin: 100% was asked, but 3 zones have less." and lines[4] == ""
+  })
+}
+
+test "a margin above 100 is refused" with scenarios {
+  expect refusal(measured_basin(`, "margin": 101`)).contains("margin")
+}
+
+// The cleanings that a printed plan gives a zone.
+fn drained_weeks(printed: Str, name: Str) -> List<Int> {
+  rows = printed.lines().filter(line => line.contains(" of ") and line.contains(name))
+  rows.filter_map(row => row.trim().cut(' ').0.to_int())
+}
+
+// The last cell in a zone's row.
+fn printed_margin(printed: Str, name: Str) -> Text {
+  row = printed.lines().last_where(line => line.starts_with(name)) else panic("{name} has no row")
+  row.words().last() else ""
+}
+
+// Whether cleanings in these weeks hold a zone. Its lifetime is read from a faster basin's plan.
+fn holds_at(margin: Int, given: Given, zone: Int, weeks: [Int]) -> Bool {
+  hundredths = given.rate * (100 + margin)
+  rate = "{hundredths / 100}.{(hundredths % 100).zero_pad(2)}"
+  faster = Given { ..given, source: given.source.replace("rate\": {given.rate}", "rate\": {rate}") }
+  need = forecast.Need { last_cleaned: -given.zones[zone].age, lifetime: lifetimes(faster)[zone] }
+  worlds.keeps_above(need, weeks, given.crews.size - 1)
+}
+
+type Asked = Int where 1 <= it <= 100
+
+test "a printed margin is true, and one more isn't" (seed: u64, asked: Asked) with scenarios {
+  given = outsider.small_basin(seed)
+  with_basin(given.with_margin(asked), () => {
+    printed = run_command("plan basin.json").stdout
+    var short = 0
+    for index, zone in given.zones {
+      weeks = drained_weeks(printed, zone.name)
+      cell = printed_margin(printed, zone.name)
+      held = if cell == "-" { -1 } else { cell.trim_suffix("%").to_int() else panic("{cell}") }
+      expect held <= asked
+      if held >= 0 { expect holds_at(held, given, index, weeks) }
+      if held < asked {
+        expect not holds_at(held + 1, given, index, weeks)
+        short += 1
+      }
+    }
+
+    expect printed.lines().has(match short {
+      0 => "Margin: every zone holds if fouling is {asked}% faster."
+      1 => "Margin: {asked}% was asked, but 1 zone has less."
+      else => "Margin: {asked}% was asked, but {short} zones have less."
+    })
+  })
 }

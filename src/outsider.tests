@@ -12,6 +12,10 @@ pub data Given {
   rate: Int,
 }
 
+pub fn Given.with_margin(self, margin: Int) -> Text {
+  @source.replace(`"seed"`, "\"margin\": {margin}, \"seed\"")
+}
+
 // What a map shows of one zone.
 pub data ZoneDrawn { losses: List<Int>, outline: Text, label: Text }
 

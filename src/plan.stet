@@ -167,12 +167,13 @@ fn predict(roster: Roster, zone: Int, fouled: Forecast, need: Need) -> Outcome {
     week => fouled.transfer(age_in(week, roster, zone, need.last_cleaned)),
   )
 
-  proof forecast.clean_zone_is_whole(fouled)
+  proof forecast.clean_zone_is_whole(fouled, 0)
   prove every week in 1..roster.crews.size {
     if not roster.drained[week].has(zone) { transfers[week] <= transfers[week - 1] }
   } by {
     forecast.transfer_never_rises(
       fouled,
+      0,
       age_in(week - 1, roster, zone, need.last_cleaned),
       age_in(week, roster, zone, need.last_cleaned),
     )

@@ -1,9 +1,10 @@
 // Writes a plan as text.
 import unicode
-import ./basin { Basin, Zone, percent }
+import ./basin { Basin, Margin, Zone, percent }
 import ./forecast { Forecast }
 import ./outlook { Cliff }
 import ./plan { Outcome, Plan }
+import ./slack
 
 const doubt_note = " A better plan wasn't ruled out."
 
@@ -11,10 +12,10 @@ pub fn write(site: Basin, zones: [Forecast], planned: Plan, cliff: Cliff?) -> Te
   claim names_unsavable(result.bytes, site, planned)
   claim result.contains(verdict(site, planned)) and result.contains(note(site, cliff))
 
-  var sections: List<Text> = [
-    "{site.name}: {extent(site)}\n{verdict(site, planned)}\n{note(site, cliff)}",
-  ]
-  table = zone_table(site, zones, planned)
+  margins = margins_held(site, zones, planned)
+  remarks = "{note(site, cliff)}{margin_line(site, margins)}"
+  var sections: List<Text> = ["{site.name}: {extent(site)}\n{verdict(site, planned)}\n{remarks}"]
+  table = zone_table(site, zones, planned, margins)
   for section in [unsavable_zones(site, planned), cleanings(site, planned), table] {
     if not section.is_empty() { sections.push(section) }
   }
@@ -72,6 +73,26 @@ fn note(site: Basin, cliff: Cliff?) -> Text {
   due = "{zones_due.with_noun("zone falls", "zones fall")} due by week {week}"
   advice = if site.last_week() < basin.most_weeks { " Plan more weeks." } else { "" }
   "Note: {due}, but the crews can clean only {most}.{advice}\n"
+}
+
+// Each zone's margin under the planned cleanings. There are none if no margin was asked for.
+fn margins_held(site: Basin, zones: [Forecast], planned: Plan) -> List<Margin?> {
+  if site.margin == 0 { return [] }
+  List.filled_by(
+    zones.size,
+    zone => slack.margin_held(planned.roster, zone, zones[zone], site.margin),
+  )
+}
+
+fn margin_line(site: Basin, margins: [Margin?]) -> Text {
+  if margins.is_empty() { return "" }
+
+  short = margins.count(held => held != site.margin)
+  if short == 0 {
+    return "Margin: every zone holds if fouling is {site.margin}% faster.\n"
+  }
+
+  "Margin: {site.margin}% was asked, but {short.with_noun("zone has", "zones have")} less.\n"
 }
 
 fn weeks_below(zone: Zone, outcome: Outcome) -> List<Int> {
@@ -137,7 +158,7 @@ fn cleanings(site: Basin, planned: Plan) -> Text {
   unicode.format_table(rows, [:right])
 }
 
-fn zone_table(site: Basin, zones: [Forecast], planned: Plan) -> Text {
+fn zone_table(site: Basin, zones: [Forecast], planned: Plan, margins: [Margin?]) -> Text {
   var rows: List<List<Text>> = [["Zone", "Threshold", "Today", "Lowest", "First due", "Cleanings"]]
   for index, zone in site.zones {
     outcome = planned.outcomes[index]
@@ -157,5 +178,10 @@ fn zone_table(site: Basin, zones: [Forecast], planned: Plan) -> Text {
     for index, zone in zones { rows[index + 1].insert(2, "{zone.rate}%") }
   }
 
-  unicode.format_table(rows, [:left, :right, :right, :right, :right, :right, :right])
+  if not margins.is_empty() { rows[0].push("Margin") }
+  for index, margin in margins {
+    rows[index + 1].push(if margin is some(held) { "{held}%" } else { "-" })
+  }
+
+  unicode.format_table(rows, [:left, :right, :right, :right, :right, :right, :right, :right])
 }
