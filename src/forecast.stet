@@ -162,30 +162,30 @@ pub fn Forecast.transfer(self, age: Int, margin: Margin = 0) -> Tenths {
 }
 
 // A zone that stays above its threshold gets a lifetime that ends after `last_week`.
-pub fn Forecast.need(self, last_week: Size) -> Need {
+pub fn Forecast.need(self, last_week: Size, margin: Margin = 0) -> Need {
   claim result.last_cleaned == -@weeks_since_cleaning
   claim every age in 0..=@weeks_since_cleaning + last_week {
-    (@transfer(age) < @threshold) == (age >= result.lifetime)
+    (@transfer(age, margin) < @threshold) == (age >= result.lifetime)
   }
 
   // This is a binary search, which works because transfer only falls with age.
   var good_age = 0, lifetime = @weeks_since_cleaning + last_week + 1
-  proof clean_zone_is_whole(self, 0)
+  proof clean_zone_is_whole(self, margin)
   while lifetime - good_age > 1 {
     invariant 0 <= good_age < lifetime <= @weeks_since_cleaning + last_week + 1
 
     age = good_age + (lifetime - good_age) / 2
-    prove every other in 0..=age { @transfer(other) >= @transfer(age) } by {
-      transfer_never_rises(self, 0, other, age)
+    prove every other in 0..=age { @transfer(other, margin) >= @transfer(age, margin) } by {
+      transfer_never_rises(self, margin, other, age)
     }
 
     prove every other in age..=@weeks_since_cleaning + last_week {
-      @transfer(other) <= @transfer(age)
+      @transfer(other, margin) <= @transfer(age, margin)
     } by {
-      transfer_never_rises(self, 0, age, other)
+      transfer_never_rises(self, margin, age, other)
     }
 
-    if @transfer(age) < @threshold { lifetime = age } else { good_age = age }
+    if @transfer(age, margin) < @threshold { lifetime = age } else { good_age = age }
   }
 
   Need { last_cleaned: -@weeks_since_cleaning, lifetime }

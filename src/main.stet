@@ -26,10 +26,11 @@ MapOptions is cli.Cli { week as "-w --week WEEK", out as "-o --out FILE" }
 type Failure = bad_input(Text) | write_failed(Text)
 
 // Whichever command asks, a plan is for the basin that was read, with its own crews or with none.
-claim before plan.make(zones, crews, _) {
+claim before plan.make(zones, crews, margin, _) {
   last basin.parse(_) returned site
     and forecast.of_each_zone(site) returns forecasts
     and zones == forecasts
+    and margin == site.margin
     and (crews == site.crews or crews.all(count => count == 0))
 }
 
@@ -55,7 +56,7 @@ fn print_plan(file: cli.File) {
       and shown == basin_read
       and forecast.of_each_zone(shown) returns forecasts
       and shown_zones == forecasts
-      and identical(shown_plan, plan.make(shown_zones, shown.crews))
+      and identical(shown_plan, plan.make(shown_zones, shown.crews, shown.margin))
       and shown_cliff == outlook.find_cliff(shown, shown_zones, shown_plan.roster)
   }
 
@@ -65,7 +66,7 @@ fn print_plan(file: cli.File) {
 
   site = read_basin(file)
   zones = forecast_zones(file, site)
-  planned = plan.make(zones, site.crews)
+  planned = plan.make(zones, site.crews, site.margin)
   cliff = outlook.find_cliff(site, zones, planned.roster)
   io.with_stdout(add => add(report.write(site, zones, planned, cliff))) catch e {
     fail Failure.write_failed("the plan is incomplete: {e}")
@@ -82,11 +83,11 @@ fn draw_map(file: cli.File, options: MapOptions) {
       and week == options.week
       and no_cleaning == options.no_cleaning
       and if options.no_cleaning {
-        identical(shown_plan, plan.make(shown_zones, shown_plan.roster.crews))
+        identical(shown_plan, plan.make(shown_zones, shown_plan.roster.crews, shown.margin))
           and shown_plan.roster.drained.size == shown.crews.size
           and shown_plan.roster.drained.all(drained => drained.is_empty())
       } else {
-        identical(shown_plan, plan.make(shown_zones, shown.crews))
+        identical(shown_plan, plan.make(shown_zones, shown.crews, shown.margin))
       }
   }
 
@@ -105,7 +106,8 @@ fn draw_map(file: cli.File, options: MapOptions) {
   }
 
   crews = site.crews.map(count => if options.no_cleaning { Size(0) } else { count })
-  picture = map.draw(site, zones, plan.make(zones, crews), options.week, options.no_cleaning)
+  planned = plan.make(zones, crews, site.margin)
+  picture = map.draw(site, zones, planned, options.week, options.no_cleaning)
   io.save_or_print(out, add => add(picture)) catch e {
     fail Failure.write_failed("couldn't write the map: {e}")
   }

@@ -442,9 +442,9 @@ test "the maps of any basin keep the rules" (seed: u64) with scenarios {
   })
 }
 
-test "the plan of any basin says what its maps show" (seed: u64) with scenarios {
+test "the plan of any basin says what its maps show" (seed: u64, margin: Asked?) with scenarios {
   given = outsider.small_basin(seed)
-  with_basin(given.source, () => {
+  with_basin(if margin is some(asked) { given.with_margin(asked) } else { given.source }, () => {
     planned = draw_every_week(given)
     neglected = draw_every_week(given, " --no-cleaning")
     printed =
@@ -476,7 +476,8 @@ test "the plan of any basin says what its maps show" (seed: u64) with scenarios 
 
       percents = [zone.threshold, transfers[0], lowest].map(tenths => "{decimal(tenths)}%")
       cleanings = planned.count(zones => zones[index].outline == "drained")
-      rows.push("{zone.name} {percents.join(" ")} {due} {cleanings}")
+      held = if margin is none { "" } else { " {printed_margin(printed.join("\n"), zone.name)}" }
+      rows.push("{zone.name} {percents.join(" ")} {due} {cleanings}{held}")
       if lowest < zone.threshold { unsavable.push("{zone.name} is below {percents[0]}") }
     }
 
@@ -713,5 +714,70 @@ test "a printed margin is true, and one more isn't" (seed: u64, asked: Asked) wi
       1 => "Margin: {asked}% was asked, but 1 zone has less."
       else => "Margin: {asked}% was asked, but {short} zones have less."
     })
+  })
+}
+
+test "a margin brings cleanings forward, on the map too" with scenarios {
+  expected = """
+    Basin: 3 zones, 9 diffusers, 8 weeks
+    No zone falls below its threshold.
+    Margin: every zone holds if fouling is 20% faster.
+
+    Week  Crews   Drain
+       2  1 of 2  Middle
+       6  1 of 2  Inlet
+       7  1 of 2  Outlet
+       8  1 of 2  Middle
+
+    Zone    Threshold   Rate   Today  Lowest  First due  Cleanings  Margin
+    Inlet       80.0%  6.77%  100.0%   89.7%     week 7          1     20%
+    Middle      80.0%  3.69%   88.5%   84.7%     week 3          2     20%
+    Outlet      80.0%  4.25%  100.0%   87.1%          -          1     20%
+    """
+  with_basin(measured_basin(`, "margin": 20`), () => {
+    expect run_command("plan basin.json") == CommandResult { stdout: "{expected}\n" }
+    expect run_command("map basin.json -w 2").stdout.contains(`<text class="tag drained"`)
+    expect run_command("map basin.json -w 1").stdout.contains("84.7% this week")
+  })
+}
+
+test "where the crews can't give every zone its margin, the first listed go first" with scenarios {
+  expected = """
+    Basin: 3 zones, 9 diffusers, 3 weeks
+    No zone falls below its threshold.
+    Margin: 50% was asked, but 1 zone has less.
+
+    Week  Crews   Drain
+       1  1 of 1  Inlet
+       2  1 of 1  Middle
+       3  1 of 1  Outlet
+
+    Zone    Threshold  Today  Lowest  First due  Cleanings  Margin
+    Inlet       80.0%  89.0%   89.0%     week 3          1     50%
+    Middle      80.0%  93.5%   88.3%     week 3          1     50%
+    Outlet      80.0%  91.3%   83.7%     week 3          1     14%
+    """
+  source = basin_of(
+    `"weeks": 3, "fouling_rate": 5, "crews_per_week": 1, "margin": 50`,
+    `, "weeks_since_cleaning": 7`,
+    `, "weeks_since_cleaning": 2`,
+    `, "weeks_since_cleaning": 4`,
+  )
+
+  with_basin(source, () => {
+    expect run_command("plan basin.json") == CommandResult { stdout: "{expected}\n" }
+  })
+}
+
+test "the example basin's plan with a margin survives fouling that's 10% faster" with scenarios {
+  with_basin(north_basin.replace(`"seed"`, `"margin": 10, "seed"`), () => {
+    printed = run_command("plan basin.json").stdout
+    expect printed.contains("\nMargin: every zone holds if fouling is 10% faster.\n")
+
+    // The cleanings are just those that the faster basin would get.
+    write_file("basin.json", north_basin.replace(`"fouling_rate": 4.5`, `"fouling_rate": 4.95`))
+    faster = run_command("plan basin.json").stdout
+    expect faster.contains("No zone falls below its threshold.")
+    expect printed.split_text("\n\n").get(1) == faster.split_text("\n\n").get(1)
   })
 }

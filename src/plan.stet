@@ -1,13 +1,15 @@
 // Orders the cleanings, and predicts how each zone fares under them.
-import ./basin { Basin, Tenths }
+import ./basin { Basin, Margin, Tenths }
 import ./forecast { Forecast, Need }
 import ./roster { Roster }
-import ./triage
+import ./slack
+import ./triage { Proposal }
 
 pub data Plan {
   roster: Roster,
-  outcomes: List<Outcome>,  // One for each zone.
-  undecided: List<Int>,     // The unsavable zones that a longer search might have done more for.
+  outcomes: List<Outcome>,    // One for each zone.
+  undecided: List<Int>,       // The unsavable zones that a longer search might have done more for.
+  is_margin_undecided: Bool,  // A longer search might have found more margin.
 }
 
 pub data Outcome {
@@ -60,7 +62,12 @@ spec fn only_cleaning_restores(outcome: Outcome, roster: Roster, zone: Int) -> B
   }
 }
 
-pub fn make(zones: [Forecast], crews: [Size], search_budget: Int = triage.search_budget) -> Plan {
+pub fn make(
+  zones: [Forecast],
+  crews: [Size],
+  margin: Margin = 0,
+  search_budget: Int = triage.search_budget,
+) -> Plan {
   require crews.size > 0
   claim result.outcomes.size == zones.size and result.roster.crews == crews
   claim result.roster.is_within(zones.size)
@@ -107,7 +114,32 @@ pub fn make(zones: [Forecast], crews: [Size], search_budget: Int = triage.search
     }
   }
 
-  needs = zones.map(zone => zone.need(crews.size - 1))
+  // A margin only moves the cleanings if every zone is above after today, with it and without it.
+  claim identical(result.roster, schedule(needs_of(zones, crews), crews, search_budget).roster)
+    or (margin > 0
+      and all_hold(schedule(needs_of(zones, crews), crews, search_budget).roster, zones)
+      and all_hold(result.roster, zones))
+
+  needs = needs_of(zones, crews)
+  first = schedule(needs, crews, search_budget)
+  widened = add_margin(first.roster, zones, margin, search_budget)
+  roster = widened.roster
+  outcomes = List.filled_by(zones.size, zone => predict(roster, zone, zones[zone], needs[zone]))
+  undecided = Set.of(first.undecided).keys().filter(zone => outcomes[zone].is_unsavable)
+  Plan { roster, outcomes, undecided, is_margin_undecided: not widened.undecided.is_empty() }
+}
+
+fn needs_of(zones: [Forecast], crews: [Size]) -> List<Need> {
+  zones.map(zone => zone.need(crews.size - 1))
+}
+
+// The cleanings without a margin.
+fn schedule(needs: [Need], crews: [Size], search_budget: Int) -> Proposal {
+  claim result.roster.crews == crews and result.roster.is_within(needs.size)
+  claim every zone in 0..needs.size {
+    every week in 1..crews.size { is_looked_after(result.roster, zone, needs[zone], week) }
+  }
+
   proposal = triage.propose(needs, crews, search_budget)
   var roster = proposal.roster
 
@@ -116,16 +148,42 @@ pub fn make(zones: [Forecast], crews: [Size], search_budget: Int = triage.search
   prolonged = triage.prolong(roster, needs, search_budget)
   roster = prolonged.roster
   fill_gaps(edit roster, needs)
-  outcomes = List.filled_by(zones.size, zone => predict(roster, zone, zones[zone], needs[zone]))
-  cut_short = Set.of(proposal.undecided + prolonged.undecided)
-  undecided = cut_short.keys().filter(zone => outcomes[zone].is_unsavable)
-  Plan { roster, outcomes, undecided }
+  Proposal { roster, undecided: proposal.undecided + prolonged.undecided }
+}
+
+spec fn all_hold(roster: Roster, zones: [Forecast]) -> Bool {
+  every zone in 0..zones.size { slack.holds(roster, zone, zones[zone], 0) }
+}
+
+fn keeps_up(roster: Roster, zones: [Forecast]) -> Bool {
+  claim result == all_hold(roster, zones)
+
+  every zone, fouled in zones { slack.margin_held(roster, zone, fouled, 0) is not none }
+}
+
+// Moves the cleanings to give the zones their margin, unless a zone is below after today.
+fn add_margin(first: Roster, zones: [Forecast], margin: Margin, search_budget: Int) -> Proposal {
+  proved require first.is_within(zones.size)
+  claim result.roster.crews == first.crews and result.roster.is_within(zones.size)
+  claim if margin > 0 and all_hold(first, zones) {
+    all_hold(result.roster, zones)
+  } else {
+    identical(result.roster, first)
+  }
+
+  if margin == 0 or not keeps_up(first, zones) { return Proposal { roster: first, undecided: [] } }
+
+  ladders =
+    zones.map(zone => List.filled_by(margin + 1, step => zone.need(first.last_week(), step)))
+  widened = triage.widen(first, ladders, margin, search_budget)
+  if not keeps_up(widened.roster, zones) { panic("a zone that holds at a margin holds without it") }
+  widened
 }
 
 // The spec's rules for a plan, in terms of the basin's own zones, thresholds and crews.
 pub proof fn keeps_the_rules(site: Basin, zones: [Forecast], planned: Plan) {
   require forecast.of_each_zone(site) returns forecasts and zones == forecasts
-  require identical(planned, make(zones, site.crews))
+  require identical(planned, make(zones, site.crews, site.margin))
   claim planned.outcomes.size == site.zones.size and planned.roster.drained.size == site.crews.size
 
   // Nothing is drained today, and no week holds more cleanings than the crews available.

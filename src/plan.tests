@@ -95,7 +95,7 @@ fn plan_for(world: World, budget: Int = triage.search_budget) -> Plan {
   make(
     world.needs.map(need => zone_lasting(need.lifetime, -need.last_cleaned)),
     world.crews,
-    budget,
+    search_budget: budget,
   )
 }
 
@@ -323,5 +323,132 @@ test "living through the plan week by week gives what it predicts" (zones: Zones
     }
 
     expect made.outcomes[zone].is_unsavable == was_below
+  }
+}
+
+// What a zone from `zone_lasting` needs if it loses `margin` percent more than its 1% a week.
+fn need_at(margin: Int, need: Need) -> Need {
+  var lifetime = 1
+  while lifetime * (100 + margin) / 10 <= 10 * (need.lifetime - 1) { lifetime += 1 }
+  Need { ..need, lifetime }
+}
+
+fn needs_at(margins: [Int], world: World) -> List<Need> {
+  List.filled_by(margins.size, zone => need_at(margins[zone], world.needs[zone]))
+}
+
+// The margins that the zones reach, if every roster is tried at each step.
+fn margins_due(world: World, asked: Int) -> List<Int> {
+  var margins = world.needs.map(_ => 0), stopped = Set<Int>()
+  for step in 1..=asked {
+    for zone in 0..margins.size {
+      if stopped.has(zone) { continue }
+      before = needs_at(margins, world)
+      margins[zone] = step
+      after = needs_at(margins, world)
+      if after != before and not can_save_all(after, world.crews) {
+        margins[zone] = step - 1
+        stopped.add(zone)
+      }
+    }
+  }
+
+  margins
+}
+
+// The margins that a roster holds, with -1 for a zone that it doesn't hold at all.
+fn margins_kept(world: World, roster: Roster, asked: Int) -> List<Int> {
+  List.filled_by(world.needs.size, zone => {
+    weeks = roster.cleanings_of(zone)
+    steps = List.filled_by(asked + 1, step => need_at(step, world.needs[zone]))
+    steps.count(need => keeps_above(need, weeks, world.crews.size - 1)) - 1
+  })
+}
+
+fn plan_with_margin(world: World, asked: Margin, budget: Int = triage.search_budget) -> Plan {
+  zones = world.needs.map(need => zone_lasting(need.lifetime, -need.last_cleaned))
+  make(zones, world.crews, asked, budget)
+}
+
+// A small world whose zones last longer, so that the crews have room for some margin.
+fn roomy_world(seed: Int) -> World {
+  var world = overdue_world(seed)
+  for edit need in world.needs { need = Need { ..need, lifetime: need.lifetime + seed % 3 } }
+  world
+}
+
+test "margins rise together, until no roster holds a zone's next step" {
+  asked: Margin = each(15, 40, 100)
+  var limited = 0, below = 0
+  for seed in 0..400 {
+    world = roomy_world(seed)
+    made = plan_with_margin(world, asked)
+    expect not made.is_margin_undecided
+    if can_save_all(world.needs, world.crews) {
+      due = margins_due(world, asked)
+      expect margins_kept(world, made.roster, asked) == due
+      if due.any(margin => margin < asked) { limited += 1 }
+    } else {
+      expect made == plan_for(world)
+      below += 1
+    }
+  }
+
+  expect limited > 40 and below > 40
+}
+
+test "no cleaning could be dropped or put off without costing its zone some margin" {
+  budget = each(0, triage.search_budget)
+  for seed in 0..600 {
+    world = roomy_world(seed)
+    made = plan_with_margin(world, 40, budget)
+    margins = margins_kept(world, made.roster, 40)
+    if margins.has(-1) { continue }
+    for zone, need in needs_at(margins, world) {
+      weeks = made.roster.cleanings_of(zone)
+      for moved in weeks {
+        others = weeks.filter(week => week != moved)
+        expect not keeps_above(need, others, world.crews.size - 1)
+        for later in moved + 1..world.crews.size {
+          if not made.roster.has_idle_crew(later) { continue }
+          expect not keeps_above(need, others + [later], world.crews.size - 1)
+        }
+      }
+    }
+  }
+}
+
+test "a short search for margin lets no zone fall, and says so if it stops one too soon" {
+  budget = each(0, 1000)
+  var too_soon = 0
+  for seed in 0..1000 {
+    world = roomy_world(seed)
+    plain = plan_for(world, budget)
+    made = plan_with_margin(world, 40, budget)
+    margins = margins_kept(world, made.roster, 40)
+    if margins_kept(world, plain.roster, 0).has(-1) {
+      expect made == plain
+    } else if margins != margins_due(world, 40) {
+      expect made.is_margin_undecided and not margins.has(-1)
+      too_soon += 1
+    }
+  }
+
+  expect too_soon > 0
+}
+
+// The same world, but with zones that only need as much as before once they foul 25% faster.
+fn eased(world: World) -> World {
+  needs =
+    world.needs.map(need => Need { ..need, lifetime: (5 * (need.lifetime - 1)).ceil_div(4) + 1 })
+  World { ..world, needs }
+}
+
+test "a full-sized basin that's known to have a roster for its margin gets all of it" {
+  for seed in 0..200 {
+    tight = planted_world(u64(seed))
+    world = eased(tight)
+    expect world.needs.map(need => need_at(25, need)) == tight.needs
+    expect margins_kept(world, plan_with_margin(world, 25).roster, 25).all(held => held == 25)
   }
 }

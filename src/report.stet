@@ -13,7 +13,7 @@ pub fn write(site: Basin, zones: [Forecast], planned: Plan, cliff: Cliff?) -> Te
   claim result.contains(verdict(site, planned)) and result.contains(note(site, cliff))
 
   margins = margins_held(site, zones, planned)
-  remarks = "{note(site, cliff)}{margin_line(site, margins)}"
+  remarks = "{note(site, cliff)}{margin_line(site, planned, margins)}"
   var sections: List<Text> = ["{site.name}: {extent(site)}\n{verdict(site, planned)}\n{remarks}"]
   table = zone_table(site, zones, planned, margins)
   for section in [unsavable_zones(site, planned), cleanings(site, planned), table] {
@@ -84,7 +84,7 @@ fn margins_held(site: Basin, zones: [Forecast], planned: Plan) -> List<Margin?> 
   )
 }
 
-fn margin_line(site: Basin, margins: [Margin?]) -> Text {
+fn margin_line(site: Basin, planned: Plan, margins: [Margin?]) -> Text {
   if margins.is_empty() { return "" }
 
   short = margins.count(held => held != site.margin)
@@ -92,7 +92,8 @@ fn margin_line(site: Basin, margins: [Margin?]) -> Text {
     return "Margin: every zone holds if fouling is {site.margin}% faster.\n"
   }
 
-  "Margin: {site.margin}% was asked, but {short.with_noun("zone has", "zones have")} less.\n"
+  doubt = if planned.is_margin_undecided { doubt_note } else { "" }
+  "Margin: {site.margin}% was asked, but {short.with_noun("zone has", "zones have")} less.{doubt}\n"
 }
 
 fn weeks_below(zone: Zone, outcome: Outcome) -> List<Int> {

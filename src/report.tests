@@ -19,6 +19,17 @@ test "the plan says so when a search was cut short" {
     == "Unsavable: b is below 100.0% in weeks 1-4. A better plan wasn't ruled out.\n"
 }
 
+test "the margin's line only passes on a short search if a zone has less" {
+  site = basin.parse("""
+    \{"weeks": 4, "fouling_rate": 5, "crews_per_week": 1, "margin": 20, "grid": ["A"],
+     "zones": [\{"symbol": "A", "name": "a", "threshold": 50}]}
+    """)
+  doubted = Plan { ..plan.make(forecast.of_each_zone(site), site.crews), is_margin_undecided: true }
+  expect margin_line(site, doubted, [19])
+    == "Margin: 20% was asked, but 1 zone has less. A better plan wasn't ruled out.\n"
+  expect margin_line(site, doubted, [20]) == "Margin: every zone holds if fouling is 20% faster.\n"
+}
+
 test "each week shows its own crews, and its zones in the file's order" {
   site = basin.parse("""
     \{"weeks": 4, "fouling_rate": 5, "crews_per_week": 2, "grid": ["AB"],

@@ -1,13 +1,13 @@
 // Chooses the zones to save when the crews can't save them all, and how long to keep up each of the
-// others, and books their cleanings. This only proposes a roster: the plan works out for itself
-// which zones are unsavable under it.
+// others, or how much margin each gets when they can, and books their cleanings. This only proposes
+// a roster: the plan works out for itself which zones are unsavable under it.
 import ./auction
 import ./forecast { Goal, Need }
 import ./roster { Roster }
 import ./search
 
-// The steps that the searches of `propose` may take together, and likewise those of `prolong`. It's
-// a second or two of work. Each kind of auction may take as many again.
+// The steps that the searches of `propose` may take together, and likewise those of `prolong` or
+// `widen`. It's a second or two of work. Each kind of auction may take as many again.
 pub const search_budget = 500_000_000
 
 pub data Proposal {
@@ -92,6 +92,63 @@ pub fn prolong(first: Roster, needs: [Need], budget: Int) -> Proposal {
 
   postpone(edit best, zones, goals)
   Proposal { roster: best, undecided }
+}
+
+// Rearranges a roster that keeps every zone above, so that they have as much margin as they can.
+// Each zone has a ladder, with its need at each margin from 0 to the one asked. They climb a step
+// at a time, in the order listed, and one that can't take a step stops for good.
+pub fn widen(first: Roster, ladders: [List<Need>], asked: Int, budget: Int) -> Proposal {
+  proved require first.is_within(ladders.size)
+  claim result.roster.crews == first.crews and result.roster.is_within(ladders.size)
+
+  last_week = first.last_week()
+  var goals = ladders.map(ladder => Goal { need: ladder[0], last_week }), best = copy first
+  var climbing = List.filled_by(ladders.size, zone => zone)
+
+  // A margin that's out of reach ends at the hardest attempts, which use up all that they're given.
+  // Half of the budget finds nearly as much margin, and keeps well within ten seconds.
+  var steps_left = budget / 2, undecided = List<Int>()
+  for margin in 1..=asked {
+    invariant best.is_within(ladders.size)
+
+    for zone in climbing {
+      invariant best.is_within(ladders.size)
+
+      held = goals[zone]
+      goals[zone].need = ladders[zone][margin]
+      if goals[zone] == held or rebook(edit best, zone, held, goals[zone]) { continue }
+
+      answer = attempt_thriftily(goals, first.crews, climbing.size + 1, edit steps_left)
+      if answer is :booked(wider) { best = wider } else { goals[zone] = held }
+      if answer is :out_of_budget { undecided.push(zone) }
+    }
+
+    climbing.retain(zone => goals[zone].need == ladders[zone][margin])
+  }
+
+  // The steps leave the cleanings scattered, so they're booked afresh, as `propose` would.
+  zones = cheapest_first(goals.map(goal => goal.need), last_week)
+  if attempt(zones, goals, first.crews, budget / (zones.size + 1)) is :booked(afresh) {
+    return Proposal { roster: afresh, undecided }
+  }
+
+  postpone(edit best, List.filled_by(goals.size, zone => zone), goals)
+  Proposal { roster: best, undecided }
+}
+
+// Meets a harder goal for one zone, if that moves no other. If not, the zone keeps the one it met.
+fn rebook(edit booked: Roster, zone: Int, met: Goal, harder: Goal) -> Bool {
+  claim booked.crews == old booked.crews
+  claim every week in 0..booked.crews.size {
+    every other in booked.drained[week] { other == zone or (old booked).drained[week].has(other) }
+  }
+
+  booked.cancel(zone)
+  if book_zone(edit booked, zone, harder) { return true }
+
+  booked.cancel(zone)
+  if not book_zone(edit booked, zone, met) { panic("the zone's own weeks are free") }
+  false
 }
 
 // Lists the zones' last weeks above, each with the zone's place in the queue, in the order in which
