@@ -49,6 +49,12 @@ pub spec fn are_forecasts_of(forecasts: [Forecast], site: Basin) -> Bool {
 // Fails if a zone has a reading that no rate fits, which only its diffusers can tell.
 pub fn of_each_zone(site: Basin) -> List<Forecast> {
   claim if succeeds { are_forecasts_of(result, site) }
+  claim if fails {
+    any index, diffusers in fouling.grow(site.grid, site.zones.size, site.seed) {
+      site.zones[index].rate is :measured(reading)
+        and every rate: FoulingRate { not fits(rate, diffusers, reading) }
+    }
+  }
 
   // At a reading's age, the predicted transfer is never above the reading.
   claim if succeeds {
@@ -128,8 +134,12 @@ fn fit(diffusers: [Diffuser], reading: Reading) -> FoulingRate? {
 
   // This is a binary search, which works because transfer only falls with the rate.
   var too_slow: FoulingRate = 0, enough: FoulingRate = 100
+  proof slower_fits_no_better(diffusers, reading, enough)
   if mean_transfer(diffusers, dose_after(enough, reading.age)) > reading.transfer { return none }
   while enough.units - too_slow.units > 1 {
+    invariant too_slow < enough
+    invariant fits(enough, diffusers, reading) and not fits(too_slow, diffusers, reading)
+
     rate = FoulingRate.units((too_slow.units + enough.units) / 2)
     if mean_transfer(diffusers, dose_after(rate, reading.age)) <= reading.transfer {
       enough = rate
@@ -138,7 +148,20 @@ fn fit(diffusers: [Diffuser], reading: Reading) -> FoulingRate? {
     }
   }
 
+  proof slower_fits_no_better(diffusers, reading, too_slow)
   enough
+}
+
+proof fn slower_fits_no_better(diffusers: [Diffuser], reading: Reading, rate: FoulingRate) {
+  claim every slower: FoulingRate {
+    if slower <= rate and fits(slower, diffusers, reading) { fits(rate, diffusers, reading) }
+  } by {
+    spec less = dose_after(slower, reading.age)
+    spec more = dose_after(rate, reading.age)
+    prove less <= more
+    prove every diffuser in diffusers { diffuser.loss(less) <= diffuser.loss(more) }
+    prove total_loss(diffusers, less) <= total_loss(diffusers, more)
+  }
 }
 
 spec fn total_loss(diffusers: [Diffuser], dose: Dose) -> Int {

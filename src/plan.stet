@@ -214,6 +214,32 @@ pub proof fn keeps_the_rules(site: Basin, zones: [Forecast], planned: Plan) {
   }
 }
 
+// A margin never makes a zone fall below, in any week.
+pub proof fn margin_does_no_harm(
+  zones: [Forecast],
+  crews: [Size],
+  margin: Margin,
+  plain: Plan,
+  planned: Plan,
+) {
+  require crews.size > 0
+  require identical(plain, make(zones, crews)) and identical(planned, make(zones, crews, margin))
+  claim every zone in 0..zones.size {
+    every week in 1..crews.size {
+      if planned.outcomes[zone].transfers[week] < zones[zone].threshold {
+        plain.outcomes[zone].transfers[week] < zones[zone].threshold
+      }
+    }
+  }
+
+  // Nor does it change what's true today.
+  claim if crews[0] == 0 {
+    every zone in 0..zones.size {
+      planned.outcomes[zone].transfers[0] == plain.outcomes[zone].transfers[0]
+    }
+  }
+}
+
 fn predict(roster: Roster, zone: Int, fouled: Forecast, need: Need) -> Outcome {
   claim result.need == need and only_cleaning_restores(result, roster, zone)
   claim if need.last_cleaned == -fouled.weeks_since_cleaning {

@@ -77,6 +77,18 @@ fn note(site: Basin, cliff: Cliff?) -> Text {
 
 // Each zone's margin under the planned cleanings. There are none if no margin was asked for.
 fn margins_held(site: Basin, zones: [Forecast], planned: Plan) -> List<Margin?> {
+  claim result.size == if site.margin == 0 { 0 } else { zones.size }
+
+  // A margin that's shown is true, and no higher one is, up to the one asked.
+  claim every zone, shown in result {
+    (if shown is some(held) {
+      held <= site.margin and slack.holds(planned.roster, zone, zones[zone], held)
+    })
+      and every more in (shown else -1) + 1..=site.margin {
+        not slack.holds(planned.roster, zone, zones[zone], more)
+      }
+  }
+
   if site.margin == 0 { return [] }
   List.filled_by(
     zones.size,
