@@ -158,9 +158,7 @@ proof fn slower_fits_no_better(diffusers: [Diffuser], reading: Reading, rate: Fo
   } by {
     spec less = dose_after(slower, reading.age)
     spec more = dose_after(rate, reading.age)
-    prove less <= more
     prove every diffuser in diffusers { diffuser.loss(less) <= diffuser.loss(more) }
-    prove total_loss(diffusers, less) <= total_loss(diffusers, more)
   }
 }
 

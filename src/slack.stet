@@ -20,8 +20,6 @@ pub fn margin_held(roster: Roster, zone: Int, fouled: Forecast, asked: Margin) -
 
   oldest = oldest_age(roster, zone, fouled)
   for margin in reverse 0..asked + 1 {
-    invariant every more in margin..=asked { not holds(roster, zone, fouled, more) }
-
     if fouled.transfer(oldest, margin) >= fouled.threshold { return margin }
   }
 
@@ -37,7 +35,6 @@ fn oldest_age(roster: Roster, zone: Int, fouled: Forecast) -> Int {
 
   var oldest = 0
   for week in 1..roster.crews.size {
-    invariant oldest >= 0
     invariant every past in 1..week {
       age_in(past, roster, zone, -fouled.weeks_since_cleaning) <= oldest
     }
@@ -47,10 +44,6 @@ fn oldest_age(roster: Roster, zone: Int, fouled: Forecast) -> Int {
     }
 
     oldest = max(oldest, age_in(week, roster, zone, -fouled.weeks_since_cleaning))
-  }
-
-  prove every margin: Margin { fouled.transfer(0, margin) == 1000 } by {
-    forecast.clean_zone_is_whole(fouled, margin)
   }
 
   prove every margin: Margin {

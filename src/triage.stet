@@ -112,8 +112,6 @@ pub fn widen(first: Roster, ladders: [List<Need>], asked: Int, budget: Int) -> P
     invariant best.is_within(ladders.size)
 
     for zone in climbing {
-      invariant best.is_within(ladders.size)
-
       held = goals[zone]
       goals[zone].need = ladders[zone][margin]
       if goals[zone] == held or rebook(edit best, zone, held, goals[zone]) { continue }
