@@ -35,7 +35,9 @@ The exit code is 0 when a plan or a map was made, even with a warning, 2 for a m
 | `grid` | Rows of equal width. Each character is a diffuser, written as its zone's `symbol`, or a `.` for bare floor. |
 | `threshold` | The lowest transfer that the zone may have, as a percent of clean, to one decimal place. One above 0 and below 1 is refused, since 0.8 is likely meant as 80. A zone's transfer is the mean of its diffusers'. |
 | `weeks_since_cleaning` | How long the zone has been fouling already. The default is 0. |
-| `fouling_rate` | The percent of its transfer that a typical diffuser loses each week once a colony has reached it, to two decimal places. Colonies also spread faster at a higher rate. |
+| `fouling_rate` | The percent of its transfer that a typical diffuser loses each week once a colony has reached it, to two decimal places. Colonies also spread faster at a higher rate. It's from 0 to 100. The basin's serves each zone that gives no rate or `reading` of its own, and may be left out if there are none. |
+| `reading` | A zone's measured transfer, from which its rate is worked out. See below. |
+| `margin` | How much faster the zones might foul, as a whole percent from 0 to 100. The default is 0. See below. |
 | `crews_per_week` | How many zones can be cleaned in one week. |
 | `crew_changes` | Optional weeks with another number of crews, as in `[{ "week": 13, "crews": 0 }]`. |
 | `weeks` | How far ahead to look, from 1 to 520. The default is 26. |
@@ -44,26 +46,77 @@ The exit code is 0 when a plan or a map was made, even with a warning, 2 for a m
 
 The pattern is generated, and not measured. Try several seeds to see how much a plan depends on it.
 
+## A zone's own rate
+A zone may give its own `fouling_rate`, or a `reading`, but not both. It then fouls just as if the whole basin had that rate, and the zone table gains a `Rate` column.
+
+```json
+{
+  "weeks": 8,
+  "crews_per_week": 2,
+  "margin": 20,
+  "zones": [
+    { "symbol": "A", "name": "Inlet", "threshold": 80,
+      "reading": { "transfer": 85, "weeks_after_cleaning": 6 } },
+    { "symbol": "B", "name": "Middle", "threshold": 80, "weeks_since_cleaning": 4,
+      "reading": { "transfer": 88.5 } },
+    { "symbol": "C", "name": "Outlet", "threshold": 80, "fouling_rate": 4.25 }
+  ],
+  "grid": ["AAABBBCCC"]
+}
+```
+
+A reading's `transfer` is a percent of clean, from 1 to 99.9, to one decimal place. It was measured `weeks_after_cleaning` weeks after a cleaning, which defaults to the zone's `weeks_since_cleaning`, and has to be at least 1. The zone gets the lowest rate at which its predicted transfer at that age is at or below the reading. A reading that no rate up to 100 fits is refused.
+
+**Take the reading late in the zone's cycle.** An early one says little: the zone has lost so little by then that a small error in the reading makes a large one in the rate.
+
+## A margin
+A zone *holds at 20%* if the cleanings keep it above its threshold from week 1 to the end, even if its rate, before and after today, is 20% higher. With a `margin`, cleanings are brought forward or added so that the zones hold at it. The file above gives:
+
+    Basin: 3 zones, 9 diffusers, 8 weeks
+    No zone falls below its threshold.
+    Margin: every zone holds if fouling is 20% faster.
+
+    Week  Crews   Drain
+       2  1 of 2  Middle
+       6  1 of 2  Inlet
+       7  1 of 2  Outlet
+       8  1 of 2  Middle
+
+    Zone    Threshold   Rate   Today  Lowest  First due  Cleanings  Margin
+    Inlet       80.0%  6.77%  100.0%   89.7%     week 7          1     20%
+    Middle      80.0%  3.69%   88.5%   84.7%     week 3          2     20%
+    Outlet      80.0%  4.25%  100.0%   87.1%          -          1     20%
+
+`Margin` is the most at which the zone holds, up to the one asked, or `-` if it doesn't hold even at 0%. All the other figures, and the map, are for these cleanings at the unraised rates.
+
+The margins rise together, 1% at a time, in the order listed, and a zone stops when the crews can't give it more. The line then says `Margin: 20% was asked, but 2 zones have less.` If a search for more was cut short, it adds "A better plan wasn't ruled out", as it often does for a basin of a dozen zones or more whose margin is out of reach. If the plan without a margin has a zone below its threshold after today, a margin moves no cleaning.
+
 ## What's proved, and what's only tested
 Proved, for any basin file that's accepted and any run that finishes:
-- The basin has the zones, thresholds, crews, rate and seed that were decoded from the file, and week 0 has no crew. It has at most 520 weeks, and no threshold above 0 and below 1.
+- The basin has the zones, thresholds, crews, rates, readings, margin and seed that were decoded from the file, and week 0 has no crew. It has at most 520 weeks, and no threshold above 0 and below 1.
+- Each zone is forecast at its own rate, or at the basin's if it gives no rate or reading. A reading gives the lowest rate that fits it, so at the reading's age the predicted transfer is never above it. The forecast only refuses a reading that no rate up to 100 fits.
 - No two zones have the same symbol, or names that read the same. Working out how a name reads is only tested.
 - Each diffuser in the grid belongs to exactly one zone, the one with its symbol. No zone has any other diffusers.
-- Both commands make the same plan, from that basin's own zones, thresholds, crews and seed. `--no-cleaning` drains nothing.
+- Both commands make the same plan, from that basin's own zones, thresholds, rates, crews, margin and seed. `--no-cleaning` drains nothing.
 - Every zone is cleaned in or before the week it would first fall below its threshold, or is marked unsavable.
 - A zone is marked unsavable exactly if its predicted transfer, counting its cleanings, is below its threshold in some week.
-- No week holds more cleanings than it has crews, and only the basin's own zones are drained.
+- No week holds more cleanings than it has crews, with or without a margin, and only the basin's own zones are drained.
 - No zone is below its threshold in a week when a crew is idle, or when a crew that was idle earlier could have prevented it.
 - Loss never shrinks without a cleaning, and is 0 after one.
 - The printed plan names every unsavable zone. It says that the crews cannot keep up if any zone is below its threshold after today. The warning ends with "A better plan wasn't ruled out" if the planner reported a search as cut short.
 - The note is for the first of the 26 weeks by which more zones have fallen due than the crews could clean. It's only missing if there's no such week, or a zone is below in the last week. Counting the zones, and the note's wording and place, are only tested.
+- The margin that's worked out for each zone's row is true: under the plan's cleanings the zone holds at it, and at no higher one up to the one asked. Writing it in the table, and the `Margin:` line, are only tested.
+- A margin moves no cleaning if the plan without it has a zone below after today.
 - The map takes each zone as the plan has it in the chosen week, and picks the outline for drained, or for below its threshold, exactly when the zone is.
 
 Checked at run time, by its type, wherever the compiler can't prove it: a loss is a whole tenth of a percent from 0 to 1000.
+
+Checked on every run: a margin never makes a zone fall below. It's proved that no such plan gets past that check, but only tested that the check never stops a run.
 
 Only tested, which is where the proofs stop:
 - Decoding the JSON, its defaults, that a valid file is accepted, and the messages for one that isn't.
 - How much a diffuser loses at a given rate, and that colonies spread from seeded spots, in patches. The proofs take that model as given.
 - The rest of the printed plan, and writing the SVG, with its caption, labels and outlines. On small generated basins, the plan's tables are compared with the maps of every week, and the maps with the file. One map is compared with a saved copy.
 - How good the plan is. The proofs would let it give up on a zone that could be saved, or let one fall early, as long as the crews were busy. So it's only tested that no rearrangement would save an unsavable zone along with those that are saved, which zones give way, that none first falls below sooner than it must, and that saved zones are drained as late and as seldom as they can be. These are checked on small basins, the first three against trying every roster. Basins of up to 24 zones and 52 weeks are checked where a roster is known to exist. The search has a budget, which a tight schedule can use up, and then the plan says "A better plan wasn't ruled out", beside the zone and in the warning, which the map repeats.
+- How much margin the zones get. The proofs would let a margin move nothing. On small basins, the margins are compared with trying every roster at each step, and no cleaning can be dropped or put off. Basins of up to 24 zones and 52 weeks are checked where a roster is known to exist, and three whose margin is out of reach are timed against ten seconds.
 - That a run finishes without a crash, its exit code, and that the basin file isn't overwritten.

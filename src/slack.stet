@@ -15,7 +15,6 @@ pub spec fn holds(roster: Roster, zone: Int, fouled: Forecast, margin: Margin) -
 // The most, up to the margin that was asked, at which the zone holds, or none if it doesn't at 0%.
 pub fn margin_held(roster: Roster, zone: Int, fouled: Forecast, asked: Margin) -> Margin? {
   claim if result is some(held) { held <= asked and holds(roster, zone, fouled, held) }
-
   claim every more in (result else -1) + 1..=asked { not holds(roster, zone, fouled, more) }
 
   oldest = oldest_age(roster, zone, fouled)
