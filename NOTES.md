@@ -1,7 +1,7 @@
 # Notes
 
 ## Open questions about the spec
-- **Does "as late and as seldom as those margins allow" ask for the fewest cleanings of any roster?** Here it means what it does without a margin: no zone's cleaning can be dropped or put off while the other zones keep theirs.
+- **What should happen if a week has more bookings than crews?** No plan could keep both rule 2 and rule 14, so both commands refuse the file, even for `--no-cleaning`. That includes a booking in a week with no crew. `crew_changes` can give that week the crews.
 
 ## Rules that must always hold
 1. Every zone is cleaned in or before the week its transfer would first fall below its threshold, or the plan reports it as unsavable. The same goes for every later time that it would fall below.
@@ -17,24 +17,28 @@
 11. A printed margin is true: under the printed cleanings, the zone stays above from week 1 to the end when its rate, before and after today, is that much higher, rounded up to two decimals. It's the most at which that's so, up to the one asked.
 12. A margin never makes a zone fall below, or a week hold more cleanings than its crews. It changes nothing but the cleanings, and not even those if the plan without it has a zone below after today.
 13. Otherwise the zones' margins rise together, 1% at a time, in the order listed. A zone stops for good when no roster holds it at the next step along with the others as they then stand. It only stops sooner if the margin's line says that a better plan wasn't ruled out.
+14. Every plan has each booked cleaning in its booked week, whatever the margin, and even if another zone falls below as a result. It takes a crew, and counts as any other cleaning does. The rules above only choose among rosters that have all the booked cleanings.
+15. A cleaning is marked as booked exactly when the file books it.
 
 ## Other rules
 - The fouling rate is the percent of its transfer that a typical diffuser loses each week once a colony has reached it. The basin as a whole loses less. The model isn't fitted to any plant's measurements.
 - A zone's transfer is 100% less the mean loss of its diffusers, where 100% is a clean diffuser. The lowest single diffuser doesn't count by itself.
 - One crew cleans one zone in one week, and the zone counts as 100% in that week. The aeration that's lost while it's drained isn't counted.
-- When the crews can't keep up, the zones that need the most cleanings give way, so that more zones are saved. A zone that gives way may never be drained, and can fall to 0% while the others stay above.
+- When the crews can't keep up, the zones that need the most cleanings give way, so that more zones are saved. What counts is how many a zone needs on top of its booked ones. A zone that gives way may never be drained unless it's booked, and can fall to 0% while the others stay above.
 - A zone that's exactly at its threshold isn't below it. Its transfer is rounded down to a tenth, so rounding never hides a shortfall.
-- Zones are drained as late and as seldom as the other cleanings, and the margins that they reached, allow. Nothing after the last week is planned for.
+- Zones are drained as late and as seldom as they can be, with or without a margin: no cleaning can be dropped or put off while the other zones keep theirs, and the zone keeps the margin that it reached. That doesn't apply to booked cleanings, and needn't give the fewest cleanings of any roster. Nothing after the last week is planned for.
 - Of two zones that need as many cleanings, the one that's listed first is saved first. The plan doesn't promise the largest possible number of saved zones.
-- A zone that's already below its threshold today is unsavable, and waits behind the zones that can still be saved. Such zones are then taken longest overdue first, and each is booked in full if it can be drained in week 1 and kept above its threshold from then on.
-- The other unsavable zones are kept above for as long as rule 7 allows, even if that adds to their weeks below later on. Once one has fallen, it gets only the crews that are left over, longest overdue first. So it may be drained two weeks running, or never.
+- A zone that's already below its threshold today is unsavable, and waits behind the zones that can still be saved. Such zones are then taken longest overdue first, and each gets all that it needs if it can be drained in week 1 and kept above its threshold from then on.
+- The other unsavable zones are kept above for as long as rule 7 allows, even if that adds to their weeks below later on. Once one has fallen, it gets only its booked cleanings and the crews that are left over, longest overdue first. So it may be drained two weeks running, or never.
 - A cleaned zone fouls again in the same pattern. Cleaning one zone doesn't slow the colonies in its neighbors.
 - Ahead of a colony, a diffuser fouls at 15% of the rate. Each diffuser is up to 30% faster or slower than the typical one. There's one spot for each 70 diffusers, rounded up.
 - A basin file is refused if it has an unknown field, a zone with no diffusers, two zones with one name or symbol, or a crew change that's repeated or after the last week. A name has to be one line that isn't blank, and a symbol one visible character that isn't a dot. Two names count as one if they differ only in the amount of spacing, in invisible characters or in how an accent was typed. A blank Braille cell (U+2800) counts as a space.
 - A basin file is also refused if a zone has both a rate and a reading, or neither and the basin has no rate, or a reading that no rate up to 100 fits. A `null` rate or reading is refused, and isn't taken as left out. The message names the zone if the fault is in its rate or reading.
+- A basin file is also refused, with the zone's name, if a booked week isn't a whole number from 1 to the last week, if the zone lists it twice, or if `booked_weeks` is `null`.
 - A reading only sets the rate. Since rates go in hundredths, `Today` can be lower than a reading that was taken today, and so below a threshold that the reading just meets.
 - A margin shouldn't make a basin of 24 zones and 52 weeks take over ten seconds.
 - A zone is named on the map by its symbol where its name doesn't fit, and not at all if it's nowhere wide enough for that.
+- `First due` and `--no-cleaning` leave out the booked cleanings too.
 - A map with `--no-cleaning` shows when each zone is below its threshold, but calls none unsavable.
 - `map` refuses a week after the last one, and won't save over the basin file.
 - Nothing limits the size of a basin, apart from memory.
