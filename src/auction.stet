@@ -4,8 +4,10 @@
 // round, an overbooked week costs more and an idle one less, until the zones have spread out. That
 // often settles a tight schedule, where a depth-first search is stuck behind an early mistake. But
 // it can't tell that there's no roster. For that, `rules_out` uses prices in another way.
+//
+// Like the search, both are given only the crews that the booked cleanings leave.
 import random
-import ./forecast { Goal, Need }
+import ./forecast { Goal }
 import ./search { Cleaning }
 
 // These prices were chosen by trial. They only affect how soon a roster is found.
@@ -29,7 +31,7 @@ pub fn run(goals: [Goal], crews: [Size], budget: Int) -> List<Cleaning>? {
         prices[week] + if booked[week] >= crews[week] { full_week_surcharge } else { 0 }
       })
 
-      picks[zone] = cheapest_weeks(goals[zone].need, asked)
+      picks[zone] = cheapest_weeks(goals[zone], asked)
       for week in picks[zone] { booked[week] += 1 }
     }
 
@@ -54,7 +56,7 @@ pub fn rules_out(goals: [Goal], crews: [Size], budget: Int) -> Bool {
   for _ in 0..rounds(goals, crews, budget) {
     var booked = List.filled(crews.size, 0), overspent = 0
     for goal in goals {
-      for week in cheapest_weeks(goal.need, prices[..goal.last_week + 1]) { booked[week] += 1 }
+      for week in cheapest_weeks(goal, prices[..goal.last_week + 1]) { booked[week] += 1 }
     }
 
     for week, count in booked {
@@ -73,29 +75,29 @@ fn rounds(goals: [Goal], crews: [Size], budget: Int) -> Int {
 }
 
 // Of all the sets of weeks that keep the zone above its threshold, returns one that costs least.
-fn cheapest_weeks(need: Need, prices: [Int]) -> List<Int> {
+fn cheapest_weeks(goal: Goal, prices: [Int]) -> List<Int> {
   // What it costs to clean in each week, and to keep the zone above from then on.
   var costs = copy prices
   for week in reverse 1..costs.size {
-    if next_cleaning(costs, week, week + need.lifetime) is some(next) { costs[week] += costs[next] }
+    next = next_cleaning(costs, goal.deadline_after(week), goal.need.lifetime) else continue
+    costs[week] += costs[next]
   }
 
-  var weeks = List<Int>(), previous = 0, deadline = need.first_deadline()
-  while next_cleaning(costs, previous, deadline) is some(week) {
+  var weeks = List<Int>(), deadline = goal.first_deadline()
+  while next_cleaning(costs, deadline, goal.need.lifetime) is some(week) {
     weeks.push(week)
-    previous = week
-    deadline = week + need.lifetime
+    deadline = goal.deadline_after(week)
   }
 
   weeks
 }
 
-// The latest of the cheapest weeks up to the deadline, or none if that's after the last week.
-fn next_cleaning(costs: [Int], previous: Int, deadline: Int) -> Int? {
+// The latest of the cheapest weeks that would put the deadline off, or none if it's after the last.
+fn next_cleaning(costs: [Int], deadline: Int, lifetime: Int) -> Int? {
   if deadline >= costs.size { return none }
 
   var best = deadline
-  for week in reverse previous + 1..deadline {
+  for week in reverse max(deadline - lifetime + 1, 1)..deadline {
     if costs[week] < costs[best] { best = week }
   }
 

@@ -27,7 +27,37 @@ pub fn Need.fewest_cleanings(self, last_week: Int) -> Int {
 }
 
 // A zone is to be kept above its threshold from week 1 through `last_week`, and no longer.
-pub data Goal { need: Need, last_week: Int }
+pub type Goal {
+  pub readonly need: Need,
+  pub last_week: Int,
+
+  // The deadline that follows today, and a cleaning in each week up to the zone's last booked one.
+  // The searches ask for these too often to go through the bookings each time.
+  deadlines: List<Int>,
+}
+
+// A booked cleaning that comes in time puts a deadline off, and one that comes too late doesn't.
+pub fn Goal.new(need: Need, last_week: Int, booked_weeks: [Int] = []) -> Goal {
+  last_booked = booked_weeks.max() else return Goal { need, last_week, deadlines: [] }
+  var deadlines = List.filled_by(last_booked + 1, week => week + need.lifetime)
+  deadlines[0] = need.first_deadline()
+
+  var next_booked = last_booked
+  for week in reverse 0..last_booked {
+    if next_booked <= deadlines[week] { deadlines[week] = deadlines[next_booked] }
+    if booked_weeks.has(week) { next_booked = week }
+  }
+
+  Goal { need, last_week, deadlines }
+}
+
+// The last week for the zone's first cleaning, apart from its booked ones.
+pub fn Goal.first_deadline(self) -> Int { @deadlines.first() else @need.first_deadline() }
+
+// The last week for the cleaning after one in this week, apart from the booked ones.
+pub fn Goal.deadline_after(self, week: Int) -> Int {
+  @deadlines.get(week) else (week + @need.lifetime)
+}
 
 spec fn has_rate_from(zone: Forecast, source: RateSource) -> Bool {
   match source {

@@ -36,6 +36,22 @@ test "the fewest cleanings are those at each deadline up to the last week" {
   expect Need { last_cleaned: -9, lifetime: 3 }.fewest_cleanings(4) == 2
 }
 
+// For a zone that lasts 3 weeks: its first deadline, and the one after a cleaning in weeks 1 to 5.
+fn deadlines(weeks_since_cleaning: Size, booked_weeks: List<Int>) -> List<Int> {
+  goal = Goal(Need { last_cleaned: -weeks_since_cleaning, lifetime: 3 }, 20, booked_weeks)
+  [goal.first_deadline()] + List.filled_by(5, at => goal.deadline_after(at + 1))
+}
+
+test deadlines {
+  0, []        => [3, 4, 5, 6, 7, 8]
+  0, [3]       => [6, 6, 6, 6, 7, 8]
+  0, [4]       => [3, 7, 7, 7, 7, 8]
+  0, [9, 2, 5] => [8, 8, 8, 8, 8, 8]
+  0, [8, 2, 5] => [11, 11, 11, 11, 11, 11]
+  9, [1]       => [4, 4, 5, 6, 7, 8]
+  9, [2]       => [1, 5, 5, 6, 7, 8]
+}
+
 test "each zone's forecast has its own diffusers and settings" {
   site = basin.parse("""
     \{"fouling_rate": 3, "crews_per_week": 1, "grid": ["AB", ".B"], "zones": [

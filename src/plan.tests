@@ -1,8 +1,5 @@
 import ./fouling { Diffuser }
-import ./worlds {
-  World, can_keep, can_save_all, keeps_above, overdue_world, planted_world, shutdown_world,
-  tight_world,
-}
+import ./worlds { World, keeps_above, overdue_world, planted_world, shutdown_world, tight_world }
 
 // A zone that loses 1% a week, and is first below its threshold `lifetime` weeks after a cleaning.
 fn zone_lasting(lifetime: Int, weeks_since_cleaning: Size = 0) -> Forecast {
@@ -105,12 +102,12 @@ test "a zone is only unsavable if no roster saves it along with the zones that a
     made = plan_for(world)
     expect made.undecided.is_empty()
 
-    var saved = List<Need>(), lost = List<Need>()
-    for zone, need in world.needs {
-      if made.outcomes[zone].is_unsavable { lost.push(need) } else { saved.push(need) }
+    var saved = List<Int>(), lost = List<Int>()
+    for zone, outcome in made.outcomes {
+      if outcome.is_unsavable { lost.push(zone) } else { saved.push(zone) }
     }
 
-    for need in lost { expect not can_save_all([need] + saved, world.crews) }
+    for zone in lost { expect not world.can_save(saved + [zone]) }
   }
 }
 
@@ -153,12 +150,12 @@ test "zones are saved fewest cleanings first, then as listed, whatever is alread
     order = List
       .filled_by(world.needs.size, zone => zone)
       .sorted_by(zone => (cleanings_alone(world.needs[zone], world.crews.size - 1), zone))
-    var saved = List<Need>()
+    var saved = List<Int>()
     for zone in order {
       need = world.needs[zone]
-      is_savable = -need.last_cleaned < need.lifetime and can_save_all(saved + [need], world.crews)
+      is_savable = -need.last_cleaned < need.lifetime and world.can_save(saved + [zone])
       expect made.outcomes[zone].is_unsavable == not is_savable
-      if is_savable { saved.push(need) }
+      if is_savable { saved.push(zone) }
     }
   }
 }
@@ -170,7 +167,7 @@ test "a zone is only below after today if no roster keeps them all above" {
       outcome.transfers[1..].all(transfer => transfer > 1000 - 10 * world.needs[zone].lifetime)
     }
 
-    expect keeps_up == can_save_all(world.needs, world.crews)
+    expect keeps_up == world.can_save_all()
   }
 }
 
@@ -195,7 +192,7 @@ fn zones_to_keep(world: World) -> List<Int> {
 
   var kept = List<Int>()
   for zone in order {
-    if can_save_all((kept + [zone]).map(each => world.needs[each]), world.crews) { kept.push(zone) }
+    if world.can_save(kept + [zone]) { kept.push(zone) }
   }
 
   kept
@@ -219,7 +216,7 @@ fn could_last_longer(world: World, kept: [Int], zone: Int) -> Bool {
     min(kept[other], if goes_before(world, other, zone) { week } else { week - 1 })
   })
 
-  week < world.crews.size and can_keep(world.needs, wanted, world.crews)
+  week < world.crews.size and world.can_keep(wanted)
 }
 
 test "no zone first falls below its threshold sooner than it must" {
@@ -346,7 +343,7 @@ fn margins_due(world: World, asked: Int) -> List<Int> {
       before = needs_at(margins, world)
       margins[zone] = step
       after = needs_at(margins, world)
-      if after != before and not can_save_all(after, world.crews) {
+      if after != before and not World { ..world, needs: after }.can_save_all() {
         margins[zone] = step - 1
         stopped.add(zone)
       }
@@ -384,7 +381,7 @@ test "margins rise together, until no roster holds a zone's next step" {
     world = roomy_world(seed)
     made = plan_with_margin(world, asked)
     expect not made.is_margin_undecided
-    if can_save_all(world.needs, world.crews) {
+    if world.can_save_all() {
       due = margins_due(world, asked)
       expect margins_kept(world, made.roster, asked) == due
       if due.any(margin => margin < asked) { limited += 1 }

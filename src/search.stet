@@ -2,6 +2,8 @@
 //
 // This is pinwheel scheduling, for which no quick exact method is known. So the search is depth
 // first, with a budget. It never leaves a crew idle, since an extra cleaning can't hurt a zone.
+//
+// It only places the cleanings that aren't booked, so it's given the crews that the bookings leave.
 import ./forecast { Goal }
 
 pub data Cleaning { zone: Int, week: Int }
@@ -12,8 +14,7 @@ pub data Answer =
   | out_of_budget
 
 data Problem {
-  lifetimes: List<Int>,
-  last_weeks: List<Int>,
+  goals: [Goal],
   crews: List<Size>,
   latest_staffed: List<Int>,  // For each week, the last one up to it that has a crew, or 0.
 }
@@ -28,7 +29,7 @@ data Choice { state: State, untried: List<Int> }
 // The budget is in steps, each of which looks at one week or one cleaning.
 pub fn run(goals: [Goal], crews: [Size], budget: Int) -> Answer {
   problem = Problem.new(goals, crews)
-  start = problem.state_in(1, goals.map(goal => goal.need.first_deadline()))
+  start = problem.state_in(1, goals.map(goal => goal.first_deadline()))
   var steps = 0
   if not problem.has_enough_crews(start, edit steps) { return :impossible }
 
@@ -36,7 +37,7 @@ pub fn run(goals: [Goal], crews: [Size], budget: Int) -> Answer {
   // look for a week from which there aren't enough, even if every zone has just been cleaned.
   for week in 2..crews.size {
     if steps > budget { return :out_of_budget }
-    fresh = problem.state_in(week, problem.lifetimes.map(lifetime => week - 1 + lifetime))
+    fresh = problem.state_in(week, goals.map(goal => goal.deadline_after(week - 1)))
     if not problem.has_enough_crews(fresh, edit steps) { return :impossible }
   }
 
@@ -49,19 +50,14 @@ fn Problem.new(goals: [Goal], crews: [Size]) -> Problem {
     latest_staffed.push(if crews[week] > 0 { week } else { latest_staffed[week - 1] })
   }
 
-  Problem {
-    lifetimes: goals.map(goal => goal.need.lifetime),
-    last_weeks: goals.map(goal => goal.last_week),
-    crews,
-    latest_staffed,
-  }
+  Problem { goals, crews, latest_staffed }
 }
 
 fn Problem.end(self) -> Int { @crews.size }
 
 // All deadlines after a zone's last week are alike, so they're made equal, and more states repeat.
 fn Problem.deadline(self, zone: Int, due: Int) -> Int {
-  if due > @last_weeks[zone] { @end() } else { due }
+  if due > @goals[zone].last_week { @end() } else { due }
 }
 
 fn Problem.state_in(self, week: Int, deadlines: [Int]) -> State {
@@ -112,8 +108,8 @@ fn Problem.next_choice(self, take from: State) -> Choice {
   var state = from
   loop {
     if state.idle_crews > 0 {
-      helped = List.filled_by(@lifetimes.size, zone => zone).filter(zone => {
-        state.deadlines[zone] < @deadline(zone, state.week + @lifetimes[zone])
+      helped = List.filled_by(@goals.size, zone => zone).filter(zone => {
+        state.deadlines[zone] < @deadline(zone, @goals[zone].deadline_after(state.week))
       })
 
       if not helped.is_empty() {
@@ -129,11 +125,11 @@ fn Problem.next_choice(self, take from: State) -> Choice {
 
 // The share of the zone's lifetime that's left. Cleaning the lowest wastes the least.
 fn Problem.freshness(self, state: State, zone: Int) -> F64 {
-  F64(state.deadlines[zone] - state.week) / F64(@lifetimes[zone])
+  F64(state.deadlines[zone] - state.week) / F64(@goals[zone].need.lifetime)
 }
 
 fn Problem.after_cleaning(self, take state: State, zone: Int) -> State {
-  state.deadlines[zone] = @deadline(zone, state.week + @lifetimes[zone])
+  state.deadlines[zone] = @deadline(zone, @goals[zone].deadline_after(state.week))
   state.idle_crews -= 1
   state
 }
@@ -144,14 +140,15 @@ fn Problem.has_enough_crews(self, state: State, edit steps: Int) -> Bool {
   var due = List.filled(@end(), 0)
   steps += @end()
   for zone, first_deadline in state.deadlines {
+    goal = @goals[zone]
     var earliest = state.week, deadline = first_deadline
-    while deadline <= @last_weeks[zone] {
+    while deadline <= goal.last_week {
       week = @latest_staffed[deadline]
       if week < earliest { return false }
       due[week] += 1
       steps += 1
       earliest = week + 1
-      deadline = week + @lifetimes[zone]
+      deadline = goal.deadline_after(week)
     }
   }
 
@@ -159,7 +156,7 @@ fn Problem.has_enough_crews(self, state: State, edit steps: Int) -> Bool {
   for week in state.week..@end() {
     // A zone takes only one crew in a week, so any beyond that are of no use.
     crews = if week == state.week { state.idle_crews } else { @crews[week] }
-    spare += min(crews, @lifetimes.size) - due[week]
+    spare += min(crews, @goals.size) - due[week]
     if spare < 0 { return false }
   }
 

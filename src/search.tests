@@ -1,31 +1,28 @@
 import ./forecast { Need }
-import ./worlds { can_keep, keeps_above, tight_world }
+import ./worlds { tight_world }
 
 fn fresh(lifetimes: [Int]) -> List<Goal> {
-  lifetimes.map(lifetime => Goal { need: Need { last_cleaned: 0, lifetime }, last_week: 52 })
+  lifetimes.map(lifetime => Goal(Need { last_cleaned: 0, lifetime }, 52))
 }
 
 fn one_crew(weeks: Size) -> List<Size> { List.filled_by(weeks + 1, week => min(week, 1)) }
 
 test "it finds a roster exactly when trying everything does" {
   is_staggered = each(false, true)
+  has_bookings = each(false, true)
   var solved = 0
   for seed in 0..1000 {
-    world = tight_world(seed)
+    world = tight_world(seed).with_bookings(seed, has_bookings)
     goals = world.goals(seed, is_staggered)
-    answer = run(goals, world.crews, 1_000_000)
-    if not can_keep(world.needs, goals.map(goal => goal.last_week), world.crews) {
+    answer = run(goals, world.spare_crews(), 1_000_000)
+    if not world.can_keep(goals.map(goal => goal.last_week)) {
       expect answer is :impossible
       continue
     }
 
     :found(cleanings) = answer else panic("seed {seed} has a roster")
     solved += 1
-    for week, crews in world.crews { expect cleanings.count(each => each.week == week) <= crews }
-    for zone, need in world.needs {
-      weeks = cleanings.filter(each => each.zone == zone).map(each => each.week)
-      expect keeps_above(need, weeks, goals[zone].last_week)
-    }
+    expect world.is_solved_by(cleanings, goals)
   }
 
   expect if is_staggered { 500 < solved < 900 } else { 250 < solved < 750 }

@@ -21,7 +21,7 @@ pub fn propose(needs: [Need], crews: [Size], budget: Int) -> Proposal {
   claim result.roster.crews == crews and result.roster.is_within(needs.size)
 
   candidates = cheapest_first(needs, crews.size - 1)
-  goals = needs.map(need => Goal { need, last_week: crews.size - 1 })
+  goals = needs.map(need => Goal(need, crews.size - 1))
   share = budget / (candidates.size + 1)
   if attempt(candidates, goals, crews, share) is :booked(complete) {
     return Proposal { roster: complete, undecided: [] }
@@ -58,7 +58,7 @@ pub fn prolong(first: Roster, needs: [Need], budget: Int) -> Proposal {
   doomed = zones
     .filter(zone => kept_at_first[zone] < last_week)
     .sorted_by(zone => min(needs[zone].first_due(), 1))
-  var goals = needs.map(need => Goal { need, last_week }), best = copy first
+  var goals = needs.map(need => Goal(need, last_week)), best = copy first
   for zone in doomed {
     invariant best.is_within(needs.size)
 
@@ -102,7 +102,7 @@ pub fn widen(first: Roster, ladders: [List<Need>], asked: Int, budget: Int) -> P
   claim result.roster.crews == first.crews and result.roster.is_within(ladders.size)
 
   last_week = first.last_week()
-  var goals = ladders.map(ladder => Goal { need: ladder[0], last_week }), best = copy first
+  var goals = ladders.map(ladder => Goal(ladder[0], last_week)), best = copy first
   var climbing = List.filled_by(ladders.size, zone => zone)
 
   // A margin that's out of reach ends at the hardest attempts, which use up all that they're given.
@@ -112,9 +112,11 @@ pub fn widen(first: Roster, ladders: [List<Need>], asked: Int, budget: Int) -> P
     invariant best.is_within(ladders.size)
 
     for zone in climbing {
-      held = goals[zone]
-      goals[zone].need = ladders[zone][margin]
-      if goals[zone] == held or rebook(edit best, zone, held, goals[zone]) { continue }
+      need = ladders[zone][margin]
+      if need == goals[zone].need { continue }
+
+      held = replace(edit goals[zone], Goal(need, last_week))
+      if rebook(edit best, zone, held, goals[zone]) { continue }
 
       answer = attempt_thriftily(goals, first.crews, climbing.size + 1, edit steps_left)
       if answer is :booked(wider) { best = wider } else { goals[zone] = held }

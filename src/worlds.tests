@@ -1,19 +1,57 @@
 // Scheduling problems for tests, and a slow, plain way to tell whether a small one can be solved.
 import random
 import ./forecast { Goal, Need }
+import ./search { Cleaning }
 
-pub data World { needs: List<Need>, crews: List<Size> }
+pub data World { needs: List<Need>, crews: List<Size>, booked: List<Cleaning> = [] }
+
+pub fn World.booked_weeks(self, zone: Int) -> List<Int> {
+  @booked.filter(each => each.zone == zone).map(each => each.week)
+}
+
+pub fn World.spare_crews(self) -> List<Size> {
+  List.filled_by(@crews.size, week => Size(@crews[week] - @booked.count(each => each.week == week)))
+}
+
+// If `has_bookings`, about one crew in four is booked for a zone, whether or not that needs it.
+pub fn World.with_bookings(self, seed: Int, has_bookings: Bool) -> World {
+  var rng = random.new(seed + 3_000_000), booked = List<Cleaning>()
+  for week, crews in @crews {
+    for _ in 0..crews {
+      if has_bookings and rng.chance(0.25) {
+        booked.push_unique(Cleaning { zone: rng.below(@needs.size), week })
+      }
+    }
+  }
+
+  rng.shuffle(edit booked)
+  World { ..self, booked }
+}
 
 // A goal for each zone. If `is_staggered`, each ends in a week of its own, and otherwise in the
 // last.
 pub fn World.goals(self, seed: Int, is_staggered: Bool) -> List<Goal> {
   var rng = random.new(seed + 2_000_000), goals = List<Goal>()
-  for need in @needs {
+  for zone, need in @needs {
     last_week = if is_staggered { rng.below(@crews.size) } else { @crews.size - 1 }
-    goals.push(Goal { need, last_week })
+    goals.push(Goal(need, last_week, @booked_weeks(zone)))
   }
 
   goals
+}
+
+// Whether these cleanings, added to the booked ones, fit the crews and meet every goal.
+pub fn World.is_solved_by(self, cleanings: [Cleaning], goals: [Goal]) -> Bool {
+  every_one = @booked + cleanings
+  Set.of(every_one).size == every_one.size
+    and (every week, crews in @crews { every_one.count(each => each.week == week) <= crews })
+    and every zone, need in @needs {
+      keeps_above(
+        need,
+        every_one.filter(each => each.zone == zone).map(each => each.week),
+        goals[zone].last_week,
+      )
+    }
 }
 
 // Makes a world whose crews have about as much work as they can do. No zone is overdue.
@@ -80,29 +118,30 @@ pub fn planted_world(seed: u64) -> World {
   World { needs, crews }
 }
 
-pub fn can_save_all(needs: [Need], crews: [Size]) -> Bool {
-  can_keep(needs, needs.map(_ => crews.size - 1), crews)
+pub fn World.can_save_all(self) -> Bool { @can_keep(@needs.map(_ => @crews.size - 1)) }
+
+pub fn World.can_save(self, zones: [Int]) -> Bool {
+  @can_keep(List.filled_by(@needs.size, zone => if zones.has(zone) { @crews.size - 1 } else { 0 }))
 }
 
-// Whether each zone can be kept above from week 1 through its own last week. This tries every set
-// of zones in every week.
-pub fn can_keep(needs: [Need], last_weeks: [Int], crews: [Size]) -> Bool {
-  var reachable = Set.of([needs.map(need => -need.last_cleaned)])
-  for week in 1..crews.size {
+// Whether each zone can be kept above from week 1 through its own last week. In every week, this
+// tries every set of zones that has the booked ones.
+pub fn World.can_keep(self, last_weeks: [Int]) -> Bool {
+  var reachable = Set.of([@needs.map(need => -need.last_cleaned)])
+  for week in 1..@crews.size {
     var next = Set<List<Int>>()
-    for ages in reachable {
-      for drained in 0..(1 << needs.size) {
-        later = List.filled_by(needs.size, zone => if ((drained >> zone) & 1) == 1 {
-          0
-        } else {
-          ages[zone] + 1
+    for bits in 0..(1 << @needs.size) {
+      drained = List.filled_by(@needs.size, zone => ((bits >> zone) & 1) == 1)
+      if drained.count(is_drained => is_drained) > @crews[week] { continue }
+      if @booked.any(each => each.week == week and not drained[each.zone]) { continue }
+      for ages in reachable {
+        // A zone's age no longer matters after its last week.
+        later = List.filled_by(@needs.size, zone => {
+          if drained[zone] or week > last_weeks[zone] { 0 } else { ages[zone] + 1 }
         })
 
-        is_above = every zone, age in later {
-          age < needs[zone].lifetime or week > last_weeks[zone]
-        }
-
-        if is_above and later.count(age => age == 0) <= crews[week] { next.add(later) }
+        is_above = every zone, age in later { age < @needs[zone].lifetime }
+        if is_above { next.add(later) }
       }
     }
 
