@@ -21,11 +21,6 @@ pub fn Need.first_due(self) -> Int { @last_cleaned + @lifetime }
 // The last week for the zone's first cleaning. An overdue zone is wanted in week 1.
 pub fn Need.first_deadline(self) -> Int { max(@first_due(), 1) }
 
-// The cleanings that the zone takes if a crew is always at hand.
-pub fn Need.fewest_cleanings(self, last_week: Int) -> Int {
-  if @first_deadline() > last_week { 0 } else { 1 + (last_week - @first_deadline()) / @lifetime }
-}
-
 // A zone is to be kept above its threshold from week 1 through `last_week`, and no longer.
 pub type Goal {
   pub readonly need: Need,
@@ -57,6 +52,17 @@ pub fn Goal.first_deadline(self) -> Int { @deadlines.first() else @need.first_de
 // The last week for the cleaning after one in this week, apart from the booked ones.
 pub fn Goal.deadline_after(self, week: Int) -> Int {
   @deadlines.get(week) else (week + @need.lifetime)
+}
+
+// The cleanings that the zone takes on top of its booked ones, if a crew is always at hand.
+pub fn Goal.fewest_cleanings(self) -> Int {
+  var count = 0, deadline = @first_deadline()
+  while deadline <= @last_week {
+    count += 1
+    deadline = @deadline_after(deadline)
+  }
+
+  count
 }
 
 spec fn has_rate_from(zone: Forecast, source: RateSource) -> Bool {

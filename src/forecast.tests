@@ -32,8 +32,9 @@ test first_due {
 
 test "the fewest cleanings are those at each deadline up to the last week" {
   need = Need { last_cleaned: -1, lifetime: 3 }
-  expect List.filled_by(7, last_week => need.fewest_cleanings(last_week)) == [0, 0, 1, 1, 1, 2, 2]
-  expect Need { last_cleaned: -9, lifetime: 3 }.fewest_cleanings(4) == 2
+  expect List.filled_by(7, last_week => Goal(need, last_week).fewest_cleanings())
+    == [0, 0, 1, 1, 1, 2, 2]
+  expect Goal(Need { last_cleaned: -9, lifetime: 3 }, 4).fewest_cleanings() == 2
 }
 
 // For a zone that lasts 3 weeks: its first deadline, and the one after a cleaning in weeks 1 to 5.

@@ -62,22 +62,31 @@ spec fn only_cleaning_restores(outcome: Outcome, roster: Roster, zone: Int) -> B
   }
 }
 
+// `settled` gives the crews, and the fixed cleanings that the others are planned around.
 pub fn make(
   zones: [Forecast],
-  crews: [Size],
+  settled: Roster,
   margin: Margin = 0,
   search_budget: Int = triage.search_budget,
 ) -> Plan {
-  require crews.size > 0
-  claim result.outcomes.size == zones.size and result.roster.crews == crews
+  require settled.crews.size > 0
+  proved require settled.is_within(zones.size)
+  claim result.outcomes.size == zones.size and result.roster.has_terms_of(settled)
   claim result.roster.is_within(zones.size)
 
+  // Each fixed cleaning is in its week, whatever the margin, and whatever that costs other zones.
+  claim every week, zones_fixed in settled.fixed {
+    result.roster.drained[week].has_all(zones_fixed)
+  }
+
   // No week holds more cleanings than the crews available.
-  claim every week in 0..crews.size { result.roster.drained[week].size <= crews[week] }
+  claim every week in 0..settled.crews.size {
+    result.roster.drained[week].size <= settled.crews[week]
+  }
 
   // A zone is cleaned in or before the week that it would fall below its threshold, or is reported.
   claim every zone in 0..zones.size {
-    every week in 0..crews.size {
+    every week in 0..settled.crews.size {
       if zones[zone].transfer(zones[zone].weeks_since_cleaning + week) < zones[zone].threshold {
         result.outcomes[zone].is_unsavable
           or any earlier in 0..=week { result.roster.drained[earlier].has(zone) }
@@ -96,7 +105,7 @@ pub fn make(
 
   // A zone is first due in the week that it would fall below its threshold with no cleaning.
   claim every zone in 0..zones.size {
-    every week in 0..crews.size {
+    every week in 0..settled.crews.size {
       (week >= result.outcomes[zone].need.first_due())
         == (zones[zone].transfer(zones[zone].weeks_since_cleaning + week) < zones[zone].threshold)
     }
@@ -104,24 +113,24 @@ pub fn make(
 
   // A zone is never below its threshold if an idle crew could have prevented that.
   claim every zone in 0..zones.size {
-    every week in 1..crews.size {
+    every week in 1..settled.crews.size {
       if result.outcomes[zone].transfers[week] < zones[zone].threshold {
         every earlier in 1..=week {
           zones[zone].transfer(week - earlier) < zones[zone].threshold
-            or result.roster.drained[earlier].size == crews[earlier]
+            or result.roster.drained[earlier].size == settled.crews[earlier]
         }
       }
     }
   }
 
   // A margin only moves the cleanings if every zone is above after today, with it and without it.
-  claim identical(result.roster, schedule(needs_of(zones, crews), crews, search_budget).roster)
+  claim identical(result.roster, schedule(needs_of(zones, settled), settled, search_budget).roster)
     or (margin > 0
-      and all_hold(schedule(needs_of(zones, crews), crews, search_budget).roster, zones)
+      and all_hold(schedule(needs_of(zones, settled), settled, search_budget).roster, zones)
       and all_hold(result.roster, zones))
 
-  needs = needs_of(zones, crews)
-  first = schedule(needs, crews, search_budget)
+  needs = needs_of(zones, settled)
+  first = schedule(needs, settled, search_budget)
   widened = add_margin(first.roster, zones, margin, search_budget)
   roster = widened.roster
   outcomes = List.filled_by(zones.size, zone => predict(roster, zone, zones[zone], needs[zone]))
@@ -129,18 +138,19 @@ pub fn make(
   Plan { roster, outcomes, undecided, is_margin_undecided: not widened.undecided.is_empty() }
 }
 
-fn needs_of(zones: [Forecast], crews: [Size]) -> List<Need> {
-  zones.map(zone => zone.need(crews.size - 1))
+fn needs_of(zones: [Forecast], settled: Roster) -> List<Need> {
+  zones.map(zone => zone.need(settled.last_week()))
 }
 
 // The cleanings without a margin.
-fn schedule(needs: [Need], crews: [Size], search_budget: Int) -> Proposal {
-  claim result.roster.crews == crews and result.roster.is_within(needs.size)
+fn schedule(needs: [Need], settled: Roster, search_budget: Int) -> Proposal {
+  proved require settled.is_within(needs.size)
+  claim result.roster.has_terms_of(settled) and result.roster.is_within(needs.size)
   claim every zone in 0..needs.size {
-    every week in 1..crews.size { is_looked_after(result.roster, zone, needs[zone], week) }
+    every week in 1..settled.crews.size { is_looked_after(result.roster, zone, needs[zone], week) }
   }
 
-  proposal = triage.propose(needs, crews, search_budget)
+  proposal = triage.propose(needs, settled, search_budget)
   var roster = proposal.roster
 
   // Where a search was cut short, the leftover crews may yet save a zone, which then stays saved.
@@ -164,7 +174,7 @@ fn keeps_up(roster: Roster, zones: [Forecast]) -> Bool {
 // Moves the cleanings to give the zones their margin, unless a zone is below after today.
 fn add_margin(first: Roster, zones: [Forecast], margin: Margin, search_budget: Int) -> Proposal {
   proved require first.is_within(zones.size)
-  claim result.roster.crews == first.crews and result.roster.is_within(zones.size)
+  claim result.roster.has_terms_of(first) and result.roster.is_within(zones.size)
   claim if margin > 0 and all_hold(first, zones) {
     all_hold(result.roster, zones)
   } else {
@@ -183,7 +193,7 @@ fn add_margin(first: Roster, zones: [Forecast], margin: Margin, search_budget: I
 // The spec's rules for a plan, in terms of the basin's own zones, thresholds and crews.
 pub proof fn keeps_the_rules(site: Basin, zones: [Forecast], planned: Plan) {
   require forecast.of_each_zone(site) returns forecasts and zones == forecasts
-  require identical(planned, make(zones, site.crews, site.margin))
+  require identical(planned, make(zones, Roster.new(site.crews), site.margin))
   claim planned.outcomes.size == site.zones.size and planned.roster.drained.size == site.crews.size
 
   // Nothing is drained today, and no week holds more cleanings than the crews available.
@@ -217,15 +227,16 @@ pub proof fn keeps_the_rules(site: Basin, zones: [Forecast], planned: Plan) {
 // A margin never makes a zone fall below, in any week.
 pub proof fn margin_does_no_harm(
   zones: [Forecast],
-  crews: [Size],
+  settled: Roster,
   margin: Margin,
   plain: Plan,
   planned: Plan,
 ) {
-  require crews.size > 0
-  require identical(plain, make(zones, crews)) and identical(planned, make(zones, crews, margin))
+  require settled.crews.size > 0 and settled.is_within(zones.size)
+  require identical(plain, make(zones, settled))
+    and identical(planned, make(zones, settled, margin))
   claim every zone in 0..zones.size {
-    every week in 1..crews.size {
+    every week in 1..settled.crews.size {
       if planned.outcomes[zone].transfers[week] < zones[zone].threshold {
         plain.outcomes[zone].transfers[week] < zones[zone].threshold
       }
@@ -233,7 +244,7 @@ pub proof fn margin_does_no_harm(
   }
 
   // Nor does it change what's true today.
-  claim if crews[0] == 0 {
+  claim if settled.crews[0] == 0 {
     every zone in 0..zones.size {
       planned.outcomes[zone].transfers[0] == plain.outcomes[zone].transfers[0]
     }
@@ -280,7 +291,7 @@ spec fn is_looked_after(roster: Roster, zone: Int, need: Need, week: Int) -> Boo
 // Gives idle crews to the zones that would be below their thresholds. The zone that has been below
 // for longest goes first, so that they take turns.
 fn fill_gaps(edit roster: Roster, needs: [Need]) {
-  claim roster.crews == old roster.crews
+  claim roster.has_terms_of(old roster)
   claim if (old roster).is_within(needs.size) { roster.is_within(needs.size) }
   claim every zone in 0..needs.size {
     every week in 1..roster.crews.size { is_looked_after(roster, zone, needs[zone], week) }
@@ -305,7 +316,7 @@ fn fill_gaps(edit roster: Roster, needs: [Need]) {
 // it.
 fn look_after(edit roster: Roster, zone: Int, need: Need, week: Int) {
   require 1 <= week < roster.crews.size
-  claim roster.crews == old roster.crews
+  claim roster.has_terms_of(old roster)
   claim every zone_count: Int {
     if 0 <= zone < zone_count and (old roster).is_within(zone_count) {
       roster.is_within(zone_count)

@@ -1,4 +1,5 @@
 import ./fouling { Diffuser }
+import ./search { Cleaning }
 import ./worlds { World, keeps_above, overdue_world, planted_world, shutdown_world, tight_world }
 
 // A zone that loses 1% a week, and is first below its threshold `lifetime` weeks after a cleaning.
@@ -12,8 +13,10 @@ fn zone_lasting(lifetime: Int, weeks_since_cleaning: Size = 0) -> Forecast {
 }
 
 // Shows each week from week 1 as its zones' letters, followed by the zones that are unsavable.
-fn sketch(zones: [Forecast], crews: [Size]) -> Text {
-  made = make(zones, crews)
+// Each booking is a zone and a week.
+fn sketch(zones: [Forecast], crews: [Size], booked: [(Int, Int)] = []) -> Text {
+  cleanings = booked.map(((zone, week)) => Cleaning { zone, week })
+  made = make(zones, World { needs: [], crews, booked: cleanings }.settled())
   weeks = made.roster.drained[1..].map(drained => letters(drained.keys().sorted()))
   unsavable =
     List.filled_by(zones.size, zone => zone).filter(zone => made.outcomes[zone].is_unsavable)
@@ -26,7 +29,8 @@ fn letters(zones: [Int]) -> Text {
 
 test "a zone is cleaned as late as it can be, and again each time that it's due" {
   expect sketch([zone_lasting(3, 1)], [0, 1, 1, 1, 1, 1, 1]) == "- A - - A - / -"
-  expect make([zone_lasting(3, 1)], [0, 1, 1, 1]).outcomes[0].transfers == [990, 980, 1000, 990]
+  expect make([zone_lasting(3, 1)], Roster.new([0, 1, 1, 1])).outcomes[0].transfers
+    == [990, 980, 1000, 990]
 }
 
 test "a cleaning comes early if its week has no crew, or is taken" {
@@ -73,11 +77,30 @@ test "unsavable zones take turns" {
   expect sketch(zones, [0, 0, 1, 1, 1, 1, 1, 1]) == "- A B C A B C / ABC"
 }
 
+test "a booked cleaning replaces one that was due, or else is added to it" {
+  crews: List<Size> = [0, 1, 1, 1, 1, 1, 1]
+  expect sketch([zone_lasting(4)], crews, [(0, 3)]) == "- - A - - - / -"
+  expect sketch([zone_lasting(4)], crews, [(0, 2)]) == "- A - - - A / -"
+  expect sketch([zone_lasting(4)], crews, [(0, 5)]) == "- - - A A - / -"
+  expect sketch([zone_lasting(9)], crews, [(0, 6), (0, 1)]) == "A - - - - A / -"
+}
+
+test "a booked cleaning stays, even if its zone or another falls below" {
+  expect sketch([zone_lasting(9), zone_lasting(1)], [0, 1, 1, 1], [(0, 2)]) == "B A B / B"
+  expect sketch([zone_lasting(1), zone_lasting(3)], [0, 0, 1, 1], [(0, 3)]) == "- B A / A"
+}
+
+test "booked cleanings aren't counted against a zone when only some can be saved" {
+  zones = [zone_lasting(2), zone_lasting(2)]
+  expect sketch(zones, [0, 0, 1, 0, 2]) == "- A - AB / B"
+  expect sketch(zones, [0, 0, 1, 0, 2], [(1, 4)]) == "- B - AB / A"
+}
+
 test "a zone that only a search finds room for is saved, or else marked as undecided" {
   zones = [zone_lasting(4, 1), zone_lasting(3), zone_lasting(2), zone_lasting(4, 1)]
   crews: List<Size> = [0, 2, 2, 0, 2, 1, 2, 2]
   expect sketch(zones, crews) == "AB CD - BC A CD B / -"
-  expect make(zones, crews, search_budget: 0).undecided == [2]
+  expect make(zones, Roster.new(crews), search_budget: 0).undecided == [2]
 }
 
 test "one crew keeps twelve zones above for a year, when there's just room" {
@@ -85,13 +108,13 @@ test "one crew keeps twelve zones above for a year, when there's just room" {
   ages: List<Size> = [1, 4, 3, 3, 3, 1, 0, 3, 4, 0, 5, 1]
   zones = List.filled_by(12, zone => zone_lasting(lifetimes[zone], ages[zone]))
   crews = List.filled_by(53, week => if week is 0 | 16 | 25 { Size(0) } else { 1 })
-  expect make(zones, crews).outcomes.count(outcome => outcome.is_unsavable) == 0
+  expect make(zones, Roster.new(crews)).outcomes.count(outcome => outcome.is_unsavable) == 0
 }
 
 fn plan_for(world: World, budget: Int = triage.search_budget) -> Plan {
   make(
     world.needs.map(need => zone_lasting(need.lifetime, -need.last_cleaned)),
-    world.crews,
+    world.settled(),
     search_budget: budget,
   )
 }
@@ -265,7 +288,7 @@ test "whatever the budget, cleanings only move for a gain, and no zone that was 
   // With no budget, seeds 2350 and 2519 are two of the few where prolonging finds a worse roster.
   for seed in 2000..3000 {
     world = shutdown_world(seed)
-    var first = triage.propose(world.needs, world.crews, budget).roster
+    var first = triage.propose(world.needs, world.settled(), budget).roster
     fill_gaps(edit first, world.needs)
     last = plan_for(world, budget).roster
     before = weeks_kept(world, first)
@@ -304,7 +327,7 @@ type Weeks = List<Crews> where it.size <= 20
 test "living through the plan week by week gives what it predicts" (zones: Zones, weeks: Weeks) {
   var crews: List<Size> = [0]
   for count in weeks { crews.push(count) }
-  made = make(zones.map(((lifetime, age)) => zone_lasting(lifetime, age)), crews)
+  made = make(zones.map(((lifetime, age)) => zone_lasting(lifetime, age)), Roster.new(crews))
   for week, drained in made.roster.drained { expect drained.size <= crews[week] }
   for zone, (lifetime, first_age) in zones {
     var age: Int = first_age, was_below = false
@@ -364,7 +387,7 @@ fn margins_kept(world: World, roster: Roster, asked: Int) -> List<Int> {
 
 fn plan_with_margin(world: World, asked: Margin, budget: Int = triage.search_budget) -> Plan {
   zones = world.needs.map(need => zone_lasting(need.lifetime, -need.last_cleaned))
-  make(zones, world.crews, asked, budget)
+  make(zones, world.settled(), asked, budget)
 }
 
 // A small world whose zones last longer, so that the crews have room for some margin.

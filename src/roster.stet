@@ -1,10 +1,17 @@
 // Which zones are drained in which week. Zones are named by their index in the basin's list.
 
-pub type Roster { pub readonly crews: List<Size>, pub readonly drained: List<Set<Int>> }
-  claim @drained.size == @crews.size
+pub type Roster {
+  pub readonly crews: List<Size>,
+  pub readonly drained: List<Set<Int>>,
+  pub readonly fixed: List<Set<Int>>,  // The cleanings that were booked before the plan was made.
+}
+  claim @drained.size == @crews.size and @fixed.size == @crews.size
 
   // No week holds more cleanings than it has crews.
   claim every week in 0..@crews.size { @drained[week].size <= @crews[week] }
+
+  // A fixed cleaning is never moved or dropped.
+  claim every week in 0..@crews.size { @drained[week].has_all(@fixed[week]) }
 
 pub Roster is Equal
 
@@ -15,11 +22,38 @@ pub spec fn Roster.is_within(self, zone_count: Int) -> Bool {
   }
 }
 
+// Both rosters have the same crews and the same fixed cleanings.
+pub spec fn Roster.has_terms_of(self, other: Roster) -> Bool {
+  @crews == other.crews and identical(@fixed, other.fixed)
+}
+
 pub fn Roster.new(crews: [Size]) -> Roster {
   claim result.crews == crews
   claim every zones in result.drained { zones.is_empty() }
 
-  Roster { crews, drained: List.filled(crews.size, Set<Int>()) }
+  Roster.with_fixed(crews, List.filled(crews.size, Set<Int>()))
+}
+
+pub fn Roster.with_fixed(crews: [Size], fixed: [Set<Int>]) -> Roster {
+  proved require fixed.size == crews.size
+  proved require every week in 0..crews.size { fixed[week].size <= crews[week] }
+
+  Roster { crews, drained: fixed, fixed }
+}
+
+// A copy that has only the fixed cleanings.
+pub fn Roster.cleared(self) -> Roster {
+  claim result.has_terms_of(self)
+  claim every zone_count: Int {
+    if @is_within(zone_count) { result.is_within(zone_count) }
+  }
+
+  Roster.with_fixed(@crews, @fixed)
+}
+
+// The crews in each week that the fixed cleanings leave for others.
+pub fn Roster.spare_crews(self) -> List<Size> {
+  List.filled_by(@crews.size, week => Size(@crews[week] - @fixed[week].size))
 }
 
 pub fn Roster.last_week(self) -> Int { @crews.size - 1 }
@@ -41,11 +75,15 @@ pub fn Roster.cleanings_of(self, zone: Int) -> List<Int> {
   List.filled_by(@drained.size, week => week).filter(week => @drained[week].has(zone))
 }
 
+pub fn Roster.fixed_weeks_of(self, zone: Int) -> List<Int> {
+  List.filled_by(@fixed.size, week => week).filter(week => @fixed[week].has(zone))
+}
+
 // Books the zone in the latest week from `first` to `last` that has an idle crew, and returns that
 // week. If none has, nothing changes.
 pub fn Roster.book_latest(edit self, zone: Int, first: Int, last: Int) -> ignorable Int? {
   require 0 <= first and last < @crews.size
-  claim @crews == old @crews
+  claim @has_terms_of(old self)
   claim match result {
     some(week) => first <= week <= last and @drained[week].has(zone)
     none => every week in first..=last { not @has_idle_crew(week) }
@@ -73,13 +111,17 @@ pub fn Roster.book_latest(edit self, zone: Int, first: Int, last: Int) -> ignora
   none
 }
 
+// Cancels the zone's cleanings, apart from the fixed ones.
 pub fn Roster.cancel(edit self, zone: Int) {
-  claim @crews == old @crews
+  claim @has_terms_of(old self)
   claim every week in 0..@crews.size {
     every other: Int {
-      @drained[week].has(other) == (other != zone and (old @drained)[week].has(other))
+      @drained[week].has(other)
+        == if other == zone { @fixed[week].has(zone) } else { (old @drained)[week].has(other) }
     }
   }
 
-  for edit zones in @drained { zones.swap_remove(zone) }
+  for week in 0..@drained.size {
+    if not @fixed[week].has(zone) { @drained[week].swap_remove(zone) }
+  }
 }

@@ -15,3 +15,14 @@ test "the last cleaning is the zone's own, and isn't in the future" {
   roster.book_latest(7, 3, 3)
   expect List.filled_by(5, week => roster.last_cleaning(7, week)) == [none, 1, 1, 3, 3]
 }
+
+test "a fixed cleaning takes a crew, and can't be canceled" {
+  settled = Roster.with_fixed([0, 1, 2], [Set(), Set.of([7]), Set.of([8])])
+  var roster = copy settled
+  expect roster.book_latest(7, 1, 2) == 2
+  expect roster.book_latest(9, 1, 2) is none
+  expect roster.cleanings_of(7) == [1, 2] and roster.fixed_weeks_of(7) == [1]
+  expect roster.spare_crews() == [0, 0, 1] and roster.cleared() == settled
+  roster.cancel(7)
+  expect roster == settled
+}

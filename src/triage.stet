@@ -1,6 +1,8 @@
 // Chooses the zones to save when the crews can't save them all, and how long to keep up each of the
 // others, or how much margin each gets when they can, and books their cleanings. This only proposes
 // a roster: the plan works out for itself which zones are unsavable under it.
+//
+// `settled` is a roster that's only read for its crews and its fixed cleanings.
 import ./auction
 import ./forecast { Goal, Need }
 import ./roster { Roster }
@@ -17,20 +19,21 @@ pub data Proposal {
 
 type Attempt = booked(Roster) | impossible | out_of_budget
 
-pub fn propose(needs: [Need], crews: [Size], budget: Int) -> Proposal {
-  claim result.roster.crews == crews and result.roster.is_within(needs.size)
+pub fn propose(needs: [Need], settled: Roster, budget: Int) -> Proposal {
+  proved require settled.is_within(needs.size)
+  claim result.roster.has_terms_of(settled) and result.roster.is_within(needs.size)
 
-  candidates = cheapest_first(needs, crews.size - 1)
-  goals = needs.map(need => Goal(need, crews.size - 1))
+  goals = List.filled_by(needs.size, zone => goal_for(zone, needs[zone], settled))
+  candidates = cheapest_first(goals)
   share = budget / (candidates.size + 1)
-  if attempt(candidates, goals, crews, share) is :booked(complete) {
+  if attempt(candidates, goals, settled, share) is :booked(complete) {
     return Proposal { roster: complete, undecided: [] }
   }
 
-  var chosen = List<Int>(), best = Roster.new(crews), undecided = List<Int>()
+  var chosen = List<Int>(), best = settled.cleared(), undecided = List<Int>()
   for zone in candidates {
     chosen.push(zone)
-    match attempt(chosen, goals, crews, share) {
+    match attempt(chosen, goals, settled, share) {
       :booked(larger) => best = larger
       :impossible => chosen.pop()
       :out_of_budget => {
@@ -43,12 +46,17 @@ pub fn propose(needs: [Need], crews: [Size], budget: Int) -> Proposal {
   Proposal { roster: best, undecided }
 }
 
+// Keeping the zone above to the end, with the help of its fixed cleanings.
+fn goal_for(zone: Int, need: Need, settled: Roster) -> Goal {
+  Goal(need, settled.last_week(), settled.fixed_weeks_of(zone))
+}
+
 // Rearranges a roster so that the zones that it lets fall stay above for as long as they can, at no
 // cost to those that it keeps above to the end. Their goals grow a week at a time, so that no zone
 // gains a later week at the cost of another's earlier one.
 pub fn prolong(first: Roster, needs: [Need], budget: Int) -> Proposal {
   proved require first.is_within(needs.size)
-  claim result.roster.crews == first.crews and result.roster.is_within(needs.size)
+  claim result.roster.has_terms_of(first) and result.roster.is_within(needs.size)
 
   last_week = first.last_week()
   zones = List.filled_by(needs.size, zone => zone)
@@ -58,7 +66,7 @@ pub fn prolong(first: Roster, needs: [Need], budget: Int) -> Proposal {
   doomed = zones
     .filter(zone => kept_at_first[zone] < last_week)
     .sorted_by(zone => min(needs[zone].first_due(), 1))
-  var goals = needs.map(need => Goal(need, last_week)), best = copy first
+  var goals = zones.map(zone => goal_for(zone, needs[zone], first)), best = copy first
   for zone in doomed {
     invariant best.is_within(needs.size)
 
@@ -76,7 +84,7 @@ pub fn prolong(first: Roster, needs: [Need], budget: Int) -> Proposal {
       goals[zone].last_week = week
       if cover(edit best, zone, needs[zone], week) { continue }
 
-      answer = attempt_thriftily(goals, first.crews, standing.size + 1, edit steps_left)
+      answer = attempt_thriftily(goals, first, standing.size + 1, edit steps_left)
       if answer is :booked(longer) { best = longer } else { goals[zone].last_week = week - 1 }
       if answer is :out_of_budget { undecided.push(zone) }
     }
@@ -99,11 +107,10 @@ pub fn prolong(first: Roster, needs: [Need], budget: Int) -> Proposal {
 // at a time, in the order listed, and one that can't take a step stops for good.
 pub fn widen(first: Roster, ladders: [List<Need>], asked: Int, budget: Int) -> Proposal {
   proved require first.is_within(ladders.size)
-  claim result.roster.crews == first.crews and result.roster.is_within(ladders.size)
+  claim result.roster.has_terms_of(first) and result.roster.is_within(ladders.size)
 
-  last_week = first.last_week()
-  var goals = ladders.map(ladder => Goal(ladder[0], last_week)), best = copy first
   var climbing = List.filled_by(ladders.size, zone => zone)
+  var goals = climbing.map(zone => goal_for(zone, ladders[zone][0], first)), best = copy first
 
   // A margin that's out of reach ends at the hardest attempts, which use up all that they're given.
   // Half of the budget finds nearly as much margin, and keeps well within ten seconds.
@@ -115,10 +122,10 @@ pub fn widen(first: Roster, ladders: [List<Need>], asked: Int, budget: Int) -> P
       need = ladders[zone][margin]
       if need == goals[zone].need { continue }
 
-      held = replace(edit goals[zone], Goal(need, last_week))
+      held = replace(edit goals[zone], goal_for(zone, need, first))
       if rebook(edit best, zone, held, goals[zone]) { continue }
 
-      answer = attempt_thriftily(goals, first.crews, climbing.size + 1, edit steps_left)
+      answer = attempt_thriftily(goals, first, climbing.size + 1, edit steps_left)
       if answer is :booked(wider) { best = wider } else { goals[zone] = held }
       if answer is :out_of_budget { undecided.push(zone) }
     }
@@ -127,8 +134,8 @@ pub fn widen(first: Roster, ladders: [List<Need>], asked: Int, budget: Int) -> P
   }
 
   // The steps leave the cleanings scattered, so they're booked afresh, as `propose` would.
-  zones = cheapest_first(goals.map(goal => goal.need), last_week)
-  if attempt(zones, goals, first.crews, budget / (zones.size + 1)) is :booked(afresh) {
+  zones = cheapest_first(goals)
+  if attempt(zones, goals, first, budget / (zones.size + 1)) is :booked(afresh) {
     return Proposal { roster: afresh, undecided }
   }
 
@@ -138,7 +145,7 @@ pub fn widen(first: Roster, ladders: [List<Need>], asked: Int, budget: Int) -> P
 
 // Meets a harder goal for one zone, if that moves no other. If not, the zone keeps the one it met.
 fn rebook(edit booked: Roster, zone: Int, met: Goal, harder: Goal) -> Bool {
-  claim booked.crews == old booked.crews
+  claim booked.has_terms_of(old booked)
   claim every week in 0..booked.crews.size {
     every other in booked.drained[week] { other == zone or (old booked).drained[week].has(other) }
   }
@@ -170,7 +177,7 @@ fn kept_through(booked: Roster, zone: Int, need: Need) -> Int {
 // Sees that the zone is above its threshold in this week, by booking an idle crew if it takes one.
 // Returns false if there's none.
 fn cover(edit booked: Roster, zone: Int, need: Need, week: Int) -> Bool {
-  claim booked.crews == old booked.crews
+  claim booked.has_terms_of(old booked)
   claim every at in 0..booked.crews.size {
     every other in booked.drained[at] { other == zone or (old booked).drained[at].has(other) }
   }
@@ -181,37 +188,44 @@ fn cover(edit booked: Roster, zone: Int, need: Need, week: Int) -> Bool {
 
 // Makes an attempt with one of `shares` equal parts of the steps that are left. There are many
 // attempts, and most are easy, so it starts with a sliver of that, and only pays for what it tried.
-fn attempt_thriftily(goals: [Goal], crews: [Size], shares: Int, edit steps_left: Int) -> Attempt {
-  claim if result is :booked(booked) { booked.crews == crews and booked.is_within(goals.size) }
+fn attempt_thriftily(goals: [Goal], settled: Roster, shares: Int, edit steps_left: Int) -> Attempt {
+  proved require settled.is_within(goals.size)
+  claim if result is :booked(booked) {
+    booked.has_terms_of(settled) and booked.is_within(goals.size)
+  }
 
   zones = List
     .filled_by(goals.size, zone => zone)
-    .filter(zone => goals[zone].need.first_deadline() <= goals[zone].last_week)
+    .filter(zone => goals[zone].first_deadline() <= goals[zone].last_week)
   share = steps_left / shares
   for budget in [share / 4096, share / 512, share / 64, share / 8, share] {
     steps_left -= budget
-    answer = attempt(zones, goals, crews, budget)
+    answer = attempt(zones, goals, settled, budget)
     if answer is not :out_of_budget { return answer }
-    if auction.rules_out(goals, crews, budget) { return :impossible }
+    if auction.rules_out(goals, settled.spare_crews(), budget) { return :impossible }
   }
 
   :out_of_budget
 }
 
 // Tries to meet the goals of all of these zones.
-fn attempt(zones: [Int], goals: [Goal], crews: [Size], budget: Int) -> Attempt {
-  claim if result is :booked(booked) { booked.crews == crews and booked.is_within(goals.size) }
+fn attempt(zones: [Int], goals: [Goal], settled: Roster, budget: Int) -> Attempt {
+  proved require settled.is_within(goals.size)
+  claim if result is :booked(booked) {
+    booked.has_terms_of(settled) and booked.is_within(goals.size)
+  }
 
-  if pack(zones, goals, crews) is some(packed) { return :booked(packed) }
+  if pack(zones, goals, settled) is some(packed) { return :booked(packed) }
 
   wanted = zones.map(zone => goals[zone])
+  crews = settled.spare_crews()
   cleanings = match search.run(wanted, crews, budget) {
     :found(searched) => searched
     :impossible => return :impossible
     :out_of_budget => auction.run(wanted, crews, budget) else return :out_of_budget
   }
 
-  var found = Roster.new(crews)
+  var found = settled.cleared()
   for cleaning in cleanings {
     _ = found.book_latest(zones[cleaning.zone], cleaning.week, cleaning.week)
       else panic("the search and the auction only use crews that exist")
@@ -224,7 +238,7 @@ fn attempt(zones: [Int], goals: [Goal], crews: [Size], budget: Int) -> Attempt {
 // Rebooks the zones until no cleaning can be put off or dropped. That ends, because rebooking never
 // makes a cleaning earlier.
 fn postpone(edit booked: Roster, zones: [Int], goals: [Goal]) {
-  claim booked.crews == old booked.crews
+  claim booked.has_terms_of(old booked)
   claim if (old booked).is_within(goals.size) { booked.is_within(goals.size) }
 
   loop {
@@ -238,22 +252,25 @@ fn postpone(edit booked: Roster, zones: [Int], goals: [Goal]) {
   }
 }
 
-// Lists the zones that need cleaning. Those that are already below their thresholds come last,
-// since nothing can save them now, and they mustn't cost another zone its crew. Of those, the
-// longest overdue comes first.
-fn cheapest_first(needs: [Need], last_week: Int) -> List<Int> {
-  zones = List.filled_by(needs.size, zone => zone)
-  zones.filter(zone => needs[zone].fewest_cleanings(last_week) > 0).sorted_by(zone => {
-    due = needs[zone].first_due()
-    (due <= 0, min(due, 0), needs[zone].fewest_cleanings(last_week))
+// Lists the zones that need more than their fixed cleanings. Those that are already below their
+// thresholds come last, since nothing can save them now, and they mustn't cost another zone its
+// crew. Of those, the longest overdue comes first.
+fn cheapest_first(goals: [Goal]) -> List<Int> {
+  counts = goals.map(goal => goal.fewest_cleanings())
+  List.filled_by(goals.size, zone => zone).filter(zone => counts[zone] > 0).sorted_by(zone => {
+    due = goals[zone].need.first_due()
+    (due <= 0, min(due, 0), counts[zone])
   })
 }
 
 // Books the zones one after another. The shortest-lived go first, as they have the least choice.
-fn pack(zones: [Int], goals: [Goal], crews: [Size]) -> Roster? {
-  claim if result is some(packed) { packed.crews == crews and packed.is_within(goals.size) }
+fn pack(zones: [Int], goals: [Goal], settled: Roster) -> Roster? {
+  proved require settled.is_within(goals.size)
+  claim if result is some(packed) {
+    packed.has_terms_of(settled) and packed.is_within(goals.size)
+  }
 
-  var packed = Roster.new(crews)
+  var packed = settled.cleared()
   for zone in zones.sorted_by(zone => (goals[zone].need.lifetime, goals[zone].need.first_due())) {
     if not book_zone(edit packed, zone, goals[zone]) { return none }
   }
@@ -264,16 +281,17 @@ fn pack(zones: [Int], goals: [Goal], crews: [Size]) -> Roster? {
 // Books each of the zone's cleanings as late as it can be. Returns false, and leaves the job half
 // done, if the idle crews can't meet the zone's goal.
 fn book_zone(edit booked: Roster, zone: Int, goal: Goal) -> Bool {
-  claim booked.crews == old booked.crews
+  claim booked.has_terms_of(old booked)
   claim every week in 0..booked.crews.size {
     every other in booked.drained[week] { other == zone or (old booked).drained[week].has(other) }
   }
 
-  var earliest = 1, deadline = goal.need.first_deadline()
+  var deadline = goal.first_deadline()
   while deadline <= goal.last_week {
+    // The zone's last cleaning, which may be a fixed one, was a lifetime before its deadline.
+    earliest = max(deadline - goal.need.lifetime + 1, 1)
     week = booked.book_latest(zone, earliest, deadline) else return false
-    earliest = week + 1
-    deadline = week + goal.need.lifetime
+    deadline = goal.deadline_after(week)
   }
 
   true
