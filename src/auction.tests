@@ -35,9 +35,16 @@ test "it only rules out a small world that has no roster, and it rules out nearl
   expect 250 < impossible < 750 and ruled_out * 100 > impossible * 95
 }
 
-test "no full-sized basin that's known to have a roster is ruled out" (seed: u64) {
-  world = worlds.planted_world(seed)
-  expect not rules_out(world.goals(0, is_staggered: false), world.crews, 1_000_000)
+test "no full-sized basin that's known to have a roster is ruled out" (
+  seed: u64,
+  has_bookings: Bool,
+) {
+  world = worlds.planted_world(seed, has_bookings)
+  expect not rules_out(
+    world.goals(0, is_staggered: false),
+    world.settled().spare_crews(),
+    1_000_000,
+  )
 }
 
 test "a zone picks the cheapest weeks overall, and the latest of equals" {

@@ -120,8 +120,9 @@ fn plan_for(world: World, budget: Int = triage.search_budget) -> Plan {
 }
 
 test "a zone is only unsavable if no roster saves it along with the zones that are saved" {
+  has_bookings = each(false, true)
   for seed in 0..1000 {
-    world = tight_world(seed)
+    world = tight_world(seed).with_bookings(seed, has_bookings)
     made = plan_for(world)
     expect made.undecided.is_empty()
 
@@ -135,20 +136,25 @@ test "a zone is only unsavable if no roster saves it along with the zones that a
 }
 
 test "no zone is given up in a full-sized basin that's known to have a roster" {
+  set_time_limit(120s)
+  has_bookings = each(false, true)
   seeds = List.filled_by(1000, seed => u64(seed))
-  expect seeds.filter(seed => plan_for(planted_world(seed)).outcomes.any(zone => zone.is_unsavable))
-    == []
+  expect seeds.filter(seed => {
+    plan_for(planted_world(seed, has_bookings)).outcomes.any(zone => zone.is_unsavable)
+  }) == []
 }
 
 test "no saved zone is drained when it could do without" {
+  has_bookings = each(false, true)
   for seed in 0..1000 {
-    world = tight_world(seed)
+    world = tight_world(seed).with_bookings(seed, has_bookings)
     made = plan_for(world)
     for zone, need in world.needs {
       weeks = List
         .filled_by(world.crews.size, week => week)
         .filter(week => made.roster.drained[week].has(zone))
       for skipped in weeks {
+        if world.booked_weeks(zone).has(skipped) { continue }
         expect not keeps_above(need, weeks.filter(week => week != skipped), world.crews.size - 1)
       }
     }
@@ -156,23 +162,27 @@ test "no saved zone is drained when it could do without" {
 }
 
 // Counts the cleanings that a zone needs, if it's cleaned whenever it would be below its threshold.
-fn cleanings_alone(need: Need, last_week: Int) -> Int {
+// Booked ones aren't counted.
+fn cleanings_alone(world: World, zone: Int) -> Int {
+  need = world.needs[zone]
   var age = -need.last_cleaned, count = 0
-  for _ in 1..=last_week {
-    age = if age + 1 < need.lifetime { age + 1 } else { 0 }
-    if age == 0 { count += 1 }
+  for week in 1..world.crews.size {
+    is_booked = world.booked_weeks(zone).has(week)
+    age = if age + 1 < need.lifetime and not is_booked { age + 1 } else { 0 }
+    if age == 0 and not is_booked { count += 1 }
   }
 
   count
 }
 
 test "zones are saved fewest cleanings first, then as listed, whatever is already below" {
+  has_bookings = each(false, true)
   for seed in 0..1000 {
-    world = overdue_world(seed)
+    world = overdue_world(seed).with_bookings(seed, has_bookings)
     made = plan_for(world)
     order = List
       .filled_by(world.needs.size, zone => zone)
-      .sorted_by(zone => (cleanings_alone(world.needs[zone], world.crews.size - 1), zone))
+      .sorted_by(zone => (cleanings_alone(world, zone), zone))
     var saved = List<Int>()
     for zone in order {
       need = world.needs[zone]
@@ -184,8 +194,9 @@ test "zones are saved fewest cleanings first, then as listed, whatever is alread
 }
 
 test "a zone is only below after today if no roster keeps them all above" {
+  has_bookings = each(false, true)
   for seed in 0..1000 {
-    world = overdue_world(seed)
+    world = overdue_world(seed).with_bookings(seed, has_bookings)
     keeps_up = every zone, outcome in plan_for(world).outcomes {
       outcome.transfers[1..].all(transfer => transfer > 1000 - 10 * world.needs[zone].lifetime)
     }
@@ -210,7 +221,7 @@ fn zones_to_keep(world: World) -> List<Int> {
   order = List.filled_by(world.needs.size, zone => zone).sorted_by(zone => {
     need = world.needs[zone]
     overdue_for = -need.last_cleaned - need.lifetime
-    (overdue_for >= 0, -max(overdue_for, 0), cleanings_alone(need, world.crews.size - 1), zone)
+    (overdue_for >= 0, -max(overdue_for, 0), cleanings_alone(world, zone), zone)
   })
 
   var kept = List<Int>()
@@ -243,9 +254,11 @@ fn could_last_longer(world: World, kept: [Int], zone: Int) -> Bool {
 }
 
 test "no zone first falls below its threshold sooner than it must" {
+  has_bookings = each(false, true)
   has_shutdown = each(false, true)
   for seed in 0..400 {
-    world = if has_shutdown { shutdown_world(seed) } else { overdue_world(seed) }
+    unbooked = if has_shutdown { shutdown_world(seed) } else { overdue_world(seed) }
+    world = unbooked.with_bookings(seed, has_bookings)
     made = plan_for(world)
     expect made.undecided.is_empty()
 
@@ -259,10 +272,11 @@ test "no zone first falls below its threshold sooner than it must" {
 }
 
 test "a zone that a short search lets fall too soon is marked as undecided" {
+  has_bookings = each(false, true)
   budget = each(0, 1000)
   var too_soon = 0
   for seed in 2200..2600 {
-    world = shutdown_world(seed)
+    world = shutdown_world(seed).with_bookings(seed, has_bookings)
     made = plan_for(world, budget)
     kept = weeks_kept(world, made.roster)
     for zone in 0..world.needs.size {
@@ -283,11 +297,12 @@ fn falls_in_order(world: World, kept: [Int]) -> List<(Int, Int)> {
 }
 
 test "whatever the budget, cleanings only move for a gain, and no zone that was kept is lost" {
+  has_bookings = each(false, true)
   budget = each(0, 1000, 1_000_000)
 
   // With no budget, seeds 2350 and 2519 are two of the few where prolonging finds a worse roster.
   for seed in 2000..3000 {
-    world = shutdown_world(seed)
+    world = shutdown_world(seed).with_bookings(seed, has_bookings)
     var first = triage.propose(world.needs, world.settled(), budget).roster
     fill_gaps(edit first, world.needs)
     last = plan_for(world, budget).roster
@@ -301,13 +316,15 @@ test "whatever the budget, cleanings only move for a gain, and no zone that was 
 }
 
 test "no cleaning of a saved zone could be put off to a crew that's idle" {
+  has_bookings = each(false, true)
   for seed in 0..1000 {
-    world = overdue_world(seed)
+    world = overdue_world(seed).with_bookings(seed, has_bookings)
     made = plan_for(world)
     for zone, need in world.needs {
       if made.outcomes[zone].is_unsavable { continue }
       weeks = made.roster.cleanings_of(zone)
       for moved in weeks {
+        if world.booked_weeks(zone).has(moved) { continue }
         for later in moved + 1..world.crews.size {
           if made.roster.drained[later].size == world.crews[later] { continue }
           put_off = weeks.map(week => if week == moved { later } else { week })
@@ -398,10 +415,11 @@ fn roomy_world(seed: Int) -> World {
 }
 
 test "margins rise together, until no roster holds a zone's next step" {
+  has_bookings = each(false, true)
   asked: Margin = each(15, 40, 100)
   var limited = 0, below = 0
   for seed in 0..400 {
-    world = roomy_world(seed)
+    world = roomy_world(seed).with_bookings(seed, has_bookings)
     made = plan_with_margin(world, asked)
     expect not made.is_margin_undecided
     if world.can_save_all() {
@@ -418,15 +436,17 @@ test "margins rise together, until no roster holds a zone's next step" {
 }
 
 test "no cleaning could be dropped or put off without costing its zone some margin" {
+  has_bookings = each(false, true)
   budget = each(0, triage.search_budget)
   for seed in 0..600 {
-    world = roomy_world(seed)
+    world = roomy_world(seed).with_bookings(seed, has_bookings)
     made = plan_with_margin(world, 40, budget)
     margins = margins_kept(world, made.roster, 40)
     if margins.has(-1) { continue }
     for zone, need in needs_at(margins, world) {
       weeks = made.roster.cleanings_of(zone)
       for moved in weeks {
+        if world.booked_weeks(zone).has(moved) { continue }
         others = weeks.filter(week => week != moved)
         expect not keeps_above(need, others, world.crews.size - 1)
         for later in moved + 1..world.crews.size {
@@ -439,10 +459,11 @@ test "no cleaning could be dropped or put off without costing its zone some marg
 }
 
 test "a short search for margin lets no zone fall, and says so if it stops one too soon" {
+  has_bookings = each(false, true)
   budget = each(0, 1000)
   var too_soon = 0
   for seed in 0..1000 {
-    world = roomy_world(seed)
+    world = roomy_world(seed).with_bookings(seed, has_bookings)
     plain = plan_for(world, budget)
     made = plan_with_margin(world, 40, budget)
     margins = margins_kept(world, made.roster, 40)
@@ -465,10 +486,23 @@ fn eased(world: World) -> World {
 }
 
 test "a full-sized basin that's known to have a roster for its margin gets all of it" {
+  has_bookings = each(false, true)
   for seed in 0..200 {
-    tight = planted_world(u64(seed))
+    tight = planted_world(u64(seed), has_bookings)
     world = eased(tight)
     expect world.needs.map(need => need_at(25, need)) == tight.needs
     expect margins_kept(world, plan_with_margin(world, 25).roster, 25).all(held => held == 25)
+  }
+}
+
+test "every plan has each booked cleaning, whatever the margin and the budget" {
+  asked: Margin = each(0, 40)
+  budget = each(0, triage.search_budget)
+  for seed in 0..400 {
+    unbooked = if seed % 2 == 0 { roomy_world(seed) } else { shutdown_world(seed) }
+    world = unbooked.with_bookings(seed, true)
+    drained = plan_with_margin(world, asked, budget).roster.drained
+    expect world.booked.all(each => drained[each.week].has(each.zone))
+    expect every week, crews in world.crews { drained[week].size <= crews }
   }
 }

@@ -95,7 +95,8 @@ pub fn shutdown_world(seed: Int) -> World {
 
 // Makes a world of a real plant's size, in which every zone can be saved, but only just. It lives
 // through a roster first, and then lets each zone last only as long as that roster needs it to.
-pub fn planted_world(seed: u64) -> World {
+// If `has_bookings`, about one in four of that roster's cleanings is booked.
+pub fn planted_world(seed: u64, has_bookings: Bool = false) -> World {
   var rng = random.new(seed), crews: List<Size> = [0]
   usual_crews = rng.between(1, 3)
   for _ in 0..rng.between(26, 52) {
@@ -105,11 +106,15 @@ pub fn planted_world(seed: u64) -> World {
   count = rng.between(8, 24)
   paces = List.filled_by(count, _ => rng.between(10, 20))
   first_ages = List.filled_by(count, _ => rng.below(count / usual_crews / 2))
-  var ages = copy first_ages, oldest = copy first_ages
+  var ages = copy first_ages, oldest = copy first_ages, booked = List<Cleaning>()
   for week in 1..crews.size {
     for edit age in ages { age += 1 }
     queue = List.filled_by(count, zone => zone).sorted_by(zone => -ages[zone] * paces[zone])
-    for zone in queue.first_items(crews[week]) { ages[zone] = 0 }
+    for zone in queue.first_items(crews[week]) {
+      ages[zone] = 0
+      if has_bookings and rng.chance(0.25) { booked.push(Cleaning { zone, week }) }
+    }
+
     for zone, age in ages { oldest[zone] = max(oldest[zone], age) }
   }
 
@@ -118,7 +123,7 @@ pub fn planted_world(seed: u64) -> World {
     lifetime: oldest[zone] + 1,
   })
 
-  World { needs, crews }
+  World { needs, crews, booked }
 }
 
 pub fn World.can_save_all(self) -> Bool { @can_keep(@needs.map(_ => @crews.size - 1)) }
