@@ -33,8 +33,9 @@ pub type Basin {
   pub readonly name: Text,
   pub readonly grid: Grid,
   pub readonly zones: List<Zone>,
-  pub readonly crews: List<Size>,     // The crews in each week.
-  pub readonly crews_per_week: Size,  // The usual number, which also holds after the last week.
+  pub readonly crews: List<Size>,       // The crews in each week.
+  pub readonly crews_per_week: Size,    // The usual number, which also holds after the last week.
+  pub readonly booked: List<Set<Int>>,  // The zones that are booked to be drained in each week.
   pub readonly margin: Margin,
   pub readonly seed: u64,
 }
@@ -43,6 +44,11 @@ pub type Basin {
 
   // Time and memory grow with the weeks, so a slip of the keyboard mustn't ask for millions.
   claim @crews.size <= 1 + 520
+
+  // Each booking is for a zone that the basin has, and there's a crew for it.
+  claim @booked.size == @crews.size and every week in 0..@crews.size {
+    @booked[week].size <= @crews[week] and every zone in @booked[week] { 0 <= zone < @zones.size }
+  }
 
   // Each diffuser is in a zone that the basin has, and each zone has a diffuser.
   claim every cell in @grid.cells {
@@ -115,6 +121,7 @@ data ZoneEntry {
   weeks_since_cleaning: Size = 0,
   fouling_rate: FoulingRate?,
   reading: ReadingEntry?,
+  booked_weeks: List<Week> = [],
 }
 
 // A null is likely a measurement that went missing, so a default mustn't quietly replace it.
@@ -155,10 +162,11 @@ fn explain_slip(source: [u8]) -> Text? {
   "{given}, but a threshold is a percent: for 80%, write 80"
 }
 
-// Adds the zone's name to a complaint about its rate or reading. The decoder only gives its index.
+// Adds the zone's name to a complaint about its rate, reading or bookings. The decoder only gives
+// its index.
 fn name_the_zone(source: [u8], complaint: json.Error) -> Text? {
   (index, some(field)) = (try complaint.path.strip_prefix("zones[")).cut_text("].") else return none
-  if field.cut('.').0 is not "fouling_rate" | "reading" { return none }
+  if field.cut('.').0.cut('[').0 is not "fouling_rate" | "reading" | "booked_weeks" { return none }
 
   file = json.parse_with(source, json.Options { allow_duplicates: true }) catch _ { return none }
   name = file.at("zones").item(try index.to_int()).at("name").decode<Name>() catch _ { return none }
@@ -227,6 +235,16 @@ spec fn are_crews_of(crews: [Size], file: BasinFile) -> Bool {
     }
 }
 
+// A zone is booked in just the weeks that it lists.
+spec fn are_bookings_of(booked: [Set<Int>], entries: [ZoneEntry]) -> Bool {
+  every zone, entry in entries {
+    (every week in entry.booked_weeks { week < booked.size and booked[week].has(zone) })
+      and every week in 0..booked.size {
+        if booked[week].has(zone) { entry.booked_weeks.has(week) }
+      }
+  }
+}
+
 // The basin has everything that the file gives, and nothing else.
 spec fn is_basin_of(site: Basin, file: BasinFile) -> Bool {
   site.name == file.name
@@ -237,6 +255,7 @@ spec fn is_basin_of(site: Basin, file: BasinFile) -> Bool {
     and (every at, zone in site.zones { is_zone_of(zone, file.zones[at], file.fouling_rate) })
     and is_grid_of(site.grid, file.grid, site.zones)
     and are_crews_of(site.crews, file)
+    and are_bookings_of(site.booked, file.zones)
 }
 
 pub fn parse(source: [u8]) -> Basin {
@@ -249,12 +268,15 @@ pub fn parse(source: [u8]) -> Basin {
   }
 
   zones = read_zones(file.zones, file.fouling_rate)
+  grid = read_grid(file.grid, zones)
+  crews = read_crews(file)
   Basin {
     name: file.name,
-    grid: read_grid(file.grid, zones),
+    grid,
     zones,
-    crews: read_crews(file),
+    crews,
     crews_per_week: file.crews_per_week,
+    booked: read_bookings(file.zones, crews),
     margin: file.margin,
     seed: file.seed,
   }
@@ -410,4 +432,40 @@ fn read_crews(file: BasinFile) -> List<Size> {
   }
 
   crews
+}
+
+fn read_bookings(entries: [ZoneEntry], crews: [Size]) -> List<Set<Int>> {
+  claim if succeeds {
+    result.size == crews.size and are_bookings_of(result, entries)
+  }
+
+  claim if succeeds {
+    every week in 0..crews.size {
+      result[week].size <= crews[week] and every zone in result[week] { 0 <= zone < entries.size }
+    }
+  }
+
+  var booked = List.filled(crews.size, Set<Int>())
+  for zone, entry in entries {
+    for week in entry.booked_weeks {
+      given = "the booked_weeks of zone {entry.name} has week {week}"
+      if week >= crews.size {
+        fail Invalid { message: "{given}, but the last week is {crews.size - 1}" }
+      }
+
+      if not booked[week].add(zone) { fail Invalid { message: "{given} twice" } }
+    }
+  }
+
+  // No plan could both have all of such a week's bookings and keep within its crews.
+  for week, zones in booked {
+    if zones.size > crews[week] {
+      names = zones.map(zone => entries[zone].name).join(", ")
+      fail Invalid {
+        message: "week {week} is booked for {names}, but has {crews[week].with_noun("crew", "crews")}",
+      }
+    }
+  }
+
+  booked
 }

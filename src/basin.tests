@@ -29,6 +29,7 @@ test "reads every part of a basin file" {
     ],
     crews: [0, 2, 0, 2],
     crews_per_week: 2,
+    booked: [Set(), Set(), Set(), Set()],
     margin: 15,
     seed: 9,
   }
@@ -151,6 +152,42 @@ test "a wrong reading is refused by the zone's name" {
   for reading in readings {
     expect complaint_about(with_reading(reading)).starts_with("zone Inlet: ")
   }
+}
+
+// The sample has 3 weeks, with 2 crews in each but week 2, which has none.
+fn with_bookings(inlet: Str, outlet: Str) -> Text {
+  sample
+    .replace("80.5", "80.5, \"booked_weeks\": {inlet}")
+    .replace("6.5", "6.5, \"booked_weeks\": {outlet}")
+}
+
+test "booked weeks come in any order, and an empty list is no bookings" {
+  expect parse(with_bookings("[3, 1]", "[3]")).booked.map(zones => zones.keys())
+    == [[], [0], [], [0, 1]]
+  expect parse(with_bookings("[]", "[]")) == parse(sample)
+}
+
+test "a wrong booked week is refused by the zone's name" {
+  expect complaint_about(with_bookings("[]", "[1, 4]"))
+    == "the booked_weeks of zone Outlet has week 4, but the last week is 3"
+  expect complaint_about(with_bookings("[1]", "[3, 1, 3]"))
+    == "the booked_weeks of zone Outlet has week 3 twice"
+  for week in ["0", "-1", "2.5", "1e400", "9".repeat(30), `"1"`, "null", "true", "[1]"] {
+    expect complaint_about(with_bookings("[1]", "[3, {week}]")).starts_with("zone Outlet: ")
+  }
+
+  for weeks in ["1", "null", `"1"`, `{}`, `[1], "booked_weeks": [3]`] {
+    expect complaint_about(with_bookings("[1]", weeks)).starts_with("zone Outlet: ")
+  }
+}
+
+test "a week with more bookings than crews is refused, with the zones' names" {
+  expect complaint_about(with_bookings("[1]", "[2]"))
+    == "week 2 is booked for Outlet, but has 0 crews"
+
+  source = with_bookings("[3]", "[1, 3]").replace(`"crews_per_week": 2`, `"crews_per_week": 1`)
+  expect complaint_about(source) == "week 3 is booked for Inlet, Outlet, but has 1 crew"
+  expect complaint_about(source.replace(`2, "crews": 0`, `3, "crews": 2`)) == "accepted"
 }
 
 test "a fraction of any length is refused by its zone's name, and no percent is" {

@@ -26,13 +26,14 @@ MapOptions is cli.Cli { week as "-w --week WEEK", out as "-o --out FILE" }
 // The ways that a run can fail. Each one holds the message for the user.
 type Failure = bad_input(Text) | write_failed(Text)
 
-// Whichever command asks, a plan is for the basin that was read, with its own crews or with none.
+// Whichever command asks, a plan is for the basin that was read, with its own crews and bookings
+// or with no crews.
 claim before plan.make(zones, settled, margin, _) {
   last basin.parse(_) returned site
     and forecast.of_each_zone(site) returns forecasts
     and zones == forecasts
     and margin == site.margin
-    and (settled.crews == site.crews or settled.crews.all(count => count == 0))
+    and (settled.has_terms_of(Roster.of(site)) or settled.crews.all(count => count == 0))
 }
 
 fn read_basin(file: cli.File) -> Basin {
@@ -57,7 +58,7 @@ fn print_plan(file: cli.File) {
       and shown == basin_read
       and forecast.of_each_zone(shown) returns forecasts
       and shown_zones == forecasts
-      and identical(shown_plan, plan.make(shown_zones, Roster.new(shown.crews), shown.margin))
+      and identical(shown_plan, plan.make(shown_zones, Roster.of(shown), shown.margin))
       and shown_cliff == outlook.find_cliff(shown, shown_zones, shown_plan.roster)
   }
 
@@ -67,7 +68,7 @@ fn print_plan(file: cli.File) {
 
   site = read_basin(file)
   zones = forecast_zones(file, site)
-  planned = plan.make(zones, Roster.new(site.crews), site.margin)
+  planned = plan.make(zones, Roster.of(site), site.margin)
   cliff = outlook.find_cliff(site, zones, planned.roster)
   io.with_stdout(add => add(report.write(site, zones, planned, cliff))) catch e {
     fail Failure.write_failed("the plan is incomplete: {e}")
@@ -91,7 +92,7 @@ fn draw_map(file: cli.File, options: MapOptions) {
           and shown_plan.roster.drained.size == shown.crews.size
           and shown_plan.roster.drained.all(drained => drained.is_empty())
       } else {
-        identical(shown_plan, plan.make(shown_zones, Roster.new(shown.crews), shown.margin))
+        identical(shown_plan, plan.make(shown_zones, Roster.of(shown), shown.margin))
       }
   }
 
@@ -109,8 +110,13 @@ fn draw_map(file: cli.File, options: MapOptions) {
     }
   }
 
-  crews = site.crews.map(count => if options.no_cleaning { Size(0) } else { count })
-  planned = plan.make(zones, Roster.new(crews), site.margin)
+  settled = if options.no_cleaning {
+    Roster.new(site.crews.map(_ => Size(0)))
+  } else {
+    Roster.of(site)
+  }
+
+  planned = plan.make(zones, settled, site.margin)
   picture = map.draw(site, zones, planned, options.week, options.no_cleaning)
   io.save_or_print(out, add => add(picture)) catch e {
     fail Failure.write_failed("couldn't write the map: {e}")

@@ -781,3 +781,38 @@ test "the example basin's plan with a margin survives fouling that's 10% faster"
     expect printed.split_text("\n\n").get(1) == faster.split_text("\n\n").get(1)
   })
 }
+
+// The field that books a zone for these weeks.
+fn booked(weeks: Str) -> Text { ", \"booked_weeks\": [{weeks}]" }
+
+fn weeks_and_crews(weeks: Int, crews: Int) -> Text {
+  "\"weeks\": {weeks}, \"fouling_rate\": 5, \"crews_per_week\": {crews}"
+}
+
+test "a booked cleaning is on the map, but not with --no-cleaning" with scenarios {
+  with_basin(basin_of(weeks_and_crews(9, 2), "", booked("2"), ""), () => {
+    expect run_command("map basin.json -w 2").stdout.count(`<text class="tag drained"`) == 1
+
+    neglected = run_command("map basin.json -w 2 --no-cleaning")
+    write_file("basin.json", basin_of(weeks_and_crews(9, 2), "", "", ""))
+    expect run_command("map basin.json -w 2 --no-cleaning") == neglected
+    expect run_command("map basin.json -w 2").stdout.count(`<text class="tag drained"`) == 0
+  })
+}
+
+test "a booked week after the last is refused" with scenarios {
+  expect refusal(basin_of(weeks_and_crews(8, 1), "", "", booked("9"))).contains("Outlet")
+}
+
+test "a week that's booked twice is refused" with scenarios {
+  expect refusal(basin_of(weeks_and_crews(8, 2), "", booked("3, 3"), "")).contains("Middle")
+}
+
+test "a booked week that isn't whole is refused" with scenarios {
+  expect refusal(basin_of(weeks_and_crews(8, 1), booked("2.5"), "", "")).contains("Inlet")
+}
+
+test "more bookings than crews are refused" with scenarios {
+  expect refusal(basin_of(weeks_and_crews(8, 1), booked("3"), "", booked("3")))
+    == "fouling-map: basin.json: week 3 is booked for Inlet, Outlet, but has 1 crew\n"
+}

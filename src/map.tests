@@ -11,7 +11,7 @@ const sample = """
 fn sample_map(week: Int) -> Text {
   site = basin.parse(sample) catch e { panic("the sample is valid") }
   zones = forecast.of_each_zone(site) catch e { panic("the sample has no reading") }
-  draw(site, zones, plan.make(zones, Roster.new(site.crews)), week, no_cleaning: false)
+  draw(site, zones, plan.make(zones, Roster.of(site)), week, no_cleaning: false)
 }
 
 // Reads the loss that the picture gives for a diffuser, and checks that it has that loss's color.
@@ -24,7 +24,7 @@ fn drawn_loss(picture: Str, row: Int, column: Int) -> Int? {
 
 test "in every week, the diffusers that are drawn add up to the plan's transfers" {
   site = basin.parse(sample)
-  planned = plan.make(forecast.of_each_zone(site), Roster.new(site.crews))
+  planned = plan.make(forecast.of_each_zone(site), Roster.of(site))
   expect planned.roster.drained.count(drained => not drained.is_empty()) > 2
   for week in 0..=12 {
     picture = sample_map(week)
@@ -49,7 +49,7 @@ test "a drained zone is outlined as drained, even inside one that's below its th
       \{"symbol": "B", "name": "b", "threshold": 100}]}
     """)
   zones = forecast.of_each_zone(site)
-  picture = draw(site, zones, plan.make(zones, Roster.new(site.crews)), 1, no_cleaning: false)
+  picture = draw(site, zones, plan.make(zones, Roster.of(site)), 1, no_cleaning: false)
   expect outsider.outline_at(picture, 1.5, 0.99) == "below"
   expect outsider.outline_at(picture, 1.5, 1.01) == "drained"
 }
@@ -74,7 +74,7 @@ fn map_of(rows: [Text], name: Str = "Basin") -> Text {
   }
 
   forecasts = forecast.of_each_zone(site)
-  draw(site, forecasts, plan.make(forecasts, Roster.new(site.crews)), 0, no_cleaning: false)
+  draw(site, forecasts, plan.make(forecasts, Roster.of(site)), 0, no_cleaning: false)
 }
 
 test "a zone that comes to a point at its top is still named" {
@@ -132,7 +132,7 @@ test "the whole heading is on the page, and no smaller than it needs to be, what
 test "the map passes on the plan's doubt, when a search was cut short" {
   site = basin.parse(sample.replace(`80, "weeks_since_cleaning": 1`, "100"))
   zones = forecast.of_each_zone(site)
-  planned = plan.make(zones, Roster.new(site.crews))
+  planned = plan.make(zones, Roster.of(site))
   expect not draw(site, zones, planned, 1, no_cleaning: false).contains("ruled out")
   doubted = Plan { ..planned, undecided: [0] }
   expect draw(site, zones, doubted, 1, no_cleaning: false).contains("t ruled out.")
@@ -148,7 +148,7 @@ fn outline(threshold: Str, crews: Int) -> Text {
   }
 
   zones = forecast.of_each_zone(site)
-  picture = draw(site, zones, plan.make(zones, Roster.new(site.crews)), 1, no_cleaning: false)
+  picture = draw(site, zones, plan.make(zones, Roster.of(site)), 1, no_cleaning: false)
   (picture.cut_text(`<path class="border `).1 else "").cut('"').0
 }
 
@@ -174,7 +174,7 @@ test "a grid of any shape fits on the page, above the legend" {
      "zones": [\{"symbol": "A", "name": "a", "threshold": 0}]}
     """)
   zones = forecast.of_each_zone(site)
-  picture = draw(site, zones, plan.make(zones, Roster.new(site.crews)), 0, no_cleaning: false)
+  picture = draw(site, zones, plan.make(zones, Roster.of(site)), 0, no_cleaning: false)
   cell = cell_size(picture)
   left = number_after(picture, `<g transform="translate(`)
   legend_top =

@@ -193,12 +193,15 @@ fn add_margin(first: Roster, zones: [Forecast], margin: Margin, search_budget: I
 // The spec's rules for a plan, in terms of the basin's own zones, thresholds and crews.
 pub proof fn keeps_the_rules(site: Basin, zones: [Forecast], planned: Plan) {
   require forecast.of_each_zone(site) returns forecasts and zones == forecasts
-  require identical(planned, make(zones, Roster.new(site.crews), site.margin))
+  require identical(planned, make(zones, Roster.of(site), site.margin))
   claim planned.outcomes.size == site.zones.size and planned.roster.drained.size == site.crews.size
 
   // Nothing is drained today, and no week holds more cleanings than the crews available.
   claim planned.roster.drained[0].is_empty()
   claim every week, drained in planned.roster.drained { drained.size <= site.crews[week] }
+
+  // Each booked cleaning is in its booked week.
+  claim every week, booked in site.booked { planned.roster.drained[week].has_all(booked) }
 
   // A zone is cleaned in or before the week that it would fall below its threshold, or is reported.
   claim every index, zone in site.zones {

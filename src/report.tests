@@ -14,7 +14,7 @@ test "the plan says so when a search was cut short" {
     \{"weeks": 4, "fouling_rate": 5, "crews_per_week": 1, "grid": ["AB"], "zones": [
       \{"symbol": "A", "name": "a", "threshold": 100}, \{"symbol": "B", "name": "b", "threshold": 100}]}
     """)
-  planned = plan.make(forecast.of_each_zone(site), Roster.new(site.crews))
+  planned = plan.make(forecast.of_each_zone(site), Roster.of(site))
   expect unsavable_zones(site, planned) == "Unsavable: b is below 100.0% in weeks 1-4.\n"
   expect unsavable_zones(site, Plan { ..planned, undecided: [1] })
     == "Unsavable: b is below 100.0% in weeks 1-4. A better plan wasn't ruled out.\n"
@@ -26,7 +26,7 @@ test "the margin's line only passes on a short search if a zone has less" {
      "zones": [\{"symbol": "A", "name": "a", "threshold": 50}]}
     """)
   doubted = Plan {
-    ..plan.make(forecast.of_each_zone(site), Roster.new(site.crews)),
+    ..plan.make(forecast.of_each_zone(site), Roster.of(site)),
     is_margin_undecided: true,
   }
 
@@ -42,7 +42,7 @@ test "each week shows its own crews, and its zones in the file's order" {
      "zones": [\{"symbol": "B", "name": "b", "threshold": 100},
                \{"symbol": "A", "name": "a", "threshold": 100}]}
     """)
-  expect cleanings(site, plan.make(forecast.of_each_zone(site), Roster.new(site.crews))) == """
+  expect cleanings(site, plan.make(forecast.of_each_zone(site), Roster.of(site))) == """
     Week  Crews   Drain
        1  2 of 2  b, a
        3  2 of 5  b, a

@@ -1,4 +1,5 @@
 // Which zones are drained in which week. Zones are named by their index in the basin's list.
+import ./basin { Basin }
 
 pub type Roster {
   pub readonly crews: List<Size>,
@@ -39,6 +40,14 @@ pub fn Roster.with_fixed(crews: [Size], fixed: [Set<Int>]) -> Roster {
   proved require every week in 0..crews.size { fixed[week].size <= crews[week] }
 
   Roster { crews, drained: fixed, fixed }
+}
+
+// The basin's crews, with its booked cleanings and no others.
+pub fn Roster.of(site: Basin) -> Roster {
+  claim result.crews == site.crews and identical(result.fixed, site.booked)
+  claim result.is_within(site.zones.size)
+
+  Roster.with_fixed(site.crews, site.booked)
 }
 
 // A copy that has only the fixed cleanings.

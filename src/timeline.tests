@@ -49,12 +49,8 @@ test "each zone's chart marks its own cleanings, and the line is at the chosen w
     \{"weeks": 2, "fouling_rate": 5, "crews_per_week": 1, "grid": ["AB"], "zones": [
       \{"symbol": "A", "name": "a", "threshold": 0}, \{"symbol": "B", "name": "b", "threshold": 100}]}
     """)
-  drawn = draw(
-    site,
-    plan.make(forecast.of_each_zone(site), Roster.new(site.crews)),
-    1,
-    no_cleaning: false,
-  ).into_text()
+  drawn = draw(site, plan.make(forecast.of_each_zone(site), Roster.of(site)), 1, no_cleaning: false)
+    .into_text()
   expect drawn.split_text("<g ").map(row => row.count("mark drained")) == [0, 0, 2]
   expect drawn.contains(`class="now" d="M646.0 `)
 }
