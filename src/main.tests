@@ -402,12 +402,13 @@ fn draw_every_week(given: Given, options: Str = "") -> List<List<ZoneDrawn>> {
 }
 
 test "the maps of any basin keep the rules" (seed: u64) with scenarios {
-  given = outsider.small_basin(seed)
+  given = outsider.small_basin(seed).with_bookings(seed, each(false, true))
   with_basin(given.source, () => {
     planned = draw_every_week(given)
     neglected = draw_every_week(given, " --no-cleaning")
     busy = planned.map(zones => zones.count(zone => zone.outline == "drained"))
     for week, crews in given.crews { expect busy[week] <= crews }
+    for (zone, week) in given.booked { expect planned[week][zone].outline == "drained" }
     for index, zone in given.zones {
       is_unsavable = planned.any(zones => zones[index].transfer() < zone.threshold)
       var age = zone.age
@@ -443,7 +444,7 @@ test "the maps of any basin keep the rules" (seed: u64) with scenarios {
 }
 
 test "the plan of any basin says what its maps show" (seed: u64, margin: Asked?) with scenarios {
-  given = outsider.small_basin(seed)
+  given = outsider.small_basin(seed).with_bookings(seed, each(false, true))
   with_basin(if margin is some(asked) { given.with_margin(asked) } else { given.source }, () => {
     planned = draw_every_week(given)
     neglected = draw_every_week(given, " --no-cleaning")
@@ -454,7 +455,11 @@ test "the plan of any basin says what its maps show" (seed: u64, margin: Asked?)
     for week, zones in planned {
       var names = List<Text>()
       for index, zone in zones {
-        if zone.outline == "drained" { names.push(given.zones[index].name) }
+        if given.booked.has((index, week)) {
+          names.push("{given.zones[index].name} (booked)")
+        } else if zone.outline == "drained" {
+          names.push(given.zones[index].name)
+        }
       }
 
       if names.size > 0 {
@@ -694,7 +699,7 @@ type Asked = Int where 1 <= it <= 100
 
 test "a printed margin is true, and one more isn't" (seed: u64, asked: Asked) with scenarios {
   given = outsider.small_basin(seed)
-  with_basin(given.with_margin(asked), () => {
+  with_basin(given.with_bookings(seed, each(false, true)).with_margin(asked), () => {
     printed = run_command("plan basin.json").stdout
     var short = 0
     for index, zone in given.zones {
@@ -815,4 +820,129 @@ test "a booked week that isn't whole is refused" with scenarios {
 test "more bookings than crews are refused" with scenarios {
   expect refusal(basin_of(weeks_and_crews(8, 1), booked("3"), "", booked("3")))
     == "fouling-map: basin.json: week 3 is booked for Inlet, Outlet, but has 1 crew\n"
+}
+
+test "a zone with a booking still gets the further cleaning that it needs" with scenarios {
+  expected = """
+    Basin: 3 zones, 9 diffusers, 9 weeks
+    No zone falls below its threshold.
+
+    Week  Crews   Drain
+       2  1 of 2  Middle (booked)
+       7  2 of 2  Middle, Outlet
+
+    Zone    Threshold   Today  Lowest  First due  Cleanings
+    Inlet       80.0%  100.0%   81.2%          -          0
+    Middle      80.0%  100.0%   83.0%     week 5          2
+    Outlet      80.0%  100.0%   83.7%     week 7          1
+    """
+  source = basin_of(weeks_and_crews(9, 2), "", booked("2"), booked(""))
+  with_basin(source, () => {
+    expect run_command("plan basin.json") == CommandResult { stdout: "{expected}\n" }
+  })
+}
+
+test "other cleanings come early if their weeks are booked" with scenarios {
+  expected = """
+    Basin: 3 zones, 9 diffusers, 8 weeks
+    No zone falls below its threshold.
+
+    Week  Crews   Drain
+       4  1 of 1  Middle
+       5  1 of 1  Inlet (booked)
+       6  1 of 1  Outlet
+       7  1 of 1  Inlet (booked)
+
+    Zone    Threshold   Today  Lowest  First due  Cleanings
+    Inlet       80.0%  100.0%   96.4%          -          2
+    Middle      80.0%  100.0%   83.0%     week 5          1
+    Outlet      80.0%  100.0%   87.5%     week 7          1
+    """
+  source = basin_of(weeks_and_crews(8, 1), booked("7, 5"), "", "")
+  with_basin(source, () => {
+    expect run_command("plan basin.json") == CommandResult { stdout: "{expected}\n" }
+  })
+}
+
+test "a booking in the due week is enough, and a later one isn't" with scenarios {
+  expected = """
+    Basin: 3 zones, 9 diffusers, 9 weeks
+    No zone falls below its threshold.
+
+    Week  Crews   Drain
+       5  1 of 2  Middle
+       7  1 of 2  Outlet (booked)
+       9  1 of 2  Middle (booked)
+
+    Zone    Threshold   Today  Lowest  First due  Cleanings
+    Inlet       80.0%  100.0%   81.2%          -          0
+    Middle      80.0%  100.0%   83.0%     week 5          2
+    Outlet      80.0%  100.0%   83.7%     week 7          1
+    """
+  source = basin_of(weeks_and_crews(9, 2), "", booked("9"), booked("7"))
+  with_basin(source, () => {
+    expect run_command("plan basin.json") == CommandResult { stdout: "{expected}\n" }
+  })
+}
+
+test "a booking stays, even if another zone falls below as a result" with scenarios {
+  expected = """
+    Basin: 3 zones, 9 diffusers, 3 weeks
+    WARNING: the crews cannot keep up. 1 zone is unsavable.
+
+    Unsavable: Middle is below 80.0% in week 1.
+
+    Week  Crews   Drain
+       1  1 of 1  Inlet (booked)
+       2  1 of 1  Middle
+
+    Zone    Threshold   Today  Lowest  First due  Cleanings
+    Inlet       80.0%  100.0%   98.7%          -          1
+    Middle      80.0%   83.0%   77.7%     week 1          1
+    Outlet      80.0%  100.0%   94.7%          -          0
+    """
+  source = basin_of(weeks_and_crews(3, 1), booked("1"), `, "weeks_since_cleaning": 4`, "")
+  with_basin(source, () => {
+    expect run_command("plan basin.json") == CommandResult { stdout: "{expected}\n" }
+  })
+}
+
+test "a booked cleaning counts toward the margin" with scenarios {
+  expected = """
+    Basin: 3 zones, 9 diffusers, 8 weeks
+    No zone falls below its threshold.
+    Margin: every zone holds if fouling is 20% faster.
+
+    Week  Crews   Drain
+       3  1 of 2  Middle (booked)
+       6  1 of 2  Outlet
+       7  1 of 2  Middle
+       8  1 of 2  Inlet
+
+    Zone    Threshold   Today  Lowest  First due  Cleanings  Margin
+    Inlet       80.0%  100.0%   89.0%          -          1     20%
+    Middle      80.0%  100.0%   88.3%     week 5          2     20%
+    Outlet      80.0%  100.0%   87.5%     week 7          1     20%
+    """
+  source = basin_of("{weeks_and_crews(8, 2)}, \"margin\": 20", "", booked("3"), "")
+  with_basin(source, () => {
+    expect run_command("plan basin.json") == CommandResult { stdout: "{expected}\n" }
+  })
+}
+
+test "a booked cleaning keeps its zone's place in the list" with scenarios {
+  with_basin(basin_of(weeks_and_crews(5, 3), booked("5"), "", booked("5")), () => {
+    expect run_command("plan basin.json").stdout
+      .contains("\n   5  3 of 3  Inlet (booked), Middle, Outlet (booked)\n")
+  })
+}
+
+test "a booked cleaning counts toward the note" with scenarios {
+  with_basin(basin_of(weeks_and_crews(4, 0), "", "", ""), () => {
+    expect run_command("plan basin.json").stdout.contains("Note: 1 zone falls due by week 5,")
+
+    source = basin_of(weeks_and_crews(4, 0), "", booked("1"), "")
+    write_file("basin.json", source.replace(`changes": [`, `changes": [{"week": 1, "crews": 1}`))
+    expect run_command("plan basin.json").stdout.contains("Note: 1 zone falls due by week 6,")
+  })
 }

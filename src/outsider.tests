@@ -10,6 +10,27 @@ pub data Given {
   crews: List<Int>,
   usual_crews: Int,
   rate: Int,
+  booked: Set<(Int, Int)> = Set(),  // The zone and the week of each booking.
+}
+
+// If `has_bookings`, about one crew in three is booked, and each zone lists its weeks in any order.
+pub fn Given.with_bookings(self, seed: u64, has_bookings: Bool) -> Given {
+  if not has_bookings { return self }
+
+  var rng = random.new(~seed), booked = Set<(Int, Int)>(), source = copy @source
+  for week, crews in @crews {
+    for _ in 0..crews {
+      if rng.chance(0.3) { booked.add((rng.below(@zones.size), week)) }
+    }
+  }
+
+  for index, zone in @zones {
+    var weeks = booked.keys().filter(each => each.0 == index).map(each => each.1)
+    rng.shuffle(edit weeks)
+    source = source.replace("\"{zone.name}\"", "\"{zone.name}\", \"booked_weeks\": {weeks}")
+  }
+
+  Given { ..self, source, booked }
 }
 
 pub fn Given.with_margin(self, margin: Int) -> Text {

@@ -163,12 +163,26 @@ fn cleanings(site: Basin, planned: Plan) -> Text {
   var rows: List<List<Text>> = [["Week", "Crews", "Drain"]]
   for week, drained in planned.roster.drained {
     if drained.is_empty() { continue }
-    names = drained.keys().sorted().map(zone => site.zones[zone].name)
+    names = drain_list(site, week, drained.keys().sorted())
     rows.push(["{week}", "{drained.size} of {site.crews[week]}", names.join(", ")])
   }
 
   if rows.size == 1 { return "No zone is drained.\n" }
   unicode.format_table(rows, [:right])
+}
+
+fn drain_list(site: Basin, week: Int, zones: [Int]) -> List<Text> {
+  claim result.size == zones.size
+
+  // A cleaning is marked as booked exactly when the file books it.
+  claim every at, zone in zones {
+    name = site.zones[zone].name.bytes
+    result[at].bytes == if site.booked[week].has(zone) { name + " (booked)".bytes } else { name }
+  }
+
+  zones.map(
+    zone => "{site.zones[zone].name}{if site.booked[week].has(zone) { " (booked)" } else { "" }}"
+  )
 }
 
 fn zone_table(site: Basin, zones: [Forecast], planned: Plan, margins: [Margin?]) -> Text {
