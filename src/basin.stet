@@ -240,7 +240,9 @@ spec fn are_bookings_of(booked: [Set<Int>], entries: [ZoneEntry]) -> Bool {
   every zone, entry in entries {
     (every week in entry.booked_weeks { week < booked.size and booked[week].has(zone) })
       and every week in 0..booked.size {
-        if booked[week].has(zone) { entry.booked_weeks.has(week) }
+        if booked[week].has(zone) {
+          any listed in entry.booked_weeks { listed == week }
+        }
       }
   }
 }
@@ -447,7 +449,24 @@ fn read_bookings(entries: [ZoneEntry], crews: [Size]) -> List<Set<Int>> {
 
   var booked = List.filled(crews.size, Set<Int>())
   for zone, entry in entries {
-    for week in entry.booked_weeks {
+    invariant booked.size == crews.size and are_bookings_of(booked, entries[..zone])
+    invariant every week in 0..crews.size {
+      every other in booked[week] { 0 <= other < zone }
+    }
+
+    for at, week in entry.booked_weeks {
+      invariant booked.size == crews.size and are_bookings_of(booked, entries[..zone])
+      invariant every done in entry.booked_weeks[..at] {
+        done < booked.size and booked[done].has(zone)
+      }
+
+      invariant every any_week in 0..crews.size {
+        every other in booked[any_week] {
+          0 <= other < zone
+            or (other == zone and any done in entry.booked_weeks[..at] { done == any_week })
+        }
+      }
+
       given = "the booked_weeks of zone {entry.name} has week {week}"
       if week >= crews.size {
         fail Invalid { message: "{given}, but the last week is {crews.size - 1}" }

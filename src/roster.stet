@@ -13,6 +13,7 @@ pub type Roster {
 
   // A fixed cleaning is never moved or dropped.
   claim every week in 0..@crews.size { @drained[week].has_all(@fixed[week]) }
+  claim every week in 0..@crews.size { @fixed[week].size <= @crews[week] }
 
 pub Roster is Equal
 
