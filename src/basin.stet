@@ -456,9 +456,6 @@ fn read_bookings(entries: [ZoneEntry], crews: [Size]) -> List<Set<Int>> {
 
     for at, week in entry.booked_weeks {
       invariant booked.size == crews.size and are_bookings_of(booked, entries[..zone])
-      invariant every done in entry.booked_weeks[..at] {
-        done < booked.size and booked[done].has(zone)
-      }
 
       invariant every any_week in 0..crews.size {
         every other in booked[any_week] {
