@@ -1,6 +1,6 @@
 #!/usr/bin/env python3
-"""Runs the built program, $PROGRAM, on a basin far larger than a real one, with too few crews,
-and checks the printed plan and a map against the spec's rules."""
+"""Runs the built program, $PROGRAM, on a basin far larger than a real one, with too few crews
+and some bookings, and checks the printed plan and a map against the spec's rules."""
 import collections
 import json
 import os
@@ -23,6 +23,7 @@ def run(*arguments):
 
 
 thresholds = [65 + index % 26 for index in range(len(symbols))]
+bookings = [list(range(101 + index, WEEKS + 1, 37)) if index % 5 == 0 else [] for index in range(len(symbols))]
 with open("basin.json", "w") as file:
     json.dump({
         "weeks": WEEKS,
@@ -30,7 +31,7 @@ with open("basin.json", "w") as file:
         "crews_per_week": CREWS,
         "crew_changes": [{"week": HOLIDAY, "crews": 0}],
         "zones": [
-            {"symbol": symbol, "name": f"Z{index}", "threshold": thresholds[index]}
+            {"symbol": symbol, "name": f"Z{index}", "threshold": thresholds[index], "booked_weeks": bookings[index]}
             for index, symbol in enumerate(symbols)
         ],
         "grid": ["".join(symbols[zone_at(row, column)] for column in range(side)) for row in range(side)],
@@ -41,12 +42,16 @@ assert "WARNING: the crews cannot keep up." in plan
 unsavable = {int(zone) for zone in re.findall(r"^Unsavable: Z(\d+) ", plan, re.M)}
 assert 0 < len(unsavable) < len(symbols) / 2
 
-cleanings = collections.defaultdict(list)
+cleanings, marked = collections.defaultdict(list), [[] for _ in symbols]
 for week, names in re.findall(r"^ *(\d+) +\d+ of \d+ +(.*)$", plan, re.M):
-    drained = [int(name[1:]) for name in names.split(", ")]
+    drained = [int(name[1:]) for name in names.replace(" (booked)", "").split(", ")]
     assert len(drained) <= (0 if int(week) == HOLIDAY else CREWS), week
     for zone in drained:
         cleanings[zone].append(int(week))
+    for zone in re.findall(r"Z(\d+) \(booked\)", names):
+        marked[int(zone)].append(int(week))
+
+assert marked == bookings
 
 # Every zone starts clean, so its first due week is also the longest that it lasts.
 lifetimes = [int(week) for week in re.findall(r"% +week (\d+)", plan)]

@@ -1,6 +1,8 @@
 #!/usr/bin/env python3
 """Runs the built program, $PROGRAM, on basins of 24 zones and 52 weeks whose margin is out of
-reach, which takes the longest. Checks the time, and that each printed margin is true."""
+reach, which takes the longest. Checks the time, that each printed margin is true, and that any
+bookings are kept."""
+import itertools
 import json
 import os
 import random
@@ -25,8 +27,8 @@ def seconds_used():
     return usage.ru_utime + usage.ru_stime
 
 
-doubts = 0
-for crews in [1, 2, 4]:
+doubted = set()
+for crews, bookings in itertools.product([1, 2, 4], [0, 12]):
     rng = random.Random(crews)
     rates = [rng.randint(130, 230) * crews for _ in symbols]  # In hundredths.
     zones = [
@@ -47,12 +49,19 @@ for crews in [1, 2, 4]:
         "zones": zones,
         "grid": ["".join(symbol * 5 for symbol in symbols)] * 8,
     }
+    staffed = sorted(set(range(1, WEEKS + 1)) - {change["week"] for change in basin["crew_changes"]})
+    booked = {(week, rng.choice(zones)["name"]) for week in rng.sample(staffed, bookings)}
+    basin["zones"] = [
+        {**zone, "booked_weeks": [week for week, name in sorted(booked) if name == zone["name"]]}
+        for zone in zones
+    ]
 
     start = seconds_used()
     printed = plan(basin)
     assert seconds_used() - start < 10
     assert "No zone falls below its threshold." in printed and "Margin: 100% was asked" in printed
-    doubts += "less. A better plan wasn't ruled out." in printed
+    if "less. A better plan wasn't ruled out." in printed:
+        doubted.add(bookings)
 
     # With no crews, and every zone clean today, a zone's first due week is how long it lasts.
     margins = [int(margin) for margin in re.findall(r" (\d+)%$", printed, re.M)]
@@ -65,7 +74,9 @@ for crews in [1, 2, 4]:
     assert len(lifetimes) == ZONES and max(margins) > 0
 
     rows = re.findall(r"^ *(\d+) +\d+ of \d+ +(.*)$", printed, re.M)
-    drained = {int(week): names.split(", ") for week, names in rows}
+    marked = {(int(week), name) for week, names in rows for name in re.findall(r"(\w+) \(booked\)", names)}
+    assert marked == booked
+    drained = {int(week): names.replace(" (booked)", "").split(", ") for week, names in rows}
     for zone, lifetime in zip(zones, lifetimes):
         age = zone["weeks_since_cleaning"]
         for week in range(1, WEEKS + 1):
@@ -73,4 +84,4 @@ for crews in [1, 2, 4]:
             assert age < lifetime, (crews, zone["name"], week)
 
 # Otherwise no search used up its budget, and these weren't the slow kind of basin.
-assert doubts > 0
+assert doubted == {0, 12}
