@@ -35,6 +35,7 @@
 - A basin file is refused if it has an unknown field, a zone with no diffusers, two zones with one name or symbol, or a crew change that's repeated or after the last week. A name has to be one line that isn't blank, and a symbol one visible character that isn't a dot. Two names count as one if they differ only in the amount of spacing, in invisible characters or in how an accent was typed. A blank Braille cell (U+2800) counts as a space.
 - A basin file is also refused if a zone has both a rate and a reading, or neither and the basin has no rate, or a reading that no rate up to 100 fits. A `null` rate or reading is refused, and isn't taken as left out. The message names the zone if the fault is in its rate or reading.
 - A basin file is also refused, with the zone's name, if a booked week isn't a whole number from 1 to the last week, if the zone lists it twice, or if `booked_weeks` is `null`.
+- A name is printed as it's given, so one that itself ends in `(booked)` looks as if it were marked.
 - A reading only sets the rate. Since rates go in hundredths, `Today` can be lower than a reading that was taken today, and so below a threshold that the reading just meets.
 - A margin shouldn't make a basin of 24 zones and 52 weeks take over ten seconds.
 - A zone is named on the map by its symbol where its name doesn't fit, and not at all if it's nowhere wide enough for that.

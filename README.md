@@ -37,6 +37,7 @@ The exit code is 0 when a plan or a map was made, even with a warning, 2 for a m
 | `weeks_since_cleaning` | How long the zone has been fouling already. The default is 0. |
 | `fouling_rate` | The percent of its transfer that a typical diffuser loses each week once a colony has reached it, to two decimal places. Colonies also spread faster at a higher rate. It's from 0 to 100. The basin's serves each zone that gives no rate or `reading` of its own, and may be left out if there are none. |
 | `reading` | A zone's measured transfer, from which its rate is worked out. See below. |
+| `booked_weeks` | The weeks in which a zone is already booked to be drained, in any order. The default is none. See below. |
 | `margin` | How much faster the zones might foul, as a whole percent from 0 to 100. The default is 0. See below. |
 | `crews_per_week` | How many zones can be cleaned in one week. |
 | `crew_changes` | Optional weeks with another number of crews, as in `[{ "week": 13, "crews": 0 }]`. |
@@ -45,6 +46,17 @@ The exit code is 0 when a plan or a map was made, even with a warning, 2 for a m
 | `name` | An optional title. |
 
 The pattern is generated, and not measured. Try several seeds to see how much a plan depends on it.
+
+## Booked cleanings
+If a zone is to be drained in certain weeks anyway, as for an inspection, list them:
+
+```json
+{ "symbol": "A", "name": "Inlet", "threshold": 80, "booked_weeks": [12, 3] }
+```
+
+The zone is drained in each, whether or not it needs it, and even if another zone falls below as a result. Each takes a crew, and counts as any other cleaning does. The other cleanings are planned around them, and the zone still gets any more that it needs. The `Drain` list marks the booked ones, as in `Inlet (booked), Outlet`. `First due` and `--no-cleaning` still show what happens with no cleaning at all.
+
+A week has to be a whole number from 1 to the last week, and a zone can't list it twice. A week with more bookings than crews is refused too, so if extra hands are coming, give them in `crew_changes`.
 
 ## A zone's own rate
 A zone may give its own `fouling_rate`, or a `reading`, but not both. It then fouls just as if the whole basin had that rate, and the zone table gains a `Rate` column.
@@ -93,11 +105,13 @@ The margins rise together, 1% at a time, in the order listed, and a zone stops w
 
 ## What's proved, and what's only tested
 Proved, for any basin file that's accepted and any run that finishes:
-- The basin has the zones, thresholds, crews, rates, readings, margin and seed that were decoded from the file, and week 0 has no crew. It has at most 520 weeks, and no threshold above 0 and below 1.
+- The basin has the zones, thresholds, crews, rates, readings, bookings, margin and seed that were decoded from the file, and week 0 has no crew. It has at most 520 weeks, no threshold above 0 and below 1, and no week with more bookings than crews.
 - Each zone is forecast at its own rate, or at the basin's if it gives no rate or reading. A reading gives the lowest rate that fits it, so at the reading's age the predicted transfer is never above it. The forecast only refuses a reading that no rate up to 100 fits.
 - No two zones have the same symbol, or names that read the same. Working out how a name reads is only tested.
 - Each diffuser in the grid belongs to exactly one zone, the one with its symbol. No zone has any other diffusers.
-- Both commands make the same plan, from that basin's own zones, thresholds, rates, crews, margin and seed. `--no-cleaning` drains nothing.
+- Both commands make the same plan, from that basin's own zones, thresholds, rates, crews, bookings, margin and seed. `--no-cleaning` drains nothing, even if it's booked.
+- Every plan has each booked cleaning in its booked week, whatever the margin.
+- The entry that's worked out for a cleaning in the `Drain` list is the zone's name, followed by `(booked)` exactly when the file books it. Putting those entries in the table is only tested.
 - Every zone is cleaned in or before the week it would first fall below its threshold, or is marked unsavable.
 - A zone is marked unsavable exactly if its predicted transfer, counting its cleanings, is below its threshold in some week.
 - No week holds more cleanings than it has crews, with or without a margin, and only the basin's own zones are drained.
@@ -114,9 +128,9 @@ Checked at run time, by its type, wherever the compiler can't prove it: a loss i
 Checked on every run: a margin never makes a zone fall below. It's proved that no such plan gets past that check, but only tested that the check never stops a run.
 
 Only tested, which is where the proofs stop:
-- Decoding the JSON, its defaults, that a valid file is accepted, and the messages for one that isn't.
+- Decoding the JSON, its defaults, that a valid file is accepted, that a week that's booked twice is refused, and the messages for one that isn't.
 - How much a diffuser loses at a given rate, and that colonies spread from seeded spots, in patches. The proofs take that model as given.
 - The rest of the printed plan, and writing the SVG, with its caption, labels and outlines. On small generated basins, the plan's tables are compared with the maps of every week, and the maps with the file. One map is compared with a saved copy.
-- How good the plan is. The proofs would let it give up on a zone that could be saved, or let one fall early, as long as the crews were busy. So it's only tested that no rearrangement would save an unsavable zone along with those that are saved, which zones give way, that none first falls below sooner than it must, and that saved zones are drained as late and as seldom as they can be. These are checked on small basins, the first three against trying every roster. Basins of up to 24 zones and 52 weeks are checked where a roster is known to exist. The search has a budget, which a tight schedule can use up, and then the plan says "A better plan wasn't ruled out", beside the zone and in the warning, which the map repeats.
-- How much margin the zones get. The proofs would let a margin move nothing. On small basins, the margins are compared with trying every roster at each step, and no cleaning can be dropped or put off. Basins of up to 24 zones and 52 weeks are checked where a roster is known to exist, and three whose margin is out of reach are timed against ten seconds.
+- How good the plan is. The proofs would let it give up on a zone that could be saved, or let one fall early, as long as the crews were busy. So it's only tested that no rearrangement would save an unsavable zone along with those that are saved, which zones give way, that none first falls below sooner than it must, and that saved zones are drained as late and as seldom as they can be, apart from their bookings. These are checked on small basins, with and without bookings, the first three against trying every roster. Basins of up to 24 zones and 52 weeks are checked where a roster is known to exist. The search has a budget, which a tight schedule can use up, and then the plan says "A better plan wasn't ruled out", beside the zone and in the warning, which the map repeats.
+- How much margin the zones get. The proofs would let a margin move nothing. On small basins, the margins are compared with trying every roster at each step, and no cleaning that isn't booked can be dropped or put off. Basins of up to 24 zones and 52 weeks are checked where a roster is known to exist, and three whose margin is out of reach are timed against ten seconds. All of that is done with and without bookings.
 - That a run finishes without a crash, its exit code, and that the basin file isn't overwritten.
