@@ -456,7 +456,6 @@ fn read_bookings(entries: [ZoneEntry], crews: [Size]) -> List<Set<Int>> {
 
     for at, week in entry.booked_weeks {
       invariant booked.size == crews.size and are_bookings_of(booked, entries[..zone])
-
       invariant every any_week in 0..crews.size {
         every other in booked[any_week] {
           0 <= other < zone
@@ -477,9 +476,8 @@ fn read_bookings(entries: [ZoneEntry], crews: [Size]) -> List<Set<Int>> {
   for week, zones in booked {
     if zones.size > crews[week] {
       names = zones.map(zone => entries[zone].name).join(", ")
-      fail Invalid {
-        message: "week {week} is booked for {names}, but has {crews[week].with_noun("crew", "crews")}",
-      }
+      available = crews[week].with_noun("crew", "crews")
+      fail Invalid { message: "week {week} is booked for {names}, but has {available}" }
     }
   }
 
