@@ -104,33 +104,43 @@ A zone *holds at 20%* if the cleanings keep it above its threshold from week 1 t
 The margins rise together, 1% at a time, in the order listed, and a zone stops when the crews can't give it more. The line then says `Margin: 20% was asked, but 2 zones have less.` If a search for more was cut short, it adds "A better plan wasn't ruled out", as it often does for a basin of a dozen zones or more whose margin is out of reach. If the plan without a margin has a zone below its threshold after today, a margin moves no cleaning.
 
 ## What's proved, and what's only tested
-Proved, for any basin file that's accepted and any run that finishes:
-- The basin has the zones, thresholds, crews, rates, readings, bookings, margin and seed that were decoded from the file, and week 0 has no crew. It has at most 520 weeks, no threshold above 0 and below 1, and no week with more bookings than crews.
-- Each zone is forecast at its own rate, or at the basin's if it gives no rate or reading. A reading gives the lowest rate that fits it, so at the reading's age the predicted transfer is never above it. The forecast only refuses a reading that no rate up to 100 fits.
+The proofs hold for any basin file that's accepted, and any run that finishes. They're about what the program works out. **Printing and drawing it is only tested,** apart from the warning and the names of the unsavable zones.
+
+Proved of the basin and its forecast:
+- The basin has the zones, thresholds, crews, rates, readings, bookings, margin and seed that were decoded from the file.
+- It has at most 520 weeks, no crew in week 0, no threshold above 0 and below 1, and no week with more bookings than crews.
 - No two zones have the same symbol, or names that read the same. Working out how a name reads is only tested.
 - Each diffuser in the grid belongs to exactly one zone, the one with its symbol. No zone has any other diffusers.
-- Both commands make the same plan, from that basin's own zones, thresholds, rates, crews, bookings, margin and seed. `--no-cleaning` drains nothing, even if it's booked.
-- Every plan has each booked cleaning in its booked week, whatever the margin.
-- The entry that's worked out for a cleaning in the `Drain` list is the zone's name, followed by `(booked)` exactly when the file books it. Putting those entries in the table is only tested.
-- Every zone is cleaned in or before the week it would first fall below its threshold, or is marked unsavable.
-- A zone is marked unsavable exactly if its predicted transfer, counting its cleanings, is below its threshold in some week.
+- Each zone is forecast at its own rate, or at the basin's if it gives no rate or reading.
+- A reading gives the lowest rate that fits it, so at the reading's age the predicted transfer is never above it. The forecast only refuses a reading that no rate up to 100 fits.
+- Loss never shrinks without a cleaning, and is 0 after one.
+
+Proved of the plan:
+- Both commands make the same plan, for the basin that was read. `--no-cleaning` drains nothing, even if it's booked.
+- Every zone is cleaned in or before the week it would first fall below its threshold, or is unsavable.
+- A zone is unsavable exactly if its predicted transfer, counting its cleanings, is below its threshold in some week.
+- The printed plan names every unsavable zone. It says that the crews cannot keep up if any zone is below its threshold after today.
 - No week holds more cleanings than it has crews, with or without a margin, and only the basin's own zones are drained.
 - No zone is below its threshold in a week when a crew is idle, or when a crew that was idle earlier could have prevented it.
-- Loss never shrinks without a cleaning, and is 0 after one.
-- The printed plan names every unsavable zone. It says that the crews cannot keep up if any zone is below its threshold after today. The warning ends with "A better plan wasn't ruled out" if the planner reported a search as cut short.
-- The note is for the first of the 26 weeks by which more zones have fallen due than the crews could clean. It's only missing if there's no such week, or a zone is below in the last week. Counting the zones, and the note's wording and place, are only tested.
-- The margin that's worked out for each zone's row is true: under the plan's cleanings the zone holds at it, and at no higher one up to the one asked. Writing it in the table, and the `Margin:` line, are only tested.
+- Every plan has each booked cleaning in its booked week, whatever the margin.
 - A margin moves no cleaning if the plan without it has a zone below after today.
-- The map takes each zone as the plan has it in the chosen week, and picks the outline for drained, or for below its threshold, exactly when the zone is.
 
-Checked at run time, by its type, wherever the compiler can't prove it: a loss is a whole tenth of a percent from 0 to 1000.
+Proved of what's worked out for the tables, the note and the map:
+- A cleaning gets `(booked)` after its zone's name exactly when the file books it.
+- Each zone's margin is true: under the plan's cleanings the zone holds at it, and at no higher one up to the one asked.
+- The note's week is the first, of the 26 after the plan, by which more zones have fallen due than the crews could clean. None is found only if there's no such week, or a zone is below in the plan's last week. Counting the zones that are due is only tested.
+- For any week, the map works out the same transfer for each zone as the plan does, and finds it drained, or below its threshold, exactly when it is.
 
-Checked on every run: a margin never makes a zone fall below. It's proved that no such plan gets past that check, but only tested that the check never stops a run.
+Checked at run time:
+- A loss is a whole tenth of a percent from 0 to 1000. That's checked wherever it isn't proved.
+- A margin never makes a zone fall below. That's checked on every run, and it's proved that no such plan gets past the check. It's only tested that the check never stops a run.
 
 Only tested, which is where the proofs stop:
-- Decoding the JSON, its defaults, that a valid file is accepted, that a week that's booked twice is refused, and the messages for one that isn't.
-- How much a diffuser loses at a given rate, and that colonies spread from seeded spots, in patches. The proofs take that model as given.
-- The rest of the printed plan, and writing the SVG, with its caption, labels and outlines. On small generated basins, the plan's tables are compared with the maps of every week, and the maps with the file. One map is compared with a saved copy.
-- How good the plan is. The proofs would let it give up on a zone that could be saved, or let one fall early, as long as the crews were busy. So it's only tested that no rearrangement would save an unsavable zone along with those that are saved, which zones give way, that none first falls below sooner than it must, and that saved zones are drained as late and as seldom as they can be, apart from their bookings. These are checked on small basins, with and without bookings, the first three against trying every roster. Basins of up to 24 zones and 52 weeks are checked where a roster is known to exist. The search has a budget, which a tight schedule can use up, and then the plan says "A better plan wasn't ruled out", beside the zone and in the warning, which the map repeats.
-- How much margin the zones get. The proofs would let a margin move nothing. On small basins, the margins are compared with trying every roster at each step, and no cleaning that isn't booked can be dropped or put off. Basins of up to 24 zones and 52 weeks are checked where a roster is known to exist, and three whose margin is out of reach are timed against ten seconds. All of that is done with and without bookings.
-- That a run finishes without a crash, its exit code, and that the basin file isn't overwritten.
+- **Reading the file:** decoding the JSON, its defaults, that a valid file is accepted, that a week that's booked twice is refused, and the wording of each refusal.
+- **The fouling model:** how much a diffuser loses at a given rate and margin, and that colonies spread from seeded spots, in patches. The proofs take that model as given.
+- **Printing and drawing:** the tables, the weeks that a zone is listed as below, that the note is printed, the `Margin:` line, and all of the SVG, including its colors and that it shows the week asked for. On small generated basins, the plan's tables are compared with the maps of every week, and the maps with the file. One map is compared with a saved copy.
+- **How good the plan is.** The proofs would let it give up on a zone that could be saved, or let one fall early, as long as the crews were busy. On small basins, tests try every roster to check which zones give way, that none could be saved along with those that are, and that none falls sooner than it must. They also check that a saved zone has no cleaning that could be dropped or put off, apart from its booked ones.
+- **How much margin the zones get.** The proofs would let a margin move nothing. On small basins, tests try every roster at each step of the margin, and check that no cleaning that isn't booked could be dropped or put off.
+- **Larger plans.** Basins of up to 24 zones and 52 weeks are checked where a roster is known to exist, and three whose margin is out of reach are timed against ten seconds. These tests, and those of how good the plan and its margins are, run with and without bookings.
+- **That the plan says when it may not be the best.** The search has a budget, which a tight schedule can use up. If a zone is left unsavable after that, "A better plan wasn't ruled out" appears beside the zone and in the warning, which the map repeats. If a margin is left short, it appears in the `Margin:` line.
+- **The run itself:** that it finishes without a crash, its exit code, and that the basin file isn't overwritten.
