@@ -60,10 +60,13 @@ test "names are escaped, and one that doesn't fit gives way to its symbol" {
   expect picture.contains(`y="16.0">&lt;In&gt;</text>`) and picture.contains(`y="16.0">B</text>`)
 }
 
-// Today's map of a basin with this grid, whose zones are named Zone A, Zone B and so on.
-fn map_of(rows: [Text], name: Str = "Basin") -> Text {
-  zones: List<Text> = Set.of(rows.join("").replace(".", "").char_list()).map(symbol => {
-    "\{\"symbol\": \"{symbol}\", \"name\": \"Zone {symbol}\", \"threshold\": 0}"
+// Today's map of a basin with this grid. Zones A, B and so on have these names, and any others are
+// named Zone C, Zone D and so on.
+fn map_of(rows: [Text], name: Str = "Basin", names: [Text] = []) -> Text {
+  symbols = Set.of(rows.join("").replace(".", "").char_list()).keys().sorted()
+  zones: List<Text> = symbols.map(symbol => {
+    zone_name = names.get(Int(symbol) - 'A') else "Zone {symbol}"
+    "\{\"symbol\": \"{symbol}\", \"name\": \"{zone_name}\", \"threshold\": 0}"
   })
 
   site = basin.parse("""
@@ -75,6 +78,27 @@ fn map_of(rows: [Text], name: Str = "Basin") -> Text {
 
   forecasts = forecast.of_each_zone(site)
   draw(site, forecasts, plan.make(forecasts, Roster.of(site)), 0, no_cleaning: false)
+}
+
+test "a zone that runs along a wall before it widens is named on its wide part" {
+  wall = "A".repeat(50) + "B".repeat(100)
+  blocks = "A".repeat(50) + "C".repeat(50) + "B".repeat(50)
+  picture = map_of([wall] + List.filled(11, blocks), names: ["Inlet", "Middle", "Outlet"])
+  tags = picture.lines().filter(line => line.contains(`class="tag `))
+  expect tags.size == 3 and not picture.contains("from row")
+  for at, (name, column) in [("Inlet", 0.0), ("Middle", 100.0), ("Outlet", 50.0)] {
+    expect tags[at].ends_with(">{name}</text>")
+    expect column < number_after(tags[at], ` x="`) / cell_size(picture) < column + 25.0
+  }
+}
+
+test "passes that are too thin for a label have none, and their charts say where they are" {
+  rows = "AABBCCDD".char_list().map(symbol => "{symbol}".repeat(300))
+  picture = map_of(rows, names: ["Pass 1", "Pass 2", "Pass 3", "Pass 4"])
+  expect picture.count(`class="tag `) == 0
+  for at, chart in picture.split_text(`<g transform="translate(0 `).list().last_items(4) {
+    expect chart.contains(">Pass {at + 1}<") and chart.contains(">from row {2 * at + 1}, column 1<")
+  }
 }
 
 test "a zone that comes to a point at its top is still named" {
