@@ -1,5 +1,5 @@
 import random
-import ./outsider
+import ./outsider { Lettering }
 import ./roster { Roster }
 
 const sample = """
@@ -105,30 +105,80 @@ test "a zone that comes to a point at its top is still named" {
   expect map_of(["{".".repeat(40)}A{".".repeat(39)}", "A".repeat(80)]).count(`class="tag `) == 1
 }
 
-test "a zone of any shape is named once, on its own diffusers, if it has room" (seed: u64) {
-  var rng = random.new(seed), rows = List<Text>()
-  for _ in 0..4 {
-    var row = ""
-    while row.size < 80 {
-      row.add(["A", "B", "C", "."][rng.below(4)].repeat(rng.between(1, 8)))
+// Paints blocks and thin strips of three zones, and of bare floor, over one another.
+fn patchwork(edit rng: random.Rng) -> List<Text> {
+  columns = rng.between(10, 160)
+  var cells = List.filled(rng.between(1, 9), List<Text>.filled(columns, "A"))
+  for _ in 0..rng.between(2, 12) {
+    symbol = ["A", "B", "C", "."][rng.below(4)]
+    top = rng.below(cells.size)
+    left = rng.between(1, columns - 1)
+    right = min(left + rng.between(1, [3, 20, 160][rng.below(3)]), columns)
+    for row in top..rng.between(top + 1, cells.size) {
+      for column in left..right { cells[row][column] = symbol }
     }
-
-    rows.push(row[..80])
   }
 
-  picture = map_of(rows)
+  cells.map(row => row.join(""))
+}
+
+// Whether every cell that the box touches is in the grid, and has this symbol.
+fn is_on(box: Lettering, symbol: Str, rows: [Text], cell: F64) -> Bool {
+  [left, top, right, bottom] = [
+    (box.left / cell).floor(),
+    (box.top / cell).floor(),
+    (box.right / cell).ceil(),
+    (box.bottom / cell).ceil(),
+  ].map(edge => edge.to_int() else panic("it's finite")) else panic("a box has four edges")
+
+  left >= 0
+    and top >= 0
+    and right <= rows[0].size
+    and bottom <= rows.size
+    and rows[top..bottom].all(row => row[left..right] == symbol.repeat(right - left))
+}
+
+// Tries the label at the corner of every cell. The room that it takes is as NOTES.md gives it.
+fn has_room(words: Str, symbol: Str, rows: [Text], cell: F64) -> Bool {
+  width = F64(8 * unicode.display_width(words) + 8)
+  any row in 0..rows.size {
+    any column in 0..rows[0].size {
+      left = F64(column) * cell + 0.001
+      top = F64(row) * cell + 0.001
+      box = Lettering { words, left, top, right: left + width - 0.002, bottom: top + 18.998 }
+      is_on(box, symbol, rows, cell)
+    }
+  }
+}
+
+// Two labels that are each wholly on their own zone can't be on one another.
+test "a zone of any shape has the best label that it has room for, wholly on it" (seed: u64) {
+  var rng = random.new(seed), names = List<Text>()
+  for at in 0..3 {
+    names.push("{["W", "i", "池", "n n"][rng.below(4)].repeat(rng.below(12))}{at}")
+  }
+
+  rows = patchwork(edit rng)
+  picture = map_of(rows, names: names)
   cell = cell_size(picture)
-  for symbol in ["A", "B", "C"] {
-    if not rows.any(row => row.contains(symbol.repeat(2))) { continue }
-    tags = picture.lines()
-      .filter(line => line.contains(`class="tag `) and line.contains("{symbol}</text>"))
-    expect tags.size == 1
-
-    // This is the middle of the tag's first letter.
-    column = ((number_after(tags[0], ` x="`) + 4.0) / cell).floor().to_int() else -1
-    row = ((number_after(tags[0], ` y="`) - 5.0) / cell).floor().to_int() else -1
-    expect rows[row][column..column + 1] == symbol
+  var tags = outsider.read_tags(picture).reversed()
+  var charts = picture.split_text(`<g transform="translate(0 `).list().reversed()
+  charts.retain(chart => chart.contains(" this week, needs "))
+  for at, symbol in ["A", "B", "C"] {
+    first_row = rows.find_where(row => row.contains(symbol)) else continue
+    chart = charts.pop() else panic("{symbol} has no chart")
+    labels: List<Text> = [names[at], symbol]
+    if labels.first_where(words => has_room(words, symbol, rows, cell)) is some(best) {
+      tag = tags.pop() else panic("{symbol} has no label")
+      expect tag.words == best and is_on(tag, symbol, rows, cell)
+      expect not chart.contains("from row")
+    } else {
+      first_column = rows[first_row].cut_text(symbol).0.size
+      expect chart.contains(">from row {first_row + 1}, column {first_column + 1}<")
+    }
   }
+
+  expect tags.is_empty()
 }
 
 // Where the map's heading ends, in a font as wide as DejaVu Sans Bold. It has to be all there.

@@ -1,5 +1,6 @@
 // Writes basin files and reads maps as an outsider would, with none of the program's own code.
 import random
+import unicode
 
 pub data ZoneGiven { symbol: Text, name: Text, threshold: Int, age: Int }
 
@@ -166,4 +167,37 @@ pub fn read_map(picture: Str, given: Given) -> List<ZoneDrawn> {
   }
 
   zones
+}
+
+// A line of text, and the box that it may ink, in pixels.
+pub data Lettering { words: Text, left: F64, top: F64, right: F64, bottom: F64 }
+
+// The font is the viewer's, so unless the element gives its length, each letter may be as wide as
+// a W in DejaVu Sans Bold. The box allows for that font's accents and tails too.
+fn read_lettering(element: Str, size: F64, halo: F64) -> Lettering {
+  words = between(element, ">", "<")
+  width = if element.contains(`lengthAdjust="spacingAndGlyphs"`) {
+    number(between(element, `textLength="`, `"`))
+  } else {
+    1.1 * size * F64(unicode.display_width(words))
+  }
+
+  x = number(between(element, ` x="`, `"`))
+  y = number(between(element, ` y="`, `"`))
+  Lettering {
+    words,
+    left: x - halo,
+    top: y - 0.93 * size - halo,
+    right: x + width + halo,
+    bottom: y + 0.24 * size + halo,
+  }
+}
+
+// The labels on the map, measured from the grid's top left corner.
+pub fn read_tags(picture: Str) -> List<Lettering> {
+  size = number(between(picture, ".tag \{ font-size: ", "px"))
+  halo = number(between(picture, ".tag \{ stroke: #fff; stroke-width: ", ";")) / 2.0
+  picture.lines()
+    .filter(line => line.contains(`class="tag `))
+    .map(line => read_lettering(line, size, halo))
 }
