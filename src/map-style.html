@@ -7,7 +7,7 @@
   .border { fill: none; stroke: #1c2b33; stroke-linecap: square }
   .border.drained { stroke: #1668c9 }
   .border.below { stroke: #c81e3c }
-  .tag { font-size: 13px; font-weight: bold; pointer-events: none }
+  .tag { font-size: 13px; font-weight: bold; font-family: monospace; pointer-events: none }
   .tag { stroke: #fff; stroke-width: 3.5; stroke-linejoin: round; paint-order: stroke }
   text.drained { fill: #1668c9 }
   text.below, tspan.below { fill: #c81e3c }

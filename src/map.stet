@@ -4,6 +4,7 @@ import unicode
 import ./basin { Basin, Grid, percent }
 import ./forecast { Forecast }
 import ./fouling { Diffuser }
+import ./lettering { Style }
 import ./palette
 import ./plan { Plan }
 import ./report
@@ -19,6 +20,8 @@ const grid_top = 92
 const tallest_grid = 720.0
 const largest_cell = 64.0
 const legend_height = 84
+const tag_height = 19.0  // A line of text, with its white edge.
+const tag_padding = 8.0  // What a tag takes across, on top of its text.
 
 // The cases are the style sheet's classes.
 table Status | border_width: F64 {
@@ -33,6 +36,9 @@ data ZoneView { index: Int, status: Status, age: Int }
 // Diffusers of one zone that are side by side in a row.
 data Run { row: Int, column: Int, length: Int }
 
+// The rows from `top` up to, but not including, `end`.
+data Rows { top: Int, end: Int }
+
 // With `no_cleaning`, the plan is one with no crews, so it says nothing of what they could save.
 pub fn draw(site: Basin, zones: [Forecast], planned: Plan, week: Int, no_cleaning: Bool) -> Text {
   require 0 <= week <= site.last_week()
@@ -45,11 +51,20 @@ pub fn draw(site: Basin, zones: [Forecast], planned: Plan, week: Int, no_cleanin
   left = (F64(page_width) - cell * F64(grid.columns)) / 2.0
   legend_top = grid_top + ((cell * F64(grid.rows)).ceil().to_int() else panic("it fits the page"))
   timeline_top = legend_top + legend_height
-  height = timeline_top + timeline.height(site) + margin
 
   discs = views.map(each => diffusers(zones[each.index], each.age))
   borders = views.map(each => border(grid, zones[each.index], each, cell))
   tags = views.map(each => tag(site, zones[each.index], each, cell))
+
+  // A zone that has no label is found by its first diffuser.
+  starts = views.map(each => if tags[each.index] is none {
+    zones[each.index].diffusers.first()
+  } else {
+    none
+  })
+
+  (charts, charts_height) = timeline.draw(site, planned, starts, week, no_cleaning)
+  height = timeline_top + charts_height + margin
   title = "{site.name}: oxygen transfer loss {if week == 0 { "today" } else { "in week {week}" }}"
   caption = if no_cleaning {
     "If nothing is cleaned."
@@ -67,9 +82,9 @@ pub fn draw(site: Basin, zones: [Forecast], planned: Plan, week: Int, no_cleanin
     <g transform="scale({cell})">
     <rect class="floor" width="{grid.columns}" height="{grid.rows}"/>
     {discs}{borders}</g>
-    {tags}</g>
+    {tags.filter_map(each => each)}</g>
     <g transform="translate({margin} {legend_top})">{legend()}</g>
-    <g transform="translate({margin} {timeline_top})">{timeline.draw(site, planned, week, no_cleaning)}</g>
+    <g transform="translate({margin} {timeline_top})">{charts}</g>
     </svg>
 
     """
@@ -164,25 +179,50 @@ fn border(grid: Grid, zone: Forecast, shown: ZoneView, cell: F64) -> Html {
     """
 }
 
-// Names a zone on its first run that has room for its symbol, or gives just the symbol if the name
-// doesn't fit there.
-fn tag(site: Basin, fouled: Forecast, shown: ZoneView, cell: F64) -> Html {
+// Labels a zone with its name if there's room for that anywhere on it, or else with its symbol.
+// Returns none if there's room for neither.
+fn tag(site: Basin, fouled: Forecast, shown: ZoneView, cell: F64) -> Html? {
   zone = site.zones[shown.index]
-  symbol = "{zone.symbol}"
   runs = runs_of(site.grid, fouled, shown.index)
-  run = runs.first_where(each => each.has_room_for(symbol, cell)) else return ""
-  label = if run.has_room_for(zone.name, cell) { zone.name } else { symbol }
-  x = (F64(run.column) * cell + 6.0).to_fixed(1)
-  y = (F64(run.row) * cell + 16.0).to_fixed(1)
-  """
-    <text class="tag {shown.status.name}" x="{x}" y="{y}">{label}</text>
+  rows = cells_to_cover(tag_height, cell)
+  labels: List<Text> = [zone.name, "{zone.symbol}"]
+  for label in labels {
+    columns = cells_to_cover(Style.tag.width(label) + tag_padding, cell)
+    (row, column) = find_block(runs, rows, columns) else continue
 
-    """
+    // The label keeps clear of the border above it, unless its tails need the room.
+    baseline = min(16.0, F64(rows) * cell - 5.0)
+    x = F64(column) * cell + 6.0
+    return Style.tag.draw(label, x, F64(row) * cell + baseline, shown.status.name)
+  }
+
+  none
 }
 
-// An estimate, since the font is the viewer's.
-fn Run.has_room_for(self, label: Str, cell: F64) -> Bool {
-  F64(8 * unicode.display_width(label) + 8) <= F64(@length) * cell
+// The tolerance keeps a rounding error from adding a cell to an exact fit.
+fn cells_to_cover(pixels: F64, cell: F64) -> Int {
+  (pixels / cell - 1e-9).ceil().to_int() else panic("a cell has a size")
+}
+
+// Returns the top row and the left column of the first block of this size that the runs cover.
+// They have to be in reading order.
+fn find_block(runs: [Run], rows: Int, columns: Int) -> (Int, Int)? {
+  // For each left column, the latest rows on end that are covered for the block's whole width.
+  var stacks = Map<Int, Rows>()
+  for run in runs {
+    for left in run.column..run.column + run.length - columns + 1 {
+      top = if stacks.get(left) is some(above) and above.end == run.row {
+        above.top
+      } else {
+        run.row
+      }
+
+      if run.row + 1 - top == rows { return (top, left) }
+      stacks[left] = Rows { top, end: run.row + 1 }
+    }
+  }
+
+  none
 }
 
 fn legend() -> Html {

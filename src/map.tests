@@ -102,7 +102,15 @@ test "passes that are too thin for a label have none, and their charts say where
 }
 
 test "a zone that comes to a point at its top is still named" {
-  expect map_of(["{".".repeat(40)}A{".".repeat(39)}", "A".repeat(80)]).count(`class="tag `) == 1
+  point = "{".".repeat(40)}A{".".repeat(39)}"
+  expect map_of([point, "A".repeat(80), "A".repeat(80)]).count(`class="tag `) == 1
+}
+
+test "a name that fits exactly is drawn, and extra spaces take no room" {
+  rows = List.filled(2, "A".repeat(15) + ".".repeat(75))  // The zone is 168 pixels wide.
+  (name, label) =
+    each(("n".repeat(20), "n".repeat(20)), ("n".repeat(21), "A"), (" n{" ".repeat(30)}n ", "n n"))
+  expect outsider.read_tags(map_of(rows, names: [name])).map(tag => tag.words) == [label]
 }
 
 // Paints blocks and thin strips of three zones, and of bare floor, over one another.

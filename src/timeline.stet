@@ -2,11 +2,13 @@
 import markup
 import unicode
 import ./basin { Basin, Tenths, Zone, percent }
+import ./fouling { Diffuser }
 import ./plan { Outcome, Plan }
 
 // These are in pixels.
 const header_height = 34
-const row_height = 50
+const row_height = 50  // With two lines of text.
+const line_height = 17
 const chart_left = 290
 const chart_width = 712
 const chart_top = 9  // From the top of its row.
@@ -15,31 +17,45 @@ const chart_height = 32
 const longest_name = 30  // In characters, so that it ends before the chart.
 const most_ticks = 13
 
-pub fn height(site: Basin) -> Int { header_height + row_height * site.zones.size }
-
-pub fn draw(site: Basin, planned: Plan, week: Int, no_cleaning: Bool) -> Html {
+// Returns the drawing and its height. `starts` has the first diffuser of each zone that the map
+// doesn't label.
+pub fn draw(
+  site: Basin,
+  planned: Plan,
+  starts: [Diffuser?],
+  week: Int,
+  no_cleaning: Bool,
+) -> (Html, Int) {
   last_week = site.last_week()
   var drawing: Html = "<text class=\"note\" y=\"24\">Each zone's transfer, week by week</text>"
   for tick in 0..=last_week by last_week.ceil_div(most_ticks) {
     drawing.add("<text class=\"note tick\" x=\"{x_of(tick, last_week)}\" y=\"24\">{tick}</text>")
   }
 
+  var height = header_height
   for index, zone in site.zones {
     outcome = planned.outcomes[index]
     cleanings = planned.roster.cleanings_of(index)
+    (text, lines) = labels(zone, outcome, starts[index], week, no_cleaning)
     drawing.add("""
 
-      <g transform="translate(0 {header_height + row_height * index})">{labels(zone, outcome, week, no_cleaning)}{chart(zone, outcome, cleanings)}</g>
+      <g transform="translate(0 {height})">{text}{chart(zone, outcome, cleanings)}</g>
       """)
+    height += row_height + line_height * (lines - 2)
   }
 
-  drawing.add(
-    "<path class=\"now\" d=\"M{x_of(week, last_week)} {header_height - 4}V{height(site)}\"/>"
-  )
-  drawing
+  drawing.add("<path class=\"now\" d=\"M{x_of(week, last_week)} {header_height - 4}V{height}\"/>")
+  (drawing, height)
 }
 
-fn labels(zone: Zone, outcome: Outcome, week: Int, no_cleaning: Bool) -> Html {
+// Returns the text beside a chart, and the number of lines that it takes.
+fn labels(
+  zone: Zone,
+  outcome: Outcome,
+  start: Diffuser?,
+  week: Int,
+  no_cleaning: Bool,
+) -> (Html, Int) {
   transfer = outcome.transfers[week]
   class = if transfer < zone.threshold { "note below" } else { "note" }
   warning: Html = if outcome.is_unsavable and not no_cleaning {
@@ -48,10 +64,16 @@ fn labels(zone: Zone, outcome: Outcome, week: Int, no_cleaning: Bool) -> Html {
     ""
   }
 
-  """
+  var text: Html = """
     <text y="21"><tspan font-weight="bold">{zone.symbol}</tspan><tspan x="22">{unicode.truncate(zone.name, longest_name)}</tspan></text>
     <text class="{class}" x="22" y="38">{percent(transfer)} this week, needs {percent(zone.threshold)}{warning}</text>
     """
+  Diffuser { row, column, .. } = start else return (text, 2)
+  text.add("""
+
+    <text class="note" x="22" y="55">from row {row + 1}, column {column + 1}</text>
+    """)
+  (text, 3)
 }
 
 // Each chart runs from 100% down to the zone's threshold, or to its lowest transfer if that's less.

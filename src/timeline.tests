@@ -31,15 +31,15 @@ test "a zone that has to stay at 100%, and does, is a flat line" {
 }
 
 test "the labels give the chosen week's transfer, and say if the zone is unsavable" {
-  drawn = labels(zone, lapsed, 2, no_cleaning: false).into_text()
+  drawn = labels(zone, lapsed, none, 2, no_cleaning: false).0.text()
   expect drawn.contains("80.0% this week, needs 90.0%") and drawn.contains("unsavable")
 }
 
 test "a label is only marked as below when it's under the threshold" {
-  expect labels(zone, lapsed, 1, no_cleaning: false)
+  expect labels(zone, lapsed, none, 1, no_cleaning: false).0
     .text()
     .contains(`<text class="note" x="22" y="38">90.0% this week`)
-  expect labels(zone, lapsed, 2, no_cleaning: false)
+  expect labels(zone, lapsed, none, 2, no_cleaning: false).0
     .text()
     .contains(`<text class="note below" x="22" y="38">80.0% this week`)
 }
@@ -49,8 +49,8 @@ test "each zone's chart marks its own cleanings, and the line is at the chosen w
     \{"weeks": 2, "fouling_rate": 5, "crews_per_week": 1, "grid": ["AB"], "zones": [
       \{"symbol": "A", "name": "a", "threshold": 0}, \{"symbol": "B", "name": "b", "threshold": 100}]}
     """)
-  drawn = draw(site, plan.make(forecast.of_each_zone(site), Roster.of(site)), 1, no_cleaning: false)
-    .into_text()
+  planned = plan.make(forecast.of_each_zone(site), Roster.of(site))
+  drawn = draw(site, planned, [none, none], 1, no_cleaning: false).0.text()
   expect drawn.split_text("<g ").map(row => row.count("mark drained")) == [0, 0, 2]
   expect drawn.contains(`class="now" d="M646.0 `)
 }

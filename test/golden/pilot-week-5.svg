@@ -9,7 +9,7 @@
   .border { fill: none; stroke: #1c2b33; stroke-linecap: square }
   .border.drained { stroke: #1668c9 }
   .border.below { stroke: #c81e3c }
-  .tag { font-size: 13px; font-weight: bold; pointer-events: none }
+  .tag { font-size: 13px; font-weight: bold; font-family: monospace; pointer-events: none }
   .tag { stroke: #fff; stroke-width: 3.5; stroke-linejoin: round; paint-order: stroke }
   text.drained { fill: #1668c9 }
   text.below, tspan.below { fill: #c81e3c }
@@ -51,9 +51,9 @@
 <clipPath id="zone-1"><path d="M3 0h3v1H3M3 1h3v1H3M2 2h2v1H2"/></clipPath><path class="border below" clip-path="url(#zone-1)" stroke-width="0.094" d="M3 0h1M3 0v1M4 0h1M5 0h1M6 0v1M3 1v1M4 2h1M5 2h1M6 1v1M2 2h1M2 3h1M2 2v1M3 3h1M4 2v1"/>
 <clipPath id="zone-2"><path d="M6 1h1v1H6M4 2h3v1H4"/></clipPath><path class="border working" clip-path="url(#zone-2)" stroke-width="0.047" d="M6 1h1M6 1v1M7 1v1M4 2h1M4 3h1M4 2v1M5 2h1M5 3h1M6 3h1M7 2v1"/>
 </g>
-<text class="tag drained" x="6.0" y="16.0">Inlet</text>
-<text class="tag below" x="198.0" y="16.0">The middle pass</text>
-<text class="tag working" x="390.0" y="80.0">C</text>
+<text class="tag drained" textLength="40.0" lengthAdjust="spacingAndGlyphs" x="6.0" y="16.0">Inlet</text>
+<text class="tag below" textLength="120.0" lengthAdjust="spacingAndGlyphs" x="198.0" y="16.0">The middle pass</text>
+<text class="tag working" textLength="80.0" lengthAdjust="spacingAndGlyphs" x="262.0" y="144.0">Far outlet</text>
 </g>
 <g transform="translate(36 284)"><linearGradient id="loss"><stop offset="0.0%" stop-color="#e8f6fc"/><stop offset="10.0%" stop-color="#b2decc"/><stop offset="20.0%" stop-color="#bac262"/><stop offset="35.0%" stop-color="#c68c2a"/><stop offset="55.0%" stop-color="#9c461e"/><stop offset="100.0%" stop-color="#2c1210"/></linearGradient>
 <text class="note" y="30">Transfer lost by each diffuser</text>
