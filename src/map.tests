@@ -264,3 +264,12 @@ test "a grid of any shape fits on the page, above the legend" {
   expect left >= 0.0 and left + cell * F64(columns) <= number_after(picture, `width="`)
   expect 92.0 + cell * F64(rows) <= legend_top < number_after(picture, `height="`) <= 1080.0
 }
+
+test "long names that differ only at the end are whole beside their charts" {
+  names = List.filled_by(4, at => "Aeration basin 2, north train, pass {at + 1}")
+  picture = map_of(List.filled(4, "AAAAAABBBBBBCCCCCCDDDDDD"), names: names)
+  for at, chart in picture.split_text(`<g transform="translate(0 `).list().last_items(4) {
+    words = chart.split('<').map(piece => piece.cut('>').1 else "").join(" ").words().list()
+    expect words.join(" ").contains("{names[at]} 100.0% this week")
+  }
+}
