@@ -273,3 +273,32 @@ test "long names that differ only at the end are whole beside their charts" {
     expect words.join(" ").contains("{names[at]} 100.0% this week")
   }
 }
+
+// The last is a Hangul initial. Any number of them in a row count as one letter.
+const name_parts: List<Text> = ["W", "i", "pass ", "  ", "池", "e\u{301}", "-", "😀", "\u{1100}"]
+
+test "any name is whole by its chart, at its full size, and clear of all else" (seed: u64) {
+  var rng = random.new(seed), names = List.filled_by(3, at => "{at}")
+  for edit name in names {
+    for _ in 0..rng.below(8) {
+      name.add(name_parts[rng.below(name_parts.size)].repeat(rng.between(1, [4, 70][rng.below(2)])))
+    }
+  }
+
+  // In the long grid, each chart also says where its zone is.
+  picture = map_of([each("ABC", "ABC".repeat(30))], names: names)
+  charts = outsider.read_charts(picture)
+  expect charts.size == 3
+  for at, chart in charts {
+    expect chart.name.map(line => line.words).join("").replace(" ", "")
+      == names[at].replace(" ", "")
+    for index, line in chart.name {
+      expect 0.0 <= line.left and line.right <= chart.left
+      expect line.right - line.left >= 8.0 * F64(unicode.display_width(line.words))
+      expect not (chart.others + chart.name[..index]).any(other => other.overlaps(line))
+    }
+
+    bottom = charts.get(at + 1)?.top else number_after(picture, `height="`)
+    expect (chart.name + chart.others).all(line => chart.top <= line.top and line.bottom <= bottom)
+  }
+}

@@ -201,3 +201,42 @@ pub fn read_tags(picture: Str) -> List<Lettering> {
     .filter(line => line.contains(`class="tag `))
     .map(line => read_lettering(line, size, halo))
 }
+
+pub fn Lettering.overlaps(self, other: Lettering) -> Bool {
+  @left < other.right and other.left < @right and @top < other.bottom and other.top < @bottom
+}
+
+// Where a zone's chart is on the page, and the text beside it. `name` has the name's lines.
+pub data ChartDrawn { left: F64, top: F64, name: List<Lettering>, others: List<Lettering> }
+
+pub fn read_charts(picture: Str) -> List<ChartDrawn> {
+  size = number(between(picture, "text \{ font: ", "px"))
+  note_size = number(between(picture, ".note \{ font-size: ", "px"))
+  (above, some(rows)) = picture.cut_text("Each zone's transfer") else panic("there are no charts")
+  (left, some(top)) = between(above.cut_last('\n').1 else "", "translate(", ")").cut(' ')
+    else panic("the charts have no place")
+
+  var charts = List<ChartDrawn>()
+  for row in rows.split_text(`<g transform="translate(0 `).list()[1..] {
+    row_top = number(top) + number(row.cut(')').0)
+    var name = List<Lettering>(), others = List<Lettering>(), x = "0", y = "0"
+    for element in row.split('<').list()[1..] {
+      // A span goes on from where its text is, unless it says otherwise.
+      if element.contains(` x="`) { x = between(element, ` x="`, `"`) }
+      if element.contains(` y="`) { y = between(element, ` y="`, `"`) }
+      if between(element, ">", "<").is_blank() { continue }
+
+      is_note = element.contains(`class="note`)
+      placed = " x=\"{number(left) + number(x)}\" y=\"{row_top + number(y)}\" {element}"
+      line = read_lettering(placed, if is_note { note_size } else { size }, 0.0)
+
+      // The symbol comes first.
+      if is_note or others.is_empty() { others.push(line) } else { name.push(line) }
+    }
+
+    panel_left = number(left) + number(between(row, `class="panel" x="`, `"`))
+    charts.push(ChartDrawn { left: panel_left, top: row_top, name, others })
+  }
+
+  charts
+}
