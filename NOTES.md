@@ -20,6 +20,7 @@
 14. Every plan has each booked cleaning in its booked week, whatever the margin, and even if another zone falls below as a result. It takes a crew, and counts as any other cleaning does. The rules above only choose among rosters that have all the booked cleanings.
 15. A cleaning is marked as booked exactly when the file books it.
 16. A label on the map lies wholly on its own zone, and so on no other label. It's the zone's name if there's room for that anywhere in the zone, and otherwise its symbol. A zone with room for neither has no label, and its chart gives the row and column of its first diffuser.
+17. Each zone's whole name is beside its chart, at its full size, clear of everything else and on the page.
 
 ## Other rules
 - The fouling rate is the percent of its transfer that a typical diffuser loses each week once a colony has reached it. The basin as a whole loses less. The model isn't fitted to any plant's measurements.
@@ -40,6 +41,7 @@
 - A reading only sets the rate. Since rates go in hundredths, `Today` can be lower than a reading that was taken today, and so below a threshold that the reading just meets.
 - A margin shouldn't make a basin of 24 zones and 52 weeks take over ten seconds.
 - A label is one level line in a fixed-width font. It has room where the zone has a block 19 pixels high and 8 wide for each character, plus 8. A wide character, such as 池, counts as two. It goes in the first such block, reading row by row.
+- Beside its chart, a name is wrapped at 30 characters, at its spaces where it can be, and the map grows taller to hold it.
 - `First due` and `--no-cleaning` leave out the booked cleanings too.
 - A map with `--no-cleaning` shows when each zone is below its threshold, but calls none unsavable.
 - `map` refuses a week after the last one, and won't save over the basin file.

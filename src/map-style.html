@@ -2,6 +2,8 @@
   text { font: 14px sans-serif; fill: #1c2b33 }
   .title { font-size: 24px; font-weight: bold }
   .note { font-size: 12px; fill: #5b6b74 }
+  .zone { font-family: monospace }
+  .symbol { font-weight: bold }
   .floor { fill: #c3ced4 }
   .diffuser { stroke: #1c2b33; stroke-opacity: 0.25; stroke-width: 0.04 }
   .border { fill: none; stroke: #1c2b33; stroke-linecap: square }

@@ -275,7 +275,18 @@ test "long names that differ only at the end are whole beside their charts" {
 }
 
 // The last is a Hangul initial. Any number of them in a row count as one letter.
-const name_parts: List<Text> = ["W", "i", "pass ", "  ", "池", "e\u{301}", "-", "😀", "\u{1100}"]
+const name_parts: List<Text> = [
+  "W",
+  "i",
+  "pass ",
+  "  ",
+  "池",
+  "e\u{301}",
+  "-",
+  "😀",
+  "☀\u{fe0f}",
+  "\u{1100}",
+]
 
 test "any name is whole by its chart, at its full size, and clear of all else" (seed: u64) {
   var rng = random.new(seed), names = List.filled_by(3, at => "{at}")

@@ -1,8 +1,8 @@
 // Draws a row for each zone, with its transfer through all the weeks, to go under the map.
 import markup
-import unicode
 import ./basin { Basin, Tenths, Zone, percent }
 import ./fouling { Diffuser }
+import ./lettering { Style }
 import ./plan { Outcome, Plan }
 
 // These are in pixels.
@@ -14,7 +14,7 @@ const chart_width = 712
 const chart_top = 9  // From the top of its row.
 const chart_height = 32
 
-const longest_name = 30  // In characters, so that it ends before the chart.
+const name_columns = 30  // In each line of a name, so that it ends before the chart.
 const most_ticks = 13
 
 // Returns the drawing and its height. `starts` has the first diffuser of each zone that the map
@@ -64,17 +64,22 @@ fn labels(
     ""
   }
 
-  var text: Html = """
-    <text y="21"><tspan font-weight="bold">{zone.symbol}</tspan><tspan x="22">{unicode.truncate(zone.name, longest_name)}</tspan></text>
-    <text class="{class}" x="22" y="38">{percent(transfer)} this week, needs {percent(zone.threshold)}{warning}</text>
-    """
-  Diffuser { row, column, .. } = start else return (text, 2)
+  var text = Style.zone.draw("{zone.symbol}", 0.0, F64(baseline(0)), "symbol")
+  name = lettering.wrap(zone.name, name_columns)
+  for at, line in name { text.add(Style.zone.draw(line, 22.0, F64(baseline(at)))) }
+  text.add("""
+    <text class="{class}" x="22" y="{baseline(name.size)}">{percent(transfer)} this week, needs {percent(zone.threshold)}{warning}</text>
+    """)
+
+  Diffuser { row, column, .. } = start else return (text, name.size + 1)
   text.add("""
 
-    <text class="note" x="22" y="55">from row {row + 1}, column {column + 1}</text>
+    <text class="note" x="22" y="{baseline(name.size + 1)}">from row {row + 1}, column {column + 1}</text>
     """)
-  (text, 3)
+  (text, name.size + 2)
 }
+
+fn baseline(line: Int) -> Int { 21 + line_height * line }
 
 // Each chart runs from 100% down to the zone's threshold, or to its lowest transfer if that's less.
 fn chart(zone: Zone, outcome: Outcome, cleanings: [Int]) -> Html {

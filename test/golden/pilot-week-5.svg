@@ -4,6 +4,8 @@
   text { font: 14px sans-serif; fill: #1c2b33 }
   .title { font-size: 24px; font-weight: bold }
   .note { font-size: 12px; fill: #5b6b74 }
+  .zone { font-family: monospace }
+  .symbol { font-weight: bold }
   .floor { fill: #c3ced4 }
   .diffuser { stroke: #1c2b33; stroke-opacity: 0.25; stroke-width: 0.04 }
   .border { fill: none; stroke: #1c2b33; stroke-linecap: square }
@@ -63,15 +65,18 @@
 <path class="border below" stroke-width="3" d="M740 37h22v14h-22z"/>
 <text class="note" x="772" y="48">Below its threshold</text></g>
 <g transform="translate(36 368)"><text class="note" y="24">Each zone's transfer, week by week</text><text class="note tick" x="290.0" y="24">0</text><text class="note tick" x="379.0" y="24">1</text><text class="note tick" x="468.0" y="24">2</text><text class="note tick" x="557.0" y="24">3</text><text class="note tick" x="646.0" y="24">4</text><text class="note tick" x="735.0" y="24">5</text><text class="note tick" x="824.0" y="24">6</text><text class="note tick" x="913.0" y="24">7</text><text class="note tick" x="1002.0" y="24">8</text>
-<g transform="translate(0 34)"><text y="21"><tspan font-weight="bold">A</tspan><tspan x="22">Inlet</tspan></text>
+<g transform="translate(0 34)"><text class="zone symbol" textLength="8.4" lengthAdjust="spacingAndGlyphs" x="0.0" y="21.0">A</text>
+<text class="zone" textLength="42.0" lengthAdjust="spacingAndGlyphs" x="22.0" y="21.0">Inlet</text>
 <text class="note" x="22" y="38">100.0% this week, needs 85.0%</text><rect class="panel" x="284" y="3" width="724" height="44"/>
 <path class="threshold" d="M290 41.0h712"/>
 <polyline class="transfer" points="290.0,18.0 379.0,37.4 468.0,9.0 557.0,18.0 646.0,37.4 735.0,9.0 824.0,18.0 913.0,37.4 1002.0,9.0"/><path class="mark drained" d="M468.0 9h0"/><path class="mark drained" d="M735.0 9h0"/><path class="mark drained" d="M1002.0 9h0"/></g>
-<g transform="translate(0 84)"><text y="21"><tspan font-weight="bold">B</tspan><tspan x="22">The middle pass</tspan></text>
+<g transform="translate(0 84)"><text class="zone symbol" textLength="8.4" lengthAdjust="spacingAndGlyphs" x="0.0" y="21.0">B</text>
+<text class="zone" textLength="126.0" lengthAdjust="spacingAndGlyphs" x="22.0" y="21.0">The middle pass</text>
 <text class="note below" x="22" y="38">98.1% this week, needs 99.0%<tspan class="below">, unsavable</tspan></text><rect class="panel" x="284" y="3" width="724" height="44"/>
 <path class="threshold" d="M290 14.2h712"/>
 <polyline class="transfer" points="290.0,9.0 379.0,9.0 468.0,18.8 557.0,41.0 646.0,9.0 735.0,18.8 824.0,9.0 913.0,18.8 1002.0,41.0"/><path class="mark below" d="M468.0 18.8h0"/><path class="mark below" d="M557.0 41.0h0"/><path class="mark below" d="M735.0 18.8h0"/><path class="mark below" d="M913.0 18.8h0"/><path class="mark below" d="M1002.0 41.0h0"/><path class="mark drained" d="M379.0 9h0"/><path class="mark drained" d="M646.0 9h0"/><path class="mark drained" d="M824.0 9h0"/></g>
-<g transform="translate(0 134)"><text y="21"><tspan font-weight="bold">C</tspan><tspan x="22">Far outlet</tspan></text>
+<g transform="translate(0 134)"><text class="zone symbol" textLength="8.4" lengthAdjust="spacingAndGlyphs" x="0.0" y="21.0">C</text>
+<text class="zone" textLength="84.0" lengthAdjust="spacingAndGlyphs" x="22.0" y="21.0">Far outlet</text>
 <text class="note" x="22" y="38">86.1% this week, needs 60.0%</text><rect class="panel" x="284" y="3" width="724" height="44"/>
 <path class="threshold" d="M290 41.0h712"/>
 <polyline class="transfer" points="290.0,9.0 379.0,10.1 468.0,11.2 557.0,13.5 646.0,16.3 735.0,20.1 824.0,26.5 913.0,9.0 1002.0,10.1"/><path class="mark drained" d="M913.0 9h0"/></g><path class="now" d="M735.0 30V184"/></g>
