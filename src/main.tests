@@ -946,3 +946,49 @@ test "a booked cleaning counts toward the note" with scenarios {
     expect run_command("plan basin.json").stdout.contains("Note: 1 zone falls due by week 6,")
   })
 }
+
+test "a name that could pass for a booking, or for two zones, is quoted in the list"
+    with scenarios {
+  expected = """
+    Basin: 3 zones, 9 diffusers, 7 weeks
+    No zone falls below its threshold.
+
+    Week  Crews   Drain
+       3  2 of 3  "Mid (booked)", Mid (booked)
+       7  1 of 3  "Pass 1, north"
+
+    Zone           Threshold   Today  Lowest  First due  Cleanings
+    Mid (booked)       80.0%   89.0%   81.2%     week 3          1
+    Mid                80.0%  100.0%   83.0%     week 5          1
+    Pass 1, north      80.0%  100.0%   83.7%     week 7          1
+    """
+  source = basin_of(weeks_and_crews(7, 3), `, "weeks_since_cleaning": 7`, booked("3"), "")
+    .replace("Inlet", "Mid (booked)")
+    .replace("Middle", "Mid")
+    .replace("Outlet", "Pass 1, north")
+  with_basin(source, () => {
+    expect run_command("plan basin.json") == CommandResult { stdout: "{expected}\n" }
+  })
+}
+
+test "quotes are doubled inside a quoted name, and an inch mark needs none" with scenarios {
+  expected = """
+    Basin: 3 zones, 9 diffusers, 3 weeks
+    No zone falls below its threshold.
+
+    Week  Crews   Drain
+       2  3 of 3  9" discs (booked), \"\"\"Old"" pass" (booked), "East,7"" discs" (booked)
+
+    Zone           Threshold   Today  Lowest  First due  Cleanings
+    9" discs           80.0%  100.0%   99.4%          -          1
+    "Old" pass         80.0%  100.0%   97.6%          -          1
+    East,7" discs      80.0%  100.0%   99.2%          -          1
+    """
+  source = basin_of(weeks_and_crews(3, 3), booked("2"), booked("2"), booked("2"))
+    .replace("Inlet", `9\" discs`)
+    .replace("Middle", `\"Old\" pass`)
+    .replace("Outlet", `East,7\" discs`)
+  with_basin(source, () => {
+    expect run_command("plan basin.json") == CommandResult { stdout: "{expected}\n" }
+  })
+}
