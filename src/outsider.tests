@@ -240,3 +240,29 @@ pub fn read_charts(picture: Str) -> List<ChartDrawn> {
 
   charts
 }
+
+// A zone in a Drain list.
+pub data Drain { name: Text, is_booked: Bool }
+
+// Reads a Drain list as a person would, who doesn't see a zero-width space or count the spaces.
+pub fn read_drain_list(list: Str) -> List<Drain> {
+  var drains = List<Drain>(), rest = list.replace("\u{200b}", "")
+  loop {
+    var name = "", after = "{rest.trim()}"
+    if after.starts_with(`"`) {
+      while after.starts_with(`"`) {
+        (inside, some(outside)) = after[1..].cut('"') else panic("a quote isn't closed in {list}")
+        name.add(if outside.starts_with(`"`) { "{inside}\"" } else { inside })
+        after = "{outside}"
+      }
+    } else {
+      name = after.cut(',').0.cut_text("(booked)").0
+      after = "{after[name.size..]}"
+    }
+
+    (mark, others) = after.cut(',')
+    expect mark.trim() is "" | "(booked)"
+    drains.push(Drain { name: name.trim(), is_booked: not mark.is_blank() })
+    rest = "{others else return drains}"
+  }
+}

@@ -1,4 +1,7 @@
+import json
+import random
 import ./forecast
+import ./outsider { Drain }
 import ./roster { Roster }
 
 test list_weeks {
@@ -49,4 +52,38 @@ test "each week shows its own crews, and its zones in the file's order" {
        4  1 of 1  b
 
     """
+}
+
+const name_parts: List<Text> = [
+  "Mid",
+  ",",
+  `"`,
+  `"`,
+  " ",
+  "(booked)",
+  "(boo\u{200b}ked)",
+  "(",
+  "\u{200b}",
+]
+
+test "a Drain list reads back as its own zones and bookings, whatever their names" (seed: u64) {
+  var rng = random.new(seed), entries = List<Text>(), expected = List<Drain>()
+  for zone in 0..4 {
+    var parts = List.filled_by(rng.below(5), _ => name_parts[rng.below(name_parts.size)])
+    parts.insert(rng.between(0, parts.size), "{zone}")
+    name = parts.join("")
+    is_booked = rng.chance(0.5)
+    expected.push(Drain { name: name.replace("\u{200b}", "").trim(), is_booked })
+    entries.push("""
+      \{"symbol": "{zone}", "name": {json.quote(name)}, "threshold": 100,
+       "booked_weeks": [{if is_booked { "1" } else { "" }}]}
+      """)
+  }
+
+  site = basin.parse("""
+    \{"weeks": 1, "fouling_rate": 50, "crews_per_week": 4, "grid": ["0123"],
+     "zones": [{entries.join(", ")}]}
+    """)
+  printed = cleanings(site, plan.make(forecast.of_each_zone(site), Roster.of(site)))
+  expect outsider.read_drain_list(printed.lines()[1].trim_prefix("   1  4 of 4  ")) == expected
 }
