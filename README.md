@@ -56,6 +56,8 @@ If a zone is to be drained in certain weeks anyway, as for an inspection, list t
 
 The zone is drained in each, whether or not it needs it, and even if another zone falls below as a result. Each takes a crew, and counts as any other cleaning does. The other cleanings are planned around them, and the zone still gets any more that it needs. The `Drain` list marks the booked ones, as in `Inlet (booked), Outlet`. `First due` and `--no-cleaning` still show what happens with no cleaning at all.
 
+In that list, a name is put in double quotes if it contains a comma or `(booked)`, or begins with a double quote. Any quotes inside it are doubled, and the mark stays outside, as in `"Pass 1, north" (booked), 9" discs`. Names are bare everywhere else.
+
 A week has to be a whole number from 1 to the last week, and a zone can't list it twice. A week with more bookings than crews is refused too, so if extra hands are coming, give them in `crew_changes`.
 
 ## A zone's own rate

@@ -97,7 +97,7 @@ type Weeks = Week where it <= most_weeks
 type Name = Text where is_name(it), "must be one line of text, and not blank"
 
 // What a reader sees of a text, who can't tell its spaces apart, or how an accent was typed.
-fn as_seen(text: Str) -> Text {
+pub fn as_seen(text: Str) -> Text {
   var visible = ""
   for c in text.replace(blank_braille, " ").chars {
     if not unicode.is_default_ignorable(c) { visible.push_char(c) }

@@ -176,13 +176,21 @@ fn drain_list(site: Basin, week: Int, zones: [Int]) -> List<Text> {
 
   // A cleaning is marked as booked exactly when the file books it.
   claim every at, zone in zones {
-    name = site.zones[zone].name.bytes
+    name = as_listed(site.zones[zone].name).bytes
     result[at].bytes == if site.booked[week].has(zone) { name + " (booked)".bytes } else { name }
   }
 
-  zones.map(
-    zone => "{site.zones[zone].name}{if site.booked[week].has(zone) { " (booked)" } else { "" }}"
-  )
+  zones.map(zone => {
+    mark = if site.booked[week].has(zone) { " (booked)" } else { "" }
+    "{as_listed(site.zones[zone].name)}{mark}"
+  })
+}
+
+// Quotes a name that could be taken for two zones, for a booking or for a quoted name.
+fn as_listed(name: Str) -> Text {
+  seen = basin.as_seen(name)
+  if not (seen.has(',') or seen.contains("(booked)") or seen.starts_with(`"`)) { return name }
+  "\"{name.replace(`"`, `""`)}\""
 }
 
 fn zone_table(site: Basin, zones: [Forecast], planned: Plan, margins: [Margin?]) -> Text {

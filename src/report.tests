@@ -54,6 +54,15 @@ test "each week shows its own crews, and its zones in the file's order" {
     """
 }
 
+test as_listed {
+  "Inlet"              => "Inlet"
+  `9" discs`           => `9" discs`
+  "Mid (east), booked" => `"Mid (east), booked"`
+  "Mid (east) booked"  => "Mid (east) booked"
+  "(booked) Mid"       => `"(booked) Mid"`
+  ` "Old`              => `" ""Old"`
+}
+
 const name_parts: List<Text> = [
   "Mid",
   ",",
