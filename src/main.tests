@@ -992,3 +992,55 @@ test "quotes are doubled inside a quoted name, and an inch mark needs none" with
     expect run_command("plan basin.json") == CommandResult { stdout: "{expected}\n" }
   })
 }
+
+test "a zone that's only below today because its rate is rounded up says so" with scenarios {
+  expected = """
+    Basin: 1 zone, 3 diffusers, 4 weeks
+    WARNING: cleaning is already overdue. 1 zone is unsavable.
+
+    Unsavable: Inlet is below 80.0% today. Its reading today is 80.2%, but its rate is rounded up.
+
+    Week  Crews   Drain
+       1  1 of 1  Inlet
+
+    Zone   Threshold   Rate  Today  Lowest  First due  Cleanings
+    Inlet      80.0%  0.56%  79.8%   79.8%    overdue          1
+    """
+  source = """
+    \{"weeks": 4, "crews_per_week": 1, "grid": ["AAA"], "zones": [
+      \{"symbol": "A", "name": "Inlet", "threshold": 80, "weeks_since_cleaning": 52,
+       "reading": \{"transfer": 80.2}}]}
+    """
+  with_basin(source, () => {
+    expect run_command("plan basin.json") == CommandResult { stdout: "{expected}\n" }
+  })
+}
+
+test "rounding up isn't blamed if the reading is below too, or is older" with scenarios {
+  expected = """
+    Basin: 3 zones, 9 diffusers, 2 weeks
+    WARNING: the crews cannot keep up. 3 zones are unsavable.
+
+    Unsavable: Inlet is below 80.0% today and in week 1. Its reading today is 80.0%, but its rate is rounded up.
+    Unsavable: Middle is below 80.0% today and in week 1.
+    Unsavable: Outlet is below 80.0% today and in week 1.
+
+    Week  Crews   Drain
+       2  3 of 3  Inlet, Middle, Outlet
+
+    Zone    Threshold   Rate  Today  Lowest  First due  Cleanings
+    Inlet       80.0%  0.90%  79.6%   78.9%    overdue          1
+    Middle      80.0%  0.45%  79.4%   78.9%    overdue          1
+    Outlet      80.0%  0.68%  79.0%   78.3%    overdue          1
+    """
+  source = basin_of(
+    `"weeks": 2, "crews_per_week": 3`,
+    `, "weeks_since_cleaning": 52, "reading": {"transfer": 80, "weeks_after_cleaning": 52}`,
+    `, "weeks_since_cleaning": 52, "reading": {"transfer": 79.9}`,
+    `, "weeks_since_cleaning": 52, "reading": {"transfer": 80.2, "weeks_after_cleaning": 51}`,
+  )
+
+  with_basin(source.replace(`changes": [`, "changes\": [{no_crews(1, 1)}"), () => {
+    expect run_command("plan basin.json") == CommandResult { stdout: "{expected}\n" }
+  })
+}
