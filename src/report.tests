@@ -96,3 +96,28 @@ test "a Drain list reads back as its own zones and bookings, whatever their name
   printed = cleanings(site, plan.make(forecast.of_each_zone(site), Roster.of(site)))
   expect outsider.read_drain_list(printed.lines()[1].trim_prefix("   1  4 of 4  ")) == expected
 }
+
+test "a zone's line explains exactly a contradiction of today's reading, before any doubt" {
+  var rng = random.new(1), explained = 0
+  for _ in 0..400 {
+    measured = rng.between(797, 808)
+    since = rng.between(20, 80)
+    age = since + [-1, 0, 0, 0, 1][rng.below(5)]
+    dated = if age == since and rng.chance(0.5) { "" } else { ", \"weeks_after_cleaning\": {age}" }
+    site = basin.parse("""
+      \{"weeks": 9, "crews_per_week": 0, "seed": {rng.below(99)}, "grid": ["AAA"], "zones": [
+        \{"symbol": "A", "name": "a", "threshold": 80, "weeks_since_cleaning": {since},
+         "reading": \{"transfer": {outsider.decimal(measured)}{dated}}}]}
+      """)
+    planned = plan.make(forecast.of_each_zone(site), Roster.of(site))
+    line = unsavable_zones(site, Plan { ..planned, undecided: [0] })
+    contradicts = line.contains("below 80.0% today") and age == since and measured >= 800
+    reason = " Its reading today is {outsider.decimal(measured)}%, but its rate is rounded up."
+    expect line.ends_with(
+      "9.{if contradicts { reason } else { "" }} A better plan wasn't ruled out.\n"
+    )
+    explained += Int(contradicts)
+  }
+
+  expect 20 < explained < 200
+}
