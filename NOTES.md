@@ -22,6 +22,7 @@
 16. A label on the map lies wholly on its own zone, and so on no other label. It's the zone's name if there's room for that anywhere in the zone, and otherwise its symbol. A zone with room for neither has no label, and its chart gives the row and column of its first diffuser.
 17. Each zone's whole name is beside its chart, at its full size, clear of everything else and on the page.
 18. A `Drain` list reads only one way: which zones, and which of them are booked.
+19. If a zone is predicted below its threshold today, and its reading was taken today and is at or above the threshold, its `Unsavable:` line says so, before any doubt about the plan.
 
 ## Other rules
 - The fouling rate is the percent of its transfer that a typical diffuser loses each week once a colony has reached it. The basin as a whole loses less. The model isn't fitted to any plant's measurements.
@@ -39,7 +40,6 @@
 - A basin file is also refused if a zone has both a rate and a reading, or neither and the basin has no rate, or a reading that no rate up to 100 fits. A `null` rate or reading is refused, and isn't taken as left out. The message names the zone if the fault is in its rate or reading.
 - A basin file is also refused, with the zone's name, if a booked week isn't a whole number from 1 to the last week, if the zone lists it twice, or if `booked_weeks` is `null`.
 - Whether a name is quoted in the `Drain` list goes by how it reads, so a space before an opening quote, or an invisible character inside `(booked)`, doesn't leave it bare.
-- A reading only sets the rate. Since rates go in hundredths, `Today` can be lower than a reading that was taken today, and so below a threshold that the reading just meets.
 - A margin shouldn't make a basin of 24 zones and 52 weeks take over ten seconds.
 - A label is one level line in a fixed-width font. It has room where the zone has a block 19 pixels high and 8 wide for each character, plus 8. A wide character, such as 池, counts as two. It goes in the first such block, reading row by row.
 - Beside its chart, a name is wrapped at 30 characters, at its spaces where it can be, and the map grows taller to hold it.

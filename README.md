@@ -81,6 +81,10 @@ A zone may give its own `fouling_rate`, or a `reading`, but not both. It then fo
 
 A reading's `transfer` is a percent of clean, from 1 to 99.9, to one decimal place. It was measured `weeks_after_cleaning` weeks after a cleaning, which defaults to the zone's `weeks_since_cleaning`, and has to be at least 1. The zone gets the lowest rate at which its predicted transfer at that age is at or below the reading. A reading that no rate up to 100 fits is refused.
 
+A reading only sets the rate, and rates go in hundredths, so `Today` can be lower than a reading that was taken today. If that puts the zone below a threshold that the reading meets, the plan stays on the safe side, and says why:
+
+    Unsavable: Inlet is below 80.0% today. Its reading today is 80.2%, but its rate is rounded up.
+
 **Take the reading late in the zone's cycle.** An early one says little: the zone has lost so little by then that a small error in the reading makes a large one in the rate.
 
 ## A margin

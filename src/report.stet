@@ -136,12 +136,23 @@ fn unsavable_zones(site: Basin, planned: Plan) -> Text {
     outcome = planned.outcomes[index]
     if outcome.is_unsavable {
       when = list_weeks(weeks_below(zone, outcome))
+      reason = rounding_note(zone, outcome)
       doubt = if planned.undecided.has(index) { doubt_note } else { "" }
-      lines.add("Unsavable: {zone.name} is below {percent(zone.threshold)} {when}.{doubt}\n")
+      lines.add(
+        "Unsavable: {zone.name} is below {percent(zone.threshold)} {when}.{reason}{doubt}\n"
+      )
     }
   }
 
   lines
+}
+
+// Says why a zone is predicted below its threshold today, if today's reading says that it isn't.
+fn rounding_note(zone: Zone, outcome: Outcome) -> Text {
+  :measured(reading) = zone.rate else return ""
+  is_from_today = reading.age == zone.weeks_since_cleaning
+  if not (is_from_today and outcome.transfers[0] < zone.threshold <= reading.transfer) { return "" }
+  " Its reading today is {percent(reading.transfer)}, but its rate is rounded up."
 }
 
 // Words a rising list of weeks, as in "today and in weeks 1-3, 7".
