@@ -84,6 +84,7 @@ test complaint {
   `Test`, ` `                       => `"name": must be one line of text, and not blank`
   `"weeks_since_cleaning"`, `"age"` => `"zones[0]": line 4: the name at column 64 isn't allowed here`
   `"week": 2`, `"week": 0`          => `"crew_changes[0].week": must be at least 1`
+  `"week": 2`, `"week": -1`         => `"crew_changes[0].week": must be at least 1`
   `"week": 2`, `"week": 3`          => "accepted"
   `80.5`, `100`                     => "accepted"
   `80.5`, `100.1`                   => `"zones[0].threshold": must be 0 to 100`
@@ -95,6 +96,7 @@ test complaint {
   `15`, `-1`                        => `"margin": must be 0 to 100`
   `15`, `2.5`                       => `"margin": must be a whole number`
   `"weeks": 3`, `"weeks": 0`        => `"weeks": must be at least 1`
+  `"weeks": 3`, `"weeks": -1`       => `"weeks": must be at least 1`
   `"crews": 0`, `"crews": -1`       => `"crew_changes[0].crews": must be at least 0, and not too large`
   `"seed"`, `"sead"`                => `line 1: sead isn't allowed here. Did you mean seed?`
   `"week": 2`, `"week": 4`          => "crew_changes has week 4, but the last week is 3"
@@ -128,6 +130,8 @@ test "a reading's age defaults to the weeks since the zone's cleaning, and is at
   expect complaint_about(dated.replace(": 4", ": 0")) == "accepted"
   expect complaint_about(undated.replace(": 4", ": 0"))
     == "the reading of zone Inlet needs a weeks_after_cleaning of at least 1"
+  expect complaint_about(dated.replace(`cleaning": 9`, `cleaning": -1`))
+    == `zone Inlet: "zones[0].reading.weeks_after_cleaning": must be at least 1`
 }
 
 test "a wrong reading is refused by the zone's name" {

@@ -1044,3 +1044,8 @@ test "rounding up isn't blamed if the reading is below too, or is older" with sc
     expect run_command("plan basin.json") == CommandResult { stdout: "{expected}\n" }
   })
 }
+
+test "a booked week of -1 is told to be at least 1" with scenarios {
+  expect refusal(basin_of(usual_fields, booked("-1"), "", ""))
+    == "fouling-map: basin.json: zone Inlet: \"zones[0].booked_weeks[0]\": must be at least 1\n"
+}
