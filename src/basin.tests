@@ -247,3 +247,32 @@ test percent {
   805  => "80.5%"
   1000 => "100.0%"
 }
+
+// Every number that a basin file can have is here, as a 1.
+const all_ones = """
+  \{"weeks": 1, "fouling_rate": 1, "margin": 1, "seed": 1, "crews_per_week": 1, "grid": ["AB"],
+   "crew_changes": [\{"week": 1, "crews": 1}],
+   "zones": [\{"symbol": "A", "name": "a", "threshold": 1, "weeks_since_cleaning": 1,
+              "reading": \{"transfer": 1, "weeks_after_cleaning": 1}},
+             \{"symbol": "B", "name": "b", "threshold": 1, "fouling_rate": 1, "booked_weeks": [1]}]}
+  """
+
+test "a limit that a refusal gives for a number is itself accepted, in every field" {
+  var limits = 0
+  for at, byte in all_ones.bytes {
+    if byte != '1' { continue }
+    before = all_ones[..at]
+    after = all_ones[at + 1..]
+    for wrong in ["-1", "-1000", "0", "1000", "9".repeat(17)] {
+      advice = complaint_about("{before}{wrong}{after}").cut_text(": must be ").1 else continue
+      for limit in advice.replace(",", "").words().filter(word => word.to_float() is not none) {
+        // With no crews, it's the booking that's at fault, and not the number.
+        expect complaint_about("{before}{limit}{after}") is "accepted"
+          | "week 1 is booked for b, but has 0 crews"
+        limits += 1
+      }
+    }
+  }
+
+  expect limits > 50
+}
