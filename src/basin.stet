@@ -92,8 +92,9 @@ pub const most_weeks = 520
 type Percent = Decimal(1) where 0 <= it <= 100
 type Threshold = Percent where it == 0 or it >= 1, "is a percent: for 80%, write 80"
 type MeasuredPercent = Decimal(1) where 1 <= it <= 99.9
-type Week = Size where it >= 1
+type Week = Int where it >= 1  // As a Size, it would tell a negative week to be at least 0.
 type Weeks = Week where it <= most_weeks
+type Age = Week where it <= Size.largest()
 type Name = Text where is_name(it), "must be one line of text, and not blank"
 
 // What a reader sees of a text, who can't tell its spaces apart, or how an accent was typed.
@@ -112,7 +113,7 @@ fn is_name(text: Str) -> Bool {
   is_visible(text) and not text.char_list().any(c => c.is_unsafe_to_print())
 }
 
-data ReadingEntry { transfer: MeasuredPercent, weeks_after_cleaning: Week? }
+data ReadingEntry { transfer: MeasuredPercent, weeks_after_cleaning: Age? }
 
 data ZoneEntry {
   symbol: Text,
