@@ -146,11 +146,20 @@ fn diffusers(zone: Forecast, age: Int) -> Html {
   discs
 }
 
+// Each cell of the block is a diffuser of this zone.
+spec fn is_on_zone(grid: Grid, zone: Int, top: Int, left: Int, rows: Int, columns: Int) -> Bool {
+  every row in top..top + rows {
+    every column in left..left + columns { grid.zone_at(row, column) == zone }
+  }
+}
+
 fn runs_of(grid: Grid, zone: Forecast, index: Int) -> List<Run> {
+  claim every run in result { is_on_zone(grid, index, run.row, run.column, 1, run.length) }
+
   var runs = List<Run>()
   for Diffuser { row, column, .. } in zone.diffusers {
     if grid.zone_at(row, column - 1) == index { continue }
-    var length = 1
+    var length = 0
     while grid.zone_at(row, column + length) == index { length += 1 }
     runs.push(Run { row, column, length })
   }
@@ -183,12 +192,11 @@ fn border(grid: Grid, zone: Forecast, shown: ZoneView, cell: F64) -> Html {
 // Returns none if there's room for neither.
 fn tag(site: Basin, fouled: Forecast, shown: ZoneView, cell: F64) -> Html? {
   zone = site.zones[shown.index]
-  runs = runs_of(site.grid, fouled, shown.index)
   rows = cells_to_cover(tag_height, cell)
   labels: List<Text> = [zone.name, "{zone.symbol}"]
   for label in labels {
     columns = cells_to_cover(Style.tag.width(label) + tag_padding, cell)
-    (row, column) = find_block(runs, rows, columns) else continue
+    (row, column) = find_block(site.grid, fouled, shown.index, rows, columns) else continue
 
     // The label keeps clear of the border above it, unless its tails need the room.
     baseline = min(16.0, F64(rows) * cell - 5.0)
@@ -204,13 +212,22 @@ fn cells_to_cover(pixels: F64, cell: F64) -> Int {
   (pixels / cell - 1e-9).ceil().to_int() else panic("a cell has a size")
 }
 
-// Returns the top row and the left column of the first block of this size that the runs cover.
-// They have to be in reading order.
-fn find_block(runs: [Run], rows: Int, columns: Int) -> (Int, Int)? {
-  // For each left column, the latest rows on end that are covered for the block's whole width.
+// Returns the top row and the left column of the zone's first block of this size, in reading order.
+fn find_block(grid: Grid, zone: Forecast, index: Int, rows: Int, columns: Int) -> (Int, Int)? {
+  claim if result is some((top, left)) { is_on_zone(grid, index, top, left, rows, columns) }
+
+  // For each left column, the latest rows on end that are the zone's for the block's whole width.
   var stacks = Map<Int, Rows>()
-  for run in runs {
+  for run in runs_of(grid, zone, index) {
+    invariant every at, stack in stacks {
+      is_on_zone(grid, index, stack.top, at, stack.end - stack.top, columns)
+    }
+
     for left in run.column..run.column + run.length - columns + 1 {
+      invariant every at, stack in stacks {
+        is_on_zone(grid, index, stack.top, at, stack.end - stack.top, columns)
+      }
+
       top = if stacks.get(left) is some(above) and above.end == run.row {
         above.top
       } else {
