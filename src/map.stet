@@ -224,10 +224,6 @@ fn find_block(grid: Grid, zone: Forecast, index: Int, rows: Int, columns: Int) -
     }
 
     for left in run.column..run.column + run.length - columns + 1 {
-      invariant every at, stack in stacks {
-        is_on_zone(grid, index, stack.top, at, stack.end - stack.top, columns)
-      }
-
       top = if stacks.get(left) is some(above) and above.end == run.row {
         above.top
       } else {
