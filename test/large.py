@@ -73,3 +73,12 @@ for zone, threshold in enumerate(thresholds):
     is_below = sum(losses[zone]) > (1000 - 10 * threshold) * ZONE_SIDE**2
     age = HOLIDAY - max(week for week in [0, *cleanings[zone]] if week <= HOLIDAY)
     assert is_below == (age >= lifetimes[zone]), zone
+
+# A zone is 36 pixels square, which has room for a name of up to three characters.
+tags = [text for text in picture.iter("{http://www.w3.org/2000/svg}text") if "tag" in text.get("class", "").split()]
+assert [tag.text for tag in tags] == [f"Z{zone}" if zone < 100 else symbol for zone, symbol in enumerate(symbols)]
+cell = 720 / side
+for zone, tag in enumerate(tags):
+    x, y, width = (float(tag.get(name)) for name in ["x", "y", "textLength"])
+    for corner_x, corner_y in [(x, y - 13), (x + width, y + 4)]:
+        assert zone_at(int(corner_y / cell), int(corner_x / cell)) == zone
