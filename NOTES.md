@@ -1,7 +1,7 @@
 # Notes
 
 ## Open questions about the spec
-- **What should happen if a week has more bookings than crews?** No plan could keep both rule 2 and rule 14, so both commands refuse the file, even for `--no-cleaning`. That includes a booking in a week with no crew. `crew_changes` can give that week the crews.
+None.
 
 ## Rules that must always hold
 1. Every zone is cleaned in or before the week its transfer would first fall below its threshold, or the plan reports it as unsavable. The same goes for every later time that it would fall below.
@@ -39,6 +39,8 @@
 - A basin file is refused if it has an unknown field, a zone with no diffusers, two zones with one name or symbol, or a crew change that's repeated or after the last week. A name has to be one line that isn't blank, and a symbol one visible character that isn't a dot. Two names count as one if they differ only in the amount of spacing, in invisible characters or in how an accent was typed. A blank Braille cell (U+2800) counts as a space.
 - A basin file is also refused if a zone has both a rate and a reading, or neither and the basin has no rate, or a reading that no rate up to 100 fits. A `null` rate or reading is refused, and isn't taken as left out. The message names the zone if the fault is in its rate or reading.
 - A basin file is also refused, with the zone's name, if a booked week isn't a whole number from 1 to the last week, if the zone lists it twice, or if `booked_weeks` is `null`.
+- Both commands refuse a week with more bookings than crews, even with `--no-cleaning`. That includes a booking in a week with no crew.
+- A `weeks`, a crew change's `week`, a booked week or a `weeks_after_cleaning` of 0 or less is told to be at least 1.
 - Whether a name is quoted in the `Drain` list goes by how it reads, so a space before an opening quote, or an invisible character inside `(booked)`, doesn't leave it bare.
 - A margin shouldn't make a basin of 24 zones and 52 weeks take over ten seconds.
 - A label is one level line in a fixed-width font. It has room where the zone has a block 19 pixels high and 8 wide for each character, plus 8. A wide character, such as 池, counts as two. It goes in the first such block, reading row by row.

@@ -7,7 +7,11 @@ A command that forecasts how the diffusers of a wastewater aeration basin foul, 
     out/fouling-map map examples/north-basin.json --week 16 --out out/week-16.svg
     out/fouling-map map examples/north-basin.json --week 16 --no-cleaning > out/neglected.svg
 
-`plan` lists the cleanings. If the crews can't keep up, it warns you, and names each unsavable zone with the weeks in which it's below its threshold. Such a zone is still kept above for as long as it can be, earlier weeks first. `map` colors each diffuser by its loss, and charts each zone's transfer below that. Week 0 is today, and crews start in week 1.
+`plan` lists the cleanings. If the crews can't keep up, it warns you, and names each unsavable zone with the weeks in which it's below its threshold. Such a zone is still kept above for as long as it can be, earlier weeks first. Week 0 is today, and crews start in week 1.
+
+**A late shutdown can make a zone fall well before it,** since the zones that can be kept above to the end get the crews first. To see whether that's the cause, end the plan before the shutdown: lower `weeks`, and take out any crew changes and bookings that come after it.
+
+`map` colors each diffuser by its loss, and charts each zone's transfer below that, beside its whole name. A zone is labeled with its name if there's room for that anywhere on it, and otherwise with its symbol. If there's room for neither, its chart says where its first diffuser is, reading row by row and counting from 1, as in `from row 3, column 1`.
 
 `plan` also looks at the 26 weeks after the last, each with `crews_per_week` crews. If more zones fall due by one of them than those crews could clean, and no zone is below its threshold in the last week, it says so under its verdict:
 
@@ -132,10 +136,11 @@ Proved of the plan:
 - A margin moves no cleaning if the plan without it has a zone below after today.
 
 Proved of what's worked out for the tables, the note and the map:
-- A cleaning gets `(booked)` after its zone's name exactly when the file books it.
+- A cleaning gets `(booked)` after its zone's name exactly when the file books it. Quoting the name, so that the list reads only one way, is only tested.
 - Each zone's margin is true: under the plan's cleanings the zone holds at it, and at no higher one up to the one asked.
 - The note's week is the first, of the 26 after the plan, by which more zones have fallen due than the crews could clean. None is found only if there's no such week, or a zone is below in the plan's last week. Counting the zones that are due is only tested.
 - For any week, the map works out the same transfer for each zone as the plan does, and finds it drained, or below its threshold, exactly when it is.
+- A block of cells that's found for a label has only that zone's diffusers. That the label fits in the block, and that a block is found if there is one, are only tested.
 
 Checked at run time:
 - A loss is a whole tenth of a percent from 0 to 1000. That's checked wherever it isn't proved.
@@ -144,7 +149,7 @@ Checked at run time:
 Only tested, which is where the proofs stop:
 - **Reading the file:** decoding the JSON, its defaults, that a valid file is accepted, that a week that's booked twice is refused, and the wording of each refusal.
 - **The fouling model:** how much a diffuser loses at a given rate and margin, and that colonies spread from seeded spots, in patches. The proofs take that model as given.
-- **Printing and drawing:** the tables, the weeks that a zone is listed as below, that the note is printed, the `Margin:` line, and all of the SVG, including its colors and that it shows the week asked for. On small generated basins, the plan's tables are compared with the maps of every week, and the maps with the file. One map is compared with a saved copy.
+- **Printing and drawing:** the tables, the weeks that a zone is listed as below, the remark about today's reading, that the note is printed, the `Margin:` line, and all of the SVG, including its colors and that it shows the week asked for. On small generated basins, the plan's tables are compared with the maps of every week, and the maps with the file. One map is compared with a saved copy. On generated shapes and names, each label is measured against its zone, and each chart's name against what's around it. Those measurements assume that the viewer honors SVG's `textLength`, as browsers do, and that a name has no tall stack of accents.
 - **How good the plan is.** The proofs would let it give up on a zone that could be saved, or let one fall early, as long as the crews were busy. On small basins, tests try every roster to check which zones give way, that none could be saved along with those that are, and that none falls sooner than it must. They also check that a saved zone has no cleaning that could be dropped or put off, apart from its booked ones.
 - **How much margin the zones get.** The proofs would let a margin move nothing. On small basins, tests try every roster at each step of the margin, and check that no cleaning that isn't booked could be dropped or put off.
 - **Larger plans.** Basins of up to 24 zones and 52 weeks are checked where a roster is known to exist, and three whose margin is out of reach are timed against ten seconds. These tests, and those of how good the plan and its margins are, run with and without bookings.

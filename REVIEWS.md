@@ -1,4 +1,5 @@
 # Reviews
+The bug and questions 1 to 8 below are all settled. README.md and NOTES.md say what holds now.
 
 ## 2027-01-07, after booked cleanings (367855e)
 **No bug found.**
