@@ -1,5 +1,6 @@
 // These tests run the real main on a simulated machine.
 import server/scenarios { CommandResult, read_file, run_command, write_file }
+import ./basin_files
 import ./outsider { Given, ZoneDrawn, decimal }
 import ./worlds
 
@@ -10,8 +11,21 @@ const small_basin = """
    "grid": ["AAABBB", "AAABB."]}
   """
 
-fn with_basin(source: Str, scene: fn()) {
+// Plays a scene on a machine that has this file as basin.json.
+pub fn with_basin(source: Str, scene: fn()) {
   scenarios.run(main, autostart: false, files: [("basin.json", source)], scene)
+}
+
+// What `plan` prints for a file that has to be accepted, with nothing on standard error.
+pub fn printed_plan(given: basin_files.Given) -> Text {
+  var printed = ""
+  with_basin(given.source(), () => {
+    ran = run_command("plan basin.json")
+    expect ran.exit_code == 0 and ran.stderr == ""
+    printed = ran.stdout
+  })
+
+  printed
 }
 
 test "plan lists which zone is drained in which week" with scenarios {
@@ -284,7 +298,7 @@ test "a file that's missing or wrong exits with 2" with scenarios {
 }
 
 // What's printed on standard error for a file that has to be refused, with nothing else.
-fn refusal(source: Str) -> Text {
+pub fn refusal(source: Str) -> Text {
   command = each("plan basin.json", "map basin.json --week 0")
   var message = ""
   with_basin(source, () => {
