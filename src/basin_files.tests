@@ -1,5 +1,6 @@
 // Writes basin files for tests as an outsider would, with none of the program's own code.
 import json { Json }
+import random
 
 pub type Percent = Decimal(1)
 pub type Rate = Decimal(2)
@@ -35,6 +36,23 @@ pub Given is Json
 
 pub fn Given.source(self) -> Text { json.encode(self) }
 
+pub fn Given.crews_in(self, week: Int) -> Int {
+  if week == 0 { return 0 }
+  @crew_changes.first_where(change => change.week == week)?.crews else @crews_per_week
+}
+
+// The row and the column of each of the zone's diffusers.
+pub fn Given.places_of(self, zone: Int) -> List<(Int, Int)> {
+  var places = List<(Int, Int)>()
+  for row, line in @grid {
+    for column, symbol in line.char_list() {
+      if "{symbol}" == @zones[zone].symbol { places.push((row, column)) }
+    }
+  }
+
+  places
+}
+
 pub const south_basin = Given {
   name: "South basin",
   weeks: 10,
@@ -48,7 +66,7 @@ pub const south_basin = Given {
   grid: ["AAA.BBB", "AAA.BBB", ".AA.BB."],
 }
 
-// The places of the zones in `three_zones`.
+// The indexes of the zones in `three_zones`.
 pub const inlet = 0
 pub const middle = 1
 pub const outlet = 2
@@ -76,4 +94,59 @@ pub fn three_zones(
 // The crew changes for a shutdown.
 pub fn no_crews(first: Int, last: Int) -> List<CrewChange> {
   List.filled_by(last - first + 1, at => CrewChange { week: first + at, crews: 0 })
+}
+
+// Makes a small basin, whose zones are scattered, and whose crews vary and are often too few.
+pub fn small_basin(seed: u64) -> Given {
+  var rng = random.new(seed), symbols: List<Text> = ["A", "é", "7", "#"], zones = List<ZoneGiven>()
+  rng.shuffle(edit symbols)
+  for index in 0..rng.between(1, 4) {
+    zones.push(ZoneGiven {
+      symbol: symbols[index],
+      name: "Z{9 - index}",
+      threshold: Percent.units(min(rng.between(700, 1030), 1000)),
+      weeks_since_cleaning: max(rng.between(-4, 4), 0),
+    })
+  }
+
+  columns = rng.between(2, 4)
+  var cells = List.filled_by(columns * rng.between(2, 3), at => at)
+  for edit cell in cells {
+    if cell >= zones.size { cell = rng.between(-1, zones.size - 1) }
+  }
+
+  rng.shuffle(edit cells)
+  var grid = List.filled(cells.size / columns, Text())
+  for at, zone in cells {
+    grid[at / columns].add(if zone < 0 { "." } else { zones[zone].symbol })
+  }
+
+  crews_per_week = rng.between(1, 2)
+  weeks = rng.between(1, 7)
+  var crew_changes = List<CrewChange>()
+  for week in 1..=weeks {
+    crews = if rng.chance(0.4) { rng.between(0, 3) } else { crews_per_week }
+    if crews != crews_per_week { crew_changes.push(CrewChange { week, crews }) }
+  }
+
+  rng.shuffle(edit crew_changes)
+  fouling_rate = Rate.units(100 * rng.between(0, 25))
+  Given { weeks, fouling_rate, seed, crews_per_week, crew_changes, zones, grid }
+}
+
+// If `has_bookings`, about one crew in three is booked, and each zone lists its weeks in any order.
+pub fn Given.with_bookings(self, seed: u64, has_bookings: Bool) -> Given {
+  if not has_bookings { return self }
+
+  var rng = random.new(~seed), zones = copy @zones
+  for week in 1..=@weeks {
+    for _ in 0..@crews_in(week) {
+      if not rng.chance(0.3) { continue }
+      zone = rng.below(zones.size)
+      zones[zone].booked_weeks.push_unique(week)
+    }
+  }
+
+  for edit zone in zones { rng.shuffle(edit zone.booked_weeks) }
+  Given { ..self, zones }
 }

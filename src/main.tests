@@ -1,7 +1,7 @@
 // These tests run the real main on a simulated machine.
 import server/scenarios { CommandResult, read_file, run_command, write_file }
-import ./basin_files
-import ./outsider { Given, ZoneDrawn, decimal }
+import ./basin_files { Given, Rate }
+import ./outsider { ZoneDrawn, decimal }
 import ./worlds
 
 const small_basin = """
@@ -17,7 +17,7 @@ pub fn with_basin(source: Str, scene: fn()) {
 }
 
 // What `plan` prints for a file that has to be accepted, with nothing on standard error.
-pub fn printed_plan(given: basin_files.Given) -> Text {
+pub fn printed_plan(given: Given) -> Text {
   var printed = ""
   with_basin(given.source(), () => {
     ran = run_command("plan basin.json")
@@ -408,7 +408,7 @@ test "map refuses a week that isn't forecast, and won't overwrite the basin" wit
 // Returns what the map of each week shows of each zone.
 fn draw_every_week(given: Given, options: Str = "") -> List<List<ZoneDrawn>> {
   var weeks = List<List<ZoneDrawn>>()
-  for week in 0..given.crews.size {
+  for week in 0..=given.weeks {
     weeks.push(outsider.read_map(run_command("map basin.json -w {week}{options}").stdout, given))
   }
 
@@ -416,16 +416,16 @@ fn draw_every_week(given: Given, options: Str = "") -> List<List<ZoneDrawn>> {
 }
 
 test "the maps of any basin keep the rules" (seed: u64) with scenarios {
-  given = outsider.small_basin(seed).with_bookings(seed, each(false, true))
-  with_basin(given.source, () => {
+  given = basin_files.small_basin(seed).with_bookings(seed, each(false, true))
+  with_basin(given.source(), () => {
     planned = draw_every_week(given)
     neglected = draw_every_week(given, " --no-cleaning")
     busy = planned.map(zones => zones.count(zone => zone.outline == "drained"))
-    for week, crews in given.crews { expect busy[week] <= crews }
-    for (zone, week) in given.booked { expect planned[week][zone].outline == "drained" }
+    for week, count in busy { expect count <= given.crews_in(week) }
     for index, zone in given.zones {
-      is_unsavable = planned.any(zones => zones[index].transfer() < zone.threshold)
-      var age = zone.age
+      for week in zone.booked_weeks { expect planned[week][index].outline == "drained" }
+      is_unsavable = planned.any(zones => zones[index].transfer() < zone.threshold.units)
+      var age = zone.weeks_since_cleaning
       for week, zones in planned {
         drawn = zones[index]
         if drawn.outline == "drained" {
@@ -436,21 +436,21 @@ test "the maps of any basin keep the rules" (seed: u64) with scenarios {
         }
 
         // A cleaned zone fouls again in the same pattern, whatever happens to its neighbors.
-        if neglected.get(age - zone.age) is some(same_age) {
+        if neglected.get(age - zone.weeks_since_cleaning) is some(same_age) {
           expect drawn.losses == same_age[index].losses
         }
 
-        expect (drawn.outline == "below") == (drawn.transfer() < zone.threshold)
-        if drawn.outline == "below" { expect busy[week] == given.crews[week] }
-        needs = "needs {decimal(zone.threshold)}%{if is_unsavable { ", unsavable" } else { "" }}"
+        expect (drawn.outline == "below") == (drawn.transfer() < zone.threshold.units)
+        if drawn.outline == "below" { expect busy[week] == given.crews_in(week) }
+        needs = "needs {zone.threshold}%{if is_unsavable { ", unsavable" } else { "" }}"
         expect drawn.label == "{decimal(drawn.transfer())}% this week, {needs}"
 
         // Only the plan can give a zone up, so no other map may say that it's unsavable.
         left_alone = neglected[week][index]
         expect left_alone.label
-          == "{decimal(left_alone.transfer())}% this week, needs {decimal(zone.threshold)}%"
+          == "{decimal(left_alone.transfer())}% this week, needs {zone.threshold}%"
         expect left_alone.outline
-          == if left_alone.transfer() < zone.threshold { "below" } else { "working" }
+          == if left_alone.transfer() < zone.threshold.units { "below" } else { "working" }
         age += 1
       }
     }
@@ -458,8 +458,8 @@ test "the maps of any basin keep the rules" (seed: u64) with scenarios {
 }
 
 test "the plan of any basin says what its maps show" (seed: u64, margin: Asked?) with scenarios {
-  given = outsider.small_basin(seed).with_bookings(seed, each(false, true))
-  with_basin(if margin is some(asked) { given.with_margin(asked) } else { given.source }, () => {
+  given = basin_files.small_basin(seed).with_bookings(seed, each(false, true))
+  with_basin(Given { ..given, margin: margin else 0 }.source(), () => {
     planned = draw_every_week(given)
     neglected = draw_every_week(given, " --no-cleaning")
     printed =
@@ -469,7 +469,7 @@ test "the plan of any basin says what its maps show" (seed: u64, margin: Asked?)
     for week, zones in planned {
       var names = List<Text>()
       for index, zone in zones {
-        if given.booked.has((index, week)) {
+        if given.zones[index].booked_weeks.has(week) {
           names.push("{given.zones[index].name} (booked)")
         } else if zone.outline == "drained" {
           names.push(given.zones[index].name)
@@ -477,7 +477,7 @@ test "the plan of any basin says what its maps show" (seed: u64, margin: Asked?)
       }
 
       if names.size > 0 {
-        drains.push("{week} {names.size} of {given.crews[week]} {names.join(", ")}")
+        drains.push("{week} {names.size} of {given.crews_in(week)} {names.join(", ")}")
       }
     }
 
@@ -487,17 +487,17 @@ test "the plan of any basin says what its maps show" (seed: u64, margin: Asked?)
     for index, zone in given.zones {
       transfers = planned.map(zones => zones[index].transfer())
       lowest = transfers.sorted()[0]
-      due = match neglected.find_where(zones => zones[index].transfer() < zone.threshold) {
+      due = match neglected.find_where(zones => zones[index].transfer() < zone.threshold.units) {
         some(0) => "overdue"
         some(week) => "week {week}"
         none => "-"
       }
 
-      percents = [zone.threshold, transfers[0], lowest].map(tenths => "{decimal(tenths)}%")
+      percents = [zone.threshold.units, transfers[0], lowest].map(tenths => "{decimal(tenths)}%")
       cleanings = planned.count(zones => zones[index].outline == "drained")
       held = if margin is none { "" } else { " {printed_margin(printed.join("\n"), zone.name)}" }
       rows.push("{zone.name} {percents.join(" ")} {due} {cleanings}{held}")
-      if lowest < zone.threshold { unsavable.push("{zone.name} is below {percents[0]}") }
+      if lowest < zone.threshold.units { unsavable.push("{zone.name} is below {percents[0]}") }
     }
 
     expect printed.last_items(rows.size) == rows
@@ -511,14 +511,9 @@ test "the plan of any basin says what its maps show" (seed: u64, margin: Asked?)
 // The weeks from a cleaning until each zone is first below its threshold, or 99 if it's no sooner.
 // They're read from the plan of a copy of the basin that's clean today, and looks that far ahead.
 fn lifetimes(given: Given) -> List<Int> {
-  var source = given.source
-    .replace("\"weeks\": {given.crews.size - 1}", `"weeks": 99`)
-    .replace("\"crews_per_week\": {given.usual_crews}", `"crews_per_week": 0`)
-  for zone in given.zones {
-    source = source.replace("\"weeks_since_cleaning\": {zone.age}", `"weeks_since_cleaning": 0`)
-  }
-
-  write_file("long.json", source)
+  var long = Given { ..given, weeks: 99, crews_per_week: 0 }
+  for edit zone in long.zones { zone.weeks_since_cleaning = 0 }
+  write_file("long.json", long.source())
   run_command("plan long.json").stdout.lines().last_items(given.zones.size).map(row => {
     if row.cut_text(" week ").1 is some(due) { due.cut(' ').0.to_int() else -1 } else { 99 }
   })
@@ -544,22 +539,19 @@ test "the plan of any basin has a note exactly when it ends at a cliff" with sce
   with_basin("", () => {
     var notes = 0
     for seed in 0..200 {
-      given = outsider.small_basin(u64(seed))
-      crews = if has_crews { given.usual_crews } else { 0 }
-      write_file(
-        "basin.json",
-        given.source.replace("per_week\": {given.usual_crews}", "per_week\": {crews}"),
-      )
+      given = basin_files.small_basin(u64(seed))
+      crews = if has_crews { given.crews_per_week } else { 0 }
+      write_file("basin.json", Given { ..given, crews_per_week: crews }.source())
 
       printed = run_command("plan basin.json").stdout
       lines = printed.lines()
       var dues = lifetimes(given)
       for index, zone in given.zones {
         drain = lines.last_where(line => line.contains(" of ") and line.contains(zone.name))
-        dues[index] += drain?.trim().cut(' ').0.to_int() else -zone.age
+        dues[index] += drain?.trim().cut(' ').0.to_int() else -zone.weeks_since_cleaning
       }
 
-      note = expected_note(dues, given.crews.size - 1, crews)
+      note = expected_note(dues, given.weeks, crews)
       expect lines[2] == (note else "") and printed.count("Note:") == Int(note is not none)
       notes += Int(note is not none)
     }
@@ -597,12 +589,14 @@ test "a zone with its own rate is planned by it, and the table shows every rate"
 }
 
 test "a zone fouls on the map just as if the whole basin had its rate" (seed: u64) with scenarios {
-  given = outsider.small_basin(seed)
-  with_basin(given.source, () => {
+  given = basin_files.small_basin(seed)
+  with_basin(given.source(), () => {
     usual = draw_every_week(given, " --no-cleaning")
-    write_file("basin.json", given.source.replace("rate\": {given.rate}", `rate": 7.25`))
+    write_file("basin.json", Given { ..given, fouling_rate: 7.25 }.source())
     other = draw_every_week(given, " --no-cleaning")
-    write_file("basin.json", given.source.replace(`"Z9"`, `"Z9", "fouling_rate": 7.25`))
+    var mixed = copy given
+    mixed.zones[0].fouling_rate = 7.25
+    write_file("basin.json", mixed.source())
     for week, zones in draw_every_week(given, " --no-cleaning") {
       expect zones[0] == other[week][0] and zones[1..] == usual[week][1..]
     }
@@ -702,38 +696,44 @@ fn printed_margin(printed: Str, name: Str) -> Text {
 
 // Whether cleanings in these weeks hold a zone. Its lifetime is read from a faster basin's plan.
 fn holds_at(margin: Int, given: Given, zone: Int, weeks: [Int]) -> Bool {
-  hundredths = given.rate * (100 + margin)
-  rate = "{hundredths / 100}.{(hundredths % 100).zero_pad(2)}"
-  faster = Given { ..given, source: given.source.replace("rate\": {given.rate}", "rate\": {rate}") }
-  need = forecast.Need { last_cleaned: -given.zones[zone].age, lifetime: lifetimes(faster)[zone] }
-  worlds.keeps_above(need, weeks, given.crews.size - 1)
+  rate = given.fouling_rate else panic("a small basin has a rate")
+  faster = Given { ..given, fouling_rate: Rate.units((rate.units * (100 + margin)).ceil_div(100)) }
+  need = forecast.Need {
+    last_cleaned: -given.zones[zone].weeks_since_cleaning,
+    lifetime: lifetimes(faster)[zone],
+  }
+
+  worlds.keeps_above(need, weeks, given.weeks)
 }
 
 type Asked = Int where 1 <= it <= 100
 
 test "a printed margin is true, and one more isn't" (seed: u64, asked: Asked) with scenarios {
-  given = outsider.small_basin(seed)
-  with_basin(given.with_bookings(seed, each(false, true)).with_margin(asked), () => {
-    printed = run_command("plan basin.json").stdout
-    var short = 0
-    for index, zone in given.zones {
-      weeks = drained_weeks(printed, zone.name)
-      cell = printed_margin(printed, zone.name)
-      held = if cell == "-" { -1 } else { cell.trim_suffix("%").to_int() else panic("{cell}") }
-      expect held <= asked
-      if held >= 0 { expect holds_at(held, given, index, weeks) }
-      if held < asked {
-        expect not holds_at(held + 1, given, index, weeks)
-        short += 1
+  given = basin_files.small_basin(seed)
+  with_basin(
+    Given { ..given.with_bookings(seed, each(false, true)), margin: asked }.source(),
+    () => {
+      printed = run_command("plan basin.json").stdout
+      var short = 0
+      for index, zone in given.zones {
+        weeks = drained_weeks(printed, zone.name)
+        cell = printed_margin(printed, zone.name)
+        held = if cell == "-" { -1 } else { cell.trim_suffix("%").to_int() else panic("{cell}") }
+        expect held <= asked
+        if held >= 0 { expect holds_at(held, given, index, weeks) }
+        if held < asked {
+          expect not holds_at(held + 1, given, index, weeks)
+          short += 1
+        }
       }
-    }
 
-    expect printed.lines().has(match short {
-      0 => "Margin: every zone holds if fouling is {asked}% faster."
-      1 => "Margin: {asked}% was asked, but 1 zone has less."
-      else => "Margin: {asked}% was asked, but {short} zones have less."
-    })
-  })
+      expect printed.lines().has(match short {
+        0 => "Margin: every zone holds if fouling is {asked}% faster."
+        1 => "Margin: {asked}% was asked, but 1 zone has less."
+        else => "Margin: {asked}% was asked, but {short} zones have less."
+      })
+    },
+  )
 }
 
 test "a margin brings cleanings forward, on the map too" with scenarios {

@@ -1,42 +1,6 @@
-// Writes basin files and reads maps as an outsider would, with none of the program's own code.
-import random
+// Reads maps and plans as an outsider would, with none of the program's own code.
 import unicode
-
-pub data ZoneGiven { symbol: Text, name: Text, threshold: Int, age: Int }
-
-pub data Given {
-  source: Text,
-  zones: List<ZoneGiven>,
-  owners: Map<(Int, Int), Int>,  // The zone of the diffuser at each row and column.
-  crews: List<Int>,
-  usual_crews: Int,
-  rate: Int,
-  booked: Set<(Int, Int)> = Set(),  // The zone and the week of each booking.
-}
-
-// If `has_bookings`, about one crew in three is booked, and each zone lists its weeks in any order.
-pub fn Given.with_bookings(self, seed: u64, has_bookings: Bool) -> Given {
-  if not has_bookings { return self }
-
-  var rng = random.new(~seed), booked = Set<(Int, Int)>(), source = copy @source
-  for week, crews in @crews {
-    for _ in 0..crews {
-      if rng.chance(0.3) { booked.add((rng.below(@zones.size), week)) }
-    }
-  }
-
-  for index, zone in @zones {
-    var weeks = booked.keys().filter(each => each.0 == index).map(each => each.1)
-    rng.shuffle(edit weeks)
-    source = source.replace("\"{zone.name}\"", "\"{zone.name}\", \"booked_weeks\": {weeks}")
-  }
-
-  Given { ..self, source, booked }
-}
-
-pub fn Given.with_margin(self, margin: Int) -> Text {
-  @source.replace(`"seed"`, "\"margin\": {margin}, \"seed\"")
-}
+import ./basin_files { Given }
 
 // What a map shows of one zone.
 pub data ZoneDrawn { losses: List<Int>, outline: Text, label: Text }
@@ -44,55 +8,6 @@ pub data ZoneDrawn { losses: List<Int>, outline: Text, label: Text }
 pub fn ZoneDrawn.transfer(self) -> Int { @losses.sum(loss => 1000 - loss) / @losses.size }
 
 pub fn decimal(tenths: Int) -> Text { (F64(tenths) / 10.0).to_fixed(1) }
-
-// Makes a small basin, whose zones are scattered, and whose crews vary and are often too few.
-pub fn small_basin(seed: u64) -> Given {
-  var rng = random.new(seed), symbols: List<Text> = ["A", "é", "7", "#"], zones = List<ZoneGiven>()
-  rng.shuffle(edit symbols)
-  for index in 0..rng.between(1, 4) {
-    zones.push(ZoneGiven {
-      symbol: symbols[index],
-      name: "Z{9 - index}",
-      threshold: min(rng.between(700, 1030), 1000),
-      age: max(rng.between(-4, 4), 0),
-    })
-  }
-
-  columns = rng.between(2, 4)
-  var cells = List.filled_by(columns * rng.between(2, 3), at => at), owners = Map<(Int, Int), Int>()
-  for edit cell in cells {
-    if cell >= zones.size { cell = rng.between(-1, zones.size - 1) }
-  }
-
-  rng.shuffle(edit cells)
-  var rows = List.filled(cells.size / columns, Text())
-  for at, zone in cells {
-    rows[at / columns].add(if zone < 0 { "." } else { zones[zone].symbol })
-    if zone >= 0 { owners[(at / columns, at % columns)] = zone }
-  }
-
-  usual_crews = rng.between(1, 2)
-  var crews: List<Int> = [0], changes = List<Text>()
-  for week in 1..=rng.between(1, 7) {
-    crews.push(if rng.chance(0.4) { rng.between(0, 3) } else { usual_crews })
-    if crews[week] != usual_crews {
-      changes.push("\{\"week\": {week}, \"crews\": {crews[week]}}")
-    }
-  }
-
-  rng.shuffle(edit changes)
-  entries: List<Text> = zones.map(zone => """
-    \{"symbol": "{zone.symbol}", "name": "{zone.name}", "threshold": {decimal(zone.threshold)},
-     "weeks_since_cleaning": {zone.age}}
-    """)
-  rate = rng.between(0, 25)
-  source = """
-    \{"weeks": {crews.size - 1}, "fouling_rate": {rate}, "seed": {seed},
-     "crews_per_week": {usual_crews}, "crew_changes": [{changes.join(", ")}],
-     "zones": [{entries.join(", ")}], "grid": ["{rows.join(`", "`)}"]}
-    """
-  Given { source, zones, owners, crews, usual_crews, rate }
-}
 
 fn between(text: Str, before: Str, after: Str) -> Text {
   (text.cut_text(before).1 else panic("there's no {before} in {text}")).cut_text(after).0
@@ -130,13 +45,13 @@ pub fn outline_at(picture: Str, x: F64, y: F64) -> Text {
 // Returns what the map shows of each zone. It has to draw each diffuser once, and nothing else.
 pub fn read_map(picture: Str, given: Given) -> List<ZoneDrawn> {
   lines = picture.lines()
-  expect picture.count("<circle") == given.owners.size
+  expect picture.count("<circle") == given.grid.join("").replace(".", "").char_count()
   labels = lines.filter(line => line.contains(" this week, needs "))
   expect labels.size == given.zones.size
 
   var zones = List<ZoneDrawn>()
   for zone, label in labels {
-    places = given.owners.keys().filter(place => given.owners[place] == zone)
+    places = given.places_of(zone)
     var losses = List<Int>()
     for (row, column) in places {
       disc = between(picture, "cx=\"{column}.5\" cy=\"{row}.5\"", "%</title>")
