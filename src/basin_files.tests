@@ -53,6 +53,24 @@ pub fn Given.places_of(self, zone: Int) -> List<(Int, Int)> {
   places
 }
 
+pub const pilot_basin = Given {
+  name: "Pilot",
+  weeks: 8,
+  fouling_rate: 10,
+  crews_per_week: 1,
+  zones: [
+    ZoneGiven { symbol: "A", name: "Inlet", threshold: 80 },
+    ZoneGiven { symbol: "B", name: "Outlet", threshold: 70 },
+  ],
+  grid: ["AAABBB", "AAABB."],
+}
+
+const north_source: Str = embed "../examples/north-basin.json"
+
+pub fn north_basin() -> Given {
+  json.decode_strict<Given>(north_source) catch e { panic("the example is a basin file: {e}") }
+}
+
 pub const south_basin = Given {
   name: "South basin",
   weeks: 10,

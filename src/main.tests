@@ -28,86 +28,11 @@ pub fn printed_plan(given: Given) -> Text {
   printed
 }
 
-test "plan lists which zone is drained in which week" with scenarios {
-  expected = """
-    Pilot: 2 zones, 11 diffusers, 8 weeks
-    No zone falls below its threshold.
-
-    Week  Crews   Drain
-       4  1 of 1  Inlet
-       7  1 of 1  Outlet
-       8  1 of 1  Inlet
-
-    Zone    Threshold   Today  Lowest  First due  Cleanings
-    Inlet       80.0%  100.0%   81.1%     week 4          2
-    Outlet      70.0%  100.0%   74.0%     week 7          1
-    """
-  with_basin(small_basin, () => {
-    expect run_command("plan basin.json") == CommandResult { stdout: "{expected}\n" }
-  })
-}
-
-test "plan warns when the crews cannot keep up, and names the zones" with scenarios {
-  expected = """
-    Pilot: 2 zones, 11 diffusers, 8 weeks
-    WARNING: the crews cannot keep up. 2 zones are unsavable.
-
-    Unsavable: Inlet is below 80.0% in weeks 4-8.
-    Unsavable: Outlet is below 70.0% in weeks 7-8.
-
-    No zone is drained.
-
-    Zone    Threshold   Today  Lowest  First due  Cleanings
-    Inlet       80.0%  100.0%   32.5%     week 4          0
-    Outlet      70.0%  100.0%   53.0%     week 7          0
-    """
-  with_basin(small_basin.replace(`"crews_per_week": 1`, `"crews_per_week": 0`), () => {
-    expect run_command("plan basin.json") == CommandResult { stdout: "{expected}\n" }
-  })
-}
-
-test "a zone that's already below its threshold is unsavable, and is drained first" with scenarios {
-  with_basin(small_basin.replace("70", `70, "weeks_since_cleaning": 30`), () => {
-    lines = run_command("plan basin.json").stdout.lines().map(line => "{line}")
-    expect lines[1] == "WARNING: cleaning is already overdue. 1 zone is unsavable."
-    expect lines[3] == "Unsavable: Outlet is below 70.0% today."
-    expect lines[6] == "   1  1 of 1  Outlet"
-  })
-}
-
 const north_basin: Str = embed "../examples/north-basin.json"
 
 // The entries of `crew_changes` for a shutdown.
 fn no_crews(first: Int, last: Int) -> Text {
   List.filled_by(last - first + 1, at => "\{\"week\": {first + at}, \"crews\": 0}").join(", ")
-}
-
-// The example basin over a whole year, with a shutdown.
-fn north_year(rate: Int, seed: Int, shutdown: Str) -> Text {
-  north_basin
-    .replace(`"weeks": 26`, `"weeks": 52`)
-    .replace(`"fouling_rate": 4.5`, "\"fouling_rate\": {rate}")
-    .replace(`"seed": 7`, "\"seed\": {seed}")
-    .replace(`"crew_changes": [`, "\"crew_changes\": [{shutdown},")
-}
-
-test "a shutdown in mid-year leaves no doubt about the plan" with scenarios {
-  with_basin(north_year(5, 66, no_crews(31, 39)), () => {
-    expect run_command("plan basin.json").stdout.lines()[1]
-      == "WARNING: the crews cannot keep up. 3 zones are unsavable."
-  })
-}
-
-test "a winter shutdown doesn't spoil the spring" with scenarios {
-  with_basin(north_year(7, 9, no_crews(39, 52)), () => {
-    printed = run_command("plan basin.json").stdout
-    first_weeks = printed.lines().filter_map(line => {
-      (try line.cut_text("% in weeks ").1).split_in(ascii_set("-,.")).first()?.to_int()
-    })
-
-    expect first_weeks.size == 6 and first_weeks.filter(week => week < 39) == []
-    expect not printed.contains("ruled out")
-  })
 }
 
 // A row of three zones with one crew. Each zone is given by its fields from the threshold's value
@@ -120,58 +45,6 @@ fn three_zones(weeks: Int, crew_changes: Str, inlet: Str, middle: Str, outlet: S
                \{"symbol": "C", "name": "Outlet", "threshold": {outlet}}],
      "grid": ["AAABBBCCC"]}
     """
-}
-
-test "zones that a shutdown dooms are kept above until it starts" with scenarios {
-  expected = """
-    Basin: 3 zones, 9 diffusers, 14 weeks
-    WARNING: the crews cannot keep up. 3 zones are unsavable.
-
-    Unsavable: Inlet is below 90.0% in weeks 8-14.
-    Unsavable: Middle is below 90.0% in weeks 5-14.
-    Unsavable: Outlet is below 90.0% in weeks 5-14.
-
-    Week  Crews   Drain
-       1  1 of 1  Middle
-       2  1 of 1  Outlet
-       3  1 of 1  Middle
-       4  1 of 1  Inlet
-
-    Zone    Threshold   Today  Lowest  First due  Cleanings
-    Inlet       90.0%  100.0%   33.5%     week 4          1
-    Middle      90.0%  100.0%    0.8%     week 2          2
-    Outlet      90.0%  100.0%    0.0%     week 3          1
-    """
-  with_basin(three_zones(14, no_crews(5, 14), "90", "90", "90"), () => {
-    expect run_command("plan basin.json") == CommandResult { stdout: "{expected}\n" }
-  })
-}
-
-test "an overdue zone is kept above from week 1, but not at a saved zone's cost" with scenarios {
-  expected = """
-    Basin: 3 zones, 9 diffusers, 10 weeks
-    WARNING: the crews cannot keep up. 2 zones are unsavable.
-
-    Unsavable: Inlet is below 80.0% in weeks 9-10.
-    Unsavable: Middle is below 80.0% today and in weeks 8-10.
-
-    Week  Crews   Drain
-       1  1 of 1  Middle
-       2  1 of 1  Middle
-       3  1 of 1  Outlet
-       4  1 of 1  Inlet
-       5  1 of 1  Middle
-
-    Zone    Threshold   Today  Lowest  First due  Cleanings
-    Inlet       80.0%  100.0%   68.2%     week 5          1
-    Middle      80.0%   72.5%   51.4%    overdue          3
-    Outlet      40.0%   97.0%   41.8%     week 7          1
-    """
-  middle = `80, "weeks_since_cleaning": 3`
-  outlet = `40, "weeks_since_cleaning": 1`
-  with_basin(three_zones(10, no_crews(6, 10), "80", middle, outlet), () => {
-    expect run_command("plan basin.json") == CommandResult { stdout: "{expected}\n" }
-  })
 }
 
 test "a plan that ends at a cliff says so, and its map doesn't" with scenarios {
@@ -265,14 +138,6 @@ test "the note only advises more weeks if a longer plan would be accepted" with 
   })
 }
 
-test "with no fouling, nothing is drained" with scenarios {
-  with_basin(small_basin.replace(`"fouling_rate": 10`, `"fouling_rate": 0`), () => {
-    printed = run_command("plan basin.json").stdout
-    expect printed.contains("No zone falls below its threshold.\n\nNo zone is drained.\n")
-    expect printed.ends_with("Outlet      70.0%  100.0%  100.0%          -          0\n")
-  })
-}
-
 test "the file's seed chooses the pattern, for the plan and for the map" with scenarios {
   command = each("plan basin.json", "map basin.json --week 3")
   with_basin(small_basin, () => {
@@ -360,12 +225,12 @@ test "map prints the picture, or saves the same one" with scenarios {
   })
 }
 
-const pilot_basin: Str = embed "../test/golden/pilot.json"
+const golden_basin: Str = embed "../test/golden/pilot.json"
 const pilot_map: Str = embed "../test/golden/pilot-week-5.svg"
 
 // After a deliberate change, save the map again with this command, and look at it.
 test "the pilot basin's map is the one that was looked over" with scenarios {
-  with_basin(pilot_basin, () => {
+  with_basin(golden_basin, () => {
     expect run_command("map basin.json --week 5") == CommandResult { stdout: pilot_map }
   })
 }
