@@ -109,6 +109,16 @@ pub fn three_zones(
   }
 }
 
+// Three zones in a basin that has no rate of its own. Two have readings, and one has a rate.
+pub fn measured_basin() -> Given {
+  var given = three_zones(weeks: 8, rate: none, crews: 2)
+  given.zones[inlet].reading = ReadingGiven { transfer: 85, weeks_after_cleaning: 6 }
+  given.zones[middle].weeks_since_cleaning = 4
+  given.zones[middle].reading = ReadingGiven { transfer: 88.5 }
+  given.zones[outlet].fouling_rate = 4.25
+  given
+}
+
 // The crew changes for a shutdown.
 pub fn no_crews(first: Int, last: Int) -> List<CrewChange> {
   List.filled_by(last - first + 1, at => CrewChange { week: first + at, crews: 0 })
