@@ -4,6 +4,7 @@ import random
 
 pub type Percent = Decimal(1)
 pub type Rate = Decimal(2)
+pub type Asked = Int where 1 <= it <= 100  // A margin that asks for something.
 
 pub data ReadingGiven { transfer: Percent, weeks_after_cleaning: Int? = none }
 

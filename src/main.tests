@@ -1,8 +1,7 @@
 // These tests run the real main on a simulated machine.
 import server/scenarios { CommandResult, read_file, run_command, write_file }
-import ./basin_files { Given, Rate }
-import ./outsider { ZoneDrawn, decimal }
-import ./worlds
+import ./basin_files { Asked, Given }
+import ./outsider { ZoneDrawn, decimal, printed_margin }
 
 const small_basin = """
   \{"name": "Pilot", "weeks": 8, "fouling_rate": 10, "crews_per_week": 1,
@@ -299,171 +298,7 @@ fn basin_of(fields: Str, inlet: Str, middle: Str, outlet: Str) -> Text {
     .replace(`"weeks": 1, "fouling_rate": 10, "crews_per_week": 1`, fields)
 }
 
-// A basin that has no rate of its own, with any further fields.
-fn measured_basin(fields: Str = "") -> Text {
-  basin_of(
-    "\"weeks\": 8, \"crews_per_week\": 2{fields}",
-    `, "reading": {"transfer": 85, "weeks_after_cleaning": 6}`,
-    `, "weeks_since_cleaning": 4, "reading": {"transfer": 88.5}`,
-    `, "fouling_rate": 4.25`,
-  )
-}
-
 const usual_fields = `"fouling_rate": 5, "crews_per_week": 1`
-
-test "with a zone below after today, a margin is shown but moves no cleaning" with scenarios {
-  expected = """
-    Basin: 3 zones, 9 diffusers, 4 weeks
-    WARNING: the crews cannot keep up. 1 zone is unsavable.
-    Margin: 30% was asked, but 1 zone has less.
-
-    Unsavable: Middle is below 90.0% in weeks 2-4.
-
-    Week  Crews   Drain
-       3  1 of 1  Inlet
-
-    Zone    Threshold   Today  Lowest  First due  Cleanings  Margin
-    Inlet       90.0%  100.0%   96.4%     week 4          1     30%
-    Middle      90.0%  100.0%   61.9%     week 2          0       -
-    Outlet      50.0%  100.0%   74.0%          -          0     30%
-    """
-  source = three_zones(4, `{"week": 3, "crews": 1}`, "90", "90", "50")
-    .replace(`"crews_per_week": 1`, `"crews_per_week": 0, "margin": 30`)
-  with_basin(source, () => {
-    expect run_command("plan basin.json") == CommandResult { stdout: "{expected}\n" }
-  })
-}
-
-test "the margin's line follows the note, and counts the zones that have less" with scenarios {
-  with_basin(three_zones(4, "", "90", "90", "90").replace("10,", `10, "margin": 100,`), () => {
-    lines = run_command("plan basin.json").stdout.lines().map(line => "{line}")
-    expect lines[2].starts_with("Note: ")
-    expect lines[3] == "Margin: 100% was asked, but 3 zones have less." and lines[4] == ""
-  })
-}
-
-test "a margin above 100 is refused" with scenarios {
-  expect refusal(measured_basin(`, "margin": 101`)).contains("margin")
-}
-
-// The cleanings that a printed plan gives a zone.
-fn drained_weeks(printed: Str, name: Str) -> List<Int> {
-  rows = printed.lines().filter(line => line.contains(" of ") and line.contains(name))
-  rows.filter_map(row => row.trim().cut(' ').0.to_int())
-}
-
-// The last cell in a zone's row.
-fn printed_margin(printed: Str, name: Str) -> Text {
-  row = printed.lines().last_where(line => line.starts_with(name)) else panic("{name} has no row")
-  row.words().last() else ""
-}
-
-// Whether cleanings in these weeks hold a zone. Its lifetime is read from a faster basin's plan.
-fn holds_at(margin: Int, given: Given, zone: Int, weeks: [Int]) -> Bool {
-  rate = given.fouling_rate else panic("a small basin has a rate")
-  faster = Given { ..given, fouling_rate: Rate.units((rate.units * (100 + margin)).ceil_div(100)) }
-  need = forecast.Need {
-    last_cleaned: -given.zones[zone].weeks_since_cleaning,
-    lifetime: lifetimes(faster)[zone],
-  }
-
-  worlds.keeps_above(need, weeks, given.weeks)
-}
-
-type Asked = Int where 1 <= it <= 100
-
-test "a printed margin is true, and one more isn't" (seed: u64, asked: Asked) with scenarios {
-  given = basin_files.small_basin(seed)
-  with_basin(
-    Given { ..given.with_bookings(seed, each(false, true)), margin: asked }.source(),
-    () => {
-      printed = run_command("plan basin.json").stdout
-      var short = 0
-      for index, zone in given.zones {
-        weeks = drained_weeks(printed, zone.name)
-        cell = printed_margin(printed, zone.name)
-        held = if cell == "-" { -1 } else { cell.trim_suffix("%").to_int() else panic("{cell}") }
-        expect held <= asked
-        if held >= 0 { expect holds_at(held, given, index, weeks) }
-        if held < asked {
-          expect not holds_at(held + 1, given, index, weeks)
-          short += 1
-        }
-      }
-
-      expect printed.lines().has(match short {
-        0 => "Margin: every zone holds if fouling is {asked}% faster."
-        1 => "Margin: {asked}% was asked, but 1 zone has less."
-        else => "Margin: {asked}% was asked, but {short} zones have less."
-      })
-    },
-  )
-}
-
-test "a margin brings cleanings forward, on the map too" with scenarios {
-  expected = """
-    Basin: 3 zones, 9 diffusers, 8 weeks
-    No zone falls below its threshold.
-    Margin: every zone holds if fouling is 20% faster.
-
-    Week  Crews   Drain
-       2  1 of 2  Middle
-       6  1 of 2  Inlet
-       7  1 of 2  Outlet
-       8  1 of 2  Middle
-
-    Zone    Threshold   Rate   Today  Lowest  First due  Cleanings  Margin
-    Inlet       80.0%  6.77%  100.0%   89.7%     week 7          1     20%
-    Middle      80.0%  3.69%   88.5%   84.7%     week 3          2     20%
-    Outlet      80.0%  4.25%  100.0%   87.1%          -          1     20%
-    """
-  with_basin(measured_basin(`, "margin": 20`), () => {
-    expect run_command("plan basin.json") == CommandResult { stdout: "{expected}\n" }
-    expect run_command("map basin.json -w 2").stdout.contains(`<text class="tag drained"`)
-    expect run_command("map basin.json -w 1").stdout.contains("84.7% this week")
-  })
-}
-
-test "where the crews can't give every zone its margin, the first listed go first" with scenarios {
-  expected = """
-    Basin: 3 zones, 9 diffusers, 3 weeks
-    No zone falls below its threshold.
-    Margin: 50% was asked, but 1 zone has less.
-
-    Week  Crews   Drain
-       1  1 of 1  Inlet
-       2  1 of 1  Middle
-       3  1 of 1  Outlet
-
-    Zone    Threshold  Today  Lowest  First due  Cleanings  Margin
-    Inlet       80.0%  89.0%   89.0%     week 3          1     50%
-    Middle      80.0%  93.5%   88.3%     week 3          1     50%
-    Outlet      80.0%  91.3%   83.7%     week 3          1     14%
-    """
-  source = basin_of(
-    `"weeks": 3, "fouling_rate": 5, "crews_per_week": 1, "margin": 50`,
-    `, "weeks_since_cleaning": 7`,
-    `, "weeks_since_cleaning": 2`,
-    `, "weeks_since_cleaning": 4`,
-  )
-
-  with_basin(source, () => {
-    expect run_command("plan basin.json") == CommandResult { stdout: "{expected}\n" }
-  })
-}
-
-test "the example basin's plan with a margin survives fouling that's 10% faster" with scenarios {
-  with_basin(north_basin.replace(`"seed"`, `"margin": 10, "seed"`), () => {
-    printed = run_command("plan basin.json").stdout
-    expect printed.contains("\nMargin: every zone holds if fouling is 10% faster.\n")
-
-    // The cleanings are just those that the faster basin would get.
-    write_file("basin.json", north_basin.replace(`"fouling_rate": 4.5`, `"fouling_rate": 4.95`))
-    faster = run_command("plan basin.json").stdout
-    expect faster.contains("No zone falls below its threshold.")
-    expect printed.split_text("\n\n").get(1) == faster.split_text("\n\n").get(1)
-  })
-}
 
 // The field that books a zone for these weeks.
 fn booked(weeks: Str) -> Text { ", \"booked_weeks\": [{weeks}]" }
@@ -580,29 +415,6 @@ test "a booking stays, even if another zone falls below as a result" with scenar
     Outlet      80.0%  100.0%   94.7%          -          0
     """
   source = basin_of(weeks_and_crews(3, 1), booked("1"), `, "weeks_since_cleaning": 4`, "")
-  with_basin(source, () => {
-    expect run_command("plan basin.json") == CommandResult { stdout: "{expected}\n" }
-  })
-}
-
-test "a booked cleaning counts toward the margin" with scenarios {
-  expected = """
-    Basin: 3 zones, 9 diffusers, 8 weeks
-    No zone falls below its threshold.
-    Margin: every zone holds if fouling is 20% faster.
-
-    Week  Crews   Drain
-       3  1 of 2  Middle (booked)
-       6  1 of 2  Outlet
-       7  1 of 2  Middle
-       8  1 of 2  Inlet
-
-    Zone    Threshold   Today  Lowest  First due  Cleanings  Margin
-    Inlet       80.0%  100.0%   89.0%          -          1     20%
-    Middle      80.0%  100.0%   88.3%     week 5          2     20%
-    Outlet      80.0%  100.0%   87.5%     week 7          1     20%
-    """
-  source = basin_of("{weeks_and_crews(8, 2)}, \"margin\": 20", "", booked("3"), "")
   with_basin(source, () => {
     expect run_command("plan basin.json") == CommandResult { stdout: "{expected}\n" }
   })

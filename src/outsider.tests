@@ -181,3 +181,15 @@ pub fn read_drain_list(list: Str) -> List<Drain> {
     rest = "{others else return drains}"
   }
 }
+
+// The cleanings that a printed plan gives a zone.
+pub fn drained_weeks(printed: Str, name: Str) -> List<Int> {
+  rows = printed.lines().filter(line => line.contains(" of ") and line.contains(name))
+  rows.filter_map(row => row.trim().cut(' ').0.to_int())
+}
+
+// The last cell in a zone's row.
+pub fn printed_margin(printed: Str, name: Str) -> Text {
+  row = printed.lines().last_where(line => line.starts_with(name)) else panic("{name} has no row")
+  row.words().last() else ""
+}
