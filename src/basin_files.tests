@@ -37,6 +37,13 @@ pub Given is Json
 
 pub fn Given.source(self) -> Text { json.encode(self) }
 
+// Changes a file's text, for what a Given can't say. The part has to be there, or a test would
+// pass without trying what it means to.
+pub fn rewritten(source: Str, part: Str, replacement: Str) -> Text {
+  expect source.contains(part)
+  source.replace(part, replacement)
+}
+
 pub fn Given.crews_in(self, week: Int) -> Int {
   if week == 0 { return 0 }
   @crew_changes.first_where(change => change.week == week)?.crews else @crews_per_week

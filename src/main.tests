@@ -291,189 +291,3 @@ pub fn lifetimes(given: Given) -> List<Int> {
     if row.cut_text(" week ").1 is some(due) { due.cut(' ').0.to_int() else -1 } else { 99 }
   })
 }
-
-// Three zones with a threshold of 80%, given by the basin's other fields and by each zone's.
-fn basin_of(fields: Str, inlet: Str, middle: Str, outlet: Str) -> Text {
-  three_zones(1, "", "80{inlet}", "80{middle}", "80{outlet}")
-    .replace(`"weeks": 1, "fouling_rate": 10, "crews_per_week": 1`, fields)
-}
-
-const usual_fields = `"fouling_rate": 5, "crews_per_week": 1`
-
-// The field that books a zone for these weeks.
-fn booked(weeks: Str) -> Text { ", \"booked_weeks\": [{weeks}]" }
-
-fn weeks_and_crews(weeks: Int, crews: Int) -> Text {
-  "\"weeks\": {weeks}, \"fouling_rate\": 5, \"crews_per_week\": {crews}"
-}
-
-test "a booked cleaning is on the map, but not with --no-cleaning" with scenarios {
-  with_basin(basin_of(weeks_and_crews(9, 2), "", booked("2"), ""), () => {
-    expect run_command("map basin.json -w 2").stdout.count(`<text class="tag drained"`) == 1
-
-    neglected = run_command("map basin.json -w 2 --no-cleaning")
-    write_file("basin.json", basin_of(weeks_and_crews(9, 2), "", "", ""))
-    expect run_command("map basin.json -w 2 --no-cleaning") == neglected
-    expect run_command("map basin.json -w 2").stdout.count(`<text class="tag drained"`) == 0
-  })
-}
-
-test "a booked week after the last is refused" with scenarios {
-  expect refusal(basin_of(weeks_and_crews(8, 1), "", "", booked("9"))).contains("Outlet")
-}
-
-test "a week that's booked twice is refused" with scenarios {
-  expect refusal(basin_of(weeks_and_crews(8, 2), "", booked("3, 3"), "")).contains("Middle")
-}
-
-test "a booked week that isn't whole is refused" with scenarios {
-  expect refusal(basin_of(weeks_and_crews(8, 1), booked("2.5"), "", "")).contains("Inlet")
-}
-
-test "more bookings than crews are refused" with scenarios {
-  expect refusal(basin_of(weeks_and_crews(8, 1), booked("3"), "", booked("3")))
-    == "fouling-map: basin.json: week 3 is booked for Inlet, Outlet, but has 1 crew\n"
-}
-
-test "a zone with a booking still gets the further cleaning that it needs" with scenarios {
-  expected = """
-    Basin: 3 zones, 9 diffusers, 9 weeks
-    No zone falls below its threshold.
-
-    Week  Crews   Drain
-       2  1 of 2  Middle (booked)
-       7  2 of 2  Middle, Outlet
-
-    Zone    Threshold   Today  Lowest  First due  Cleanings
-    Inlet       80.0%  100.0%   81.2%          -          0
-    Middle      80.0%  100.0%   83.0%     week 5          2
-    Outlet      80.0%  100.0%   83.7%     week 7          1
-    """
-  source = basin_of(weeks_and_crews(9, 2), "", booked("2"), booked(""))
-  with_basin(source, () => {
-    expect run_command("plan basin.json") == CommandResult { stdout: "{expected}\n" }
-  })
-}
-
-test "other cleanings come early if their weeks are booked" with scenarios {
-  expected = """
-    Basin: 3 zones, 9 diffusers, 8 weeks
-    No zone falls below its threshold.
-
-    Week  Crews   Drain
-       4  1 of 1  Middle
-       5  1 of 1  Inlet (booked)
-       6  1 of 1  Outlet
-       7  1 of 1  Inlet (booked)
-
-    Zone    Threshold   Today  Lowest  First due  Cleanings
-    Inlet       80.0%  100.0%   96.4%          -          2
-    Middle      80.0%  100.0%   83.0%     week 5          1
-    Outlet      80.0%  100.0%   87.5%     week 7          1
-    """
-  source = basin_of(weeks_and_crews(8, 1), booked("7, 5"), "", "")
-  with_basin(source, () => {
-    expect run_command("plan basin.json") == CommandResult { stdout: "{expected}\n" }
-  })
-}
-
-test "a booking in the due week is enough, and a later one isn't" with scenarios {
-  expected = """
-    Basin: 3 zones, 9 diffusers, 9 weeks
-    No zone falls below its threshold.
-
-    Week  Crews   Drain
-       5  1 of 2  Middle
-       7  1 of 2  Outlet (booked)
-       9  1 of 2  Middle (booked)
-
-    Zone    Threshold   Today  Lowest  First due  Cleanings
-    Inlet       80.0%  100.0%   81.2%          -          0
-    Middle      80.0%  100.0%   83.0%     week 5          2
-    Outlet      80.0%  100.0%   83.7%     week 7          1
-    """
-  source = basin_of(weeks_and_crews(9, 2), "", booked("9"), booked("7"))
-  with_basin(source, () => {
-    expect run_command("plan basin.json") == CommandResult { stdout: "{expected}\n" }
-  })
-}
-
-test "a booking stays, even if another zone falls below as a result" with scenarios {
-  expected = """
-    Basin: 3 zones, 9 diffusers, 3 weeks
-    WARNING: the crews cannot keep up. 1 zone is unsavable.
-
-    Unsavable: Middle is below 80.0% in week 1.
-
-    Week  Crews   Drain
-       1  1 of 1  Inlet (booked)
-       2  1 of 1  Middle
-
-    Zone    Threshold   Today  Lowest  First due  Cleanings
-    Inlet       80.0%  100.0%   98.7%          -          1
-    Middle      80.0%   83.0%   77.7%     week 1          1
-    Outlet      80.0%  100.0%   94.7%          -          0
-    """
-  source = basin_of(weeks_and_crews(3, 1), booked("1"), `, "weeks_since_cleaning": 4`, "")
-  with_basin(source, () => {
-    expect run_command("plan basin.json") == CommandResult { stdout: "{expected}\n" }
-  })
-}
-
-test "a booked cleaning keeps its zone's place in the list" with scenarios {
-  with_basin(basin_of(weeks_and_crews(5, 3), booked("5"), "", booked("5")), () => {
-    expect run_command("plan basin.json").stdout
-      .contains("\n   5  3 of 3  Inlet (booked), Middle, Outlet (booked)\n")
-  })
-}
-
-test "a name that could pass for a booking, or for two zones, is quoted in the list"
-    with scenarios {
-  expected = """
-    Basin: 3 zones, 9 diffusers, 7 weeks
-    No zone falls below its threshold.
-
-    Week  Crews   Drain
-       3  2 of 3  "Mid (booked)", Mid (booked)
-       7  1 of 3  "Pass 1, north"
-
-    Zone           Threshold   Today  Lowest  First due  Cleanings
-    Mid (booked)       80.0%   89.0%   81.2%     week 3          1
-    Mid                80.0%  100.0%   83.0%     week 5          1
-    Pass 1, north      80.0%  100.0%   83.7%     week 7          1
-    """
-  source = basin_of(weeks_and_crews(7, 3), `, "weeks_since_cleaning": 7`, booked("3"), "")
-    .replace("Inlet", "Mid (booked)")
-    .replace("Middle", "Mid")
-    .replace("Outlet", "Pass 1, north")
-  with_basin(source, () => {
-    expect run_command("plan basin.json") == CommandResult { stdout: "{expected}\n" }
-  })
-}
-
-test "quotes are doubled inside a quoted name, and an inch mark needs none" with scenarios {
-  expected = """
-    Basin: 3 zones, 9 diffusers, 3 weeks
-    No zone falls below its threshold.
-
-    Week  Crews   Drain
-       2  3 of 3  9" discs (booked), \"\"\"Old"" pass" (booked), "East,7"" discs" (booked)
-
-    Zone           Threshold   Today  Lowest  First due  Cleanings
-    9" discs           80.0%  100.0%   99.4%          -          1
-    "Old" pass         80.0%  100.0%   97.6%          -          1
-    East,7" discs      80.0%  100.0%   99.2%          -          1
-    """
-  source = basin_of(weeks_and_crews(3, 3), booked("2"), booked("2"), booked("2"))
-    .replace("Inlet", `9\" discs`)
-    .replace("Middle", `\"Old\" pass`)
-    .replace("Outlet", `East,7\" discs`)
-  with_basin(source, () => {
-    expect run_command("plan basin.json") == CommandResult { stdout: "{expected}\n" }
-  })
-}
-
-test "a booked week of -1 is told to be at least 1" with scenarios {
-  expect refusal(basin_of(usual_fields, booked("-1"), "", ""))
-    == "fouling-map: basin.json: zone Inlet: \"zones[0].booked_weeks[0]\": must be at least 1\n"
-}
