@@ -61,7 +61,7 @@ pub fn Given.places_of(self, zone: Int) -> List<(Int, Int)> {
   places
 }
 
-pub const pilot_basin = Given {
+pub const two_zones = Given {
   name: "Pilot",
   weeks: 8,
   fouling_rate: 10,

@@ -1,8 +1,6 @@
 // What `plan` prints: its verdict, its cleanings and its table of zones.
 import server/scenarios
-import ../basin_files {
-  CrewChange, Given, inlet, middle, no_crews, outlet, pilot_basin, three_zones,
-}
+import ../basin_files { CrewChange, Given, inlet, middle, no_crews, outlet, two_zones, three_zones }
 import ../main { printed_plan }
 
 test "plan lists which zone is drained in which week" with scenarios {
@@ -19,7 +17,7 @@ test "plan lists which zone is drained in which week" with scenarios {
     Inlet       80.0%  100.0%   81.1%     week 4          2
     Outlet      70.0%  100.0%   74.0%     week 7          1
     """
-  expect printed_plan(pilot_basin) == "{expected}\n"
+  expect printed_plan(two_zones) == "{expected}\n"
 }
 
 test "plan warns when the crews cannot keep up, and names the zones" with scenarios {
@@ -36,7 +34,7 @@ test "plan warns when the crews cannot keep up, and names the zones" with scenar
     Inlet       80.0%  100.0%   32.5%     week 4          0
     Outlet      70.0%  100.0%   53.0%     week 7          0
     """
-  expect printed_plan(Given { ..pilot_basin, crews_per_week: 0 }) == "{expected}\n"
+  expect printed_plan(Given { ..two_zones, crews_per_week: 0 }) == "{expected}\n"
 }
 
 test "a plan goes by the file's name, seed, bare floor and each zone's age" with scenarios {
@@ -119,13 +117,13 @@ test "a zone that falls below several times has each stretch listed" with scenar
 }
 
 test "with no fouling, nothing is drained" with scenarios {
-  printed = printed_plan(Given { ..pilot_basin, fouling_rate: 0 })
+  printed = printed_plan(Given { ..two_zones, fouling_rate: 0 })
   expect printed.contains("No zone falls below its threshold.\n\nNo zone is drained.\n")
   expect printed.ends_with("Outlet      70.0%  100.0%  100.0%          -          0\n")
 }
 
 test "a zone that's already below its threshold is unsavable, and is drained first" with scenarios {
-  var given = copy pilot_basin
+  var given = copy two_zones
   given.zones[1].weeks_since_cleaning = 30
   printed = printed_plan(given)
   lines = printed.lines()
