@@ -117,6 +117,18 @@ pub fn three_zones(
   }
 }
 
+// Zones named a, b and so on, with these thresholds, and with one diffuser each.
+pub fn tiny_basin(weeks: Int, rate: Rate?, crews: Int, thresholds: [Percent]) -> Given {
+  zones = List.filled_by(thresholds.size, at => ZoneGiven {
+    symbol: "{Char(u8(65 + at))}",
+    name: "{Char(u8(97 + at))}",
+    threshold: thresholds[at],
+  })
+
+  grid: List<Text> = [zones.map(zone => zone.symbol).join("")]
+  Given { weeks, fouling_rate: rate, crews_per_week: crews, zones, grid }
+}
+
 // Three zones in a basin that has no rate of its own. Two have readings, and one has a rate.
 pub fn measured_basin() -> Given {
   var given = three_zones(weeks: 8, rate: none, crews: 2)

@@ -1,17 +1,23 @@
 import random
+import ./basin_files { Given, Percent, ZoneGiven, tiny_basin }
 import ./outsider { Lettering }
-import ./roster { Roster }
+import ./prepared { Prepared, prepare }
 
-const sample = """
-  \{"name": "R&D <1>", "weeks": 12, "fouling_rate": 10, "crews_per_week": 1, "grid": ["AAB", ".AB"],
-   "zones": [\{"symbol": "A", "name": "<In>", "threshold": 80, "weeks_since_cleaning": 1},
-             \{"symbol": "B", "name": "The far outlet", "threshold": 70}]}
-  """
+const sample = Given {
+  name: "R&D <1>",
+  weeks: 12,
+  fouling_rate: 10,
+  crews_per_week: 1,
+  zones: [
+    ZoneGiven { symbol: "A", name: "<In>", threshold: 80, weeks_since_cleaning: 1 },
+    ZoneGiven { symbol: "B", name: "The far outlet", threshold: 70 },
+  ],
+  grid: ["AAB", ".AB"],
+}
 
-fn sample_map(week: Int) -> Text {
-  site = basin.parse(sample) catch e { panic("the sample is valid") }
-  zones = forecast.of_each_zone(site) catch e { panic("the sample has no reading") }
-  draw(site, zones, plan.make(zones, Roster.of(site)), week, no_cleaning: false)
+fn map_in(week: Int, given: Given) -> Text {
+  Prepared { site, zones, planned } = prepare(given)
+  draw(site, zones, planned, week, no_cleaning: false)
 }
 
 // Reads the loss that the picture gives for a diffuser, and checks that it has that loss's color.
@@ -23,11 +29,10 @@ fn drawn_loss(picture: Str, row: Int, column: Int) -> Int? {
 }
 
 test "in every week, the diffusers that are drawn add up to the plan's transfers" {
-  site = basin.parse(sample)
-  planned = plan.make(forecast.of_each_zone(site), Roster.of(site))
+  planned = prepare(sample).planned
   expect planned.roster.drained.count(drained => not drained.is_empty()) > 2
   for week in 0..=12 {
-    picture = sample_map(week)
+    picture = map_in(week, sample)
     expect picture.count("<circle") == 5 and drawn_loss(picture, 1, 0) is none
     places: List<List<(Int, Int)>> = [[(0, 0), (0, 1), (1, 1)], [(0, 2), (1, 2)]]
     for zone, cells in places {
@@ -39,23 +44,20 @@ test "in every week, the diffusers that are drawn add up to the plan's transfers
 }
 
 test "a border goes around its zone, and not through it" {
-  expect sample_map(0).contains(`d="M2 0h1M2 0v1M3 0v1M2 2h1M2 1v1M3 1v1"`)
+  expect map_in(0, sample).contains(`d="M2 0h1M2 0v1M3 0v1M2 2h1M2 1v1M3 1v1"`)
 }
 
 test "a drained zone is outlined as drained, even inside one that's below its threshold" {
-  site = basin.parse("""
-    \{"weeks": 1, "fouling_rate": 10, "crews_per_week": 1, "grid": ["AAA", "ABA", "AAA"], "zones": [
-      \{"symbol": "A", "name": "a", "threshold": 90, "weeks_since_cleaning": 99},
-      \{"symbol": "B", "name": "b", "threshold": 100}]}
-    """)
-  zones = forecast.of_each_zone(site)
-  picture = draw(site, zones, plan.make(zones, Roster.of(site)), 1, no_cleaning: false)
+  var given = tiny_basin(weeks: 1, rate: 10, crews: 1, thresholds: [90, 100])
+  given.grid = ["AAA", "ABA", "AAA"]
+  given.zones[0].weeks_since_cleaning = 99
+  picture = map_in(1, given)
   expect outsider.outline_at(picture, 1.5, 0.99) == "below"
   expect outsider.outline_at(picture, 1.5, 1.01) == "drained"
 }
 
 test "names are escaped, and one that doesn't fit gives way to its symbol" {
-  picture = sample_map(0)
+  picture = map_in(0, sample)
   expect picture.contains("<title>R&amp;D &lt;1&gt;: oxygen transfer loss today</title>")
   expect picture.contains(`y="16.0">&lt;In&gt;</text>`) and picture.contains(`y="16.0">B</text>`)
 }
@@ -64,20 +66,13 @@ test "names are escaped, and one that doesn't fit gives way to its symbol" {
 // named Zone C, Zone D and so on.
 fn map_of(rows: [Text], name: Str = "Basin", names: [Text] = []) -> Text {
   symbols = Set.of(rows.join("").replace(".", "").char_list()).keys().sorted()
-  zones: List<Text> = symbols.map(symbol => {
-    zone_name = names.get(Int(symbol) - 'A') else "Zone {symbol}"
-    "\{\"symbol\": \"{symbol}\", \"name\": \"{zone_name}\", \"threshold\": 0}"
+  zones = symbols.map(symbol => ZoneGiven {
+    symbol: "{symbol}",
+    name: names.get(Int(symbol) - 'A') else "Zone {symbol}",
+    threshold: 0,
   })
 
-  site = basin.parse("""
-    \{"name": "{name}", "fouling_rate": 1, "crews_per_week": 1, "zones": [{zones.join(", ")}],
-     "grid": ["{rows.join(`", "`)}"]}
-    """) catch e {
-    panic("the basin is valid: {e.message}")
-  }
-
-  forecasts = forecast.of_each_zone(site)
-  draw(site, forecasts, plan.make(forecasts, Roster.of(site)), 0, no_cleaning: false)
+  map_in(0, Given { name, fouling_rate: 1, crews_per_week: 1, zones, grid: rows })
 }
 
 test "a zone that runs along a wall before it widens is named on its wide part" {
@@ -212,32 +207,27 @@ test "the whole heading is on the page, and no smaller than it needs to be, what
 }
 
 test "the map passes on the plan's doubt, when a search was cut short" {
-  site = basin.parse(sample.replace(`80, "weeks_since_cleaning": 1`, "100"))
-  zones = forecast.of_each_zone(site)
-  planned = plan.make(zones, Roster.of(site))
+  var given = copy sample
+  given.zones[0].threshold = 100
+  given.zones[0].weeks_since_cleaning = 0
+  Prepared { site, zones, planned } = prepare(given)
   expect not draw(site, zones, planned, 1, no_cleaning: false).contains("ruled out")
   doubted = Plan { ..planned, undecided: [0] }
   expect draw(site, zones, doubted, 1, no_cleaning: false).contains("t ruled out.")
 }
 
 // The outline of a zone that has lost everything, in a week with this many crews.
-fn outline(threshold: Str, crews: Int) -> Text {
-  site = basin.parse("""
-    \{"weeks": 1, "fouling_rate": 10, "crews_per_week": {crews}, "grid": ["A"], "zones": [
-      \{"symbol": "A", "name": "a", "threshold": {threshold}, "weeks_since_cleaning": 999}]}
-    """) catch e {
-    panic("the basin is valid")
-  }
-
-  zones = forecast.of_each_zone(site)
-  picture = draw(site, zones, plan.make(zones, Roster.of(site)), 1, no_cleaning: false)
+fn outline(threshold: Percent, crews: Int) -> Text {
+  var given = tiny_basin(weeks: 1, rate: 10, crews: crews, thresholds: [threshold])
+  given.zones[0].weeks_since_cleaning = 999
+  picture = map_in(1, given)
   (picture.cut_text(`<path class="border `).1 else "").cut('"').0
 }
 
 test outline {
-  "0", 0 => "working"  // At its threshold, it isn't below it.
-  "1", 0 => "below"
-  "1", 1 => "drained"
+  0, 0 => "working"  // At its threshold, it isn't below it.
+  1, 0 => "below"
+  1, 1 => "drained"
 }
 
 fn number_after(picture: Str, marker: Str) -> F64 {
@@ -250,13 +240,7 @@ fn cell_size(picture: Str) -> F64 { number_after(picture, `<g transform="scale(`
 
 test "a grid of any shape fits on the page, above the legend" {
   (rows, columns) = each((1, 1), (2, 300), (300, 2), (40, 50))
-  lines = List.filled(rows, "\"{"A".repeat(columns)}\"")
-  site = basin.parse("""
-    \{"fouling_rate": 1, "crews_per_week": 1, "grid": [{lines.join(", ")}],
-     "zones": [\{"symbol": "A", "name": "a", "threshold": 0}]}
-    """)
-  zones = forecast.of_each_zone(site)
-  picture = draw(site, zones, plan.make(zones, Roster.of(site)), 0, no_cleaning: false)
+  picture = map_of(List.filled(rows, "A".repeat(columns)), names: ["a"])
   cell = cell_size(picture)
   left = number_after(picture, `<g transform="translate(`)
   legend_top =

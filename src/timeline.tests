@@ -1,5 +1,6 @@
+import ./basin_files { tiny_basin }
 import ./forecast { Need }
-import ./roster { Roster }
+import ./prepared { Prepared, prepare }
 
 const zone = Zone {
   symbol: 'A',
@@ -45,11 +46,8 @@ test "a label is only marked as below when it's under the threshold" {
 }
 
 test "each zone's chart marks its own cleanings, and the line is at the chosen week" {
-  site = basin.parse("""
-    \{"weeks": 2, "fouling_rate": 5, "crews_per_week": 1, "grid": ["AB"], "zones": [
-      \{"symbol": "A", "name": "a", "threshold": 0}, \{"symbol": "B", "name": "b", "threshold": 100}]}
-    """)
-  planned = plan.make(forecast.of_each_zone(site), Roster.of(site))
+  given = tiny_basin(weeks: 2, rate: 5, crews: 1, thresholds: [0, 100])
+  Prepared { site, planned, .. } = prepare(given)
   drawn = draw(site, planned, [none, none], 1, no_cleaning: false).0.text()
   expect drawn.split_text("<g ").map(row => row.count("mark drained")) == [0, 0, 2]
   expect drawn.contains(`class="now" d="M646.0 `)
