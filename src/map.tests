@@ -1,6 +1,6 @@
 import random
 import ./basin_files { Given, Percent, ZoneGiven, tiny_basin }
-import ./outsider { Lettering }
+import ./outsider { Lettering, read_charts, read_labels, read_page }
 import ./prepared { Prepared, prepare }
 
 const sample = Given {
@@ -22,10 +22,8 @@ fn map_in(week: Int, given: Given) -> Text {
 
 // Reads the loss that the picture gives for a diffuser, and checks that it has that loss's color.
 fn drawn_loss(picture: Str, row: Int, column: Int) -> Int? {
-  disc = try picture.lines().first_where(line => line.contains("cx=\"{column}.5\" cy=\"{row}.5\""))
-  shown = (try disc.cut_text("<title>").1).cut('%').0
-  loss = try shown.replace(".", "").to_int()
-  if disc.contains("fill=\"{palette.of_loss(loss)}\"") { loss } else { none }
+  drawn = try outsider.read_diffuser(picture, row, column)
+  if drawn.color == "{palette.of_loss(drawn.loss)}" { drawn.loss } else { none }
 }
 
 test "in every week, the diffusers that are drawn add up to the plan's transfers" {
@@ -33,7 +31,7 @@ test "in every week, the diffusers that are drawn add up to the plan's transfers
   expect planned.roster.drained.count(drained => not drained.is_empty()) > 2
   for week in 0..=12 {
     picture = map_in(week, sample)
-    expect picture.count("<circle") == 5 and drawn_loss(picture, 1, 0) is none
+    expect outsider.count_diffusers(picture) == 5 and outsider.read_diffuser(picture, 1, 0) is none
     places: List<List<(Int, Int)>> = [[(0, 0), (0, 1), (1, 1)], [(0, 2), (1, 2)]]
     for zone, cells in places {
       losses = cells.filter_map(((row, column)) => drawn_loss(picture, row, column))
@@ -79,33 +77,36 @@ test "a zone that runs along a wall before it widens is named on its wide part" 
   wall = "A".repeat(50) + "B".repeat(100)
   blocks = "A".repeat(50) + "C".repeat(50) + "B".repeat(50)
   picture = map_of([wall] + List.filled(11, blocks), names: ["Inlet", "Middle", "Outlet"])
-  tags = picture.lines().filter(line => line.contains(`class="tag `))
-  expect tags.size == 3 and not picture.contains("from row")
+  labels = read_labels(picture)
+  cell = read_page(picture).cell
+  expect labels.size == 3 and not picture.contains("from row")
   for at, (name, column) in [("Inlet", 0.0), ("Middle", 100.0), ("Outlet", 50.0)] {
-    expect tags[at].ends_with(">{name}</text>")
-    expect column < number_after(tags[at], ` x="`) / cell_size(picture) < column + 25.0
+    expect labels[at].words == name
+    expect column < labels[at].left / cell and labels[at].right / cell < column + 25.0
   }
 }
 
 test "passes that are too thin for a label have none, and their charts say where they are" {
   rows = "AABBCCDD".char_list().map(symbol => "{symbol}".repeat(300))
   picture = map_of(rows, names: ["Pass 1", "Pass 2", "Pass 3", "Pass 4"])
-  expect picture.count(`class="tag `) == 0
-  for at, chart in picture.split_text(`<g transform="translate(0 `).list().last_items(4) {
-    expect chart.contains(">Pass {at + 1}<") and chart.contains(">from row {2 * at + 1}, column 1<")
+  charts = read_charts(picture)
+  expect read_labels(picture).is_empty() and charts.size == 4
+  for at, chart in charts {
+    expect chart.name.map(line => line.words) == ["Pass {at + 1}"]
+    expect chart.says("from row {2 * at + 1}, column 1")
   }
 }
 
 test "a zone that comes to a point at its top is still named" {
   point = "{".".repeat(40)}A{".".repeat(39)}"
-  expect map_of([point, "A".repeat(80), "A".repeat(80)]).count(`class="tag `) == 1
+  expect read_labels(map_of([point, "A".repeat(80), "A".repeat(80)])).size == 1
 }
 
 test "a name that fits exactly is drawn, and extra spaces take no room" {
   rows = List.filled(2, "A".repeat(15) + ".".repeat(75))  // The zone is 168 pixels wide.
   (name, label) =
     each(("n".repeat(20), "n".repeat(20)), ("n".repeat(21), "A"), (" n{" ".repeat(30)}n ", "n n"))
-  expect outsider.read_tags(map_of(rows, names: [name])).map(tag => tag.words) == [label]
+  expect read_labels(map_of(rows, names: [name])).map(drawn => drawn.words) == [label]
 }
 
 // Paints blocks and thin strips of three zones, and of bare floor, over one another.
@@ -163,35 +164,32 @@ test "a zone of any shape has the best label that it has room for, wholly on it"
 
   rows = patchwork(edit rng)
   picture = map_of(rows, names: names)
-  cell = cell_size(picture)
-  var tags = outsider.read_tags(picture).reversed()
-  var charts = picture.split_text(`<g transform="translate(0 `).list().reversed()
-  charts.retain(chart => chart.contains(" this week, needs "))
+  cell = read_page(picture).cell
+  var labels = read_labels(picture).reversed()
+  var charts = read_charts(picture).reversed()
   for at, symbol in ["A", "B", "C"] {
     first_row = rows.find_where(row => row.contains(symbol)) else continue
     chart = charts.pop() else panic("{symbol} has no chart")
-    labels: List<Text> = [names[at], symbol]
-    if labels.first_where(words => has_room(words, symbol, rows, cell)) is some(best) {
-      tag = tags.pop() else panic("{symbol} has no label")
-      expect tag.words == best and is_on(tag, symbol, rows, cell)
-      expect not chart.contains("from row")
+    choices: List<Text> = [names[at], symbol]
+    if choices.first_where(words => has_room(words, symbol, rows, cell)) is some(best) {
+      label = labels.pop() else panic("{symbol} has no label")
+      expect label.words == best and is_on(label, symbol, rows, cell)
+      expect not chart.others.any(line => line.words.contains("from row"))
     } else {
       first_column = rows[first_row].cut_text(symbol).0.size
-      expect chart.contains(">from row {first_row + 1}, column {first_column + 1}<")
+      expect chart.says("from row {first_row + 1}, column {first_column + 1}")
     }
   }
 
-  expect tags.is_empty()
+  expect labels.is_empty()
 }
 
 // Where the map's heading ends, in a font as wide as DejaVu Sans Bold. It has to be all there.
 fn heading_end(name: Str) -> F64 {
   words = "{name}: oxygen transfer loss today"
-  picture = map_of(["A"], name)
-  heading = picture.lines().first_where(line => line.contains(`class="title"`)) else ""
-  expect heading.contains(">{words}<")
-  scale = number_after(heading, "scale(")
-  36.0 + 0.62 * 24.0 * scale * F64(unicode.display_width(words))
+  page = read_page(map_of(["A"], name))
+  expect page.heading == words
+  36.0 + 0.62 * 24.0 * page.heading_scale * F64(unicode.display_width(words))
 }
 
 test "a plant's full name doesn't push the week off the page" {
@@ -220,8 +218,7 @@ test "the map passes on the plan's doubt, when a search was cut short" {
 fn outline(threshold: Percent, crews: Int) -> Text {
   var given = tiny_basin(weeks: 1, rate: 10, crews: crews, thresholds: [threshold])
   given.zones[0].weeks_since_cleaning = 999
-  picture = map_in(1, given)
-  (picture.cut_text(`<path class="border `).1 else "").cut('"').0
+  outsider.outline_at(map_in(1, given), 0.5, 0.01)
 }
 
 test outline {
@@ -230,31 +227,21 @@ test outline {
   1, 1 => "drained"
 }
 
-fn number_after(picture: Str, marker: Str) -> F64 {
-  rest = picture.cut_text(marker).1 else panic("there's no {marker}")
-  rest[..rest.skip(0, ascii_set("-.0123456789"))].to_float()
-    else panic("no number follows {marker}")
-}
-
-fn cell_size(picture: Str) -> F64 { number_after(picture, `<g transform="scale(`) }
-
 test "a grid of any shape fits on the page, above the legend" {
   (rows, columns) = each((1, 1), (2, 300), (300, 2), (40, 50))
-  picture = map_of(List.filled(rows, "A".repeat(columns)), names: ["a"])
-  cell = cell_size(picture)
-  left = number_after(picture, `<g transform="translate(`)
-  legend_top =
-    number_after(picture.cut_text("<linearGradient").0.cut_last('\n').1 else "", "translate(36 ")
-  expect left >= 0.0 and left + cell * F64(columns) <= number_after(picture, `width="`)
-  expect 92.0 + cell * F64(rows) <= legend_top < number_after(picture, `height="`) <= 1080.0
+  page = read_page(map_of(List.filled(rows, "A".repeat(columns)), names: ["a"]))
+  expect page.grid_left >= 0.0 and page.grid_left + page.cell * F64(columns) <= page.width
+  expect 92.0 + page.cell * F64(rows) <= page.legend_top < page.height <= 1080.0
 }
 
 test "long names that differ only at the end are whole beside their charts" {
   names = List.filled_by(4, at => "Aeration basin 2, north train, pass {at + 1}")
   picture = map_of(List.filled(4, "AAAAAABBBBBBCCCCCCDDDDDD"), names: names)
-  for at, chart in picture.split_text(`<g transform="translate(0 `).list().last_items(4) {
-    words = chart.split('<').map(piece => piece.cut('>').1 else "").join(" ").words().list()
-    expect words.join(" ").contains("{names[at]} 100.0% this week")
+  charts = read_charts(picture)
+  expect charts.size == 4
+  for at, chart in charts {
+    expect chart.name.map(line => line.words).join(" ") == names[at]
+    expect chart.says("100.0% this week, needs 0.0%")
   }
 }
 
@@ -282,7 +269,7 @@ test "any name is whole by its chart, at its full size, and clear of all else" (
 
   // In the long grid, each chart also says where its zone is.
   picture = map_of([each("ABC", "ABC".repeat(30))], names: names)
-  charts = outsider.read_charts(picture)
+  charts = read_charts(picture)
   expect charts.size == 3
   for at, chart in charts {
     expect chart.name.map(line => line.words).join("").replace(" ", "")
@@ -293,7 +280,7 @@ test "any name is whole by its chart, at its full size, and clear of all else" (
       expect not (chart.others + chart.name[..index]).any(other => other.overlaps(line))
     }
 
-    bottom = charts.get(at + 1)?.top else number_after(picture, `height="`)
+    bottom = charts.get(at + 1)?.top else read_page(picture).height
     expect (chart.name + chart.others).all(line => chart.top <= line.top and line.bottom <= bottom)
   }
 }

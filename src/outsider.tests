@@ -2,8 +2,8 @@
 import unicode
 import ./basin_files { Given }
 
-// What a map shows of one zone.
-pub data ZoneDrawn { losses: List<Int>, outline: Text, label: Text }
+// What a map shows of one zone. `summary` is the line under its name, beside its chart.
+pub data ZoneDrawn { losses: List<Int>, outline: Text, summary: Text }
 
 pub fn ZoneDrawn.transfer(self) -> Int { @losses.sum(loss => 1000 - loss) / @losses.size }
 
@@ -42,22 +42,61 @@ pub fn outline_at(picture: Str, x: F64, y: F64) -> Text {
   seen
 }
 
+// Where the parts of a map are, in pixels. `cell` is the side of one cell of the grid.
+pub data PageDrawn {
+  width: F64,
+  height: F64,
+  heading: Text,
+  heading_scale: F64,
+  grid_left: F64,
+  cell: F64,
+  legend_top: F64,
+}
+
+pub fn read_page(picture: Str) -> PageDrawn {
+  heading = between(picture, `class="title"`, "</text>")
+  PageDrawn {
+    width: number(between(picture, `width="`, `"`)),
+    height: number(between(picture, `height="`, `"`)),
+    heading: between(heading, ">", "<"),
+    heading_scale: number(between(heading, "scale(", ")")),
+    grid_left: number(between(picture, `<g transform="translate(`, " ")),
+    cell: number(between(picture, `<g transform="scale(`, ")")),
+    legend_top: origin_of(picture, "<linearGradient").1,
+  }
+}
+
+// Where the group is that starts on the line that has this text.
+fn origin_of(picture: Str, text: Str) -> (F64, F64) {
+  line = picture.lines().first_where(each => each.contains(text)) else panic("there's no {text}")
+  (left, some(top)) = between(line, "translate(", ")").cut(' ') else panic("{text} has no place")
+  (number(left), number(top))
+}
+
+pub data DiffuserDrawn { loss: Int, color: Text }
+
+pub fn count_diffusers(picture: Str) -> Int { picture.count("<circle") }
+
+pub fn read_diffuser(picture: Str, row: Int, column: Int) -> DiffuserDrawn? {
+  disc = try picture.cut_text("cx=\"{column}.5\" cy=\"{row}.5\"").1
+  loss = between(disc, "<title>", "%</title>").replace(".", "").to_int() else -1
+  expect 0 <= loss <= 1000
+  DiffuserDrawn { loss, color: between(disc, `fill="`, `"`) }
+}
+
 // Returns what the map shows of each zone. It has to draw each diffuser once, and nothing else.
 pub fn read_map(picture: Str, given: Given) -> List<ZoneDrawn> {
-  lines = picture.lines()
-  expect picture.count("<circle") == given.grid.join("").replace(".", "").char_count()
-  labels = lines.filter(line => line.contains(" this week, needs "))
-  expect labels.size == given.zones.size
+  expect count_diffusers(picture) == given.grid.join("").replace(".", "").char_count()
+  summaries = picture.lines().filter(line => line.contains(" this week, needs "))
+  expect summaries.size == given.zones.size
 
   var zones = List<ZoneDrawn>()
-  for zone, label in labels {
+  for zone, summary in summaries {
     places = given.places_of(zone)
     var losses = List<Int>()
     for (row, column) in places {
-      disc = between(picture, "cx=\"{column}.5\" cy=\"{row}.5\"", "%</title>")
-      loss = between(disc, "<title>", "%").replace(".", "").to_int() else -1
-      expect 0 <= loss <= 1000
-      losses.push(loss)
+      drawn = read_diffuser(picture, row, column) else panic("{row}, {column} has no diffuser")
+      losses.push(drawn.loss)
     }
 
     // Just inside its edge, the zone has one kind of outline all the way around.
@@ -75,7 +114,7 @@ pub fn read_map(picture: Str, given: Given) -> List<ZoneDrawn> {
     zones.push(ZoneDrawn {
       losses,
       outline: outlines.keys()[0],
-      label: between(label, `y="38">`, "</text>")
+      summary: between(summary, `y="38">`, "</text>")
         .replace(`<tspan class="below">`, "")
         .replace("</tspan>", ""),
     })
@@ -109,7 +148,7 @@ fn read_lettering(element: Str, size: F64, halo: F64) -> Lettering {
 }
 
 // The labels on the map, measured from the grid's top left corner.
-pub fn read_tags(picture: Str) -> List<Lettering> {
+pub fn read_labels(picture: Str) -> List<Lettering> {
   size = number(between(picture, ".tag \{ font-size: ", "px"))
   halo = number(between(picture, ".tag \{ stroke: #fff; stroke-width: ", ";")) / 2.0
   picture.lines()
@@ -124,16 +163,18 @@ pub fn Lettering.overlaps(self, other: Lettering) -> Bool {
 // Where a zone's chart is on the page, and the text beside it. `name` has the name's lines.
 pub data ChartDrawn { left: F64, top: F64, name: List<Lettering>, others: List<Lettering> }
 
+// Whether one of the lines beside the chart, apart from the name, reads just so.
+pub fn ChartDrawn.says(self, words: Str) -> Bool { @others.any(line => line.words == words) }
+
 pub fn read_charts(picture: Str) -> List<ChartDrawn> {
   size = number(between(picture, "text \{ font: ", "px"))
   note_size = number(between(picture, ".note \{ font-size: ", "px"))
-  (above, some(rows)) = picture.cut_text("Each zone's transfer") else panic("there are no charts")
-  (left, some(top)) = between(above.cut_last('\n').1 else "", "translate(", ")").cut(' ')
-    else panic("the charts have no place")
+  rows = picture.cut_text("Each zone's transfer").1 else panic("there are no charts")
+  (left, top) = origin_of(picture, "Each zone's transfer")
 
   var charts = List<ChartDrawn>()
   for row in rows.split_text(`<g transform="translate(0 `).list()[1..] {
-    row_top = number(top) + number(row.cut(')').0)
+    row_top = top + number(row.cut(')').0)
     var name = List<Lettering>(), others = List<Lettering>(), x = "0", y = "0"
     for element in row.split('<').list()[1..] {
       // A span goes on from where its text is, unless it says otherwise.
@@ -142,14 +183,14 @@ pub fn read_charts(picture: Str) -> List<ChartDrawn> {
       if between(element, ">", "<").is_blank() { continue }
 
       is_note = element.contains(`class="note`)
-      placed = " x=\"{number(left) + number(x)}\" y=\"{row_top + number(y)}\" {element}"
+      placed = " x=\"{left + number(x)}\" y=\"{row_top + number(y)}\" {element}"
       line = read_lettering(placed, if is_note { note_size } else { size }, 0.0)
 
       // The symbol comes first.
       if is_note or others.is_empty() { others.push(line) } else { name.push(line) }
     }
 
-    panel_left = number(left) + number(between(row, `class="panel" x="`, `"`))
+    panel_left = left + number(between(row, `class="panel" x="`, `"`))
     charts.push(ChartDrawn { left: panel_left, top: row_top, name, others })
   }
 

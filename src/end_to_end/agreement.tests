@@ -45,11 +45,11 @@ test "the maps of any basin keep the rules" (seed: u64) with scenarios {
         expect (drawn.outline == "below") == (drawn.transfer() < zone.threshold.units)
         if drawn.outline == "below" { expect busy[week] == given.crews_in(week) }
         needs = "needs {zone.threshold}%{if is_unsavable { ", unsavable" } else { "" }}"
-        expect drawn.label == "{decimal(drawn.transfer())}% this week, {needs}"
+        expect drawn.summary == "{decimal(drawn.transfer())}% this week, {needs}"
 
         // Only the plan can give a zone up, so no other map may say that it's unsavable.
         left_alone = neglected[week][index]
-        expect left_alone.label
+        expect left_alone.summary
           == "{decimal(left_alone.transfer())}% this week, needs {zone.threshold}%"
         expect left_alone.outline
           == if left_alone.transfer() < zone.threshold.units { "below" } else { "working" }
