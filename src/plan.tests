@@ -111,12 +111,9 @@ test "one crew keeps twelve zones above for a year, when there's just room" {
   expect make(zones, Roster.new(crews)).outcomes.count(outcome => outcome.is_unsavable) == 0
 }
 
-fn plan_for(world: World, budget: Int = triage.search_budget) -> Plan {
-  make(
-    world.needs.map(need => zone_lasting(need.lifetime, -need.last_cleaned)),
-    world.settled(),
-    search_budget: budget,
-  )
+fn plan_for(world: World, asked: Margin = 0, budget: Int = triage.search_budget) -> Plan {
+  zones = world.needs.map(need => zone_lasting(need.lifetime, -need.last_cleaned))
+  make(zones, world.settled(), asked, budget)
 }
 
 test "a zone is only unsavable if no roster saves it along with the zones that are saved" {
@@ -277,7 +274,7 @@ test "a zone that a short search lets fall too soon is marked as undecided" {
   var too_soon = 0
   for seed in 2200..2600 {
     world = shutdown_world(seed).with_bookings(seed, has_bookings)
-    made = plan_for(world, budget)
+    made = plan_for(world, budget: budget)
     kept = weeks_kept(world, made.roster)
     for zone in 0..world.needs.size {
       if could_last_longer(world, kept, zone) {
@@ -305,7 +302,7 @@ test "whatever the budget, cleanings only move for a gain, and no zone that was 
     world = shutdown_world(seed).with_bookings(seed, has_bookings)
     var first = triage.propose(world.needs, world.settled(), budget).roster
     fill_gaps(edit first, world.needs)
-    last = plan_for(world, budget).roster
+    last = plan_for(world, budget: budget).roster
     before = weeks_kept(world, first)
     after = weeks_kept(world, last)
     expect last == first or falls_in_order(world, after) > falls_in_order(world, before)
@@ -402,11 +399,6 @@ fn margins_kept(world: World, roster: Roster, asked: Int) -> List<Int> {
   })
 }
 
-fn plan_with_margin(world: World, asked: Margin, budget: Int = triage.search_budget) -> Plan {
-  zones = world.needs.map(need => zone_lasting(need.lifetime, -need.last_cleaned))
-  make(zones, world.settled(), asked, budget)
-}
-
 // A small world whose zones last longer, so that the crews have room for some margin.
 fn roomy_world(seed: Int) -> World {
   var world = overdue_world(seed)
@@ -420,7 +412,7 @@ test "margins rise together, until no roster holds a zone's next step" {
   var limited = 0, below = 0
   for seed in 0..400 {
     world = roomy_world(seed).with_bookings(seed, has_bookings)
-    made = plan_with_margin(world, asked)
+    made = plan_for(world, asked)
     expect not made.is_margin_undecided
     if world.can_save_all() {
       due = margins_due(world, asked)
@@ -440,7 +432,7 @@ test "no cleaning could be dropped or put off without costing its zone some marg
   budget = each(0, triage.search_budget)
   for seed in 0..600 {
     world = roomy_world(seed).with_bookings(seed, has_bookings)
-    made = plan_with_margin(world, 40, budget)
+    made = plan_for(world, 40, budget)
     margins = margins_kept(world, made.roster, 40)
     if margins.has(-1) { continue }
     for zone, need in needs_at(margins, world) {
@@ -464,8 +456,8 @@ test "a short search for margin lets no zone fall, and says so if it stops one t
   var too_soon = 0
   for seed in 0..1000 {
     world = roomy_world(seed).with_bookings(seed, has_bookings)
-    plain = plan_for(world, budget)
-    made = plan_with_margin(world, 40, budget)
+    plain = plan_for(world, budget: budget)
+    made = plan_for(world, 40, budget)
     margins = margins_kept(world, made.roster, 40)
     if margins_kept(world, plain.roster, 0).has(-1) {
       expect made == plain
@@ -491,7 +483,7 @@ test "a full-sized basin that's known to have a roster for its margin gets all o
     tight = planted_world(u64(seed), has_bookings)
     world = eased(tight)
     expect world.needs.map(need => need_at(25, need)) == tight.needs
-    expect margins_kept(world, plan_with_margin(world, 25).roster, 25).all(held => held == 25)
+    expect margins_kept(world, plan_for(world, 25).roster, 25).all(held => held == 25)
   }
 }
 
@@ -501,7 +493,7 @@ test "every plan has each booked cleaning, whatever the margin and the budget" {
   for seed in 0..400 {
     unbooked = if seed % 2 == 0 { roomy_world(seed) } else { shutdown_world(seed) }
     world = unbooked.with_bookings(seed, true)
-    drained = plan_with_margin(world, asked, budget).roster.drained
+    drained = plan_for(world, asked, budget).roster.drained
     expect world.booked.all(each => drained[each.week].has(each.zone))
     expect every week, crews in world.crews { drained[week].size <= crews }
   }
