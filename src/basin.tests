@@ -1,3 +1,5 @@
+import ./basin_files { rewritten }
+
 const sample = """
   \{"name": "Test", "weeks": 3, "fouling_rate": 2.25, "seed": 9, "crews_per_week": 2,
    "margin": 15,
@@ -58,7 +60,7 @@ fn complaint_about(source: Str) -> Text {
 
 // Returns what's wrong with the sample after one part of it is replaced.
 fn complaint(part: Str, replacement: Str) -> Text {
-  complaint_about(sample.replace(part, replacement))
+  complaint_about(rewritten(sample, part, replacement))
 }
 
 test complaint {
@@ -112,25 +114,25 @@ test "a zone's own rate is from 0 to 100, and a wrong one is refused by the zone
 }
 
 test "the basin's rate may only be left out if no zone needs it" {
-  source = sample.replace(`"fouling_rate": 2.25,`, "")
+  source = rewritten(sample, `"fouling_rate": 2.25,`, "")
   expect complaint_about(source)
     == "zone Inlet needs a fouling_rate or a reading, since the basin has no rate"
-  expect complaint_about(source.replace("80.5", `80.5, "fouling_rate": 1`)) == "accepted"
+  expect complaint_about(rewritten(source, "80.5", `80.5, "fouling_rate": 1`)) == "accepted"
   expect complaint("2.25", "null") == `"fouling_rate": is null`
 }
 
 // The sample, with a reading for Inlet, which was cleaned 4 weeks ago.
-fn with_reading(reading: Str) -> Text { sample.replace("80.5", "80.5, \"reading\": {reading}") }
+fn with_reading(reading: Str) -> Text { rewritten(sample, "80.5", "80.5, \"reading\": {reading}") }
 
 test "a reading's age defaults to the weeks since the zone's cleaning, and is at least 1" {
   undated = with_reading(`{"transfer": 99.9}`)
   dated = with_reading(`{"transfer": 1, "weeks_after_cleaning": 9}`)
   expect parse(undated).zones[0].rate == :measured(Reading { transfer: 999, age: 4 })
   expect parse(dated).zones[0].rate == :measured(Reading { transfer: 10, age: 9 })
-  expect complaint_about(dated.replace(": 4", ": 0")) == "accepted"
-  expect complaint_about(undated.replace(": 4", ": 0"))
+  expect complaint_about(rewritten(dated, ": 4", ": 0")) == "accepted"
+  expect complaint_about(rewritten(undated, ": 4", ": 0"))
     == "the reading of zone Inlet needs a weeks_after_cleaning of at least 1"
-  expect complaint_about(dated.replace(`cleaning": 9`, `cleaning": -1`))
+  expect complaint_about(rewritten(dated, `cleaning": 9`, `cleaning": -1`))
     == `zone Inlet: "zones[0].reading.weeks_after_cleaning": must be at least 1`
 }
 
@@ -160,9 +162,8 @@ test "a wrong reading is refused by the zone's name" {
 
 // The sample has 3 weeks, with 2 crews in each but week 2, which has none.
 fn with_bookings(inlet: Str, outlet: Str) -> Text {
-  sample
-    .replace("80.5", "80.5, \"booked_weeks\": {inlet}")
-    .replace("6.5", "6.5, \"booked_weeks\": {outlet}")
+  first = rewritten(sample, "80.5", "80.5, \"booked_weeks\": {inlet}")
+  rewritten(first, "6.5", "6.5, \"booked_weeks\": {outlet}")
 }
 
 test "booked weeks come in any order, and an empty list is no bookings" {
@@ -189,9 +190,9 @@ test "a week with more bookings than crews is refused, with the zones' names" {
   expect complaint_about(with_bookings("[1]", "[2]"))
     == "week 2 is booked for Outlet, but has 0 crews"
 
-  source = with_bookings("[3]", "[1, 3]").replace(`"crews_per_week": 2`, `"crews_per_week": 1`)
+  source = rewritten(with_bookings("[3]", "[1, 3]"), `"crews_per_week": 2`, `"crews_per_week": 1`)
   expect complaint_about(source) == "week 3 is booked for Inlet, Outlet, but has 1 crew"
-  expect complaint_about(source.replace(`2, "crews": 0`, `3, "crews": 2`)) == "accepted"
+  expect complaint_about(rewritten(source, `2, "crews": 0`, `3, "crews": 2`)) == "accepted"
 }
 
 test "a fraction of any length is refused by its zone's name, and no percent is" {
@@ -222,11 +223,11 @@ test "any number of weeks above 520 is refused with the limit, before memory is 
 
 test "a character that prints as a gap counts as a space, wherever it is in a symbol or a name" {
   gap = each("\u{a0}", "\u{2003}", "\u{202f}", "\u{3000}", "\u{2800}")
-  source = sample.replace("Inlet", "In let")
+  source = rewritten(sample, "Inlet", "In let")
   part = each("é", "Outlet", "Test")
   for spaced in [" ", "  ", " \u{200b}", "In let", "In  let", " In let ", "Out let", "Inlet"] {
-    expect complaint_about(source.replace(part, spaced.replace(" ", gap)))
-      == complaint_about(source.replace(part, spaced))
+    expect complaint_about(rewritten(source, part, spaced.replace(" ", gap)))
+      == complaint_about(rewritten(source, part, spaced))
   }
 }
 
