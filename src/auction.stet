@@ -1,7 +1,7 @@
 // Looks for an order of cleanings that meets every zone's goal, by pricing the weeks.
 //
 // Each zone in turn picks the cheapest weeks that would save it, even ones that are full. After a
-// round, an overbooked week costs more and an idle one less, until the zones have spread out. That
+// round, a crowded week costs more and an idle one less, until the zones have spread out. That
 // often settles a tight schedule, where a depth-first search is stuck behind an early mistake. But
 // it can't tell that there's no roster. For that, `rules_out` uses prices in another way.
 //
@@ -18,7 +18,7 @@ const no_crew_price = 1_000_000_000
 // The budget is in steps, each of which looks at one week. Many of the cleanings may be needless.
 pub fn run(goals: [Goal], crews: [Size], budget: Int) -> List<Cleaning>? {
   var prices = crews.map(count => if count == 0 { no_crew_price } else { starting_price })
-  var picks = List.filled(goals.size, List<Int>()), booked = List.filled(crews.size, 0)
+  var picks = List.filled(goals.size, List<Int>()), demand = List.filled(crews.size, 0)
 
   // A new order in each round keeps the zones from going in circles. The seed is fixed, so that a
   // basin always gets the same plan.
@@ -26,21 +26,21 @@ pub fn run(goals: [Goal], crews: [Size], budget: Int) -> List<Cleaning>? {
   for _ in 0..rounds(goals, crews, budget) {
     rng.shuffle(edit order)
     for zone in order {
-      for week in picks[zone] { booked[week] -= 1 }
+      for week in picks[zone] { demand[week] -= 1 }
       asked = List.filled_by(goals[zone].last_week + 1, week => {
-        prices[week] + if booked[week] >= crews[week] { full_week_surcharge } else { 0 }
+        prices[week] + if demand[week] >= crews[week] { full_week_surcharge } else { 0 }
       })
 
       picks[zone] = cheapest_weeks(goals[zone], asked)
-      for week in picks[zone] { booked[week] += 1 }
+      for week in picks[zone] { demand[week] += 1 }
     }
 
-    is_settled = every week, count in booked { count <= crews[week] }
-    if is_settled {
+    fits_crews = every week, count in demand { count <= crews[week] }
+    if fits_crews {
       return order.flat_map(zone => picks[zone].map(week => Cleaning { zone, week }))
     }
 
-    for week, count in booked {
+    for week, count in demand {
       prices[week] = max(prices[week] + (count - crews[week]).sign(), 1)
     }
   }
@@ -54,12 +54,12 @@ pub fn run(goals: [Goal], crews: [Size], budget: Int) -> List<Cleaning>? {
 pub fn rules_out(goals: [Goal], crews: [Size], budget: Int) -> Bool {
   var prices = crews.map(count => if count == 0 { no_crew_price } else { 0 })
   for _ in 0..rounds(goals, crews, budget) {
-    var booked = List.filled(crews.size, 0), overspent = 0
+    var demand = List.filled(crews.size, 0), overspent = 0
     for goal in goals {
-      for week in cheapest_weeks(goal, prices[..goal.last_week + 1]) { booked[week] += 1 }
+      for week in cheapest_weeks(goal, prices[..goal.last_week + 1]) { demand[week] += 1 }
     }
 
-    for week, count in booked {
+    for week, count in demand {
       overspent += prices[week] * (count - crews[week])
       prices[week] = max(prices[week] + count - crews[week], 0)
     }

@@ -301,7 +301,7 @@ fn fill_gaps(edit roster: Roster, needs: [Need]) {
   }
 
   for week in 1..roster.crews.size {
-    // A week that's settled stays settled, since a later booking takes nothing away.
+    // A week that's settled stays settled, since a later assignment takes nothing away.
     invariant every zone in 0..needs.size {
       every past in 1..week { is_looked_after(roster, zone, needs[zone], past) }
     }
@@ -315,7 +315,7 @@ fn fill_gaps(edit roster: Roster, needs: [Need]) {
   }
 }
 
-// Books a cleaning if the zone would be below its threshold in this week, and a crew can prevent
+// Assigns a cleaning if the zone would be below its threshold in this week, and a crew can prevent
 // it.
 fn look_after(edit roster: Roster, zone: Int, need: Need, week: Int) {
   require 1 <= week < roster.crews.size
@@ -334,7 +334,7 @@ fn look_after(edit roster: Roster, zone: Int, need: Need, week: Int) {
   }
 
   if age_in(week, roster, zone, need.last_cleaned) >= need.lifetime {
-    roster.book_latest(zone, max(week - need.lifetime + 1, 1), week)
+    roster.assign_latest(zone, max(week - need.lifetime + 1, 1), week)
   }
 }
 

@@ -89,9 +89,9 @@ pub fn Roster.fixed_weeks_of(self, zone: Int) -> List<Int> {
   List.filled_by(@fixed.size, week => week).filter(week => @fixed[week].has(zone))
 }
 
-// Books the zone in the latest week from `first` to `last` that has an idle crew, and returns that
-// week. If none has, nothing changes.
-pub fn Roster.book_latest(edit self, zone: Int, first: Int, last: Int) -> ignorable Int? {
+// Assigns the zone the latest idle crew from week `first` to `last`, and returns that crew's week.
+// If there's none, nothing changes.
+pub fn Roster.assign_latest(edit self, zone: Int, first: Int, last: Int) -> ignorable Int? {
   require 0 <= first and last < @crews.size
   claim @has_terms_of(old self)
   claim match result {
@@ -99,14 +99,14 @@ pub fn Roster.book_latest(edit self, zone: Int, first: Int, last: Int) -> ignora
     none => every week in first..=last { not @has_idle_crew(week) }
   }
 
-  // Nothing that was booked is lost, and no crew is freed.
+  // No cleaning is lost, and no crew is freed.
   claim every week in 0..@crews.size {
     every other in (old @drained)[week] { @drained[week].has(other) }
   }
 
   claim every week in 0..@crews.size { @drained[week].size >= (old @drained)[week].size }
 
-  // No other zone is booked.
+  // No other zone gains a cleaning.
   claim every week in 0..@crews.size {
     every other in @drained[week] { other == zone or (old @drained)[week].has(other) }
   }
@@ -121,8 +121,8 @@ pub fn Roster.book_latest(edit self, zone: Int, first: Int, last: Int) -> ignora
   none
 }
 
-// Cancels the zone's cleanings, apart from the fixed ones.
-pub fn Roster.cancel(edit self, zone: Int) {
+// Takes back the zone's cleanings, apart from the fixed ones.
+pub fn Roster.unassign(edit self, zone: Int) {
   claim @has_terms_of(old self)
   claim every week in 0..@crews.size {
     every other: Int {

@@ -1,6 +1,6 @@
 // Chooses the zones to save when the crews can't save them all, and how long to keep up each of the
-// others, or how much margin each gets when they can, and books their cleanings. This only proposes
-// a roster: the plan works out for itself which zones are unsavable under it.
+// others, or how much margin each gets when they can, and assigns their cleanings. This only
+// proposes a roster: the plan works out for itself which zones are unsavable under it.
 //
 // `settled` is a roster that's only read for its crews and its fixed cleanings.
 import ./auction
@@ -17,7 +17,7 @@ pub data Proposal {
   undecided: List<Int>,  // The zones that were given up because a search ran out of budget.
 }
 
-type Attempt = booked(Roster) | impossible | out_of_budget
+type Attempt = found(Roster) | impossible | out_of_budget
 
 pub fn propose(needs: [Need], settled: Roster, budget: Int) -> Proposal {
   proved require settled.is_within(needs.size)
@@ -26,7 +26,7 @@ pub fn propose(needs: [Need], settled: Roster, budget: Int) -> Proposal {
   goals = List.filled_by(needs.size, zone => goal_for(zone, needs[zone], settled))
   candidates = cheapest_first(goals)
   share = budget / (candidates.size + 1)
-  if attempt(candidates, goals, settled, share) is :booked(complete) {
+  if attempt(candidates, goals, settled, share) is :found(complete) {
     return Proposal { roster: complete, undecided: [] }
   }
 
@@ -34,7 +34,7 @@ pub fn propose(needs: [Need], settled: Roster, budget: Int) -> Proposal {
   for zone in candidates {
     chosen.push(zone)
     match attempt(chosen, goals, settled, share) {
-      :booked(larger) => best = larger
+      :found(larger) => best = larger
       :impossible => chosen.pop()
       :out_of_budget => {
         chosen.pop()
@@ -71,7 +71,7 @@ pub fn prolong(first: Roster, needs: [Need], budget: Int) -> Proposal {
     invariant best.is_within(needs.size)
 
     goals[zone].last_week = 0
-    best.cancel(zone)
+    best.unassign(zone)
   }
 
   var standing = copy doomed, steps_left = budget, undecided = List<Int>()
@@ -85,7 +85,7 @@ pub fn prolong(first: Roster, needs: [Need], budget: Int) -> Proposal {
       if cover(edit best, zone, needs[zone], week) { continue }
 
       answer = attempt_thriftily(goals, first, standing.size + 1, edit steps_left)
-      if answer is :booked(longer) { best = longer } else { goals[zone].last_week = week - 1 }
+      if answer is :found(longer) { best = longer } else { goals[zone].last_week = week - 1 }
       if answer is :out_of_budget { undecided.push(zone) }
     }
 
@@ -123,19 +123,19 @@ pub fn widen(first: Roster, ladders: [List<Need>], asked: Int, budget: Int) -> P
       if need == goals[zone].need { continue }
 
       held = replace(edit goals[zone], goal_for(zone, need, first))
-      if rebook(edit best, zone, held, goals[zone]) { continue }
+      if reassign(edit best, zone, held, goals[zone]) { continue }
 
       answer = attempt_thriftily(goals, first, climbing.size + 1, edit steps_left)
-      if answer is :booked(wider) { best = wider } else { goals[zone] = held }
+      if answer is :found(wider) { best = wider } else { goals[zone] = held }
       if answer is :out_of_budget { undecided.push(zone) }
     }
 
     climbing.retain(zone => goals[zone].need == ladders[zone][margin])
   }
 
-  // The steps leave the cleanings scattered, so they're booked afresh, as `propose` would.
+  // The steps leave the cleanings scattered, so they're assigned afresh, as `propose` would.
   zones = cheapest_first(goals)
-  if attempt(zones, goals, first, budget / (zones.size + 1)) is :booked(afresh) {
+  if attempt(zones, goals, first, budget / (zones.size + 1)) is :found(afresh) {
     return Proposal { roster: afresh, undecided }
   }
 
@@ -144,17 +144,17 @@ pub fn widen(first: Roster, ladders: [List<Need>], asked: Int, budget: Int) -> P
 }
 
 // Meets a harder goal for one zone, if that moves no other. If not, the zone keeps the one it met.
-fn rebook(edit booked: Roster, zone: Int, met: Goal, harder: Goal) -> Bool {
-  claim booked.has_terms_of(old booked)
-  claim every week in 0..booked.crews.size {
-    every other in booked.drained[week] { other == zone or (old booked).drained[week].has(other) }
+fn reassign(edit roster: Roster, zone: Int, met: Goal, harder: Goal) -> Bool {
+  claim roster.has_terms_of(old roster)
+  claim every week in 0..roster.crews.size {
+    every other in roster.drained[week] { other == zone or (old roster).drained[week].has(other) }
   }
 
-  booked.cancel(zone)
-  if book_zone(edit booked, zone, harder) { return true }
+  roster.unassign(zone)
+  if assign_zone(edit roster, zone, harder) { return true }
 
-  booked.cancel(zone)
-  if not book_zone(edit booked, zone, met) { panic("the zone's own weeks are free") }
+  roster.unassign(zone)
+  if not assign_zone(edit roster, zone, met) { panic("the zone's own weeks are free") }
   false
 }
 
@@ -165,33 +165,33 @@ fn merit(queue: [Int], last_weeks: [Int]) -> List<(Int, Int)> {
 }
 
 // The last week through which the roster keeps the zone above its threshold, counting from week 1.
-fn kept_through(booked: Roster, zone: Int, need: Need) -> Int {
+fn kept_through(roster: Roster, zone: Int, need: Need) -> Int {
   var deadline = need.first_deadline()
-  for week in booked.cleanings_of(zone) {
+  for week in roster.cleanings_of(zone) {
     if week <= deadline { deadline = week + need.lifetime }
   }
 
-  min(deadline - 1, booked.last_week())
+  min(deadline - 1, roster.last_week())
 }
 
-// Sees that the zone is above its threshold in this week, by booking an idle crew if it takes one.
-// Returns false if there's none.
-fn cover(edit booked: Roster, zone: Int, need: Need, week: Int) -> Bool {
-  claim booked.has_terms_of(old booked)
-  claim every at in 0..booked.crews.size {
-    every other in booked.drained[at] { other == zone or (old booked).drained[at].has(other) }
+// Sees that the zone is above its threshold in this week, by assigning an idle crew if it takes
+// one. Returns false if there's none.
+fn cover(edit roster: Roster, zone: Int, need: Need, week: Int) -> Bool {
+  claim roster.has_terms_of(old roster)
+  claim every at in 0..roster.crews.size {
+    every other in roster.drained[at] { other == zone or (old roster).drained[at].has(other) }
   }
 
-  due = (booked.last_cleaning(zone, week) else need.last_cleaned) + need.lifetime
-  week < due or booked.book_latest(zone, max(week - need.lifetime + 1, 1), week) is not none
+  due = (roster.last_cleaning(zone, week) else need.last_cleaned) + need.lifetime
+  week < due or roster.assign_latest(zone, max(week - need.lifetime + 1, 1), week) is not none
 }
 
 // Makes an attempt with one of `shares` equal parts of the steps that are left. There are many
 // attempts, and most are easy, so it starts with a sliver of that, and only pays for what it tried.
 fn attempt_thriftily(goals: [Goal], settled: Roster, shares: Int, edit steps_left: Int) -> Attempt {
   proved require settled.is_within(goals.size)
-  claim if result is :booked(booked) {
-    booked.has_terms_of(settled) and booked.is_within(goals.size)
+  claim if result is :found(roster) {
+    roster.has_terms_of(settled) and roster.is_within(goals.size)
   }
 
   zones = List
@@ -211,11 +211,11 @@ fn attempt_thriftily(goals: [Goal], settled: Roster, shares: Int, edit steps_lef
 // Tries to meet the goals of all of these zones.
 fn attempt(zones: [Int], goals: [Goal], settled: Roster, budget: Int) -> Attempt {
   proved require settled.is_within(goals.size)
-  claim if result is :booked(booked) {
-    booked.has_terms_of(settled) and booked.is_within(goals.size)
+  claim if result is :found(roster) {
+    roster.has_terms_of(settled) and roster.is_within(goals.size)
   }
 
-  if pack(zones, goals, settled) is some(packed) { return :booked(packed) }
+  if pack(zones, goals, settled) is some(packed) { return :found(packed) }
 
   wanted = zones.map(zone => goals[zone])
   crews = settled.spare_crews()
@@ -227,28 +227,28 @@ fn attempt(zones: [Int], goals: [Goal], settled: Roster, budget: Int) -> Attempt
 
   var found = settled.cleared()
   for cleaning in cleanings {
-    _ = found.book_latest(zones[cleaning.zone], cleaning.week, cleaning.week)
+    _ = found.assign_latest(zones[cleaning.zone], cleaning.week, cleaning.week)
       else panic("the search and the auction only use crews that exist")
   }
 
   postpone(edit found, zones, goals)
-  :booked(found)
+  :found(found)
 }
 
-// Rebooks the zones until no cleaning can be put off or dropped. That ends, because rebooking never
-// makes a cleaning earlier.
-fn postpone(edit booked: Roster, zones: [Int], goals: [Goal]) {
-  claim booked.has_terms_of(old booked)
-  claim if (old booked).is_within(goals.size) { booked.is_within(goals.size) }
+// Reassigns the zones until no cleaning can be put off or dropped. That ends, because reassigning
+// never makes a cleaning earlier.
+fn postpone(edit roster: Roster, zones: [Int], goals: [Goal]) {
+  claim roster.has_terms_of(old roster)
+  claim if (old roster).is_within(goals.size) { roster.is_within(goals.size) }
 
   loop {
-    before = copy booked
+    before = copy roster
     for zone in zones {
-      booked.cancel(zone)
-      if not book_zone(edit booked, zone, goals[zone]) { panic("the zone's own weeks are free") }
+      roster.unassign(zone)
+      if not assign_zone(edit roster, zone, goals[zone]) { panic("the zone's own weeks are free") }
     }
 
-    if booked == before { return }
+    if roster == before { return }
   }
 }
 
@@ -263,7 +263,7 @@ fn cheapest_first(goals: [Goal]) -> List<Int> {
   })
 }
 
-// Books the zones one after another. The shortest-lived go first, as they have the least choice.
+// Assigns the zones one after another. The shortest-lived go first, as they have the least choice.
 fn pack(zones: [Int], goals: [Goal], settled: Roster) -> Roster? {
   proved require settled.is_within(goals.size)
   claim if result is some(packed) {
@@ -272,25 +272,25 @@ fn pack(zones: [Int], goals: [Goal], settled: Roster) -> Roster? {
 
   var packed = settled.cleared()
   for zone in zones.sorted_by(zone => (goals[zone].need.lifetime, goals[zone].need.first_due())) {
-    if not book_zone(edit packed, zone, goals[zone]) { return none }
+    if not assign_zone(edit packed, zone, goals[zone]) { return none }
   }
 
   packed
 }
 
-// Books each of the zone's cleanings as late as it can be. Returns false, and leaves the job half
+// Assigns each of the zone's cleanings as late as it can be. Returns false, and leaves the job half
 // done, if the idle crews can't meet the zone's goal.
-fn book_zone(edit booked: Roster, zone: Int, goal: Goal) -> Bool {
-  claim booked.has_terms_of(old booked)
-  claim every week in 0..booked.crews.size {
-    every other in booked.drained[week] { other == zone or (old booked).drained[week].has(other) }
+fn assign_zone(edit roster: Roster, zone: Int, goal: Goal) -> Bool {
+  claim roster.has_terms_of(old roster)
+  claim every week in 0..roster.crews.size {
+    every other in roster.drained[week] { other == zone or (old roster).drained[week].has(other) }
   }
 
   var deadline = goal.first_deadline()
   while deadline <= goal.last_week {
     // The zone's last cleaning, which may be a fixed one, was a lifetime before its deadline.
     earliest = max(deadline - goal.need.lifetime + 1, 1)
-    week = booked.book_latest(zone, earliest, deadline) else return false
+    week = roster.assign_latest(zone, earliest, deadline) else return false
     deadline = goal.deadline_after(week)
   }
 
