@@ -7,7 +7,7 @@ test "it finds a roster for a small world exactly when trying everything does" {
   for seed in 0..1000 {
     world = overdue_world(seed).with_bookings(seed, has_bookings)
     goals = world.goals(seed, is_staggered)
-    answer = run(goals, world.settled().spare_crews(), 100_000)
+    answer = run(goals, world.terms().spare_crews(), 100_000)
     expect (answer is not none) == world.can_keep(goals.map(goal => goal.last_week))
 
     cleanings = answer else continue
@@ -23,7 +23,7 @@ test "it only rules out a small world that has no roster, and it rules out nearl
     unbooked = if seed % 2 == 0 { overdue_world(seed) } else { shutdown_world(seed) }
     world = unbooked.with_bookings(seed, has_bookings)
     goals = world.goals(seed, is_staggered)
-    is_ruled_out = rules_out(goals, world.settled().spare_crews(), 30_000)
+    is_ruled_out = rules_out(goals, world.terms().spare_crews(), 30_000)
     if world.can_keep(goals.map(goal => goal.last_week)) {
       expect not is_ruled_out
     } else {
@@ -40,11 +40,7 @@ test "no full-sized basin that's known to have a roster is ruled out" (
   has_bookings: Bool,
 ) {
   world = worlds.planted_world(seed, has_bookings)
-  expect not rules_out(
-    world.goals(0, is_staggered: false),
-    world.settled().spare_crews(),
-    1_000_000,
-  )
+  expect not rules_out(world.goals(0, is_staggered: false), world.terms().spare_crews(), 1_000_000)
 }
 
 test "a zone picks the cheapest weeks overall, and the latest of equals" {

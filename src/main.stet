@@ -7,7 +7,7 @@ import ./map
 import ./outlook
 import ./plan
 import ./report
-import ./roster { Roster }
+import ./terms { Terms }
 
 // Forecasts how an aeration basin's diffusers foul, and plans their cleaning.
 type Command =
@@ -28,12 +28,12 @@ type Failure = bad_input(Text) | write_failed(Text)
 
 // Whichever command asks, a plan is for the basin that was read, with its own crews and bookings
 // or with no crews.
-claim before plan.make(zones, settled, margin, _) {
+claim before plan.make(zones, terms, margin, _) {
   last basin.parse(_) returned site
     and forecast.of_each_zone(site) returns forecasts
     and zones == forecasts
     and margin == site.margin
-    and (settled.has_terms_of(Roster.of(site)) or settled.crews.all(count => count == 0))
+    and (identical(terms, Terms.of(site)) or terms.crews.all(count => count == 0))
 }
 
 fn read_basin(file: cli.File) -> Basin {
@@ -58,7 +58,7 @@ fn print_plan(file: cli.File) {
       and shown == basin_read
       and forecast.of_each_zone(shown) returns forecasts
       and shown_zones == forecasts
-      and identical(shown_plan, plan.make(shown_zones, Roster.of(shown), shown.margin))
+      and identical(shown_plan, plan.make(shown_zones, Terms.of(shown), shown.margin))
       and shown_cliff == outlook.find_cliff(shown, shown_zones, shown_plan.roster)
   }
 
@@ -68,7 +68,7 @@ fn print_plan(file: cli.File) {
 
   site = read_basin(file)
   zones = forecast_zones(file, site)
-  planned = plan.make(zones, Roster.of(site), site.margin)
+  planned = plan.make(zones, Terms.of(site), site.margin)
   cliff = outlook.find_cliff(site, zones, planned.roster)
   io.with_stdout(add => add(report.write(site, zones, planned, cliff))) catch e {
     fail Failure.write_failed("the plan is incomplete: {e}")
@@ -87,12 +87,12 @@ fn draw_map(file: cli.File, options: MapOptions) {
       and if options.no_cleaning {
         identical(
           shown_plan,
-          plan.make(shown_zones, Roster.new(shown_plan.roster.crews), shown.margin),
+          plan.make(shown_zones, Terms.unbooked(shown_plan.roster.terms.crews), shown.margin),
         )
           and shown_plan.roster.drained.size == shown.crews.size
           and shown_plan.roster.drained.all(drained => drained.is_empty())
       } else {
-        identical(shown_plan, plan.make(shown_zones, Roster.of(shown), shown.margin))
+        identical(shown_plan, plan.make(shown_zones, Terms.of(shown), shown.margin))
       }
   }
 
@@ -110,13 +110,13 @@ fn draw_map(file: cli.File, options: MapOptions) {
     }
   }
 
-  settled = if options.no_cleaning {
-    Roster.new(site.crews.map(_ => Size(0)))
+  terms = if options.no_cleaning {
+    Terms.unbooked(site.crews.map(_ => Size(0)))
   } else {
-    Roster.of(site)
+    Terms.of(site)
   }
 
-  planned = plan.make(zones, settled, site.margin)
+  planned = plan.make(zones, terms, site.margin)
   picture = map.draw(site, zones, planned, options.week, options.no_cleaning)
   io.save_or_print(out, add => add(picture)) catch e {
     fail Failure.write_failed("couldn't write the map: {e}")

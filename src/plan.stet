@@ -3,6 +3,7 @@ import ./basin { Basin, Margin, Tenths }
 import ./forecast { Forecast, Need }
 import ./roster { Roster }
 import ./slack
+import ./terms { Terms }
 import ./triage { Proposal }
 
 pub data Plan {
@@ -22,7 +23,7 @@ pub fn Outcome.lowest(self) -> Tenths { @transfers.min() else panic("every plan 
 
 // The weeks since the zone was last cleaned, by the roster or before it began.
 pub fn age_in(week: Int, roster: Roster, zone: Int, last_cleaned: Int) -> Int {
-  require 0 <= week < roster.crews.size and last_cleaned <= 0
+  require 0 <= week < roster.terms.crews.size and last_cleaned <= 0
   claim result >= 0
   claim week - result == last_cleaned
     or (result <= week and roster.drained[week - result].has(zone))
@@ -36,8 +37,8 @@ pub fn age_in(week: Int, roster: Roster, zone: Int, last_cleaned: Int) -> Int {
 // The outcome has the zone's transfer in each week of this roster, and the right verdict on them.
 spec fn is_true_of(outcome: Outcome, roster: Roster, zone: Int, fouled: Forecast) -> Bool {
   outcome.need.last_cleaned == -fouled.weeks_since_cleaning
-    and outcome.transfers.size == roster.crews.size
-    and every week in 0..roster.crews.size {
+    and outcome.transfers.size == roster.terms.crews.size
+    and every week in 0..roster.terms.crews.size {
       outcome.transfers[week]
         == fouled.transfer(age_in(week, roster, zone, -fouled.weeks_since_cleaning))
     }
@@ -53,7 +54,7 @@ pub spec fn is_plan_of(planned: Plan, zones: [Forecast]) -> Bool {
 
 // The zone's transfer is whole in a week when it's cleaned, and never rises in any other.
 spec fn only_cleaning_restores(outcome: Outcome, roster: Roster, zone: Int) -> Bool {
-  outcome.transfers.size == roster.crews.size and every week in 1..roster.crews.size {
+  outcome.transfers.size == roster.terms.crews.size and every week in 1..roster.terms.crews.size {
     if roster.drained[week].has(zone) {
       outcome.transfers[week] == 1000
     } else {
@@ -62,31 +63,26 @@ spec fn only_cleaning_restores(outcome: Outcome, roster: Roster, zone: Int) -> B
   }
 }
 
-// `settled` gives the crews, and the fixed cleanings that the others are planned around.
 pub fn make(
   zones: [Forecast],
-  settled: Roster,
+  terms: Terms,
   margin: Margin = 0,
   search_budget: Int = triage.search_budget,
 ) -> Plan {
-  require settled.crews.size > 0
-  proved require settled.is_within(zones.size)
-  claim result.outcomes.size == zones.size and result.roster.has_terms_of(settled)
+  require terms.crews.size > 0
+  proved require terms.is_within(zones.size)
+  claim result.outcomes.size == zones.size and identical(result.roster.terms, terms)
   claim result.roster.is_within(zones.size)
 
-  // Each fixed cleaning is in its week, whatever the margin, and whatever that costs other zones.
-  claim every week, zones_fixed in settled.fixed {
-    result.roster.drained[week].has_all(zones_fixed)
-  }
+  // Each booked cleaning is in its week, whatever the margin, and whatever that costs other zones.
+  claim every week, booked in terms.booked { result.roster.drained[week].has_all(booked) }
 
   // No week holds more cleanings than the crews available.
-  claim every week in 0..settled.crews.size {
-    result.roster.drained[week].size <= settled.crews[week]
-  }
+  claim every week in 0..terms.crews.size { result.roster.drained[week].size <= terms.crews[week] }
 
   // A zone is cleaned in or before the week that it would fall below its threshold, or is reported.
   claim every zone in 0..zones.size {
-    every week in 0..settled.crews.size {
+    every week in 0..terms.crews.size {
       if zones[zone].transfer(zones[zone].weeks_since_cleaning + week) < zones[zone].threshold {
         result.outcomes[zone].is_unsavable
           or any earlier in 0..=week { result.roster.drained[earlier].has(zone) }
@@ -105,7 +101,7 @@ pub fn make(
 
   // A zone is first due in the week that it would fall below its threshold with no cleaning.
   claim every zone in 0..zones.size {
-    every week in 0..settled.crews.size {
+    every week in 0..terms.crews.size {
       (week >= result.outcomes[zone].need.first_due())
         == (zones[zone].transfer(zones[zone].weeks_since_cleaning + week) < zones[zone].threshold)
     }
@@ -113,24 +109,24 @@ pub fn make(
 
   // A zone is never below its threshold if an idle crew could have prevented that.
   claim every zone in 0..zones.size {
-    every week in 1..settled.crews.size {
+    every week in 1..terms.crews.size {
       if result.outcomes[zone].transfers[week] < zones[zone].threshold {
         every earlier in 1..=week {
           zones[zone].transfer(week - earlier) < zones[zone].threshold
-            or result.roster.drained[earlier].size == settled.crews[earlier]
+            or result.roster.drained[earlier].size == terms.crews[earlier]
         }
       }
     }
   }
 
   // A margin only moves the cleanings if every zone is above after today, with it and without it.
-  claim identical(result.roster, schedule(needs_of(zones, settled), settled, search_budget).roster)
+  claim identical(result.roster, schedule(needs_of(zones, terms), terms, search_budget).roster)
     or (margin > 0
-      and all_hold(schedule(needs_of(zones, settled), settled, search_budget).roster, zones)
+      and all_hold(schedule(needs_of(zones, terms), terms, search_budget).roster, zones)
       and all_hold(result.roster, zones))
 
-  needs = needs_of(zones, settled)
-  first = schedule(needs, settled, search_budget)
+  needs = needs_of(zones, terms)
+  first = schedule(needs, terms, search_budget)
   widened = add_margin(first.roster, zones, margin, search_budget)
   roster = widened.roster
   outcomes = List.filled_by(zones.size, zone => predict(roster, zone, zones[zone], needs[zone]))
@@ -138,19 +134,19 @@ pub fn make(
   Plan { roster, outcomes, undecided, is_margin_undecided: not widened.undecided.is_empty() }
 }
 
-fn needs_of(zones: [Forecast], settled: Roster) -> List<Need> {
-  zones.map(zone => zone.need(settled.last_week()))
+fn needs_of(zones: [Forecast], terms: Terms) -> List<Need> {
+  zones.map(zone => zone.need(terms.last_week()))
 }
 
 // The cleanings without a margin.
-fn schedule(needs: [Need], settled: Roster, search_budget: Int) -> Proposal {
-  proved require settled.is_within(needs.size)
-  claim result.roster.has_terms_of(settled) and result.roster.is_within(needs.size)
+fn schedule(needs: [Need], terms: Terms, search_budget: Int) -> Proposal {
+  proved require terms.is_within(needs.size)
+  claim identical(result.roster.terms, terms) and result.roster.is_within(needs.size)
   claim every zone in 0..needs.size {
-    every week in 1..settled.crews.size { is_looked_after(result.roster, zone, needs[zone], week) }
+    every week in 1..terms.crews.size { is_looked_after(result.roster, zone, needs[zone], week) }
   }
 
-  proposal = triage.propose(needs, settled, search_budget)
+  proposal = triage.propose(needs, terms, search_budget)
   var roster = proposal.roster
 
   // Where a search was cut short, the leftover crews may yet save a zone, which then stays saved.
@@ -193,7 +189,7 @@ fn add_margin(first: Roster, zones: [Forecast], margin: Margin, search_budget: I
 // The spec's rules for a plan, in terms of the basin's own zones, thresholds and crews.
 pub proof fn keeps_the_rules(site: Basin, zones: [Forecast], planned: Plan) {
   require forecast.of_each_zone(site) returns forecasts and zones == forecasts
-  require identical(planned, make(zones, Roster.of(site), site.margin))
+  require identical(planned, make(zones, Terms.of(site), site.margin))
   claim planned.outcomes.size == site.zones.size and planned.roster.drained.size == site.crews.size
 
   // Nothing is drained today, and no week holds more cleanings than the crews available.
@@ -230,16 +226,15 @@ pub proof fn keeps_the_rules(site: Basin, zones: [Forecast], planned: Plan) {
 // A margin never makes a zone fall below, in any week.
 pub proof fn margin_does_no_harm(
   zones: [Forecast],
-  settled: Roster,
+  terms: Terms,
   margin: Margin,
   plain: Plan,
   planned: Plan,
 ) {
-  require settled.crews.size > 0 and settled.is_within(zones.size)
-  require identical(plain, make(zones, settled))
-    and identical(planned, make(zones, settled, margin))
+  require terms.crews.size > 0 and terms.is_within(zones.size)
+  require identical(plain, make(zones, terms)) and identical(planned, make(zones, terms, margin))
   claim every zone in 0..zones.size {
-    every week in 1..settled.crews.size {
+    every week in 1..terms.crews.size {
       if planned.outcomes[zone].transfers[week] < zones[zone].threshold {
         plain.outcomes[zone].transfers[week] < zones[zone].threshold
       }
@@ -247,7 +242,7 @@ pub proof fn margin_does_no_harm(
   }
 
   // Nor does it change what's true today.
-  claim if settled.crews[0] == 0 {
+  claim if terms.crews[0] == 0 {
     every zone in 0..zones.size {
       planned.outcomes[zone].transfers[0] == plain.outcomes[zone].transfers[0]
     }
@@ -261,12 +256,12 @@ fn predict(roster: Roster, zone: Int, fouled: Forecast, need: Need) -> Outcome {
   }
 
   transfers = List.filled_by(
-    roster.crews.size,
+    roster.terms.crews.size,
     week => fouled.transfer(age_in(week, roster, zone, need.last_cleaned)),
   )
 
   proof forecast.clean_zone_is_whole(fouled, 0)
-  prove every week in 1..roster.crews.size {
+  prove every week in 1..roster.terms.crews.size {
     if not roster.drained[week].has(zone) { transfers[week] <= transfers[week - 1] }
   } by {
     forecast.transfer_never_rises(
@@ -297,11 +292,11 @@ fn fill_gaps(edit roster: Roster, needs: [Need]) {
   claim roster.has_terms_of(old roster)
   claim if (old roster).is_within(needs.size) { roster.is_within(needs.size) }
   claim every zone in 0..needs.size {
-    every week in 1..roster.crews.size { is_looked_after(roster, zone, needs[zone], week) }
+    every week in 1..roster.terms.crews.size { is_looked_after(roster, zone, needs[zone], week) }
   }
 
-  for week in 1..roster.crews.size {
-    // A week that's settled stays settled, since a later assignment takes nothing away.
+  for week in 1..roster.terms.crews.size {
+    // A zone that's looked after stays so, since a later assignment takes nothing away.
     invariant every zone in 0..needs.size {
       every past in 1..week { is_looked_after(roster, zone, needs[zone], past) }
     }
@@ -318,7 +313,7 @@ fn fill_gaps(edit roster: Roster, needs: [Need]) {
 // Assigns a cleaning if the zone would be below its threshold in this week, and a crew can prevent
 // it.
 fn look_after(edit roster: Roster, zone: Int, need: Need, week: Int) {
-  require 1 <= week < roster.crews.size
+  require 1 <= week < roster.terms.crews.size
   claim roster.has_terms_of(old roster)
   claim every zone_count: Int {
     if 0 <= zone < zone_count and (old roster).is_within(zone_count) {

@@ -16,7 +16,7 @@ fn zone_lasting(lifetime: Int, weeks_since_cleaning: Size = 0) -> Forecast {
 // Each booking is a zone and a week.
 fn sketch(zones: [Forecast], crews: [Size], booked: [(Int, Int)] = []) -> Text {
   cleanings = booked.map(((zone, week)) => Cleaning { zone, week })
-  made = make(zones, World { needs: [], crews, booked: cleanings }.settled())
+  made = make(zones, World { needs: [], crews, booked: cleanings }.terms())
   weeks = made.roster.drained[1..].map(drained => letters(drained.keys().sorted()))
   unsavable =
     List.filled_by(zones.size, zone => zone).filter(zone => made.outcomes[zone].is_unsavable)
@@ -29,7 +29,7 @@ fn letters(zones: [Int]) -> Text {
 
 test "a zone is cleaned as late as it can be, and again each time that it's due" {
   expect sketch([zone_lasting(3, 1)], [0, 1, 1, 1, 1, 1, 1]) == "- A - - A - / -"
-  expect make([zone_lasting(3, 1)], Roster.new([0, 1, 1, 1])).outcomes[0].transfers
+  expect make([zone_lasting(3, 1)], Terms.unbooked([0, 1, 1, 1])).outcomes[0].transfers
     == [990, 980, 1000, 990]
 }
 
@@ -100,7 +100,7 @@ test "a zone that only a search finds room for is saved, or else marked as undec
   zones = [zone_lasting(4, 1), zone_lasting(3), zone_lasting(2), zone_lasting(4, 1)]
   crews: List<Size> = [0, 2, 2, 0, 2, 1, 2, 2]
   expect sketch(zones, crews) == "AB CD - BC A CD B / -"
-  expect make(zones, Roster.new(crews), search_budget: 0).undecided == [2]
+  expect make(zones, Terms.unbooked(crews), search_budget: 0).undecided == [2]
 }
 
 test "one crew keeps twelve zones above for a year, when there's just room" {
@@ -108,12 +108,12 @@ test "one crew keeps twelve zones above for a year, when there's just room" {
   ages: List<Size> = [1, 4, 3, 3, 3, 1, 0, 3, 4, 0, 5, 1]
   zones = List.filled_by(12, zone => zone_lasting(lifetimes[zone], ages[zone]))
   crews = List.filled_by(53, week => if week is 0 | 16 | 25 { Size(0) } else { 1 })
-  expect make(zones, Roster.new(crews)).outcomes.count(outcome => outcome.is_unsavable) == 0
+  expect make(zones, Terms.unbooked(crews)).outcomes.count(outcome => outcome.is_unsavable) == 0
 }
 
 fn plan_for(world: World, asked: Margin = 0, budget: Int = triage.search_budget) -> Plan {
   zones = world.needs.map(need => zone_lasting(need.lifetime, -need.last_cleaned))
-  make(zones, world.settled(), asked, budget)
+  make(zones, world.terms(), asked, budget)
 }
 
 test "a zone is only unsavable if no roster saves it along with the zones that are saved" {
@@ -300,7 +300,7 @@ test "whatever the budget, cleanings only move for a gain, and no zone that was 
   // With no budget, seeds 2350 and 2519 are two of the few where prolonging finds a worse roster.
   for seed in 2000..3000 {
     world = shutdown_world(seed).with_bookings(seed, has_bookings)
-    var first = triage.propose(world.needs, world.settled(), budget).roster
+    var first = triage.propose(world.needs, world.terms(), budget).roster
     fill_gaps(edit first, world.needs)
     last = plan_for(world, budget: budget).roster
     before = weeks_kept(world, first)
@@ -341,7 +341,7 @@ type Weeks = List<Crews> where it.size <= 20
 test "living through the plan week by week gives what it predicts" (zones: Zones, weeks: Weeks) {
   var crews: List<Size> = [0]
   for count in weeks { crews.push(count) }
-  made = make(zones.map(((lifetime, age)) => zone_lasting(lifetime, age)), Roster.new(crews))
+  made = make(zones.map(((lifetime, age)) => zone_lasting(lifetime, age)), Terms.unbooked(crews))
   for week, drained in made.roster.drained { expect drained.size <= crews[week] }
   for zone, (lifetime, first_age) in zones {
     var age: Int = first_age, was_below = false

@@ -14,7 +14,7 @@ test "it finds a roster exactly when trying everything does" {
   for seed in 0..1000 {
     world = tight_world(seed).with_bookings(seed, has_bookings)
     goals = world.goals(seed, is_staggered)
-    answer = run(goals, world.settled().spare_crews(), 1_000_000)
+    answer = run(goals, world.terms().spare_crews(), 1_000_000)
     if not world.can_keep(goals.map(goal => goal.last_week)) {
       expect answer is :impossible
       continue

@@ -6,7 +6,7 @@ import ./roster { Roster }
 
 // The roster keeps the zone above its threshold from week 1 to the end, at this margin.
 pub spec fn holds(roster: Roster, zone: Int, fouled: Forecast, margin: Margin) -> Bool {
-  every week in 1..roster.crews.size {
+  every week in 1..roster.terms.crews.size {
     fouled.transfer(age_in(week, roster, zone, -fouled.weeks_since_cleaning), margin)
       >= fouled.threshold
   }
@@ -33,7 +33,7 @@ fn oldest_age(roster: Roster, zone: Int, fouled: Forecast) -> Int {
   }
 
   var oldest = 0
-  for week in 1..roster.crews.size {
+  for week in 1..roster.terms.crews.size {
     invariant every past in 1..week {
       age_in(past, roster, zone, -fouled.weeks_since_cleaning) <= oldest
     }

@@ -1,12 +1,11 @@
 // Chooses the zones to save when the crews can't save them all, and how long to keep up each of the
 // others, or how much margin each gets when they can, and assigns their cleanings. This only
 // proposes a roster: the plan works out for itself which zones are unsavable under it.
-//
-// `settled` is a roster that's only read for its crews and its fixed cleanings.
 import ./auction
 import ./forecast { Goal, Need }
 import ./roster { Roster }
 import ./search
+import ./terms { Terms }
 
 // The steps that the searches of `propose` may take together, and likewise those of `prolong` or
 // `widen`. It's a second or two of work. Each kind of auction may take as many again.
@@ -19,21 +18,21 @@ pub data Proposal {
 
 type Attempt = found(Roster) | impossible | out_of_budget
 
-pub fn propose(needs: [Need], settled: Roster, budget: Int) -> Proposal {
-  proved require settled.is_within(needs.size)
-  claim result.roster.has_terms_of(settled) and result.roster.is_within(needs.size)
+pub fn propose(needs: [Need], terms: Terms, budget: Int) -> Proposal {
+  proved require terms.is_within(needs.size)
+  claim identical(result.roster.terms, terms) and result.roster.is_within(needs.size)
 
-  goals = List.filled_by(needs.size, zone => goal_for(zone, needs[zone], settled))
+  goals = List.filled_by(needs.size, zone => goal_for(zone, needs[zone], terms))
   candidates = cheapest_first(goals)
   share = budget / (candidates.size + 1)
-  if attempt(candidates, goals, settled, share) is :found(complete) {
+  if attempt(candidates, goals, terms, share) is :found(complete) {
     return Proposal { roster: complete, undecided: [] }
   }
 
-  var chosen = List<Int>(), best = settled.cleared(), undecided = List<Int>()
+  var chosen = List<Int>(), best = Roster(terms), undecided = List<Int>()
   for zone in candidates {
     chosen.push(zone)
-    match attempt(chosen, goals, settled, share) {
+    match attempt(chosen, goals, terms, share) {
       :found(larger) => best = larger
       :impossible => chosen.pop()
       :out_of_budget => {
@@ -46,9 +45,9 @@ pub fn propose(needs: [Need], settled: Roster, budget: Int) -> Proposal {
   Proposal { roster: best, undecided }
 }
 
-// Keeping the zone above to the end, with the help of its fixed cleanings.
-fn goal_for(zone: Int, need: Need, settled: Roster) -> Goal {
-  Goal(need, settled.last_week(), settled.fixed_weeks_of(zone))
+// Keeping the zone above to the end, with the help of its booked cleanings.
+fn goal_for(zone: Int, need: Need, terms: Terms) -> Goal {
+  Goal(need, terms.last_week(), terms.booked_weeks_of(zone))
 }
 
 // Rearranges a roster so that the zones that it lets fall stay above for as long as they can, at no
@@ -66,7 +65,7 @@ pub fn prolong(first: Roster, needs: [Need], budget: Int) -> Proposal {
   doomed = zones
     .filter(zone => kept_at_first[zone] < last_week)
     .sorted_by(zone => min(needs[zone].first_due(), 1))
-  var goals = zones.map(zone => goal_for(zone, needs[zone], first)), best = copy first
+  var goals = zones.map(zone => goal_for(zone, needs[zone], first.terms)), best = copy first
   for zone in doomed {
     invariant best.is_within(needs.size)
 
@@ -84,7 +83,7 @@ pub fn prolong(first: Roster, needs: [Need], budget: Int) -> Proposal {
       goals[zone].last_week = week
       if cover(edit best, zone, needs[zone], week) { continue }
 
-      answer = attempt_thriftily(goals, first, standing.size + 1, edit steps_left)
+      answer = attempt_thriftily(goals, first.terms, standing.size + 1, edit steps_left)
       if answer is :found(longer) { best = longer } else { goals[zone].last_week = week - 1 }
       if answer is :out_of_budget { undecided.push(zone) }
     }
@@ -110,7 +109,7 @@ pub fn widen(first: Roster, ladders: [List<Need>], asked: Int, budget: Int) -> P
   claim result.roster.has_terms_of(first) and result.roster.is_within(ladders.size)
 
   var climbing = List.filled_by(ladders.size, zone => zone)
-  var goals = climbing.map(zone => goal_for(zone, ladders[zone][0], first)), best = copy first
+  var goals = climbing.map(zone => goal_for(zone, ladders[zone][0], first.terms)), best = copy first
 
   // A margin that's out of reach ends at the hardest attempts, which use up all that they're given.
   // Half of the budget finds nearly as much margin, and keeps well within ten seconds.
@@ -122,10 +121,10 @@ pub fn widen(first: Roster, ladders: [List<Need>], asked: Int, budget: Int) -> P
       need = ladders[zone][margin]
       if need == goals[zone].need { continue }
 
-      held = replace(edit goals[zone], goal_for(zone, need, first))
+      held = replace(edit goals[zone], goal_for(zone, need, first.terms))
       if reassign(edit best, zone, held, goals[zone]) { continue }
 
-      answer = attempt_thriftily(goals, first, climbing.size + 1, edit steps_left)
+      answer = attempt_thriftily(goals, first.terms, climbing.size + 1, edit steps_left)
       if answer is :found(wider) { best = wider } else { goals[zone] = held }
       if answer is :out_of_budget { undecided.push(zone) }
     }
@@ -135,7 +134,7 @@ pub fn widen(first: Roster, ladders: [List<Need>], asked: Int, budget: Int) -> P
 
   // The steps leave the cleanings scattered, so they're assigned afresh, as `propose` would.
   zones = cheapest_first(goals)
-  if attempt(zones, goals, first, budget / (zones.size + 1)) is :found(afresh) {
+  if attempt(zones, goals, first.terms, budget / (zones.size + 1)) is :found(afresh) {
     return Proposal { roster: afresh, undecided }
   }
 
@@ -146,7 +145,7 @@ pub fn widen(first: Roster, ladders: [List<Need>], asked: Int, budget: Int) -> P
 // Meets a harder goal for one zone, if that moves no other. If not, the zone keeps the one it met.
 fn reassign(edit roster: Roster, zone: Int, met: Goal, harder: Goal) -> Bool {
   claim roster.has_terms_of(old roster)
-  claim every week in 0..roster.crews.size {
+  claim every week in 0..roster.terms.crews.size {
     every other in roster.drained[week] { other == zone or (old roster).drained[week].has(other) }
   }
 
@@ -178,7 +177,7 @@ fn kept_through(roster: Roster, zone: Int, need: Need) -> Int {
 // one. Returns false if there's none.
 fn cover(edit roster: Roster, zone: Int, need: Need, week: Int) -> Bool {
   claim roster.has_terms_of(old roster)
-  claim every at in 0..roster.crews.size {
+  claim every at in 0..roster.terms.crews.size {
     every other in roster.drained[at] { other == zone or (old roster).drained[at].has(other) }
   }
 
@@ -188,10 +187,10 @@ fn cover(edit roster: Roster, zone: Int, need: Need, week: Int) -> Bool {
 
 // Makes an attempt with one of `shares` equal parts of the steps that are left. There are many
 // attempts, and most are easy, so it starts with a sliver of that, and only pays for what it tried.
-fn attempt_thriftily(goals: [Goal], settled: Roster, shares: Int, edit steps_left: Int) -> Attempt {
-  proved require settled.is_within(goals.size)
+fn attempt_thriftily(goals: [Goal], terms: Terms, shares: Int, edit steps_left: Int) -> Attempt {
+  proved require terms.is_within(goals.size)
   claim if result is :found(roster) {
-    roster.has_terms_of(settled) and roster.is_within(goals.size)
+    identical(roster.terms, terms) and roster.is_within(goals.size)
   }
 
   zones = List
@@ -200,32 +199,32 @@ fn attempt_thriftily(goals: [Goal], settled: Roster, shares: Int, edit steps_lef
   share = steps_left / shares
   for budget in [share / 4096, share / 512, share / 64, share / 8, share] {
     steps_left -= budget
-    answer = attempt(zones, goals, settled, budget)
+    answer = attempt(zones, goals, terms, budget)
     if answer is not :out_of_budget { return answer }
-    if auction.rules_out(goals, settled.spare_crews(), budget) { return :impossible }
+    if auction.rules_out(goals, terms.spare_crews(), budget) { return :impossible }
   }
 
   :out_of_budget
 }
 
 // Tries to meet the goals of all of these zones.
-fn attempt(zones: [Int], goals: [Goal], settled: Roster, budget: Int) -> Attempt {
-  proved require settled.is_within(goals.size)
+fn attempt(zones: [Int], goals: [Goal], terms: Terms, budget: Int) -> Attempt {
+  proved require terms.is_within(goals.size)
   claim if result is :found(roster) {
-    roster.has_terms_of(settled) and roster.is_within(goals.size)
+    identical(roster.terms, terms) and roster.is_within(goals.size)
   }
 
-  if pack(zones, goals, settled) is some(packed) { return :found(packed) }
+  if pack(zones, goals, terms) is some(packed) { return :found(packed) }
 
   wanted = zones.map(zone => goals[zone])
-  crews = settled.spare_crews()
+  crews = terms.spare_crews()
   cleanings = match search.run(wanted, crews, budget) {
     :found(searched) => searched
     :impossible => return :impossible
     :out_of_budget => auction.run(wanted, crews, budget) else return :out_of_budget
   }
 
-  var found = settled.cleared()
+  var found = Roster(terms)
   for cleaning in cleanings {
     _ = found.assign_latest(zones[cleaning.zone], cleaning.week, cleaning.week)
       else panic("the search and the auction only use crews that exist")
@@ -252,7 +251,7 @@ fn postpone(edit roster: Roster, zones: [Int], goals: [Goal]) {
   }
 }
 
-// Lists the zones that need more than their fixed cleanings. Those that are already below their
+// Lists the zones that need more than their booked cleanings. Those that are already below their
 // thresholds come last, since nothing can save them now, and they mustn't cost another zone its
 // crew. Of those, the longest overdue comes first.
 fn cheapest_first(goals: [Goal]) -> List<Int> {
@@ -264,13 +263,13 @@ fn cheapest_first(goals: [Goal]) -> List<Int> {
 }
 
 // Assigns the zones one after another. The shortest-lived go first, as they have the least choice.
-fn pack(zones: [Int], goals: [Goal], settled: Roster) -> Roster? {
-  proved require settled.is_within(goals.size)
+fn pack(zones: [Int], goals: [Goal], terms: Terms) -> Roster? {
+  proved require terms.is_within(goals.size)
   claim if result is some(packed) {
-    packed.has_terms_of(settled) and packed.is_within(goals.size)
+    identical(packed.terms, terms) and packed.is_within(goals.size)
   }
 
-  var packed = settled.cleared()
+  var packed = Roster(terms)
   for zone in zones.sorted_by(zone => (goals[zone].need.lifetime, goals[zone].need.first_due())) {
     if not assign_zone(edit packed, zone, goals[zone]) { return none }
   }
@@ -282,13 +281,13 @@ fn pack(zones: [Int], goals: [Goal], settled: Roster) -> Roster? {
 // done, if the idle crews can't meet the zone's goal.
 fn assign_zone(edit roster: Roster, zone: Int, goal: Goal) -> Bool {
   claim roster.has_terms_of(old roster)
-  claim every week in 0..roster.crews.size {
+  claim every week in 0..roster.terms.crews.size {
     every other in roster.drained[week] { other == zone or (old roster).drained[week].has(other) }
   }
 
   var deadline = goal.first_deadline()
   while deadline <= goal.last_week {
-    // The zone's last cleaning, which may be a fixed one, was a lifetime before its deadline.
+    // The zone's last cleaning, which may be a booked one, was a lifetime before its deadline.
     earliest = max(deadline - goal.need.lifetime + 1, 1)
     week = roster.assign_latest(zone, earliest, deadline) else return false
     deadline = goal.deadline_after(week)

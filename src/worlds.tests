@@ -1,8 +1,8 @@
 // Scheduling problems for tests, and a slow, plain way to tell whether a small one can be solved.
 import random
 import ./forecast { Goal, Need }
-import ./roster { Roster }
 import ./search { Cleaning }
+import ./terms { Terms }
 
 pub data World { needs: List<Need>, crews: List<Size>, booked: List<Cleaning> = [] }
 
@@ -10,10 +10,10 @@ pub fn World.booked_weeks(self, zone: Int) -> List<Int> {
   @booked.filter(each => each.zone == zone).map(each => each.week)
 }
 
-pub fn World.settled(self) -> Roster {
-  var fixed = List.filled(@crews.size, Set<Int>())
-  for Cleaning { zone, week } in @booked { fixed[week].add(zone) }
-  Roster.with_fixed(@crews, fixed)
+pub fn World.terms(self) -> Terms {
+  var booked = List.filled(@crews.size, Set<Int>())
+  for Cleaning { zone, week } in @booked { booked[week].add(zone) }
+  Terms(@crews, booked)
 }
 
 // If `has_bookings`, about one crew in four is booked for a zone, whether or not that needs it.
