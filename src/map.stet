@@ -127,7 +127,7 @@ fn view(site: Basin, planned: Plan, index: Int, week: Int) -> ZoneView {
     :working
   }
 
-  age = plan.age_in(week, planned.roster, index, outcome.need.last_cleaned)
+  age = planned.roster.age_in(week, index, outcome.need.last_cleaned)
   ZoneView { index, status, age }
 }
 

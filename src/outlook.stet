@@ -1,7 +1,6 @@
 // Looks past the plan's last week, for more zones falling due than the crews could clean.
 import ./basin { Basin }
 import ./forecast { Forecast }
-import ./plan
 import ./roster { Roster }
 
 const weeks_ahead = 26
@@ -12,7 +11,7 @@ pub data Cliff { week: Int, zones_due: Int, cleanings: Int }
 // Whether the zone is below its threshold this long after the last week, with no further cleaning.
 // This doesn't go by the zone's Need, whose lifetime is only exact up to the last week.
 fn is_below(zones: [Forecast], roster: Roster, zone: Int, ahead: Int) -> Bool {
-  age = plan.age_in(roster.last_week(), roster, zone, -zones[zone].weeks_since_cleaning)
+  age = roster.age_in(roster.last_week(), zone, -zones[zone].weeks_since_cleaning)
   zones[zone].transfer(age + ahead) < zones[zone].threshold
 }
 

@@ -21,26 +21,13 @@ pub data Outcome {
 
 pub fn Outcome.lowest(self) -> Tenths { @transfers.min() else panic("every plan has week 0") }
 
-// The weeks since the zone was last cleaned, by the roster or before it began.
-pub fn age_in(week: Int, roster: Roster, zone: Int, last_cleaned: Int) -> Int {
-  require 0 <= week < roster.terms.crews.size and last_cleaned <= 0
-  claim result >= 0
-  claim week - result == last_cleaned
-    or (result <= week and roster.drained[week - result].has(zone))
-  claim every later in 0..=week {
-    if later > week - result { not roster.drained[later].has(zone) }
-  }
-
-  week - (roster.last_cleaning(zone, week) else last_cleaned)
-}
-
 // The outcome has the zone's transfer in each week of this roster, and the right verdict on them.
 spec fn is_true_of(outcome: Outcome, roster: Roster, zone: Int, fouled: Forecast) -> Bool {
   outcome.need.last_cleaned == -fouled.weeks_since_cleaning
     and outcome.transfers.size == roster.terms.crews.size
     and every week in 0..roster.terms.crews.size {
       outcome.transfers[week]
-        == fouled.transfer(age_in(week, roster, zone, -fouled.weeks_since_cleaning))
+        == fouled.transfer(roster.age_in(week, zone, -fouled.weeks_since_cleaning))
     }
     and outcome.is_unsavable == outcome.transfers.any(transfer => transfer < fouled.threshold)
 }
@@ -257,7 +244,7 @@ fn predict(roster: Roster, zone: Int, fouled: Forecast, need: Need) -> Outcome {
 
   transfers = List.filled_by(
     roster.terms.crews.size,
-    week => fouled.transfer(age_in(week, roster, zone, need.last_cleaned)),
+    week => fouled.transfer(roster.age_in(week, zone, need.last_cleaned)),
   )
 
   proof forecast.clean_zone_is_whole(fouled, 0)
@@ -267,8 +254,8 @@ fn predict(roster: Roster, zone: Int, fouled: Forecast, need: Need) -> Outcome {
     forecast.transfer_never_rises(
       fouled,
       0,
-      age_in(week - 1, roster, zone, need.last_cleaned),
-      age_in(week, roster, zone, need.last_cleaned),
+      roster.age_in(week - 1, zone, need.last_cleaned),
+      roster.age_in(week, zone, need.last_cleaned),
     )
   }
 
@@ -328,7 +315,7 @@ fn look_after(edit roster: Roster, zone: Int, need: Need, week: Int) {
     }
   }
 
-  if age_in(week, roster, zone, need.last_cleaned) >= need.lifetime {
+  if roster.age_in(week, zone, need.last_cleaned) >= need.lifetime {
     roster.assign_latest(zone, max(week - need.lifetime + 1, 1), week)
   }
 }
@@ -339,7 +326,7 @@ fn most_overdue_first(roster: Roster, needs: [Need], week: Int) -> List<Int> {
 
   weeks_left = List.filled_by(
     needs.size,
-    zone => needs[zone].lifetime - age_in(week, roster, zone, needs[zone].last_cleaned),
+    zone => needs[zone].lifetime - roster.age_in(week, zone, needs[zone].last_cleaned),
   )
 
   List.filled_by(needs.size, zone => zone).sorted_by(zone => weeks_left[zone])

@@ -49,6 +49,18 @@ pub fn Roster.last_cleaning(self, zone: Int, week: Int) -> Int? {
   @drained[..week + 1].find_last_where(zones => zones.has(zone))
 }
 
+// The weeks since the zone was last cleaned, by the roster or before it began.
+pub fn Roster.age_in(self, week: Int, zone: Int, last_cleaned: Int) -> Int {
+  require 0 <= week < @terms.crews.size and last_cleaned <= 0
+  claim result >= 0
+  claim week - result == last_cleaned or (result <= week and @drained[week - result].has(zone))
+  claim every later in 0..=week {
+    if later > week - result { not @drained[later].has(zone) }
+  }
+
+  week - (@last_cleaning(zone, week) else last_cleaned)
+}
+
 pub fn Roster.cleanings_of(self, zone: Int) -> List<Int> {
   List.filled_by(@drained.size, week => week).filter(week => @drained[week].has(zone))
 }

@@ -1,13 +1,12 @@
 // Works out how much faster a zone could foul, and still be kept above its threshold by a roster.
 import ./basin { Margin }
 import ./forecast { Forecast }
-import ./plan { age_in }
 import ./roster { Roster }
 
 // The roster keeps the zone above its threshold from week 1 to the end, at this margin.
 pub spec fn holds(roster: Roster, zone: Int, fouled: Forecast, margin: Margin) -> Bool {
   every week in 1..roster.terms.crews.size {
-    fouled.transfer(age_in(week, roster, zone, -fouled.weeks_since_cleaning), margin)
+    fouled.transfer(roster.age_in(week, zone, -fouled.weeks_since_cleaning), margin)
       >= fouled.threshold
   }
 }
@@ -35,14 +34,14 @@ fn oldest_age(roster: Roster, zone: Int, fouled: Forecast) -> Int {
   var oldest = 0
   for week in 1..roster.terms.crews.size {
     invariant every past in 1..week {
-      age_in(past, roster, zone, -fouled.weeks_since_cleaning) <= oldest
+      roster.age_in(past, zone, -fouled.weeks_since_cleaning) <= oldest
     }
 
     invariant oldest == 0 or any past in 1..week {
-      age_in(past, roster, zone, -fouled.weeks_since_cleaning) == oldest
+      roster.age_in(past, zone, -fouled.weeks_since_cleaning) == oldest
     }
 
-    oldest = max(oldest, age_in(week, roster, zone, -fouled.weeks_since_cleaning))
+    oldest = max(oldest, roster.age_in(week, zone, -fouled.weeks_since_cleaning))
   }
 
   prove every margin: Margin {
