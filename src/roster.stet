@@ -24,6 +24,13 @@ pub spec fn Roster.is_within(self, zone_count: Int) -> Bool {
 // Both rosters have the same crews and the same booked cleanings.
 pub spec fn Roster.has_terms_of(self, other: Roster) -> Bool { identical(@terms, other.terms) }
 
+// Compared with the roster before, no other zone has gained a cleaning.
+pub spec fn Roster.adds_only(self, zone: Int, before: Roster) -> Bool {
+  @drained.size == before.drained.size and every week in 0..@drained.size {
+    every other in @drained[week] { other == zone or before.drained[week].has(other) }
+  }
+}
+
 // A roster that has the booked cleanings, and no others.
 pub fn Roster.new(terms: Terms) -> Roster {
   claim identical(result.terms, terms) and identical(result.drained, terms.booked)
@@ -69,7 +76,7 @@ pub fn Roster.cleanings_of(self, zone: Int) -> List<Int> {
 // If there's none, nothing changes.
 pub fn Roster.assign_latest(edit self, zone: Int, first: Int, last: Int) -> ignorable Int? {
   require 0 <= first and last < @terms.crews.size
-  claim @has_terms_of(old self)
+  claim @has_terms_of(old self) and @adds_only(zone, old self)
   claim match result {
     some(week) => first <= week <= last and @drained[week].has(zone)
     none => every week in first..=last { not @has_idle_crew(week) }
@@ -81,11 +88,6 @@ pub fn Roster.assign_latest(edit self, zone: Int, first: Int, last: Int) -> igno
   }
 
   claim every week in 0..@terms.crews.size { @drained[week].size >= (old @drained)[week].size }
-
-  // No other zone gains a cleaning.
-  claim every week in 0..@terms.crews.size {
-    every other in @drained[week] { other == zone or (old @drained)[week].has(other) }
-  }
 
   for week in reverse first..last + 1 {
     if @has_idle_crew(week) {

@@ -144,10 +144,7 @@ pub fn widen(first: Roster, ladders: [List<Need>], asked: Int, budget: Int) -> P
 
 // Meets a harder goal for one zone, if that moves no other. If not, the zone keeps the one it met.
 fn reassign(edit roster: Roster, zone: Int, met: Goal, harder: Goal) -> Bool {
-  claim roster.has_terms_of(old roster)
-  claim every week in 0..roster.terms.crews.size {
-    every other in roster.drained[week] { other == zone or (old roster).drained[week].has(other) }
-  }
+  claim roster.has_terms_of(old roster) and roster.adds_only(zone, old roster)
 
   roster.unassign(zone)
   if assign_zone(edit roster, zone, harder) { return true }
@@ -176,10 +173,7 @@ fn kept_through(roster: Roster, zone: Int, need: Need) -> Int {
 // Sees that the zone is above its threshold in this week, by assigning an idle crew if it takes
 // one. Returns false if there's none.
 fn cover(edit roster: Roster, zone: Int, need: Need, week: Int) -> Bool {
-  claim roster.has_terms_of(old roster)
-  claim every at in 0..roster.terms.crews.size {
-    every other in roster.drained[at] { other == zone or (old roster).drained[at].has(other) }
-  }
+  claim roster.has_terms_of(old roster) and roster.adds_only(zone, old roster)
 
   due = (roster.last_cleaning(zone, week) else need.last_cleaned) + need.lifetime
   week < due or roster.assign_latest(zone, max(week - need.lifetime + 1, 1), week) is not none
@@ -280,10 +274,7 @@ fn pack(zones: [Int], goals: [Goal], terms: Terms) -> Roster? {
 // Assigns each of the zone's cleanings as late as it can be. Returns false, and leaves the job half
 // done, if the idle crews can't meet the zone's goal.
 fn assign_zone(edit roster: Roster, zone: Int, goal: Goal) -> Bool {
-  claim roster.has_terms_of(old roster)
-  claim every week in 0..roster.terms.crews.size {
-    every other in roster.drained[week] { other == zone or (old roster).drained[week].has(other) }
-  }
+  claim roster.has_terms_of(old roster) and roster.adds_only(zone, old roster)
 
   var deadline = goal.first_deadline()
   while deadline <= goal.last_week {
