@@ -1,6 +1,7 @@
 // Orders the cleanings, and predicts how each zone fares under them.
 import ./basin { Basin, Margin, Tenths }
 import ./forecast { Forecast, Need }
+import ./gaps { is_looked_after }
 import ./roster { Roster }
 import ./slack
 import ./terms { Terms }
@@ -137,10 +138,10 @@ fn schedule(needs: [Need], terms: Terms, search_budget: Int) -> Proposal {
   var roster = proposal.roster
 
   // Where a search was cut short, the leftover crews may yet save a zone, which then stays saved.
-  fill_gaps(edit roster, needs)
+  gaps.fill(edit roster, needs)
   prolonged = triage.prolong(roster, needs, search_budget)
   roster = prolonged.roster
-  fill_gaps(edit roster, needs)
+  gaps.fill(edit roster, needs)
   Proposal { roster, undecided: proposal.undecided + prolonged.undecided }
 }
 
@@ -260,74 +261,4 @@ fn predict(roster: Roster, zone: Int, fouled: Forecast, need: Need) -> Outcome {
   }
 
   Outcome { need, transfers, is_unsavable: transfers.any(transfer => transfer < fouled.threshold) }
-}
-
-// In this week the zone is within its lifetime, or no crew was idle in time to see to that.
-spec fn is_looked_after(roster: Roster, zone: Int, need: Need, week: Int) -> Bool {
-  week < need.last_cleaned + need.lifetime
-    or (any recent in 0..roster.drained.size {
-      week - need.lifetime < recent <= week and roster.drained[recent].has(zone)
-    })
-    or every recent in 1..roster.drained.size {
-      if week - need.lifetime < recent <= week { not roster.has_idle_crew(recent) }
-    }
-}
-
-// Gives idle crews to the zones that would be below their thresholds. The zone that has been below
-// for longest goes first, so that they take turns.
-fn fill_gaps(edit roster: Roster, needs: [Need]) {
-  claim roster.has_terms_of(old roster)
-  claim if (old roster).is_within(needs.size) { roster.is_within(needs.size) }
-  claim every zone in 0..needs.size {
-    every week in 1..roster.terms.crews.size { is_looked_after(roster, zone, needs[zone], week) }
-  }
-
-  for week in 1..roster.terms.crews.size {
-    // A zone that's looked after stays so, since a later assignment takes nothing away.
-    invariant every zone in 0..needs.size {
-      every past in 1..week { is_looked_after(roster, zone, needs[zone], past) }
-    }
-
-    queue = most_overdue_first(roster, needs, week)
-    for at, zone in queue {
-      invariant every other in queue[..at] { is_looked_after(roster, other, needs[other], week) }
-
-      look_after(edit roster, zone, needs[zone], week)
-    }
-  }
-}
-
-// Assigns a cleaning if the zone would be below its threshold in this week, and a crew can prevent
-// it.
-fn look_after(edit roster: Roster, zone: Int, need: Need, week: Int) {
-  require 1 <= week < roster.terms.crews.size
-  claim roster.has_terms_of(old roster)
-  claim every zone_count: Int {
-    if 0 <= zone < zone_count and (old roster).is_within(zone_count) {
-      roster.is_within(zone_count)
-    }
-  }
-
-  claim is_looked_after(roster, zone, need, week)
-  claim every other: Int, other_need: Need, other_week: Int {
-    if is_looked_after(old roster, other, other_need, other_week) {
-      is_looked_after(roster, other, other_need, other_week)
-    }
-  }
-
-  if roster.age_in(week, zone, need.last_cleaned) >= need.lifetime {
-    roster.assign_latest(zone, max(week - need.lifetime + 1, 1), week)
-  }
-}
-
-fn most_overdue_first(roster: Roster, needs: [Need], week: Int) -> List<Int> {
-  claim every zone in 0..needs.size { result.has(zone) }
-  claim every zone in result { 0 <= zone < needs.size }
-
-  weeks_left = List.filled_by(
-    needs.size,
-    zone => needs[zone].lifetime - roster.age_in(week, zone, needs[zone].last_cleaned),
-  )
-
-  List.filled_by(needs.size, zone => zone).sorted_by(zone => weeks_left[zone])
 }

@@ -301,7 +301,7 @@ test "whatever the budget, cleanings only move for a gain, and no zone that was 
   for seed in 2000..3000 {
     world = shutdown_world(seed).with_bookings(seed, has_bookings)
     var first = triage.propose(world.needs, world.terms(), budget).roster
-    fill_gaps(edit first, world.needs)
+    gaps.fill(edit first, world.needs)
     last = plan_for(world, budget: budget).roster
     before = weeks_kept(world, first)
     after = weeks_kept(world, last)

@@ -3,6 +3,7 @@
 // proposes a roster: the plan works out for itself which zones are unsavable under it.
 import ./auction
 import ./forecast { Goal, Need }
+import ./gaps
 import ./roster { Roster }
 import ./search
 import ./terms { Terms }
@@ -81,7 +82,7 @@ pub fn prolong(first: Roster, needs: [Need], budget: Int) -> Proposal {
       invariant best.is_within(needs.size)
 
       goals[zone].last_week = week
-      if cover(edit best, zone, needs[zone], week) { continue }
+      if gaps.cover(edit best, zone, needs[zone], week) { continue }
 
       answer = attempt_thriftily(goals, first.terms, standing.size + 1, edit steps_left)
       if answer is :found(longer) { best = longer } else { goals[zone].last_week = week - 1 }
@@ -168,15 +169,6 @@ fn kept_through(roster: Roster, zone: Int, need: Need) -> Int {
   }
 
   min(deadline - 1, roster.last_week())
-}
-
-// Sees that the zone is above its threshold in this week, by assigning an idle crew if it takes
-// one. Returns false if there's none.
-fn cover(edit roster: Roster, zone: Int, need: Need, week: Int) -> Bool {
-  claim roster.has_terms_of(old roster) and roster.adds_only(zone, old roster)
-
-  due = (roster.last_cleaning(zone, week) else need.last_cleaned) + need.lifetime
-  week < due or roster.assign_latest(zone, max(week - need.lifetime + 1, 1), week) is not none
 }
 
 // Makes an attempt with one of `shares` equal parts of the steps that are left. There are many
