@@ -1,11 +1,14 @@
 // Orders the cleanings, and predicts how each zone fares under them.
+import ./assignment { Proposal }
 import ./basin { Basin, Margin, Tenths }
 import ./forecast { Forecast, Need }
 import ./gaps { is_looked_after }
+import ./reprieve
 import ./roster { Roster }
 import ./slack
 import ./terms { Terms }
-import ./triage { Proposal }
+import ./triage
+import ./widening
 
 pub data Plan {
   roster: Roster,
@@ -55,7 +58,7 @@ pub fn make(
   zones: [Forecast],
   terms: Terms,
   margin: Margin = 0,
-  search_budget: Int = triage.search_budget,
+  search_budget: Int = assignment.search_budget,
 ) -> Plan {
   require terms.crews.size > 0
   proved require terms.is_within(zones.size)
@@ -139,7 +142,7 @@ fn schedule(needs: [Need], terms: Terms, search_budget: Int) -> Proposal {
 
   // Where a search was cut short, the leftover crews may yet save a zone, which then stays saved.
   gaps.fill(edit roster, needs)
-  prolonged = triage.prolong(roster, needs, search_budget)
+  prolonged = reprieve.prolong(roster, needs, search_budget)
   roster = prolonged.roster
   gaps.fill(edit roster, needs)
   Proposal { roster, undecided: proposal.undecided + prolonged.undecided }
@@ -169,7 +172,7 @@ fn add_margin(first: Roster, zones: [Forecast], margin: Margin, search_budget: I
 
   ladders =
     zones.map(zone => List.filled_by(margin + 1, step => zone.need(first.last_week(), step)))
-  widened = triage.widen(first, ladders, margin, search_budget)
+  widened = widening.widen(first, ladders, margin, search_budget)
   if not keeps_up(widened.roster, zones) { panic("a zone that holds at a margin holds without it") }
   widened
 }

@@ -111,7 +111,7 @@ test "one crew keeps twelve zones above for a year, when there's just room" {
   expect make(zones, Terms.unbooked(crews)).outcomes.count(outcome => outcome.is_unsavable) == 0
 }
 
-fn plan_for(world: World, asked: Margin = 0, budget: Int = triage.search_budget) -> Plan {
+fn plan_for(world: World, asked: Margin = 0, budget: Int = assignment.search_budget) -> Plan {
   zones = world.needs.map(need => zone_lasting(need.lifetime, -need.last_cleaned))
   make(zones, world.terms(), asked, budget)
 }
@@ -429,7 +429,7 @@ test "margins rise together, until no roster holds a zone's next step" {
 
 test "no cleaning could be dropped or put off without costing its zone some margin" {
   has_bookings = each(false, true)
-  budget = each(0, triage.search_budget)
+  budget = each(0, assignment.search_budget)
   for seed in 0..600 {
     world = roomy_world(seed).with_bookings(seed, has_bookings)
     made = plan_for(world, 40, budget)
@@ -489,7 +489,7 @@ test "a full-sized basin that's known to have a roster for its margin gets all o
 
 test "every plan has each booked cleaning, whatever the margin and the budget" {
   asked: Margin = each(0, 40)
-  budget = each(0, triage.search_budget)
+  budget = each(0, assignment.search_budget)
   for seed in 0..400 {
     unbooked = if seed % 2 == 0 { roomy_world(seed) } else { shutdown_world(seed) }
     world = unbooked.with_bookings(seed, true)
