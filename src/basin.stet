@@ -1,9 +1,7 @@
 // The basin that the engineer describes, and the reading of its file.
 import json { Json }
-import unicode
-
-// A share of a clean diffuser's oxygen transfer, in tenths of a percent.
-pub type Tenths = Int where 0 <= it <= 1000
+import ./appearance { as_seen, is_visible }
+import ./tenths { Tenths }
 
 // The percent of its transfer that a typical diffuser inside a colony loses each week.
 pub type FoulingRate = Decimal(2) where 0 <= it <= 100
@@ -83,10 +81,7 @@ pub fn Grid.zone_at(self, row: Int, column: Int) -> Size? {
   @cells[row * @columns + column]
 }
 
-pub fn percent(tenths: Tenths) -> Text { "{tenths / 10}.{tenths % 10}%" }
-
 const bare_floor: Char = '.'
-const blank_braille = "\u{2800}"  // It prints as a space, though Unicode doesn't count it as one.
 pub const most_weeks = 520
 
 type Percent = Decimal(1) where 0 <= it <= 100
@@ -96,18 +91,6 @@ type Week = Int where it >= 1  // As a Size, it would tell a negative week to be
 type Weeks = Week where it <= most_weeks
 type Age = Week where it <= Size.largest()
 type Name = Text where is_name(it), "must be one line of text, and not blank"
-
-// What a reader sees of a text, who can't tell its spaces apart, or how an accent was typed.
-pub fn as_seen(text: Str) -> Text {
-  var visible = ""
-  for c in text.replace(blank_braille, " ").chars {
-    if not unicode.is_default_ignorable(c) { visible.push_char(c) }
-  }
-
-  unicode.nfc(unicode.words(visible).join(" "))
-}
-
-fn is_visible(text: Str) -> Bool { unicode.display_width(as_seen(text)) > 0 }
 
 fn is_name(text: Str) -> Bool {
   is_visible(text) and not text.char_list().any(c => c.is_unsafe_to_print())

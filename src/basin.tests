@@ -231,22 +231,8 @@ test "a character that prints as a gap counts as a space, wherever it is in a sy
   }
 }
 
-test as_seen {
-  " Pass\u{a0} 1 "   => "Pass 1"
-  "Be\u{301}al"      => "B\u{e9}al"
-  "\u{fe0f}\u{3164}" => ""
-}
-
 expect parse(`{"fouling_rate": 1, "crews_per_week": 1, "zones": [], "grid": []}`) fails Invalid {
   message: "the basin has no zones",
-}
-
-expect Tenths.of(-1) is none and Tenths.of(1001) is none
-
-test percent {
-  0    => "0.0%"
-  805  => "80.5%"
-  1000 => "100.0%"
 }
 
 // Every number that a basin file can have is here, as a 1.

@@ -1,6 +1,7 @@
 // Predicts each zone's transfer, and from that how often it has to be cleaned.
-import ./basin { Basin, FoulingRate, Invalid, Margin, RateSource, Reading, Tenths, Zone, percent }
+import ./basin { Basin, FoulingRate, Invalid, Margin, RateSource, Reading, Zone }
 import ./fouling { Diffuser, Dose, dose_after }
+import ./tenths { Tenths, percent }
 
 pub data Forecast {
   diffusers: List<Diffuser>,

@@ -5,7 +5,8 @@
 // one pattern serves for every rate, and a cleaned zone fouls again in the same places.
 import random
 import extra/perlin
-import ./basin { FoulingRate, Grid, Margin, Tenths }
+import ./basin { FoulingRate, Grid, Margin }
+import ./tenths { Tenths }
 
 // Even the thinnest film has closed its diffuser by this dose, so a larger one changes nothing.
 const full_dose = 100_000

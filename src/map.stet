@@ -1,13 +1,14 @@
 // Draws the transfer loss in one week as an SVG picture.
 import markup
 import unicode
-import ./basin { Basin, Grid, percent }
+import ./basin { Basin, Grid }
 import ./forecast { Forecast }
 import ./fouling { Diffuser }
 import ./lettering { Style }
 import ./palette
 import ./plan { Plan }
 import ./report
+import ./tenths { percent }
 import ./timeline
 
 const style: Html = embed "map-style.html"

@@ -1,7 +1,7 @@
 // The colors that stand for transfer loss. The scale is the same on every map, so that two weeks
 // can be compared, and it darkens all the way, so that it reads without color too.
 import colors { Color }
-import ./basin { Tenths }
+import ./tenths { Tenths }
 
 pub const stops: List<(Tenths, Color)> = [
   (0, colors.rgb(232, 246, 252)),

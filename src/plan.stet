@@ -1,11 +1,12 @@
 // Orders the cleanings, and predicts how each zone fares under them.
 import ./assignment { Proposal }
-import ./basin { Basin, Margin, Tenths }
+import ./basin { Basin, Margin }
 import ./forecast { Forecast, Need }
 import ./gaps { is_looked_after }
 import ./reprieve
 import ./roster { Roster }
 import ./slack
+import ./tenths { Tenths }
 import ./terms { Terms }
 import ./triage
 import ./widening

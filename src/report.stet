@@ -1,10 +1,12 @@
 // Writes a plan as text.
 import unicode
-import ./basin { Basin, Margin, Zone, percent }
+import ./appearance
+import ./basin { Basin, Margin, Zone }
 import ./forecast { Forecast }
 import ./outlook { Cliff }
 import ./plan { Outcome, Plan }
 import ./slack
+import ./tenths { percent }
 
 const doubt_note = " A better plan wasn't ruled out."
 
@@ -199,7 +201,7 @@ fn drain_list(site: Basin, week: Int, zones: [Int]) -> List<Text> {
 
 // Quotes a name that could be taken for two zones, for a booking or for a quoted name.
 fn as_listed(name: Str) -> Text {
-  seen = basin.as_seen(name)
+  seen = appearance.as_seen(name)
   if not (seen.has(',') or seen.contains("(booked)") or seen.starts_with(`"`)) { return name }
   "\"{name.replace(`"`, `""`)}\""
 }

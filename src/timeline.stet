@@ -1,9 +1,10 @@
 // Draws a row for each zone, with its transfer through all the weeks, to go under the map.
 import markup
-import ./basin { Basin, Tenths, Zone, percent }
+import ./basin { Basin, Zone }
 import ./fouling { Diffuser }
 import ./lettering { Style }
 import ./plan { Outcome, Plan }
+import ./tenths { Tenths, percent }
 
 // These are in pixels.
 const header_height = 34
