@@ -263,3 +263,12 @@ test "a limit that a refusal gives for a number is itself accepted, in every fie
 
   expect limits > 50
 }
+
+test "a file that's nested too deeply has no zone named, but still has its slip explained" {
+  deepest = with_reading("[".repeat(97) + "]".repeat(97))
+  too_deep = with_reading("[".repeat(98) + "]".repeat(98))
+  expect complaint_about(deepest).starts_with(`zone Inlet: "zones[0].reading"`)
+  expect complaint_about(too_deep).starts_with(`"zones[0].reading"`)
+  expect complaint_about(rewritten(too_deep, ": 70", ": 0.7"))
+    .starts_with("the threshold of zone Outlet is 0.7")
+}
