@@ -11,7 +11,7 @@ pub fn parse(source: [u8]) -> Basin {
   }
 
   file = json.decode_strict<BasinFile>(source) catch e {
-    fail Invalid { message: name_the_zone(source, e) else explain_slip(source) else "{e}" }
+    fail Invalid { message: reword(e, source) }
   }
 
   zones = read_zones(file.zones, file.fouling_rate)
