@@ -8,6 +8,7 @@ import ./lettering { Style }
 import ./palette
 import ./plan { Plan }
 import ./report
+import ./shape
 import ./tenths { percent }
 import ./timeline
 
@@ -33,12 +34,6 @@ table Status | border_width: F64 {
 
 // One zone in the week that's drawn.
 data ZoneView { index: Int, status: Status, age: Int }
-
-// Diffusers of one zone that are side by side in a row.
-data Run { row: Int, column: Int, length: Int }
-
-// The rows from `top` up to, but not including, `end`.
-data Rows { top: Int, end: Int }
 
 // With `no_cleaning`, the plan is one with no crews, so it says nothing of what they could save.
 pub fn draw(site: Basin, zones: [Forecast], planned: Plan, week: Int, no_cleaning: Bool) -> Text {
@@ -147,27 +142,6 @@ fn diffusers(zone: Forecast, age: Int) -> Html {
   discs
 }
 
-// Each cell of the block is a diffuser of this zone.
-spec fn is_on_zone(grid: Grid, zone: Int, top: Int, left: Int, rows: Int, columns: Int) -> Bool {
-  every row in top..top + rows {
-    every column in left..left + columns { grid.zone_at(row, column) == zone }
-  }
-}
-
-fn runs_of(grid: Grid, zone: Forecast, index: Int) -> List<Run> {
-  claim every run in result { is_on_zone(grid, index, run.row, run.column, 1, run.length) }
-
-  var runs = List<Run>()
-  for Diffuser { row, column, .. } in zone.diffusers {
-    if grid.zone_at(row, column - 1) == index { continue }
-    var length = 0
-    while grid.zone_at(row, column + length) == index { length += 1 }
-    runs.push(Run { row, column, length })
-  }
-
-  runs
-}
-
 // Draws each side of a cell that has this zone on just one side of it, in units of one cell. The
 // line's outer half is clipped off, so that it never covers a neighbor's.
 fn border(grid: Grid, zone: Forecast, shown: ZoneView, cell: F64) -> Html {
@@ -179,7 +153,7 @@ fn border(grid: Grid, zone: Forecast, shown: ZoneView, cell: F64) -> Html {
     if grid.zone_at(row, column + 1) != shown.index { path.add("M{column + 1} {row}v1") }
   }
 
-  inside = runs_of(grid, zone, shown.index)
+  inside = shape.runs_of(grid, shown.index, zone.diffusers)
     .map(run => "M{run.column} {run.row}h{run.length}v1H{run.column}")
     .join("")
   width = 2.0 * min(shown.status.border_width / cell, 0.4)
@@ -197,7 +171,8 @@ fn tag(site: Basin, fouled: Forecast, shown: ZoneView, cell: F64) -> Html? {
   labels: List<Text> = [zone.name, "{zone.symbol}"]
   for label in labels {
     columns = cells_to_cover(Style.tag.width(label) + tag_padding, cell)
-    (row, column) = find_block(site.grid, fouled, shown.index, rows, columns) else continue
+    (row, column) =
+      shape.find_block(site.grid, shown.index, fouled.diffusers, rows, columns) else continue
 
     // The label keeps clear of the border above it, unless its tails need the room.
     baseline = min(16.0, F64(rows) * cell - 5.0)
@@ -211,32 +186,6 @@ fn tag(site: Basin, fouled: Forecast, shown: ZoneView, cell: F64) -> Html? {
 // The tolerance keeps a rounding error from adding a cell to an exact fit.
 fn cells_to_cover(pixels: F64, cell: F64) -> Int {
   (pixels / cell - 1e-9).ceil().to_int() else panic("a cell has a size")
-}
-
-// Returns the top row and the left column of the zone's first block of this size, in reading order.
-fn find_block(grid: Grid, zone: Forecast, index: Int, rows: Int, columns: Int) -> (Int, Int)? {
-  claim if result is some((top, left)) { is_on_zone(grid, index, top, left, rows, columns) }
-
-  // For each left column, the latest rows on end that are the zone's for the block's whole width.
-  var stacks = Map<Int, Rows>()
-  for run in runs_of(grid, zone, index) {
-    invariant every at, stack in stacks {
-      is_on_zone(grid, index, stack.top, at, stack.end - stack.top, columns)
-    }
-
-    for left in run.column..run.column + run.length - columns + 1 {
-      top = if stacks.get(left) is some(above) and above.end == run.row {
-        above.top
-      } else {
-        run.row
-      }
-
-      if run.row + 1 - top == rows { return (top, left) }
-      stacks[left] = Rows { top, end: run.row + 1 }
-    }
-  }
-
-  none
 }
 
 fn legend() -> Html {
