@@ -7,10 +7,10 @@ import markup
 import unicode
 import unicode/wrapping
 
-// The cases are the style sheet's classes. A column is 0.6 of the font's size, in pixels.
-pub table Style | column_width: F64 {
-  tag           | 8.0
-  zone          | 8.4
+// Each has a class in the style sheet. A column is 0.6 of the font's size, in pixels.
+pub table Style | class: Str | column_width: F64 {
+  label         | "tag"      | 8.0
+  beside_chart  | "zone"     | 8.4
 }
 
 pub fn Style.width(self, words: Str) -> F64 {
@@ -19,7 +19,7 @@ pub fn Style.width(self, words: Str) -> F64 {
 
 // Draws one line, whose baseline starts at x and y. `variant` is a further class.
 pub fn Style.draw(self, words: Str, x: F64, y: F64, variant: Str = "") -> Html {
-  class = if variant.is_empty() { @name } else { "{@name} {variant}" }
+  class = if variant.is_empty() { @class } else { "{@class} {variant}" }
   """
     <text class="{class}" textLength="{@width(words).to_fixed(1)}" lengthAdjust="spacingAndGlyphs" x="{x.to_fixed(1)}" y="{y.to_fixed(1)}">{single_spaced(words)}</text>
 

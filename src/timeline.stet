@@ -2,6 +2,7 @@
 import markup
 import ./basin { Basin, Zone }
 import ./fouling { Diffuser }
+import ./labels { Locator }
 import ./lettering { Style }
 import ./plan { Outcome, Plan }
 import ./tenths { Tenths, percent }
@@ -18,12 +19,11 @@ const chart_height = 32
 const name_columns = 30  // In each line of a name, so that it ends before the chart.
 const most_ticks = 13
 
-// Returns the drawing and its height. `starts` has the first diffuser of each zone that the map
-// doesn't label.
+// Returns the drawing and its height.
 pub fn draw(
   site: Basin,
   planned: Plan,
-  starts: [Diffuser?],
+  locators: [Locator],
   week: Int,
   no_cleaning: Bool,
 ) -> (Html, Int) {
@@ -37,7 +37,7 @@ pub fn draw(
   for index, zone in site.zones {
     outcome = planned.outcomes[index]
     cleanings = planned.roster.cleanings_of(index)
-    (text, lines) = labels(zone, outcome, starts[index], week, no_cleaning)
+    (text, lines) = describe(zone, outcome, locators[index], week, no_cleaning)
     drawing.add("""
 
       <g transform="translate(0 {height})">{text}{chart(zone, outcome, cleanings)}</g>
@@ -50,10 +50,10 @@ pub fn draw(
 }
 
 // Returns the text beside a chart, and the number of lines that it takes.
-fn labels(
+fn describe(
   zone: Zone,
   outcome: Outcome,
-  start: Diffuser?,
+  locator: Locator,
   week: Int,
   no_cleaning: Bool,
 ) -> (Html, Int) {
@@ -65,14 +65,17 @@ fn labels(
     ""
   }
 
-  var text = Style.zone.draw("{zone.symbol}", 0.0, F64(baseline(0)), "symbol")
+  var text = Style.beside_chart.draw("{zone.symbol}", 0.0, F64(baseline(0)), "symbol")
   name = lettering.wrap(zone.name, name_columns)
-  for at, line in name { text.add(Style.zone.draw(line, 22.0, F64(baseline(at)))) }
+  for at, line in name {
+    text.add(Style.beside_chart.draw(line, 22.0, F64(baseline(at))))
+  }
+
   text.add("""
     <text class="{class}" x="22" y="{baseline(name.size)}">{percent(transfer)} this week, needs {percent(zone.threshold)}{warning}</text>
     """)
 
-  Diffuser { row, column, .. } = start else return (text, name.size + 1)
+  :first_diffuser(Diffuser { row, column, .. }) = locator else return (text, name.size + 1)
   text.add("""
 
     <text class="note" x="22" y="{baseline(name.size + 1)}">from row {row + 1}, column {column + 1}</text>

@@ -10,6 +10,8 @@ const zone = Zone {
   rate: :own(10.0),
 }
 
+const labeled: Locator = :label(labels.Label { words: "Inlet", x: 6.0, y: 16.0 })
+
 const lapsed = Outcome {
   need: Need { last_cleaned: 0, lifetime: 2 },
   transfers: [1000, 900, 800, 1000, 900],
@@ -31,16 +33,16 @@ test "a zone that has to stay at 100%, and does, is a flat line" {
     .contains("290.0,9.0 1002.0,9.0")
 }
 
-test "the labels give the chosen week's transfer, and say if the zone is unsavable" {
-  drawn = labels(zone, lapsed, none, 2, no_cleaning: false).0.text()
+test "the text by a chart gives the chosen week's transfer, and says if the zone is unsavable" {
+  drawn = describe(zone, lapsed, labeled, 2, no_cleaning: false).0.text()
   expect drawn.contains("80.0% this week, needs 90.0%") and drawn.contains("unsavable")
 }
 
-test "a label is only marked as below when it's under the threshold" {
-  expect labels(zone, lapsed, none, 1, no_cleaning: false).0
+test "a transfer is only marked as below when it's under the threshold" {
+  expect describe(zone, lapsed, labeled, 1, no_cleaning: false).0
     .text()
     .contains(`<text class="note" x="22" y="38">90.0% this week`)
-  expect labels(zone, lapsed, none, 2, no_cleaning: false).0
+  expect describe(zone, lapsed, labeled, 2, no_cleaning: false).0
     .text()
     .contains(`<text class="note below" x="22" y="38">80.0% this week`)
 }
@@ -48,7 +50,7 @@ test "a label is only marked as below when it's under the threshold" {
 test "each zone's chart marks its own cleanings, and the line is at the chosen week" {
   given = tiny_basin(weeks: 2, rate: 5, crews: 1, thresholds: [0, 100])
   Prepared { site, planned, .. } = prepare(given)
-  drawn = draw(site, planned, [none, none], 1, no_cleaning: false).0.text()
+  drawn = draw(site, planned, [labeled, labeled], 1, no_cleaning: false).0.text()
   expect drawn.split_text("<g ").map(row => row.count("mark drained")) == [0, 0, 2]
   expect drawn.contains(`class="now" d="M646.0 `)
 }
