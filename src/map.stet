@@ -16,8 +16,10 @@ const style: Html = embed "map-style.html"
 
 // These are in pixels.
 const page_width = 1080
-const margin = 36
-const content_width = page_width - 2 * margin
+const page_padding = 36
+const content_width = page_width - 2 * page_padding
+const title_baseline = 44
+const caption_baseline = 68
 const grid_top = 92
 const tallest_grid = 720.0
 const largest_cell = 64.0
@@ -48,7 +50,7 @@ pub fn draw(site: Basin, zones: [Forecast], planned: Plan, week: Int, no_cleanin
   views = view_each_zone(site, zones, planned, week, cell)
   locators = views.map(shown => shown.locator)
   (charts, charts_height) = timeline.draw(site, planned, locators, week, no_cleaning)
-  height = timeline_top + charts_height + margin
+  height = timeline_top + charts_height + page_padding
   title = "{site.name}: oxygen transfer loss {if week == 0 { "today" } else { "in week {week}" }}"
   caption = if no_cleaning {
     "If nothing is cleaned."
@@ -60,15 +62,15 @@ pub fn draw(site: Basin, zones: [Forecast], planned: Plan, week: Int, no_cleanin
     <svg xmlns="http://www.w3.org/2000/svg" width="{page_width}" height="{height}" viewBox="0 0 {page_width} {height}">
     <title>{title}</title>
     {style}<rect width="100%" height="100%" fill="#fff"/>
-    <text class="title" transform="translate({margin} 44) scale({title_scale(title).to_fixed(3)})">{title}</text>
-    <text x="{margin}" y="68">{caption}</text>
+    <text class="title" transform="translate({page_padding} {title_baseline}) scale({title_scale(title).to_fixed(3)})">{title}</text>
+    <text x="{page_padding}" y="{caption_baseline}">{caption}</text>
     <g transform="translate({left.to_fixed(1)} {grid_top})">
     <g transform="scale({cell})">
     <rect class="floor" width="{grid.columns}" height="{grid.rows}"/>
     {views.map(discs)}{views.map(shown => border(grid, shown, cell))}</g>
     {views.filter_map(label)}</g>
-    <g transform="translate({margin} {legend_top})">{legend()}</g>
-    <g transform="translate({margin} {timeline_top})">{charts}</g>
+    <g transform="translate({page_padding} {legend_top})">{legend()}</g>
+    <g transform="translate({page_padding} {timeline_top})">{charts}</g>
     </svg>
 
     """

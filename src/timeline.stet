@@ -9,8 +9,11 @@ import ./tenths { Tenths, percent }
 
 // These are in pixels.
 const header_height = 34
+const header_baseline = 24
 const row_height = 50  // With two lines of text.
 const line_height = 17
+const first_baseline = 21  // From the top of its row.
+const name_left = 22       // The symbol comes before it, and the other lines go under it.
 const chart_left = 290
 const chart_width = 712
 const chart_top = 9  // From the top of its row.
@@ -28,9 +31,12 @@ pub fn draw(
   no_cleaning: Bool,
 ) -> (Html, Int) {
   last_week = site.last_week()
-  var drawing: Html = "<text class=\"note\" y=\"24\">Each zone's transfer, week by week</text>"
+  var drawing: Html =
+    "<text class=\"note\" y=\"{header_baseline}\">Each zone's transfer, week by week</text>"
   for tick in 0..=last_week by last_week.ceil_div(most_ticks) {
-    drawing.add("<text class=\"note tick\" x=\"{x_of(tick, last_week)}\" y=\"24\">{tick}</text>")
+    drawing.add(
+      "<text class=\"note tick\" x=\"{x_of(tick, last_week)}\" y=\"{header_baseline}\">{tick}</text>"
+    )
   }
 
   var height = header_height
@@ -68,22 +74,22 @@ fn describe(
   var text = Style.beside_chart.draw("{zone.symbol}", 0.0, F64(baseline(0)), "symbol")
   name = lettering.wrap(zone.name, name_columns)
   for at, line in name {
-    text.add(Style.beside_chart.draw(line, 22.0, F64(baseline(at))))
+    text.add(Style.beside_chart.draw(line, F64(name_left), F64(baseline(at))))
   }
 
   text.add("""
-    <text class="{class}" x="22" y="{baseline(name.size)}">{percent(transfer)} this week, needs {percent(zone.threshold)}{warning}</text>
+    <text class="{class}" x="{name_left}" y="{baseline(name.size)}">{percent(transfer)} this week, needs {percent(zone.threshold)}{warning}</text>
     """)
 
   :first_diffuser(Diffuser { row, column, .. }) = locator else return (text, name.size + 1)
   text.add("""
 
-    <text class="note" x="22" y="{baseline(name.size + 1)}">from row {row + 1}, column {column + 1}</text>
+    <text class="note" x="{name_left}" y="{baseline(name.size + 1)}">from row {row + 1}, column {column + 1}</text>
     """)
   (text, name.size + 2)
 }
 
-fn baseline(line: Int) -> Int { 21 + line_height * line }
+fn baseline(line: Int) -> Int { first_baseline + line_height * line }
 
 // Each chart runs from 100% down to the zone's threshold, or to its lowest transfer if that's less.
 fn chart(zone: Zone, outcome: Outcome, cleanings: [Int]) -> Html {
