@@ -15,7 +15,8 @@ pub fn write(site: Basin, zones: [Forecast], planned: Plan, cliff: Cliff?) -> Te
   claim result.contains(verdict(site, planned)) and result.contains(note(site, cliff))
 
   margins = margins_held(site, zones, planned)
-  remarks = "{note(site, cliff)}{margin_line(site, planned, margins)}"
+  on_margin = if margins is some(held) { margin_line(site, planned, held) } else { "" }
+  remarks = "{note(site, cliff)}{on_margin}"
   var sections: List<Text> = ["{site.name}: {extent(site)}\n{verdict(site, planned)}\n{remarks}"]
   table = zone_table(site, zones, planned, margins)
   for section in [unsavable_zones(site, planned), cleanings(site, planned), table] {
@@ -77,21 +78,26 @@ fn note(site: Basin, cliff: Cliff?) -> Text {
   "Note: {due}, but the crews can clean only {most}.{advice}\n"
 }
 
-// Each zone's margin under the planned cleanings. There are none if no margin was asked for.
-fn margins_held(site: Basin, zones: [Forecast], planned: Plan) -> List<Margin?> {
-  claim result.size == if site.margin == 0 { 0 } else { zones.size }
-
-  // A margin that's shown is true, and no higher one is, up to the one asked.
-  claim every zone, shown in result {
-    (if shown is some(held) {
-      held <= site.margin and slack.holds(planned.roster, zone, zones[zone], held)
-    })
-      and every more in (shown else -1) + 1..=site.margin {
-        not slack.holds(planned.roster, zone, zones[zone], more)
-      }
+// Each zone's margin under the planned cleanings, or none if no margin was asked for.
+fn margins_held(site: Basin, zones: [Forecast], planned: Plan) -> List<Margin?>? {
+  claim match result {
+    some(margins) => site.margin > 0 and margins.size == zones.size
+    none => site.margin == 0
   }
 
-  if site.margin == 0 { return [] }
+  // A margin that's shown is true, and no higher one is, up to the one asked.
+  claim if result is some(margins) {
+    every zone, shown in margins {
+      (if shown is some(held) {
+        held <= site.margin and slack.holds(planned.roster, zone, zones[zone], held)
+      })
+        and every more in (shown else -1) + 1..=site.margin {
+          not slack.holds(planned.roster, zone, zones[zone], more)
+        }
+    }
+  }
+
+  if site.margin == 0 { return none }
   List.filled_by(
     zones.size,
     zone => slack.margin_held(planned.roster, zone, zones[zone], site.margin),
@@ -99,8 +105,6 @@ fn margins_held(site: Basin, zones: [Forecast], planned: Plan) -> List<Margin?> 
 }
 
 fn margin_line(site: Basin, planned: Plan, margins: [Margin?]) -> Text {
-  if margins.is_empty() { return "" }
-
   short = margins.count(held => held != site.margin)
   if short == 0 {
     return "Margin: every zone holds if fouling is {site.margin}% faster.\n"
@@ -206,30 +210,52 @@ fn as_listed(name: Str) -> Text {
   "\"{name.replace(`"`, `""`)}\""
 }
 
-fn zone_table(site: Basin, zones: [Forecast], planned: Plan, margins: [Margin?]) -> Text {
-  var rows: List<List<Text>> = [["Zone", "Threshold", "Today", "Lowest", "First due", "Cleanings"]]
-  for index, zone in site.zones {
-    outcome = planned.outcomes[index]
-    due = outcome.need.first_due()
-    rows.push([
-      zone.name,
-      percent(zone.threshold),
-      percent(outcome.transfers[0]),
-      percent(outcome.lowest()),
-      if due <= 0 { "overdue" } else if due > site.last_week() { "-" } else { "week {due}" },
-      "{planned.roster.cleanings_of(index).size}",
-    ])
-  }
+// A column of the zone table, with a cell for each zone.
+data Column { heading: Text, cells: List<Text>, alignment: unicode.Align }
 
+fn Column.new(
+  take heading: Text,
+  take cells: List<Text>,
+  alignment: unicode.Align = :right,
+) -> Column {
+  Column { heading, cells, alignment }
+}
+
+fn zone_table(site: Basin, zones: [Forecast], planned: Plan, margins: List<Margin?>?) -> Text {
+  columns = zone_columns(site, zones, planned, margins)
+  var rows: List<List<Text>> = [columns.map(column => column.heading)]
+  for zone in 0..site.zones.size { rows.push(columns.map(column => column.cells[zone])) }
+  unicode.format_table(rows, columns.map(column => column.alignment))
+}
+
+fn zone_columns(
+  site: Basin,
+  zones: [Forecast],
+  planned: Plan,
+  margins: List<Margin?>?,
+) -> List<Column> {
+  outcomes = planned.outcomes
+  var columns = List<Column>()
+  columns.push(Column("Zone", site.zones.map(zone => zone.name), :left))
+  columns.push(Column("Threshold", site.zones.map(zone => percent(zone.threshold))))
   if site.zones.any(zone => zone.rate is not :of_basin(_)) {
-    rows[0].insert(2, "Rate")
-    for index, zone in zones { rows[index + 1].insert(2, "{zone.rate}%") }
+    columns.push(Column("Rate", zones.map(zone => "{zone.rate}%")))
   }
 
-  if not margins.is_empty() { rows[0].push("Margin") }
-  for index, margin in margins {
-    rows[index + 1].push(if margin is some(held) { "{held}%" } else { "-" })
-  }
+  columns.push(Column("Today", outcomes.map(outcome => percent(outcome.transfers[0]))))
+  columns.push(Column("Lowest", outcomes.map(outcome => percent(outcome.lowest()))))
+  columns.push(Column("First due", outcomes.map(outcome => first_due_cell(site, outcome))))
+  counts = List.filled_by(outcomes.size, zone => planned.roster.cleanings_of(zone).size)
+  columns.push(Column("Cleanings", counts.map(count => "{count}")))
+  if margins is some(held) { columns.push(Column("Margin", held.map(margin_cell))) }
+  columns
+}
 
-  unicode.format_table(rows, [:left, :right, :right, :right, :right, :right, :right, :right])
+fn first_due_cell(site: Basin, outcome: Outcome) -> Text {
+  due = outcome.need.first_due()
+  if due <= 0 { "overdue" } else if due > site.last_week() { "-" } else { "week {due}" }
+}
+
+fn margin_cell(margin: Margin?) -> Text {
+  if margin is some(held) { "{held}%" } else { "-" }
 }
