@@ -8,16 +8,16 @@ import ./plan { Outcome, Plan }
 import ./slack
 import ./tenths { percent }
 
-const doubt_note = " A better plan wasn't ruled out."
-
 pub fn write(site: Basin, zones: [Forecast], planned: Plan, cliff: Cliff?) -> Text {
   claim names_unsavable(result.bytes, site, planned)
   claim result.contains(verdict(site, planned)) and result.contains(note(site, cliff))
 
   margins = margins_held(site, zones, planned)
   on_margin = if margins is some(held) { margin_line(site, planned, held) } else { "" }
-  remarks = "{note(site, cliff)}{on_margin}"
-  var sections: List<Text> = ["{site.name}: {extent(site)}\n{verdict(site, planned)}\n{remarks}"]
+  under_verdict = "{note(site, cliff)}{on_margin}"
+  var sections: List<Text> = [
+    "{site.name}: {extent(site)}\n{verdict(site, planned)}\n{under_verdict}",
+  ]
   table = zone_table(site, zones, planned, margins)
   for section in [unsavable_zones(site, planned), cleanings(site, planned), table] {
     if not section.is_empty() { sections.push(section) }
@@ -67,10 +67,16 @@ pub fn verdict(site: Basin, planned: Plan) -> Text {
   }
 
   cause = if keeps_up { "cleaning is already overdue" } else { "the crews cannot keep up" }
-  doubt = if planned.undecided.is_empty() { "" } else { doubt_note }
+  doubt = doubt_if(not planned.undecided.is_empty())
   "WARNING: {cause}. {unsavable.with_noun("zone is", "zones are")} unsavable.{doubt}"
 }
 
+// Ends a line whose bad news a longer search might have spared.
+fn doubt_if(is_undecided: Bool) -> Str {
+  if is_undecided { " A better plan wasn't ruled out." } else { "" }
+}
+
+// The plan's `Note:` line, if it ends at a cliff.
 fn note(site: Basin, cliff: Cliff?) -> Text {
   Cliff { week, zones_due, cleanings: most } = cliff else return ""
   due = "{zones_due.with_noun("zone falls", "zones fall")} due by week {week}"
@@ -110,7 +116,7 @@ fn margin_line(site: Basin, planned: Plan, margins: [Margin?]) -> Text {
     return "Margin: every zone holds if fouling is {site.margin}% faster.\n"
   }
 
-  doubt = if planned.is_margin_undecided { doubt_note } else { "" }
+  doubt = doubt_if(planned.is_margin_undecided)
   "Margin: {site.margin}% was asked, but {short.with_noun("zone has", "zones have")} less.{doubt}\n"
 }
 
@@ -142,8 +148,8 @@ fn unsavable_zones(site: Basin, planned: Plan) -> Text {
     outcome = planned.outcomes[index]
     if outcome.is_unsavable {
       when = list_weeks(weeks_below(zone, outcome))
-      reason = rounding_note(zone, outcome)
-      doubt = if planned.undecided.has(index) { doubt_note } else { "" }
+      reason = rounding_remark(zone, outcome)
+      doubt = doubt_if(planned.undecided.has(index))
       lines.add(
         "Unsavable: {zone.name} is below {percent(zone.threshold)} {when}.{reason}{doubt}\n"
       )
@@ -154,7 +160,7 @@ fn unsavable_zones(site: Basin, planned: Plan) -> Text {
 }
 
 // Says why a zone is predicted below its threshold today, if today's reading says that it isn't.
-fn rounding_note(zone: Zone, outcome: Outcome) -> Text {
+fn rounding_remark(zone: Zone, outcome: Outcome) -> Text {
   :measured(reading) = zone.rate else return ""
   is_from_today = reading.age == zone.weeks_since_cleaning
   if not (is_from_today and outcome.transfers[0] < zone.threshold <= reading.transfer) { return "" }
