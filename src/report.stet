@@ -13,11 +13,8 @@ pub fn write(site: Basin, zones: [Forecast], planned: Plan, cliff: Cliff?) -> Te
   claim result.contains(verdict(site, planned)) and result.contains(note(site, cliff))
 
   margins = margins_held(site, zones, planned)
-  on_margin = if margins is some(held) { margin_line(site, planned, held) } else { "" }
-  under_verdict = "{note(site, cliff)}{on_margin}"
-  var sections: List<Text> = [
-    "{site.name}: {extent(site)}\n{verdict(site, planned)}\n{under_verdict}",
-  ]
+  remarks = "{note(site, cliff)}{margin_line(site, planned, margins)}"
+  var sections: List<Text> = ["{site.name}: {extent(site)}\n{verdict(site, planned)}\n{remarks}"]
   table = zone_table(site, zones, planned, margins)
   for section in [unsavable_zones(site, planned), cleanings(site, planned), table] {
     if not section.is_empty() { sections.push(section) }
@@ -110,8 +107,9 @@ fn margins_held(site: Basin, zones: [Forecast], planned: Plan) -> List<Margin?>?
   )
 }
 
-fn margin_line(site: Basin, planned: Plan, margins: [Margin?]) -> Text {
-  short = margins.count(held => held != site.margin)
+fn margin_line(site: Basin, planned: Plan, margins: List<Margin?>?) -> Text {
+  held = margins else return ""
+  short = held.count(margin => margin != site.margin)
   if short == 0 {
     return "Margin: every zone holds if fouling is {site.margin}% faster.\n"
   }
